@@ -1,0 +1,74 @@
+// Rectangles seen from above, in whole millimetres. x runs from the pallet's left edge, and y from
+// its back edge, which is at the top of every picture.
+
+pub const min_side = 50
+pub const max_side = 2500
+
+pub type Side = Int where min_side <= it <= max_side
+pub type Offset = Int where 0 <= it <= max_side
+pub type Area = Int where 0 <= it <= max_side * max_side
+
+pub type Axis = x | y
+
+// The size of a pallet or a carton: `width` along x, and `depth` along y.
+pub data Extent { width: Side, depth: Side }
+
+pub fn Extent.turned(self) -> Extent { Extent { width: @depth, depth: @width } }
+
+pub fn Extent.area(self) -> Area { @width * @depth }
+
+pub fn Extent.along(self, axis: Axis) -> Side {
+  match axis {
+    :x => @width
+    :y => @depth
+  }
+}
+
+pub data Rect { x: Offset, y: Offset, size: Extent }
+
+pub fn Rect.right(self) -> Int { @x + @size.width }
+
+pub fn Rect.front(self) -> Int { @y + @size.depth }
+
+pub fn Rect.start(self, axis: Axis) -> Offset {
+  match axis {
+    :x => @x
+    :y => @y
+  }
+}
+
+pub fn Rect.end(self, axis: Axis) -> Int { @start(axis) + @size.along(axis) }
+
+// Whether the rectangle covers the square millimetre whose back left corner is at (x, y).
+pub spec fn Rect.covers(self, x: Int, y: Int) -> Bool {
+  @x <= x < @x + @size.width and @y <= y < @y + @size.depth
+}
+
+pub fn Rect.is_within(self, pallet: Extent) -> Bool {
+  claim result == (@x + @size.width <= pallet.width and @y + @size.depth <= pallet.depth)
+
+  @right() <= pallet.width and @front() <= pallet.depth
+}
+
+// Rectangles that only touch along an edge don't overlap.
+pub fn Rect.overlaps(self, other: Rect) -> Bool {
+  claim every x: Int, y: Int {
+    if @covers(x, y) and other.covers(x, y) { result }
+  }
+
+  claim if result {
+    @covers(max(@x, other.x), max(@y, other.y)) and other.covers(max(@x, other.x), max(@y, other.y))
+  }
+
+  @x < other.right() and other.x < @right() and @y < other.front() and other.y < @front()
+}
+
+pub fn Rect.shared_area(self, other: Rect) -> Area {
+  claim (result > 0) == @overlaps(other)
+  claim result <= @size.area()
+
+  if not @overlaps(other) { return 0 }
+  width: Offset = min(@right(), other.right()) - max(@x, other.x)
+  depth: Offset = min(@front(), other.front()) - max(@y, other.y)
+  width * depth
+}

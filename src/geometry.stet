@@ -10,6 +10,11 @@ pub type Area = Int where 0 <= it <= max_side * max_side
 
 pub type Axis = x | y
 
+pub table Axis.other(self) -> Axis {
+  :x => :y
+  :y => :x
+}
+
 // The size of a pallet or a carton: `width` along x, and `depth` along y.
 pub data Extent { width: Side, depth: Side }
 
@@ -61,6 +66,11 @@ pub fn Rect.overlaps(self, other: Rect) -> Bool {
   }
 
   @x < other.right() and other.x < @right() and @y < other.front() and other.y < @front()
+}
+
+// Whether the two would overlap if they were level on the other axis.
+pub fn Rect.overlaps_along(self, axis: Axis, other: Rect) -> Bool {
+  @start(axis) < other.end(axis) and other.start(axis) < @end(axis)
 }
 
 pub fn Rect.shared_area(self, other: Rect) -> Area {

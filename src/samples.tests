@@ -1,8 +1,30 @@
 // Values that the tests of several modules use.
 import ./geometry { Extent, Offset, Rect, Side }
+import ./layer { Layer }
 
 pub const pallet = Extent { width: 1200, depth: 1000 }
 
 pub fn rect(x: Offset, y: Offset, width: Side = 400, depth: Side = 300) -> Rect {
   Rect { x, y, size: Extent { width, depth } }
+}
+
+pub fn layer_of(cartons: [Rect]) -> Layer {
+  Layer.of(pallet, cartons) else panic("the cartons don't fit")
+}
+
+// Generated cartons lie on a grid of this many millimetres, so that they often touch exactly.
+pub const grid = 100
+
+pub type Cell = Int where 0 <= it < 10
+pub data Spot { column: Cell, row: Cell, is_turned: Bool }
+
+// A layer with a 300 × 200 carton at each spot that's still free.
+pub fn scattered(spots: [Spot]) -> Layer {
+  var layer = Layer.empty(pallet)
+  for spot in spots {
+    (width, depth) = if spot.is_turned { (200, 300) } else { (300, 200) }
+    _ = layer.add(rect(spot.column * grid, spot.row * grid, width, depth))
+  }
+
+  layer
 }

@@ -44,6 +44,13 @@ pub fn Rect.start(self, axis: Axis) -> Offset {
 
 pub fn Rect.end(self, axis: Axis) -> Int { @start(axis) + @size.along(axis) }
 
+pub fn Rect.starting_at(self, axis: Axis, start: Offset) -> Rect {
+  match axis {
+    :x => Rect { ..self, x: start }
+    :y => Rect { ..self, y: start }
+  }
+}
+
 // Whether the rectangle covers the square millimetre whose back left corner is at (x, y).
 pub spec fn Rect.covers(self, x: Int, y: Int) -> Bool {
   @x <= x < @x + @size.width and @y <= y < @y + @size.depth

@@ -14,12 +14,7 @@ pub table Direction | axis: Axis | sign: Int {
 pub fn slide(edit layer: Layer, index: Size, direction: Direction, distance: Offset) -> Bool {
   carton = layer.cartons[index]
   travel = min(distance, clearance(layer, carton, direction))
-  shift = travel * direction.sign
-  to = match direction.axis {
-    :x => Rect { ..carton, x: carton.x + shift }
-    :y => Rect { ..carton, y: carton.y + shift }
-  }
-
+  to = carton.starting_at(direction.axis, carton.start(direction.axis) + travel * direction.sign)
   travel > 0 and layer.move(index, to)
 }
 

@@ -1,0 +1,93 @@
+// Whole patterns: mirroring, rotating and centring a layer, and filling an empty one.
+import ./geometry { Axis, Extent, Rect, Side }
+import ./layer { Layer }
+
+// Reflects a layer in the pallet's centre line. Along :x, left and right change places.
+pub fn mirrored(layer: Layer, axis: Axis) -> Layer {
+  cartons = layer.cartons.map(carton => {
+    carton.starting_at(axis, layer.pallet.along(axis) - carton.end(axis))
+  })
+
+  Layer.of(layer.pallet, cartons) else panic("a reflection fits wherever its original does")
+}
+
+pub fn half_turned(layer: Layer) -> Layer { mirrored(mirrored(layer, :x), :y) }
+
+// Turns a layer clockwise about the pallet's middle, and shifts it back on to the pallet if it
+// would hang over. Returns none if the pattern is too long to lie that way.
+pub fn quarter_turned(layer: Layer) -> Layer? {
+  outline = bounds(layer.cartons) else return layer
+  pallet = layer.pallet
+  size = outline.size.turned()
+  if size.width > pallet.width or size.depth > pallet.depth { return none }
+
+  shift = (pallet.width - pallet.depth) / 2
+  x = (pallet.depth - outline.front() + shift).clamp(0, pallet.width - size.width)
+  y = (outline.x - shift).clamp(0, pallet.depth - size.depth)
+  cartons = layer.cartons.map(carton => Rect {
+    x: x + outline.front() - carton.front(),
+    y: y + carton.x - outline.x,
+    size: carton.size.turned(),
+  })
+
+  Layer.of(pallet, cartons) else panic("the turned outline is on the pallet")
+}
+
+// Moves the whole pattern to the middle of the pallet.
+pub fn centred(layer: Layer) -> Layer {
+  outline = bounds(layer.cartons) else return layer
+  x = (layer.pallet.width - outline.size.width) / 2
+  y = (layer.pallet.depth - outline.size.depth) / 2
+  cartons = layer.cartons.map(carton => {
+    Rect { ..carton, x: carton.x - outline.x + x, y: carton.y - outline.y + y }
+  })
+
+  Layer.of(layer.pallet, cartons) else panic("the centred outline is on the pallet")
+}
+
+// The smallest rectangle around all of the cartons, or none if there aren't any.
+fn bounds(cartons: [Rect]) -> Rect? {
+  x = try cartons.map(carton => carton.x).min()
+  y = try cartons.map(carton => carton.y).min()
+  right = try cartons.map(carton => carton.right()).max()
+  front = try cartons.map(carton => carton.front()).max()
+  Rect { x, y, size: Extent { width: right - x, depth: front - y } }
+}
+
+// Patterns to start from, the fullest first. Each is some rows of cartons that lie one way, and
+// then as many rows as fit of cartons that lie the other way.
+pub fn fills(pallet: Extent, carton: Extent) -> List<Layer> {
+  var found = List<List<Rect>>()
+  for axis in [Axis.y, Axis.x] {
+    for row_count in 0..=pallet.along(axis) / carton.along(axis) {
+      joint = row_count * carton.along(axis)
+      cartons = block(pallet, carton, axis, 0, joint)
+        + block(pallet, carton.turned(), axis, joint, pallet.along(axis))
+      if not cartons.is_empty() {
+        found.push_unique(cartons.sorted_by(each => (each.y, each.x)))
+      }
+    }
+  }
+
+  var layers = List<Layer>()
+  for cartons in found.sorted_by(cartons => -cartons.size) {
+    layers.push_unique(centred(Layer.of(pallet, cartons) else panic("the blocks are apart")))
+  }
+
+  layers
+}
+
+// Rows of cartons from `from` to `to` along the axis, each centred across the pallet.
+fn block(pallet: Extent, size: Extent, axis: Axis, from: Int, to: Int) -> List<Rect> {
+  across = axis.other()
+  margin = pallet.along(across) % size.along(across) / 2
+  var cartons = List<Rect>()
+  for row in 0..(to - from) / size.along(axis) {
+    first = Rect { x: 0, y: 0, size }.starting_at(axis, from + row * size.along(axis))
+    for place in 0..pallet.along(across) / size.along(across) {
+      cartons.push(first.starting_at(across, margin + place * size.along(across)))
+    }
+  }
+
+  cartons
+}

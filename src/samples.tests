@@ -1,6 +1,7 @@
 // Values that the tests of several modules use.
 import ./geometry { Extent, Offset, Rect, Side }
 import ./layer { Layer }
+import ./plan { Plan, Setup }
 
 pub const pallet = Extent { width: 1200, depth: 1000 }
 
@@ -10,6 +11,11 @@ pub fn rect(x: Offset, y: Offset, width: Side = 400, depth: Side = 300) -> Rect 
 
 pub fn layer_of(cartons: [Rect]) -> Layer {
   Layer.of(pallet, cartons) else panic("the cartons don't fit")
+}
+
+// A plan of 400 × 300 cartons that weigh 8.5 kg each.
+pub fn plan_of(layers: [List<Rect>]) -> Plan {
+  Plan.of(Setup {}, layers.map(cartons => layer_of(cartons)))
 }
 
 // Generated cartons lie on a grid of this many millimetres, so that they often touch exactly.

@@ -1,0 +1,102 @@
+// A plan: one pallet, one kind of carton, and the layers from the bottom up.
+import ./geometry { Extent, Rect, max_side }
+import ./layer { Layer }
+
+pub const max_grams = 1_000_000
+
+pub type Height = Int where 1 <= it <= max_side
+pub type Grams = Int where 1 <= it <= max_grams
+pub type Percent = Int where 1 <= it <= 100
+
+pub data Setup {
+  pallet: Extent = Extent { width: 1200, depth: 1000 },
+  pallet_height: Height = 150,
+  pallet_grams: Grams = 25_000,
+  carton: Extent = Extent { width: 400, depth: 300 },
+  carton_height: Height = 250,
+  carton_grams: Grams = 8500,
+  // A carton with less than this share of its base supported is marked.
+  min_support: Percent = 75,
+}
+
+// Whether the layer is on this pallet, and made of this carton.
+pub fn Setup.suits(self, layer: Layer) -> Bool {
+  layer.pallet == @pallet
+    and layer.cartons.all(each => each.size == @carton or each.size == @carton.turned())
+}
+
+pub type Plan { pub readonly setup: Setup, pub readonly layers: List<Layer> }
+  claim @layers.size >= 1
+  claim every layer in @layers { @setup.suits(layer) }
+
+// A plan with one empty layer.
+pub fn Plan.new(setup: Setup) -> Plan { Plan { setup, layers: [Layer.empty(setup.pallet)] } }
+
+pub fn Plan.of(setup: Setup, take layers: List<Layer>) -> Plan {
+  require layers.size >= 1, layers.all(layer => setup.suits(layer))
+
+  Plan { setup, layers }
+}
+
+pub fn Plan.set_layer(edit self, index: Size, layer: Layer) {
+  require index < @layers.size, @setup.suits(layer)
+
+  @layers[index] = layer
+}
+
+// Adds a layer that carries on the alternation, by repeating the one two below it. The second layer
+// starts as a copy of the first.
+pub fn Plan.add_layer(edit self) { @layers.push(@layers[max(@layers.size - 2, 0)]) }
+
+// Removing the only layer leaves an empty one.
+pub fn Plan.remove_layer(edit self, index: Size) {
+  require index < @layers.size
+
+  if @layers.size == 1 {
+    @layers[0] = Layer.empty(@setup.pallet)
+  } else {
+    _ = @layers.remove(index)
+  }
+}
+
+// Copies a layer to every second layer above and below it.
+pub fn Plan.repeat_layer(edit self, index: Size) {
+  require index < @layers.size
+
+  for other in 0..@layers.size {
+    if other % 2 == index % 2 { @layers[other] = @layers[index] }
+  }
+}
+
+// The same arrangement with other measurements. Each carton keeps its back left corner, and whether
+// it's turned. Returns none if the cartons would then overlap or leave the pallet.
+pub fn Plan.with_setup(self, setup: Setup) -> Plan? {
+  var layers = List<Layer>()
+  for layer in @layers {
+    cartons = layer.cartons.map(carton => {
+      size = if carton.size == @setup.carton { setup.carton } else { setup.carton.turned() }
+      Rect { ..carton, size }
+    })
+
+    layers.push(try Layer.of(setup.pallet, cartons))
+  }
+
+  Plan.of(setup, layers)
+}
+
+// The layers up to the highest one that has a carton.
+pub fn Plan.loaded_layers(self) -> [Layer] {
+  top = @layers.find_last_where(layer => not layer.cartons.is_empty()) else return []
+  @layers[..top + 1]
+}
+
+pub fn Plan.carton_count(self) -> Int { @layers.sum(layer => layer.cartons.size) }
+
+// From the floor, so it includes the pallet.
+pub fn Plan.total_height(self) -> Int {
+  @setup.pallet_height + @loaded_layers().size * @setup.carton_height
+}
+
+pub fn Plan.carton_grams(self) -> Int { @carton_count() * @setup.carton_grams }
+
+pub fn Plan.total_grams(self) -> Int { @setup.pallet_grams + @carton_grams() }

@@ -34,3 +34,23 @@ pub fn scattered(spots: [Spot]) -> Layer {
 
   layer
 }
+
+pub type Pile = List<List<Spot>> where 1 <= it.size <= 6
+
+// A plan of scattered layers, whose cartons weigh a prime number of grams so that shares are
+// uneven.
+pub fn scattered_plan(pile: Pile) -> Plan {
+  setup = Setup { carton: Extent { width: 300, depth: 200 }, carton_grams: 7919 }
+  Plan.of(setup, pile.map(spots => scattered(spots)))
+}
+
+// The squares of the grid that a generated carton covers. Models use these in place of the
+// program's geometry.
+pub fn squares(carton: Rect) -> List<(Int, Int)> {
+  var covered = List<(Int, Int)>()
+  for x in carton.x..carton.x + carton.size.width by grid {
+    for y in carton.y..carton.y + carton.size.depth by grid { covered.push((x, y)) }
+  }
+
+  covered
+}

@@ -1,0 +1,53 @@
+// Passes the cartons' weight down the stack, in whole grams.
+import ./plan { Grams }
+import ./support { Contact, Stacked, has_only_real_contacts }
+
+// `carried[id]` is the weight on top of that carton, without its own.
+pub data Loads { carried: List<Int>, on_pallet: Int }
+
+// A carton that rests on no other, whether it's in the bottom layer or in mid-air, gives its weight
+// straight to the pallet.
+pub fn pass_down(stack: [Stacked], carton_grams: Grams) -> Loads {
+  proved require has_only_real_contacts(stack)
+
+  claim result.on_pallet == stack.size * carton_grams
+  claim result.carried.size == stack.size and every grams in result.carried { grams >= 0 }
+
+  var carried = List.filled(stack.size, 0), on_pallet = 0
+  for id in reverse 0..stack.size {
+    invariant carried.size == stack.size and every grams in carried { grams >= 0 }
+    invariant on_pallet + carried[..id].sum() == (stack.size - id) * carton_grams
+
+    grams = carried[id] + carton_grams
+    if stack[id].contacts.is_empty() {
+      on_pallet += grams
+    } else {
+      share_out(grams, stack[id].contacts, edit carried[..id])
+    }
+  }
+
+  Loads { carried, on_pallet }
+}
+
+// Shares a weight by area of contact. Each share is taken from what's left, so rounding loses none.
+fn share_out(grams: Int, contacts: [Contact], edit carried: [Int]) {
+  proved require grams >= 0 and contacts.size > 0
+  proved require every contact in contacts { contact.below < carried.size and contact.area > 0 }
+  proved require every load in carried { load >= 0 }
+
+  claim carried.sum() == (old carried).sum() + grams
+  claim every load in carried { load >= 0 }
+
+  var grams_left = grams, area_left: Int = contacts.sum(contact => contact.area)
+  for at, contact in contacts {
+    invariant area_left == contacts[at..].sum(each => each.area)
+    invariant grams_left >= 0 and (at < contacts.size or grams_left == 0)
+    invariant carried.sum() + grams_left == (old carried).sum() + grams
+    invariant every load in carried { load >= 0 }
+
+    share = grams_left * contact.area / area_left
+    carried[contact.below] += share
+    grams_left -= share
+    area_left -= contact.area
+  }
+}

@@ -1,0 +1,119 @@
+// Finds the groups of cartons that nothing but the pallet joins.
+import graph { UnionFind }
+import ./support { Stacked, has_all_contacts, has_only_real_contacts, rests_on }
+
+// `of[id]` is that carton's tower. Towers are numbered from 0, in the order of their first cartons.
+pub data Towers { count: Size, of: List<Size> }
+
+// Whether the cartons for which `is_lifted` is true could be parted from the rest, because no
+// carton of either group rests on one of the other.
+pub spec fn comes_apart(stack: [Stacked], is_lifted: [Bool]) -> Bool {
+  is_lifted.size == stack.size and every upper in 0..stack.size, lower in 0..stack.size {
+    if rests_on(stack[upper], stack[lower]) { is_lifted[upper] == is_lifted[lower] }
+  }
+}
+
+pub fn find(stack: [Stacked]) -> Towers {
+  proved require has_only_real_contacts(stack) and has_all_contacts(stack)
+
+  claim result.of.size == stack.size and every tower in result.of { tower < result.count }
+
+  // Cartons that can be parted are never said to be in one tower.
+  claim every is_lifted: [Bool] {
+    if comes_apart(stack, is_lifted) {
+      every a in 0..stack.size, b in 0..stack.size {
+        if is_lifted[a] != is_lifted[b] { result.of[a] != result.of[b] }
+      }
+    }
+  }
+
+  // A carton is always in the same tower as those that it rests on.
+  claim every upper in 0..stack.size, lower in 0..stack.size {
+    if rests_on(stack[upper], stack[lower]) { result.of[upper] == result.of[lower] }
+  }
+
+  numbered(first_cartons(stack))
+}
+
+// For each carton, the smallest id in its tower.
+fn first_cartons(stack: [Stacked]) -> List<Size> {
+  proved require has_only_real_contacts(stack)
+
+  claim result.size == stack.size
+  claim every is_lifted: [Bool] {
+    if comes_apart(stack, is_lifted) { is_unmixed(result, is_lifted) }
+  }
+
+  claim every id in 0..stack.size {
+    every contact in stack[id].contacts { result[id] == result[contact.below] }
+  }
+
+  var sets = UnionFind.new()
+  for id, carton in stack {
+    invariant every is_lifted: [Bool] {
+      if comes_apart(stack, is_lifted) { never_mixes(sets, is_lifted) }
+    }
+
+    invariant joins_contacts(sets, stack, id)
+
+    for at, contact in carton.contacts {
+      invariant every is_lifted: [Bool] {
+        if comes_apart(stack, is_lifted) { never_mixes(sets, is_lifted) }
+      }
+
+      invariant joins_contacts(sets, stack, id)
+      invariant every done in carton.contacts[..at] {
+        sets.smallest_in_set(id) == sets.smallest_in_set(done.below)
+      }
+
+      _ = sets.union(id, contact.below)
+    }
+  }
+
+  sets.labels(stack.size)
+}
+
+spec fn never_mixes(sets: UnionFind, is_lifted: [Bool]) -> Bool {
+  every a in 0..is_lifted.size, b in 0..is_lifted.size {
+    if sets.smallest_in_set(a) == sets.smallest_in_set(b) { is_lifted[a] == is_lifted[b] }
+  }
+}
+
+// Each of the first `count` cartons is in the same set as those that it rests on.
+spec fn joins_contacts(sets: UnionFind, stack: [Stacked], count: Int) -> Bool {
+  every id in 0..min(count, stack.size) {
+    every contact in stack[id].contacts {
+      sets.smallest_in_set(id) == sets.smallest_in_set(contact.below)
+    }
+  }
+}
+
+spec fn is_unmixed(labels: [Size], is_lifted: [Bool]) -> Bool {
+  every a in 0..labels.size, b in 0..labels.size {
+    if labels[a] == labels[b] { is_lifted.get(a) == is_lifted.get(b) }
+  }
+}
+
+// Replaces labels by 0, 1, 2 and so on, in the order in which they first appear.
+fn numbered(labels: [Size]) -> Towers {
+  claim result.of.size == labels.size and every tower in result.of { tower < result.count }
+  claim every a in 0..labels.size, b in 0..labels.size {
+    (result.of[a] == result.of[b]) == (labels[a] == labels[b])
+  }
+
+  var numbers = Map<Size, Size>(), of = List<Size>()
+  for at, label in labels {
+    invariant of.size == at and every id in 0..at { numbers.get(labels[id]) == of[id] }
+    invariant every _, number in numbers { number < numbers.size }
+    invariant every a, m in numbers {
+      every b, n in numbers {
+        if m == n { a == b }
+      }
+    }
+
+    if not numbers.has(label) { numbers[label] = numbers.size }
+    of.push(numbers.get(label) else panic("it was just numbered"))
+  }
+
+  Towers { count: numbers.size, of }
+}

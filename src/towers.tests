@@ -1,0 +1,53 @@
+import ./geometry { Rect }
+import ./samples { Pile, plan_of, rect, scattered_plan, squares }
+import ./support { stack_up }
+
+const pair: List<Rect> = [rect(0, 0), rect(400, 0)]
+
+fn towers_of(layers: [List<Rect>]) -> Towers { find(stack_up(plan_of(layers).layers)) }
+
+test "an empty pallet has no towers" { expect towers_of([[]]).count == 0 }
+
+test "columns that touch are still separate towers" {
+  expect towers_of([pair, pair]) == Towers { count: 2, of: [0, 1, 0, 1] }
+}
+
+test "one carton across the joint ties them, at any height" {
+  bridge: List<Rect> = [rect(200, 0)]
+  expect towers_of(each([bridge, pair, pair], [pair, bridge, pair], [pair, pair, bridge])).count
+    == 1
+}
+
+test "a carton in mid-air is a tower of its own" {
+  expect towers_of([[rect(0, 0)], [], [rect(0, 0)]]).count == 2
+}
+
+test "a column is found when tied cartons run along two sides of it" {
+  under: List<Rect> = [rect(0, 0), rect(400, 0), rect(800, 0, 300, 400), rect(0, 300, 300, 400)]
+  over: List<Rect> = [rect(0, 100, 300, 400), rect(300, 0), rect(700, 0)]
+  middle: List<Rect> = [rect(350, 350)]
+  expect towers_of([under + middle, over + middle]).of == [0, 0, 0, 0, 1, 0, 0, 0, 1]
+}
+
+fn are_joined(a: Stacked, b: Stacked) -> Bool {
+  (a.level - b.level).abs() == 1 and squares(a.rect).any(square => squares(b.rect).has(square))
+}
+
+test "towers agree with spreading from carton to carton" (pile: Pile) {
+  stack = stack_up(scattered_plan(pile).layers)
+  var of = List<Size?>.filled(stack.size, none), count = 0
+  for start in 0..stack.size {
+    if of[start] is not none { continue }
+    var waiting: List<Int> = [start]
+    while waiting.pop() is some(id) {
+      of[id] = count
+      for other in 0..stack.size {
+        if of[other] is none and are_joined(stack[id], stack[other]) { waiting.push(other) }
+      }
+    }
+
+    count += 1
+  }
+
+  expect find(stack) == Towers { count, of: of.filter_map(tower => tower) }
+}

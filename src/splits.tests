@@ -1,0 +1,54 @@
+import ./geometry { Rect }
+import ./samples { Pile, grid, plan_of, rect, scattered_plan }
+
+const pair: List<Rect> = [rect(0, 0), rect(400, 0)]
+const bridge: List<Rect> = [rect(200, 0)]
+
+fn splits_of(layers: [List<Rect>], axis: Axis = :x) -> List<Split> {
+  along(plan_of(layers).layers, axis)
+}
+
+fn split(start: Int, end: Int, level: Size, axis: Axis = :x) -> Split {
+  Split { axis, gap: Span { start, end }, level }
+}
+
+test "a joint that every layer repeats is a split" {
+  expect splits_of([pair, pair, pair]) == [split(400, 400, 0)]
+  expect splits_of([pair, pair, pair], :y).is_empty()
+  expect splits_of([[rect(0, 0), rect(0, 300)]], :y) == [split(300, 300, 0, :y)]
+}
+
+test "a gap is one split, as wide as its narrowest part" {
+  expect splits_of([
+    [rect(0, 0), rect(450, 0)],
+    [rect(20, 0), rect(500, 0)],
+    [rect(0, 0), rect(500, 0)],
+  ]) == [split(420, 450, 0)]
+}
+
+test "a carton that crosses by a millimetre bridges the joint" {
+  expect splits_of([pair, pair, [rect(1, 0)]]).is_empty()
+}
+
+test "a split may stop at a tie lower down, if it parts two layers or more" {
+  expect splits_of([bridge, pair, pair, pair]) == [split(400, 400, 1)]
+  expect splits_of([pair, bridge, pair]).is_empty()
+  expect splits_of([bridge, pair, [rect(0, 0)]]).is_empty()
+}
+
+test "the stack's outer sides aren't splits" {
+  expect splits_of(each([[rect(400, 300)]], [List<Rect>()]), each(Axis.all)).is_empty()
+}
+
+test "splits through the stack agree with trying each line" (pile: Pile, axis: Axis) {
+  layers = scattered_plan(pile).layers
+  cartons = layers.flat_map(layer => layer.cartons)
+  through = along(layers, axis).filter(each => each.level == 0)
+  for at in 0..=1200 by grid / 2 {
+    before = cartons.count(carton => carton.end(axis) <= at)
+    after = cartons.count(carton => carton.start(axis) >= at)
+    is_split = before > 0 and after > 0 and before + after == cartons.size
+    expect through.count(each => each.gap.start <= at <= each.gap.end)
+      == if is_split { 1 } else { 0 }
+  }
+}

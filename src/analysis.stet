@@ -1,0 +1,108 @@
+// Everything that the program works out about a plan. The screen and the sheets only show this.
+import ./geometry { Axis }
+import ./loads
+import ./plan { Plan }
+import ./splits { Split, cuts_through, is_unbridged }
+import ./support { Stacked, area_held, is_from }
+import ./towers { comes_apart }
+
+pub table Role | meaning: Str {
+  tie          | "rests on two or more cartons, and ties them together"
+  held         | "is held by a tie somewhere above it"
+  loose        | "stands in a column with no tie above it"
+}
+
+// What was found about one carton.
+pub data Finding {
+  role: Role,
+  // It has less than the chosen share of its base supported.
+  is_marked: Bool,
+  carried_grams: Int,
+  tower: Size,
+}
+
+// `stack` and `findings` are both indexed by a carton's id.
+pub data Analysis {
+  stack: List<Stacked>,
+  findings: List<Finding>,
+  grams_on_pallet: Int,
+  tower_count: Size,
+  splits: List<Split>,
+}
+
+pub fn analyse(plan: Plan) -> Analysis {
+  // Every carton of the plan has a finding.
+  claim result.stack.size == plan.layers.sum(layer => layer.cartons.size)
+  claim result.findings.size == result.stack.size
+  claim every id, carton in result.stack { is_from(plan.layers, id, carton) }
+
+  // A carton is marked exactly when less than the chosen share of its base is supported.
+  claim every id, carton in result.stack {
+    result.findings[id].is_marked
+      == (area_held(plan.layers, carton.level, carton.rect) * 100
+        < plan.setup.min_support * carton.rect.size.width * carton.rect.size.depth)
+  }
+
+  claim result.grams_on_pallet
+    == plan.layers.sum(layer => layer.cartons.size) * plan.setup.carton_grams
+
+  // If the stack can be parted in two, more than one tower is reported.
+  claim every is_lifted: [Bool] {
+    if comes_apart(result.stack, is_lifted) and is_lifted.has(true) and is_lifted.has(false) {
+      result.tower_count > 1
+    }
+  }
+
+  claim every split in result.splits {
+    is_unbridged(plan.layers, split.level, split.axis, split.gap)
+  }
+
+  claim every axis: Axis, at: Int {
+    if cuts_through(plan.layers, axis, at) {
+      result.splits.any(split => {
+        split.axis == axis and split.level == 0 and split.gap.start <= at <= split.gap.end
+      })
+    }
+  }
+
+  stack = support.stack_up(plan.layers)
+  weights = loads.pass_down(stack, plan.setup.carton_grams)
+  found = towers.find(stack)
+  roles = roles_of(stack)
+  findings = List.filled_by(stack.size, id => Finding {
+    role: roles[id],
+    is_marked: stack[id].lacks_support(plan.setup.min_support),
+    carried_grams: weights.carried[id],
+    tower: found.of[id],
+  })
+
+  Analysis {
+    stack,
+    findings,
+    grams_on_pallet: weights.on_pallet,
+    tower_count: found.count,
+    splits: splits.along(plan.layers, :x) + splits.along(plan.layers, :y),
+  }
+}
+
+// Works from the top down, since a tie holds everything that it stands on.
+fn roles_of(stack: [Stacked]) -> List<Role> {
+  var roles = List.filled(stack.size, Role.loose)
+  for id, carton in reverse stack {
+    if carton.contacts.size >= 2 { roles[id] = :tie }
+    if roles[id] is :loose { continue }
+    for contact in carton.contacts { roles[contact.below] = :held }
+  }
+
+  roles
+}
+
+// The id of a layer's first carton. For an empty layer, it's the id of the next carton above.
+pub fn Analysis.first_id(self, level: Size) -> Size {
+  @stack.partition_point(carton => carton.level < level)
+}
+
+// The findings about one layer, in the order of its cartons.
+pub fn Analysis.in_layer(self, level: Size) -> [Finding] {
+  @findings[@first_id(level)..@first_id(level + 1)]
+}

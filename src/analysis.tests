@@ -1,0 +1,46 @@
+import ./geometry { Rect }
+import ./patterns
+import ./plan { Setup }
+import ./samples { plan_of, rect }
+
+const pair: List<Rect> = [rect(0, 0), rect(400, 0)]
+const bridge: List<Rect> = [rect(200, 0)]
+
+fn roles(layers: [List<Rect>]) -> List<Role> {
+  analyse(plan_of(layers)).findings.map(finding => finding.role)
+}
+
+test "columns are loose until a tie holds them from above" {
+  expect roles([pair, pair]) == [:loose, :loose, :loose, :loose]
+  expect roles([pair, pair, bridge]) == [:held, :held, :held, :held, :tie]
+}
+
+test "a column that stands on a tie is still loose" {
+  expect roles([pair, bridge, bridge, bridge]) == [:held, :held, :tie, :loose, :loose]
+}
+
+test "a tie stays a tie when another holds it" {
+  expect roles([pair + [rect(800, 0)], [rect(200, 0), rect(600, 0)], [rect(400, 0)]])
+    == [:held, :held, :held, :tie, :tie, :tie]
+}
+
+test "each layer's findings are its own, even around an empty layer" {
+  found = analyse(plan_of([pair, [], bridge, []]))
+  expect [0, 1, 2, 3].map(level => found.in_layer(level).size) == [2, 0, 1, 0]
+  expect found.in_layer(2)[0].is_marked and not found.in_layer(0).any(each => each.is_marked)
+}
+
+test "a full pallet stands in ten columns, until every second layer is mirrored" {
+  setup = Setup {}
+  pattern = patterns.fills(setup.pallet, setup.carton)[0]
+  columns = analyse(Plan.of(setup, [pattern, pattern, pattern, pattern]))
+  expect columns.tower_count == 10 and columns.findings.all(each => each.role is :loose)
+  expect columns.splits.map(split => (split.axis, split.gap.start)) == [(:y, 300), (:y, 600)]
+
+  mirror = patterns.mirrored(pattern, :y)
+  tied = analyse(Plan.of(setup, [pattern, mirror, pattern, mirror]))
+  expect tied.tower_count == 1 and tied.splits.is_empty()
+  expect not tied.findings.any(each => each.is_marked or each.role is :loose)
+  expect tied.grams_on_pallet == 340_000
+  expect tied.in_layer(0).sum(each => each.carried_grams) == 255_000
+}

@@ -1,0 +1,65 @@
+// The results in words, for both the screen and the packers' sheet.
+import ./analysis { Analysis }
+import ./plan { Plan }
+import ./splits { Split }
+
+pub type Kilograms = Decimal(3)
+
+// Exact to the gram, as in "8.5" or "1,020".
+pub fn kilograms(grams: Int) -> Text {
+  Kilograms.units(grams).text().without_trailing_zeros().with_commas()
+}
+
+pub fn totals(plan: Plan) -> List<Text> {
+  layer_count = plan.loaded_layers().size
+  [
+    "{plan.carton_count().with_noun("carton", "cartons")} in {layer_count.with_noun("layer", "layers")}",
+    "{plan.total_height().with_commas()} mm high with pallet",
+    "{kilograms(plan.total_grams())} kg with pallet",
+  ]
+}
+
+// A short line for each kind of trouble, the worst first. A sound stack has none.
+pub fn warnings(plan: Plan, found: Analysis) -> List<Text> {
+  marked = found.findings.count(finding => finding.is_marked)
+  loose = found.findings.count(finding => finding.role is :loose)
+  var lines = List<Text>()
+  if found.tower_count > 1 {
+    lines.push("{found.tower_count.with_commas()} unconnected towers")
+  }
+
+  if marked > 0 {
+    lines.push("{marked.with_commas()} under {plan.setup.min_support}% support")
+  }
+
+  if found.splits.size > 0 {
+    lines.push(found.splits.size.with_noun("unbridged split", "unbridged splits"))
+  }
+
+  if loose > 0 { lines.push("{loose.with_commas()} in loose columns") }
+  lines
+}
+
+// What to say in place of warnings when there are none.
+pub fn all_clear(found: Analysis) -> Str {
+  if found.stack.is_empty() { "The pallet is empty" } else { "Tied into one stack" }
+}
+
+pub fn split_text(split: Split) -> Text {
+  (start, end) = (split.gap.start, split.gap.end)
+  offset = if start == end { "{start}" } else { "{start} to {end}" }
+  edge = if split.axis is :x { "left" } else { "back" }
+  depth = if split.level == 0 { "top to bottom" } else { "from layer {split.level + 1} up" }
+  "Split {offset} mm from the {edge}, {depth}"
+}
+
+// Where a carton is, what it rests on and what it carries. Cartons are numbered from 1 in a layer.
+pub fn carton_text(found: Analysis, id: Size) -> Text {
+  (carton, finding) = (found.stack[id], found.findings[id])
+  below = carton.contacts.map(contact => "{found.stack[contact.below].index + 1}").join(", ")
+  base = if carton.level == 0 { "the pallet" } else if below.is_empty() { "nothing" } else { below }
+
+  "Carton {carton.index + 1} is {carton.rect.x} mm from the left and {carton.rect.y} from the back. "
+    + "It rests on {base}, is {carton.supported_percent()}% supported, "
+    + "and carries {kilograms(finding.carried_grams)} kg."
+}

@@ -1,0 +1,214 @@
+// Draws one layer from above in character cells, with the layer below showing faintly through it.
+import extra/tui { Color, Frame, Style }
+import ./analysis { Analysis, Finding, Role }
+import ./geometry { Extent, Rect }
+import ./plan { Plan }
+import ./splits { Split }
+
+// A cell's glyph is chosen by the sum of the directions in which lines leave it.
+const up: u8 = 1
+const down: u8 = 2
+const left: u8 = 4
+const right: u8 = 8
+
+pub const marked_style = Style { color: :numbered(231), background: :numbered(124) }
+const faint_color = Color.numbered(246)
+const split_style = Style { color: :red, bold: true }
+const selected_style = Style { color: :cyan, bold: true }
+
+pub fn role_style(role: Role) -> Style {
+  background: u8 = match role {
+    :tie => 22
+    :held => 24
+    :loose => 94
+  }
+
+  Style { color: :numbered(231), background: :numbered(background) }
+}
+
+// The cells that a rectangle's sides run through. Cartons that touch share a side.
+data Outline { left: Int, top: Int, right: Int, bottom: Int }
+
+// The pallet's own outline runs from cell (0, 0) to cell (columns, rows).
+data Scale { pallet: Extent, columns: Size, rows: Size }
+
+// The largest picture that fits, given that a cell is about twice as tall as it's wide.
+fn Scale.fitting(pallet: Extent, frame: Frame) -> Scale {
+  columns = min(frame.columns - 1, (frame.rows - 1) * 2 * pallet.width / pallet.depth)
+  rows = (columns * pallet.depth).ceil_div(2 * pallet.width)
+  Scale { pallet, columns, rows }
+}
+
+fn Scale.column(self, x: Int) -> Int { (x * @columns + @pallet.width / 2) / @pallet.width }
+
+fn Scale.row(self, y: Int) -> Int { (y * @rows + @pallet.depth / 2) / @pallet.depth }
+
+fn Scale.outline(self, rect: Rect) -> Outline {
+  Outline {
+    left: @column(rect.x),
+    top: @row(rect.y),
+    right: @column(rect.right()),
+    bottom: @row(rect.front()),
+  }
+}
+
+// For each cell that an outline passes through, the directions in which lines leave it.
+fn lines_of(outlines: [Outline]) -> Map<(Int, Int), u8> {
+  var lines = Map<(Int, Int), u8>()
+  for outline in outlines {
+    for column in outline.left..outline.right {
+      for row in [outline.top, outline.bottom] {
+        lines.get_or_insert((column, row), 0) |= right
+        lines.get_or_insert((column + 1, row), 0) |= left
+      }
+    }
+
+    for row in outline.top..outline.bottom {
+      for column in [outline.left, outline.right] {
+        lines.get_or_insert((column, row), 0) |= down
+        lines.get_or_insert((column, row + 1), 0) |= up
+      }
+    }
+  }
+
+  lines
+}
+
+table solid_glyph(directions: u8) -> Str {
+  1..=3 => "│"
+  5     => "┘"
+  6     => "┐"
+  7     => "┤"
+  9     => "└"
+  10    => "┌"
+  11    => "├"
+  13    => "┴"
+  14    => "┬"
+  15    => "┼"
+  else  => "─"
+}
+
+table faint_glyph(directions: u8) -> Str {
+  3    => "┊"
+  12   => "┈"
+  else => "·"
+}
+
+table selected_glyph(directions: u8) -> Str {
+  1..=3 => "║"
+  5     => "╝"
+  6     => "╗"
+  9     => "╚"
+  10    => "╔"
+  else  => "═"
+}
+
+// `selected` is a carton's index in the layer.
+pub fn draw(edit frame: Frame, plan: Plan, found: Analysis, level: Size, selected: Size? = none) {
+  if frame.columns == 0 or frame.rows == 0 { return }
+  scale = Scale.fitting(plan.setup.pallet, frame)
+  outlines = plan.layers[level].cartons.map(carton => scale.outline(carton))
+  below: [Rect] = if level == 0 { [] } else { plan.layers[level - 1].cartons }
+  faint = lines_of(below.map(carton => scale.outline(carton)))
+  findings = found.in_layer(level)
+
+  deck = lines_of([Outline { left: 0, top: 0, right: scale.columns, bottom: scale.rows }])
+  draw_lines(edit frame, faint, faint_glyph, Style { color: faint_color })
+  draw_lines(edit frame, deck, solid_glyph, Style { dim: true })
+  for index, outline in outlines { fill(edit frame, outline, style_of(findings[index]), faint) }
+  solid = lines_of(outlines)
+  draw_lines(edit frame, solid, solid_glyph, Style {})
+  for split in found.splits {
+    if split.level <= level { draw_split(edit frame, scale, split, solid) }
+  }
+
+  if selected is some(index) {
+    draw_lines(edit frame, lines_of([outlines[index]]), selected_glyph, selected_style)
+  }
+
+  // Marked cartons come last, so that no neighbour hides the mark of one that's too small to see.
+  first = found.first_id(level)
+  for is_marked in [false, true] {
+    for index, outline in outlines {
+      if findings[index].is_marked == is_marked { label(edit frame, outline, found, first + index) }
+    }
+  }
+}
+
+fn style_of(finding: Finding) -> Style {
+  if finding.is_marked { marked_style } else { role_style(finding.role) }
+}
+
+fn draw_lines(edit frame: Frame, lines: Map<(Int, Int), u8>, glyph: fn(u8) -> Str, style: Style) {
+  for (column, row), directions in lines { frame.put(column, row, glyph(directions), style) }
+}
+
+// Colours a carton's inside, and keeps the faint lines that pass under it.
+fn fill(edit frame: Frame, outline: Outline, style: Style, faint: Map<(Int, Int), u8>) {
+  for row in outline.top + 1..outline.bottom {
+    for column in outline.left + 1..outline.right {
+      glyph = if faint.get((column, row)) is some(directions) {
+        faint_glyph(directions)
+      } else {
+        " "
+      }
+
+      frame.put(column, row, glyph, Style { ..style, color: faint_color })
+    }
+  }
+}
+
+// A red line across the pallet, with an arrow at each end.
+fn draw_split(edit frame: Frame, scale: Scale, split: Split, solid: Map<(Int, Int), u8>) {
+  middle = (split.gap.start + split.gap.end) / 2
+  (length, first, dash, last) = match split.axis {
+    :x => (scale.rows, "▼", "╎", "▲")
+    :y => (scale.columns, "►", "╌", "◄")
+  }
+
+  for step in 0..=length {
+    cell = if split.axis is :x { (scale.column(middle), step) } else { (step, scale.row(middle)) }
+    glyph = if step == 0 {
+      first
+    } else if step == length {
+      last
+    } else if solid.get(cell) is some(directions) {
+      solid_glyph(directions)
+    } else {
+      dash
+    }
+
+    frame.put(cell.0, cell.1, glyph, split_style)
+  }
+}
+
+// Writes as much about a carton as fits inside it. A mark is drawn even if nothing fits.
+fn label(edit frame: Frame, outline: Outline, found: Analysis, id: Size) {
+  (carton, finding) = (found.stack[id], found.findings[id])
+  (width, height) = (outline.right - outline.left - 1, outline.bottom - outline.top - 1)
+  (number, role) = (carton.index + 1, finding.role.name)
+
+  // Each line has its wordings, the longest first.
+  var lines = List<List<Text>>()
+  if finding.is_marked { lines.push(["! {carton.supported_percent()}%", "!"]) }
+  lines.push(["{number} {role}", "{number}{role[..1]}", "{number}"])
+  if found.tower_count > 1 {
+    lines.push(["tower {finding.tower + 1}", "T{finding.tower + 1}"])
+  }
+
+  fitting = lines.filter_map(line => line.first_where(text => text.size <= width))
+  shown = fitting.first_items(max(height, 0))
+  for offset, text in shown {
+    column = outline.left + 1 + (width - text.size) / 2
+    frame.put(column, outline.top + 1 + (height - shown.size) / 2 + offset, text, style_of(finding))
+  }
+
+  if shown.is_empty() and finding.is_marked {
+    frame.put(
+      (outline.left + outline.right) / 2,
+      (outline.top + outline.bottom) / 2,
+      "!",
+      marked_style,
+    )
+  }
+}

@@ -1,0 +1,64 @@
+import ./analysis { analyse }
+import ./plan { Setup }
+import ./layer { Layer }
+import ./samples { Pile, plan_of, rect, scattered_plan }
+
+const pair: List<Rect> = [rect(0, 0), rect(400, 0)]
+
+fn drawn(plan: Plan, level: Size, size: (Int, Int) = (37, 16), selected: Size? = none) -> Frame {
+  var frame = Frame.new(size)
+  draw(edit frame, plan, analyse(plan), level, selected)
+  frame
+}
+
+test "the layer below shows through, and a carton that lacks support is marked" {
+  plan = plan_of([pair + [rect(0, 300), rect(400, 300)], [rect(200, 0), rect(600, 300, 300, 400)]])
+  expect drawn(plan, 1, selected: 0).text().trim_end() == """
+    ┌─────╔═══════════╗─────────────────┐
+    │     ║     ┊     ║     ┊           │
+    │     ║   1 tie   ║     ┊           │
+    │     ║  tower 1  ║     ┊           │
+    │     ║     ┊     ║     ┊           │
+    ►╌╌╌╌╌╚═══════════╝────────┐╌╌╌╌╌╌╌╌◄
+    │           ┊     │     ┊  │        │
+    │           ┊     │ ! 50%  │        │
+    │           ┊     │2 loose │        │
+    │┈┈┈┈┈┈┈┈┈┈┈·┈┈┈┈┈│tower 3 │        │
+    │                 │        │        │
+    │                 └────────┘        │
+    │                                   │
+    │                                   │
+    │                                   │
+    └───────────────────────────────────┘
+    """
+}
+
+test "a split is drawn only in the layers that it parts" {
+  plan = plan_of([[rect(200, 0)], pair, pair])
+  expect not drawn(plan, 0).text().contains("▼")
+  expect drawn(plan, each(1, 2)).text().starts_with("┌───────────▼───")
+}
+
+test "a carton that's smaller than a cell is still marked" {
+  tiny = Extent { width: 50, depth: 50 }
+  setup = Setup { carton: tiny }
+  above = Layer.of(setup.pallet, [rect(500, 500, 50, 50)]) else panic("it fits")
+  plan = Plan.of(setup, [Layer.empty(setup.pallet), above])
+  expect drawn(plan, 1, (12, 6), selected: 0).text().contains("!")
+}
+
+test "the picture has one mark for each marked carton" (pile: Pile) {
+  plan = scattered_plan(pile)
+  level = plan.layers.size - 1
+  expect drawn(plan, level, (49, 19)).text().count("!")
+    == analyse(plan).in_layer(level).count(finding => finding.is_marked)
+}
+
+test "the whole pallet is drawn, whatever its shape" (pallet: Extent) {
+  text = drawn(Plan.new(Setup { pallet }), 0, (60, 31)).text()
+  expect ["┌", "┐", "└", "┘"].all(corner => text.count(corner) == 1)
+}
+
+test "a frame may be of any size" (pile: Pile, columns: u8, rows: u8) {
+  expect drawn(scattered_plan(pile), 0, (columns / 4, rows / 8)).rows == rows / 8
+}

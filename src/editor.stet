@@ -88,8 +88,19 @@ pub fn Editor.apply(edit self, action: Action) {
       @past.push(@now)
       @show(later)
     }
-    :change(change) => @commit(@now.after(change, @step()))
+    :change(change) => {
+      next = @now.after(change, @step())
+      if next.plan == @now.plan { fail Refusal.no_effect }
+      @commit(next)
+    }
   }
+}
+
+// Swaps in another plan, as one step that can be undone.
+pub fn Editor.replace_plan(edit self, take plan: Plan) {
+  if plan == @now.plan.value { return }
+  level = min(@now.level, plan.layers.size - 1)
+  @commit(Version { plan: Frozen.of(plan), level })
 }
 
 fn Editor.select(edit self, level: Size, selected: Size) {
@@ -97,7 +108,6 @@ fn Editor.select(edit self, level: Size, selected: Size) {
 }
 
 fn Editor.commit(edit self, take next: Version) {
-  if next.plan == @now.plan { fail Refusal.no_effect }
   @past.push(@now)
   @undone.clear()
   @show(next)

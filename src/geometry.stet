@@ -22,6 +22,10 @@ pub fn Extent.turned(self) -> Extent { Extent { width: @depth, depth: @width } }
 
 pub fn Extent.area(self) -> Area { @width * @depth }
 
+pub fn Extent.fits_on(self, pallet: Extent) -> Bool {
+  @width <= pallet.width and @depth <= pallet.depth
+}
+
 pub fn Extent.along(self, axis: Axis) -> Side {
   match axis {
     :x => @width

@@ -49,5 +49,6 @@ pub const help: List<(Str, Str)> = [
   ("n  X", "add the next alternating layer on top, remove this one"),
   ("A", "copy this layer to every second layer"),
   ("u  U", "undo, redo"),
+  ("e", "edit the pallet, the carton and the share of support"),
   ("q", "quit"),
 ]

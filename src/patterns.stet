@@ -19,7 +19,7 @@ pub fn quarter_turned(layer: Layer) -> Layer? {
   outline = bounds(layer.cartons) else return layer
   pallet = layer.pallet
   size = outline.size.turned()
-  if size.width > pallet.width or size.depth > pallet.depth { return none }
+  if not size.fits_on(pallet) { return none }
 
   shift = (pallet.width - pallet.depth) / 2
   x = (pallet.depth - outline.front() + shift).clamp(0, pallet.width - size.width)

@@ -5,9 +5,11 @@ import ./analysis { Role }
 import ./editor { Editor }
 import ./keys
 import ./picture
+import ./plan { Plan }
+import ./setup_form { Field, Form }
 import ./wording
 
-type Dialog = help
+type Dialog = help | setup(Form)
 
 pub data App {
   editor: Editor,
@@ -39,13 +41,14 @@ pub fn show(edit app: App) {
   ui.column(height: :fixed(2), () => ui.text(selection_text(app.editor)))
   ui.label(app.notice, style: Style { color: :yellow, bold: true })
   ui.label(
-    "arrows slide  t turn  Tab pick  n new layer  m mirror  r rotate  ? help  q quit",
+    "arrows slide  t turn  Tab pick  n new layer  m mirror  e sizes  ? help  q quit",
     style: dim,
   )
 
   match app.dialog {
     none => handle_keys(edit app)
     some(:help) => help_dialog(edit app)
+    some(:setup(_)) => setup_dialog(edit app)
   }
 }
 
@@ -59,6 +62,7 @@ fn handle_keys(edit app: App) {
   })
 
   if ui.is_pressed(:char('?')) { app.dialog = :help }
+  if ui.is_pressed(:char('e')) { app.dialog = :setup(Form.new(app.editor.now.plan.setup)) }
   if ui.is_pressed(:char('q')) { ui.quit() }
 }
 
@@ -149,4 +153,45 @@ fn help_dialog(edit app: App) {
 
 fn explain(name: Str, style: Style, meaning: Str) {
   ui.styled_text([Run { text: name.pad_end(12), style }, Run { text: " {meaning}" }])
+}
+
+fn setup_dialog(edit app: App) {
+  some(:setup(form)) = edit app.dialog else return
+  var is_done = false
+  ui.dialog("setup", "Pallet and carton", width: :fixed(56), () => {
+    for field in Field.all {
+      ui.row(gap: 1, () => {
+        ui.label(field.title, width: :fixed(14))
+        if ui.text_input(field.name, edit form.entries[Int(field)], width: :fixed(10)) {
+          is_done = submit(edit form, edit app.editor)
+        }
+
+        ui.label(field.unit, style: dim)
+      })
+    }
+
+    ui.text(form.problem, style: alarm)
+    ui.label("Tab next  Ctrl-U clear  Enter apply  Esc cancel", style: dim)
+    if ui.is_pressed(:escape) { is_done = true }
+  })
+
+  if is_done { app.dialog = none }
+}
+
+// Returns true if the plan now has the form's measurements.
+fn submit(edit form: Form, edit editor: Editor) -> Bool {
+  setup = form.read() catch invalid {
+    form.problem = invalid.message
+    return false
+  }
+
+  resized = editor.now.plan.with_setup(setup)
+  if resized is none and form.warned_of != setup {
+    form.warned_of = setup
+    form.problem = "The cartons wouldn't fit where they are. Press Enter again to empty the pallet."
+    return false
+  }
+
+  editor.replace_plan(resized else Plan.new(setup))
+  true
 }

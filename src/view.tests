@@ -1,9 +1,10 @@
 // A Session runs the view with no terminal.
-import ./plan { Plan, Setup }
+import ./plan { Setup }
 
 const right = "\x1b[C"
 const shift_right = "\x1b[1;2C"
 const shift_tab = "\x1b[Z"
+const clear = "\x15"
 const escape = "\x1b"
 
 type Outcome { app: App, screen: Text, has_quit: Bool }
@@ -58,6 +59,31 @@ test "the help fits on the screen, and takes the keys until it's closed" {
 
 test "towers are reported even on a small terminal" {
   expect after_keys("fn", (40, 8)).screen.contains("10 unconnected towers")
+}
+
+// The keys that open the form, and replace what one field holds.
+fn entering(field: Field, text: Str) -> Text { "e{"\t".repeat(Int(field))}{clear}{text}" }
+
+test "the chosen share decides what's marked" {
+  overhanging = "an{right}"
+  expect not screen_after(overhanging).contains("! 87%")
+  screen = screen_after("{overhanging}{entering(:min_support, "90")}\r")
+  expect screen.contains("1 under 90% support") and screen.contains("! 87%")
+}
+
+test "a bad entry keeps the form open, and Esc leaves the plan alone" {
+  typed = "f{entering(:carton_weight, "heavy")}\r"
+  expect screen_after(typed).contains("Carton weight must be")
+  expect screen_after(typed + escape) == screen_after("f")
+}
+
+test "a size that doesn't fit empties the pallet only after a warning, and can be undone" {
+  typed = "fnm{entering(:carton_width, "450")}\r"
+  expect screen_after(typed).contains("wouldn't fit") and screen_after(typed).contains("20 cartons")
+  expect screen_after("{typed}\x7f1\r").contains("wouldn't fit")
+  emptied = screen_after("{typed}\r")
+  expect emptied.contains("The pallet is empty") and emptied.contains("carton 450 × 300")
+  expect screen_after("{typed}\ru") == screen_after("fnm")
 }
 
 const key_choices: List<Text> = [right, shift_right, "\x1b[B", "\t", escape]

@@ -1,0 +1,79 @@
+// The form in which the pallet, the carton and the share of support are chosen.
+import ./geometry { Extent, max_side, min_side }
+import ./plan { Setup, max_grams }
+import ./wording { Kilograms }
+
+// Weights are typed in kilograms, and their limits here are in grams.
+pub table Field | title: Str      | unit: Str | low: Int | high: Int {
+  pallet_width  | "Pallet length" | "mm"      | min_side | max_side
+  pallet_depth  | "Pallet width"  | "mm"      | min_side | max_side
+  pallet_height | "Pallet height" | "mm"      | 1        | max_side
+  pallet_weight | "Pallet weight" | "kg"      | 1        | max_grams
+  carton_width  | "Carton length" | "mm"      | min_side | max_side
+  carton_depth  | "Carton width"  | "mm"      | min_side | max_side
+  carton_height | "Carton height" | "mm"      | 1        | max_side
+  carton_weight | "Carton weight" | "kg"      | 1        | max_grams
+  min_support   | "Least support" | "%"       | 1        | 100
+}
+
+pub data Invalid { message: Text }
+
+pub data Form {
+  // What's typed in each field, in the order of Field.all.
+  entries: List<Text>,
+  problem: Text = "",
+  // Measurements that the cartons don't fit, about which the user has been warned.
+  warned_of: Setup? = none,
+}
+
+pub fn Form.new(setup: Setup) -> Form {
+  Form { entries: Field.all.map(field => field.format(field.value_in(setup))) }
+}
+
+pub fn Form.read(self) -> Setup {
+  setup = Setup {
+    pallet: Extent { width: @number(:pallet_width), depth: @number(:pallet_depth) },
+    pallet_height: @number(:pallet_height),
+    pallet_grams: @number(:pallet_weight),
+    carton: Extent { width: @number(:carton_width), depth: @number(:carton_depth) },
+    carton_height: @number(:carton_height),
+    carton_grams: @number(:carton_weight),
+    min_support: @number(:min_support),
+  }
+
+  if not setup.carton.fits_on(setup.pallet) and not setup.carton.turned().fits_on(setup.pallet) {
+    fail Invalid { message: "That carton is larger than the pallet." }
+  }
+
+  setup
+}
+
+fn Form.number(self, field: Field) -> Int {
+  typed = @entries[Int(field)].trim()
+  number = if field.is_weight() { Kilograms.read(typed)?.units } else { typed.to_int() }
+  if number is some(value) and field.low <= value <= field.high { return value }
+
+  range = "{field.format(field.low)} to {field.format(field.high)} {field.unit}"
+  precision = if field.is_weight() { "to the gram" } else { "a whole number" }
+  fail Invalid { message: "{field.title} must be {range}, {precision}." }
+}
+
+fn Field.is_weight(self) -> Bool { self is :pallet_weight | :carton_weight }
+
+fn Field.format(self, value: Int) -> Text {
+  if @is_weight() { Kilograms.units(value).text().without_trailing_zeros() } else { "{value}" }
+}
+
+fn Field.value_in(self, setup: Setup) -> Int {
+  match self {
+    :pallet_width => setup.pallet.width
+    :pallet_depth => setup.pallet.depth
+    :pallet_height => setup.pallet_height
+    :pallet_weight => setup.pallet_grams
+    :carton_width => setup.carton.width
+    :carton_depth => setup.carton.depth
+    :carton_height => setup.carton_height
+    :carton_weight => setup.carton_grams
+    :min_support => setup.min_support
+  }
+}

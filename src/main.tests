@@ -1,38 +1,112 @@
-// These tests run the real main on a fake terminal. Time is simulated, so waiting takes no time.
-import sockets { FakeSignals }
-import system { FakeEnv, FakeLog, FakeStdin, FakeStdout }
-import unix { FakeTerminal }
-
-with Env = FakeEnv.new(),
-  Log = FakeLog.new(),
-  Signals = FakeSignals.new(),
-  Stdin = FakeStdin { input: [], stays_open: true },
-  Stdout, Console = FakeStdout.new(),
-  Terminal = FakeTerminal.new()
-
-test "q quits, and the terminal is put back" {
-  // If the q were lost, the program would rightly keep running.
-  run_as_written()
-  Stdin.after(1s, "f")
-  Stdin.after(2s, "q")
-  expect main() == 0 and Terminal.mode is :normal
-  expect Stdout.out.contains("10 cartons")
+// These tests run the real main on a simulated machine. Time is simulated, so waiting takes no
+// time.
+import tasks
+import extra/tui
+import server/scenarios {
+  HostProcess, becomes_true, main_host, read_file, run_command, start_command, write_file,
 }
 
-test "Ctrl-C isn't a success" {
-  run_as_written()
-  Stdin.after(1s, "\x03")
-  expect main() == 130
+const leave_full_screen = "\x1b[?1049l"
+
+fn screen(app: HostProcess) -> Text {
+  var pane = tui.Pane.new(80, 24, 0)
+  _ = pane.push(app.terminal_output().bytes)
+  pane.frame(0).text()
 }
 
-test "the terminal is put back after SIGTERM" {
-  run_as_written()  // If the signal were lost, the program would rightly keep running.
-  Signals.after(1s, :term)
-  _ = main()
-  expect Terminal.mode is :normal and Signals.exit_signal == :term
+// Types the keys, and waits for the screen to show the text.
+fn press(app: HostProcess, keys: Str, expected: Str) {
+  app.type_text(keys)
+  expect becomes_true(2s, () => screen(app).contains(expected))
 }
 
-test "it says so if there's no terminal" {
-  Terminal.attached = false
-  expect main() == 1 and Log.lines.any(line => line.contains("can't use the terminal"))
+fn start(arguments: Str = "plan.json") -> HostProcess {
+  app = start_command(arguments, has_terminal: true)
+  press(app, "", "Layer 1 of")
+  app
+}
+
+fn quit(app: HostProcess) -> Int? {
+  app.type_text("q")
+  app.wait_for_exit(5s)
+}
+
+fn saved_count() -> Int {
+  plan_file.decode(read_file("plan.json") else panic("no file")).carton_count()
+}
+
+test "a plan opens as it was left" with scenarios {
+  scenarios.run(main, autostart: false, () => {
+    first = start()
+    press(first, "fnm[", "►     1     -    10")
+    left = screen(first)
+    expect quit(first) == 0 and first.terminal_output().contains(leave_full_screen)
+    expect screen(start()) == left
+  })
+}
+
+test "looking at an empty plan makes no file" with scenarios {
+  scenarios.run(main, autostart: false, () => {
+    expect quit(start()) == 0 and read_file("plan.json") is none
+  })
+}
+
+test "the plan is saved at Ctrl-C and at SIGTERM" with scenarios {
+  scenarios.run(main, autostart: false, () => {
+    interrupted = start()
+    interrupted.type_text("f\x03")
+    expect interrupted.wait_for_exit(5s) == 130 and saved_count() == 10
+
+    stopped = start()
+    press(stopped, "n", "20 cartons")
+    stopped.signal(:term)
+    expect stopped.wait_for_exit(10s) == 143 and saved_count() == 20
+    expect stopped.terminal_output().contains(leave_full_screen)
+  })
+}
+
+test "a change is saved within a second, with no quit" with scenarios {
+  scenarios.run(main, autostart: false, () => {
+    press(start(), "f", "10 cartons")
+    _ = tasks.sleep(1s)
+    expect saved_count() == 10
+  })
+}
+
+test "a file that can't be read is left alone" with scenarios {
+  scenarios.run(main, autostart: false, () => {
+    write_file("plan.json", "shopping list")
+    result = run_command("plan.json", has_terminal: true)
+    expect result.exit_code == 1 and read_file("plan.json") == "shopping list"
+  })
+}
+
+test "a full disk is reported until there's room again" with scenarios {
+  scenarios.run(main, autostart: false, () => {
+    app = start()
+    main_host().edit_disk(disk => disk.free_bytes = 0)
+    press(app, "f", "Not saved")
+    main_host().edit_disk(disk => disk.free_bytes = 1_000_000)
+    expect becomes_true(2s, () => not screen(app).contains("Not saved")) and saved_count() == 10
+  })
+}
+
+test "of two copies that change one plan at once, one saves and the other prints its work"
+    with scenarios {
+  scenarios.run(main, autostart: false, () => {
+    (full, single) = (start(), start())
+    full.type_text("fq")
+    single.type_text("aq")
+    codes = (full.wait_for_exit(5s), single.wait_for_exit(5s))
+    expect (codes == (0, 1) and saved_count() == 10) or (codes == (1, 0) and saved_count() == 1)
+    loser = if saved_count() == 10 { single } else { full }
+    expect loser.terminal_output().contains(`"layers":[[{`)
+  })
+}
+
+test "it says so if there's no terminal" with scenarios {
+  scenarios.run(main, autostart: false, () => {
+    result = run_command("plan.json")
+    expect result.exit_code == 1 and result.stderr.contains("can't use the terminal")
+  })
 }

@@ -16,6 +16,8 @@ pub data App {
   dialog: Dialog? = none,
   // The answer to the last key, which the next one clears.
   notice: Text = "",
+  // Why the plan isn't saved, for as long as it isn't.
+  save_problem: Text = "",
 }
 
 const sidebar_width = 30
@@ -39,6 +41,7 @@ pub fn show(edit app: App) {
   })
 
   ui.column(height: :fixed(2), () => ui.text(selection_text(app.editor)))
+  if not app.save_problem.is_empty() { ui.label(app.save_problem, style: alarm) }
   ui.label(app.notice, style: Style { color: :yellow, bold: true })
   ui.label(
     "arrows slide  t turn  Tab pick  n new layer  m mirror  e sizes  ? help  q quit",

@@ -1,0 +1,113 @@
+// Reads and writes a plan as JSON.
+import io
+import json { Json }
+import ./geometry { Extent, Offset, Rect, Side }
+import ./layer { Layer }
+import ./plan { Grams, Height, Percent, Plan, Setup }
+
+// The file has types of its own, so that the program's can change without changing it.
+data SavedPlan {
+  pallet: Measurements,
+  carton: Measurements,
+  min_support_percent: Percent,
+  layers: List<List<Placement>>,
+} where layers.size >= 1, "a plan needs a layer"
+
+data Measurements { length_mm: Side, width_mm: Side, height_mm: Height, grams: Grams }
+data Placement { x: Offset, y: Offset, turned: Bool }
+
+SavedPlan is Json { is_saved = true }
+
+pub type Problem = cartons_collide(level: Size) | changed_elsewhere
+
+pub Problem is Shown {
+  fn text(self) -> LogLine {
+    match self {
+      :cartons_collide(level) => "cartons in layer {level + 1} overlap or leave the pallet"
+      :changed_elsewhere => "something else has changed the file"
+    }
+  }
+}
+
+pub fn encode(plan: Plan) -> Text {
+  setup = plan.setup
+  saved = SavedPlan {
+    pallet: Measurements.of(setup.pallet, setup.pallet_height, setup.pallet_grams),
+    carton: Measurements.of(setup.carton, setup.carton_height, setup.carton_grams),
+    min_support_percent: setup.min_support,
+    layers: plan.layers.map(layer => layer.cartons.map(carton => {
+      Placement { x: carton.x, y: carton.y, turned: carton.size != setup.carton }
+    })),
+  }
+
+  json.encode(saved) + "\n"
+}
+
+pub fn decode(source: [u8]) -> Plan {
+  saved = json.decode_saved<SavedPlan>(source)
+  setup = Setup {
+    pallet: saved.pallet.extent(),
+    pallet_height: saved.pallet.height_mm,
+    pallet_grams: saved.pallet.grams,
+    carton: saved.carton.extent(),
+    carton_height: saved.carton.height_mm,
+    carton_grams: saved.carton.grams,
+    min_support: saved.min_support_percent,
+  }
+
+  var layers = List<Layer>()
+  for level, placements in saved.layers {
+    cartons = placements.map(placed => {
+      Rect {
+        x: placed.x,
+        y: placed.y,
+        size: if placed.turned { setup.carton.turned() } else { setup.carton },
+      }
+    })
+
+    layers.push(Layer.of(setup.pallet, cartons) else fail Problem.cartons_collide(level))
+  }
+
+  Plan.of(setup, layers)
+}
+
+fn Measurements.of(extent: Extent, height_mm: Height, grams: Grams) -> Measurements {
+  Measurements { length_mm: extent.width, width_mm: extent.depth, height_mm, grams }
+}
+
+fn Measurements.extent(self) -> Extent { Extent { width: @length_mm, depth: @width_mm } }
+
+// What this run knows of its file.
+pub type PlanFile {
+  // The plan that the file holds. If there's no file yet, it's the empty plan.
+  pub readonly plan: Frozen<Plan>,
+  // The plan of a save that failed, and so may or may not have reached the disk.
+  attempted: Frozen<Plan>? = none,
+}
+
+pub fn load(path: Path) -> PlanFile {
+  source = io.read(path) catch io.Error { reason: :missing, .. } {
+    return PlanFile { plan: Frozen.of(Plan.new(Setup {})) }
+  }
+
+  PlanFile { plan: Frozen.of(decode(source)) }
+}
+
+pub fn PlanFile.holds(self, plan: Frozen<Plan>) -> Bool { @attempted is none and @plan == plan }
+
+// Refuses to replace anything but the plan that this run last read or wrote.
+pub fn PlanFile.save(edit self, path: Path, plan: Frozen<Plan>) {
+  if @holds(plan) { return }
+  io.update(path, contents => {
+    if contents is some(source) {
+      current = Frozen.of(decode(source) catch _ { fail Problem.changed_elsewhere })
+      if current != @plan and current != @attempted { fail Problem.changed_elsewhere }
+      @plan = current
+    }
+
+    @attempted = plan
+    encode(plan.value).into_bytes()
+  })
+
+  (@plan, @attempted) = (plan, none)
+}

@@ -50,5 +50,5 @@ pub const help: List<(Str, Str)> = [
   ("A", "copy this layer to every second layer"),
   ("u  U", "undo, redo"),
   ("e", "edit the pallet, the carton and the share of support"),
-  ("q", "quit"),
+  ("p  q", "write the packers' sheet, quit"),
 ]

@@ -1,4 +1,4 @@
-// pallet PLAN
+// pallet PLAN [--sheet FILE]
 //
 // Arranges cartons in pallet layers, on the whole of the terminal. The plan is saved as it changes.
 import cli
@@ -8,12 +8,16 @@ import terminal
 import extra/term_ui as ui
 import ./editor { Editor }
 import ./plan_file { PlanFile }
+import ./sheet
 import ./view { App }
 
 // Arranges cartons in pallet layers, and saves the plan in PLAN.
-data Options { plan: cli.File }
+data Options {
+  plan: cli.File,
+  sheet: cli.File?,  // where the p key writes the packers' sheet, in place of packing-sheet.html
+}
 
-Options is cli.Cli { plan as "PLAN" }
+Options is cli.Cli { plan as "PLAN", sheet as "--sheet FILE" }
 
 // How long the program has to finish after a signal such as SIGTERM.
 const time_to_stop = 5s
@@ -21,24 +25,45 @@ const save_interval = 500ms
 
 data State { app: App, file: PlanFile }
 
+fn save(edit state: State, path: Path) {
+  state.app.save_problem.clear()
+  state.file.save(path, state.app.editor.now.plan) catch e {
+    state.app.save_problem = "Not saved: {e}"
+  }
+}
+
 // A failure stays on the screen, and the save is tried again until it works.
 fn autosave(edit state: State, path: Path) {
-  plan = state.app.editor.now.plan
-  is_settled = state.file.holds(plan) and state.app.save_problem.is_empty()
-  if not is_settled and ui.every("save", save_interval) {
-    state.app.save_problem.clear()
-    state.file.save(path, plan) catch e { state.app.save_problem = "Not saved: {e}" }
+  is_settled = state.file.holds(state.app.editor.now.plan) and state.app.save_problem.is_empty()
+  if not is_settled and ui.every("save", save_interval) { save(edit state, path) }
+}
+
+// Returns what to tell the user.
+fn write_sheet(edit state: State, path: Path, sheet_path: Path) -> Text {
+  if state.app.editor.found.stack.is_empty() { return "There are no cartons to print." }
+
+  // Only files that exist can be compared, so a new plan has to be saved first.
+  save(edit state, path)
+  editor = state.app.editor
+  {
+    if io.is_same_file(path, sheet_path) { return "Not written: the sheet would replace the plan." }
+    io.save(sheet_path, sheet.page(editor.now.plan.value, editor.found.value).text())
+  } catch e {
+    return "Not written: {e}"
   }
+
+  "Wrote {sheet_path.display()}. Open it in a browser to print it."
 }
 
 // Takes over the terminal, runs the view until it ends, and then puts the terminal back. Returns
 // the exit code.
-fn run_on_screen(edit state: State, path: Path) -> u8 {
+fn run_on_screen(edit state: State, path: Path, sheet_path: Path) -> u8 {
   (ending, received) = terminal.full_screen(time_to_stop, screen => with ScreenIo = screen.io() {
     options = ui.Options { uses_mouse: false, uses_alt: false }
     ui.run(edit state, options, (edit draft, edit provider) => with ui.View = edit provider {
       view.show(edit draft.app)
       autosave(edit draft, path)
+      if ui.is_pressed(:char('p')) { draft.app.notice = write_sheet(edit draft, path, sheet_path) }
     })
   })
 
@@ -50,9 +75,9 @@ fn run_on_screen(edit state: State, path: Path) -> u8 {
   }
 }
 
-fn edit_plan(take file: PlanFile, path: Path) -> u8 {
+fn edit_plan(take file: PlanFile, path: Path, sheet_path: Path) -> u8 {
   var state = State { app: App { editor: Editor.new(file.plan.value) }, file }
-  exit_code: u8 = run_on_screen(edit state, path) catch e {
+  exit_code: u8 = run_on_screen(edit state, path, sheet_path) catch e {
     io.report(1, "pallet: can't use the terminal: {e}")
   }
 
@@ -70,5 +95,11 @@ fn main() -> u8 {
   options = cli.read<Options>("pallet") catch e { return cli.report(e) }
   path = options.plan.path()
   file = plan_file.load(path) catch e { return io.report(1, "pallet: can't read the plan: {e}") }
-  edit_plan(file, path)
+  sheet_path: Path = if options.sheet is some(chosen) {
+    chosen.path()
+  } else {
+    "packing-sheet.html"
+  }
+
+  edit_plan(file, path, sheet_path)
 }

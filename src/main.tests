@@ -110,3 +110,22 @@ test "it says so if there's no terminal" with scenarios {
     expect result.exit_code == 1 and result.stderr.contains("can't use the terminal")
   })
 }
+
+test "p writes the sheet for the plan as it is now" with scenarios {
+  scenarios.run(main, autostart: false, () => {
+    press(start(), "fnmp", "Wrote packing-sheet.html")
+    expect read_file("packing-sheet.html") is some(page) and page.contains("20 cartons in 2 layers")
+    press(start("other.json --sheet other.html"), "ap", "Wrote other.html")
+    expect read_file("other.html") is some(other) and other.contains("1 carton in 1 layer")
+  })
+}
+
+test "the sheet never replaces the plan, and a failure to write it is shown" with scenarios {
+  scenarios.run(main, autostart: false, () => {
+    app = start("plan.json --sheet ./plan.json")
+    press(app, "p", "no cartons to print")
+    press(app, "fp", "the sheet would replace the plan")
+    expect quit(app) == 0 and saved_count() == 10
+    press(start("plan.json --sheet missing/sheet.html"), "p", "Not written")
+  })
+}

@@ -43,10 +43,7 @@ pub fn show(edit app: App) {
   ui.column(height: :fixed(2), () => ui.text(selection_text(app.editor)))
   if not app.save_problem.is_empty() { ui.label(app.save_problem, style: alarm) }
   ui.label(app.notice, style: Style { color: :yellow, bold: true })
-  ui.label(
-    "arrows slide  t turn  Tab pick  n new layer  m mirror  e sizes  ? help  q quit",
-    style: dim,
-  )
+  ui.label("arrows slide  t turn  Tab pick  n layer  m mirror  p print  ? help  q quit", style: dim)
 
   match app.dialog {
     none => handle_keys(edit app)
@@ -136,7 +133,8 @@ fn tally(count: Int, width: Size) -> Text {
 
 fn selection_text(editor: Editor) -> Text {
   index = editor.now.selection()
-    else return "This layer is empty. Press f to fill it with a pattern, or a to add one carton."
+    else return "This layer is empty. Press f to fill it with a pattern, or a to add one carton. "
+      + "Press e to set the sizes and weights."
   wording.carton_text(editor.found.value, editor.found.first_id(editor.now.level) + index)
 }
 

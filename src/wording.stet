@@ -1,6 +1,6 @@
 // The results in words, for both the screen and the packers' sheet.
 import ./analysis { Analysis }
-import ./plan { Plan }
+import ./plan { Plan, Setup }
 import ./splits { Split }
 
 pub type Kilograms = Decimal(3)
@@ -17,6 +17,22 @@ pub fn totals(plan: Plan) -> List<Text> {
     "{plan.total_height().with_commas()} mm high with pallet",
     "{kilograms(plan.total_grams())} kg with pallet",
   ]
+}
+
+pub fn measurements(setup: Setup) -> List<Text> {
+  (pallet, carton) = (setup.pallet, setup.carton)
+  [
+    "Pallet {pallet.width} × {pallet.depth} × {setup.pallet_height} mm, {kilograms(setup.pallet_grams)} kg",
+    "Carton {carton.width} × {carton.depth} × {setup.carton_height} mm, {kilograms(setup.carton_grams)} kg",
+  ]
+}
+
+// Names the first layer with the same pattern, so that a packer can tell that it's a repeat.
+pub fn layer_title(plan: Plan, level: Size) -> Text {
+  layer = plan.layers[level]
+  title = "Layer {level + 1}: {layer.cartons.size.with_noun("carton", "cartons")}"
+  first = plan.layers[..level].find(layer) else return title
+  "{title}, same as layer {first + 1}"
 }
 
 // A short line for each kind of trouble, the worst first. A sound stack has none.

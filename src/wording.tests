@@ -41,3 +41,9 @@ test "a carton says what it rests on" {
       + "It rests on 1, 2, is 90% supported, and carries 0 kg."
   expect carton_text(found, 3).contains("rests on nothing, is 0% supported")
 }
+
+test "a layer's title says which layer it repeats" {
+  plan = plan_of([pair, [rect(200, 0)], pair])
+  expect [0, 1, 2].map(level => layer_title(plan, level))
+    == ["Layer 1: 2 cartons", "Layer 2: 1 carton", "Layer 3: 2 cartons, same as layer 1"]
+}

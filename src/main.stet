@@ -1,4 +1,4 @@
-// pallet PLAN [--sheet FILE]
+// pallet PLAN [--sheet FILE] [--print]
 //
 // Arranges cartons in pallet layers, on the whole of the terminal. The plan is saved as it changes.
 import cli
@@ -6,16 +6,19 @@ import io
 import screen_io { ScreenIo }
 import terminal
 import extra/term_ui as ui
+import ./analysis { analyse }
 import ./editor { Editor }
 import ./plan_file { PlanFile }
 import ./sheet
+import ./text_sheet
 import ./view { App }
 
 // Arranges cartons in pallet layers, and saves the plan in PLAN.
 data Options {
   plan: cli.File,
   sheet: cli.File?,  // where the p key writes the packers' sheet, in place of packing-sheet.html
-}
+  print: Bool,       // print the sheet as text, and don't open the screen
+} where sheet is none or not print, "--print writes to standard output, so it takes no --sheet"
 
 Options is cli.Cli { plan as "PLAN", sheet as "--sheet FILE" }
 
@@ -91,9 +94,23 @@ fn edit_plan(take file: PlanFile, path: Path, sheet_path: Path) -> u8 {
   exit_code
 }
 
+fn print_plan(path: Path) -> u8 {
+  plan = plan_file.decode(io.read(path)) catch e {
+    return io.report(1, "pallet: can't read the plan: {e}")
+  }
+
+  io.write_stdout(text_sheet.text(plan, analyse(plan))) catch e {
+    return io.report(1, "pallet: can't print the sheet: {e}")
+  }
+
+  0
+}
+
 fn main() -> u8 {
   options = cli.read<Options>("pallet") catch e { return cli.report(e) }
   path = options.plan.path()
+  if options.print { return print_plan(path) }
+
   file = plan_file.load(path) catch e { return io.report(1, "pallet: can't read the plan: {e}") }
   sheet_path: Path = if options.sheet is some(chosen) {
     chosen.path()

@@ -129,3 +129,17 @@ test "the sheet never replaces the plan, and a failure to write it is shown" wit
     press(start("plan.json --sheet missing/sheet.html"), "p", "Not written")
   })
 }
+
+test "--print needs no terminal, but does need a plan" with scenarios {
+  scenarios.run(main, autostart: false, () => {
+    missing = run_command("plan.json --print")
+    expect missing.exit_code == 1 and missing.stderr.contains("no such file")
+
+    app = start()
+    press(app, "fnm", "20 cartons")
+    expect quit(app) == 0
+    printed = run_command("plan.json --print")
+    expect printed.exit_code == 0 and printed.stdout.contains("Layer 2: 10 cartons")
+    expect run_command("plan.json --print --sheet sheet.html").exit_code == 2
+  })
+}

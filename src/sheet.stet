@@ -10,7 +10,7 @@ import ./wording
 const style: Html = embed "sheet_style.html"
 
 pub fn page(plan: Plan, found: Analysis) -> Html {
-  problems = wording.warnings(plan, found) + found.splits.map(split => wording.split_text(split))
+  problems = wording.problems(plan, found)
   items: List<Html> = problems.map(line => list_item(line))
   verdict: Html = if problems.is_empty() {
     "<p>{wording.all_clear(found)}.</p>"

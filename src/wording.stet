@@ -56,12 +56,17 @@ pub fn warnings(plan: Plan, found: Analysis) -> List<Text> {
   lines
 }
 
+// The warnings, and then where each split is.
+pub fn problems(plan: Plan, found: Analysis) -> List<Text> {
+  warnings(plan, found) + found.splits.map(split => split_text(split))
+}
+
 // What to say in place of warnings when there are none.
 pub fn all_clear(found: Analysis) -> Str {
   if found.stack.is_empty() { "The pallet is empty" } else { "Tied into one stack" }
 }
 
-pub fn split_text(split: Split) -> Text {
+fn split_text(split: Split) -> Text {
   (start, end) = (split.gap.start, split.gap.end)
   offset = if start == end { "{start}" } else { "{start} to {end}" }
   edge = if split.axis is :x { "left" } else { "back" }

@@ -1,0 +1,26 @@
+// The packers' sheet as plain text, for a terminal or a line printer.
+import extra/tui { Frame }
+import ./analysis { Analysis }
+import ./picture
+import ./plan { Plan }
+import ./wording
+
+// Two of these fit on a page.
+const picture_size = (79, 26)
+
+pub fn text(plan: Plan, found: Analysis) -> Text {
+  problems = wording.problems(plan, found)
+  var lines: List<Text> = ["Packing sheet", wording.totals(plan).join(", ")]
+  lines.append(wording.measurements(plan.setup))
+  if problems.is_empty() { lines.push(wording.all_clear(found)) }
+  for problem in problems { lines.push("WARNING: {problem}") }
+  lines.push("Layer 1 goes on the pallet, front at the bottom. Dots show the layer below.")
+
+  for level in 0..plan.loaded_layers().size {
+    var frame = Frame.new(picture_size)
+    picture.draw(edit frame, plan, found, level)
+    lines.extend(["", wording.layer_title(plan, level), frame.text().trim_end()])
+  }
+
+  lines.join("\n") + "\n"
+}

@@ -13,6 +13,7 @@ const right: u8 = 8
 
 pub const marked_style = Style { color: :numbered(231), background: :numbered(124) }
 const faint_color = Color.numbered(246)
+const bare_style = Style { color: :numbered(240), dim: true }
 const split_style = Style { color: :red, bold: true }
 const selected_style = Style { color: :cyan, bold: true }
 
@@ -112,11 +113,15 @@ pub fn draw(edit frame: Frame, plan: Plan, found: Analysis, level: Size, selecte
   faint = lines_of(below.map(carton => scale.outline(carton)))
   findings = found.in_layer(level)
 
-  deck = lines_of([Outline { left: 0, top: 0, right: scale.columns, bottom: scale.rows }])
+  // Bare places are shaded, or a hole among cartons would look like one more of them.
+  deck = Outline { left: 0, top: 0, right: scale.columns, bottom: scale.rows }
+  for row in 1..scale.rows {
+    frame.put(1, row, "░".repeat(max(scale.columns - 1, 0)), bare_style)
+  }
+
   draw_lines(edit frame, faint, faint_glyph, Style { color: faint_color })
-  draw_lines(edit frame, deck, solid_glyph, Style { dim: true })
   for index, outline in outlines { fill(edit frame, outline, style_of(findings[index]), faint) }
-  solid = lines_of(outlines)
+  solid = lines_of(outlines + [deck])
   draw_lines(edit frame, solid, solid_glyph, Style {})
   for split in found.splits {
     if split.level <= level { draw_split(edit frame, scale, split, solid) }

@@ -15,20 +15,20 @@ test "the layer below shows through, and a carton that lacks support is marked" 
   plan = plan_of([pair + [rect(0, 300), rect(400, 300)], [rect(200, 0), rect(600, 300, 300, 400)]])
   expect drawn(plan, 1, selected: 0).text().trim_end() == """
     ┌─────╔═══════════╗─────────────────┐
-    │     ║     ┊     ║     ┊           │
-    │     ║   1 tie   ║     ┊           │
-    │     ║  tower 1  ║     ┊           │
-    │     ║     ┊     ║     ┊           │
+    │░░░░░║     ┊     ║░░░░░┊░░░░░░░░░░░│
+    │░░░░░║   1 tie   ║░░░░░┊░░░░░░░░░░░│
+    │░░░░░║  tower 1  ║░░░░░┊░░░░░░░░░░░│
+    │░░░░░║     ┊     ║░░░░░┊░░░░░░░░░░░│
     ►╌╌╌╌╌╚═══════════╝────────┐╌╌╌╌╌╌╌╌◄
-    │           ┊     │     ┊  │        │
-    │           ┊     │ ! 50%  │        │
-    │           ┊     │2 loose │        │
-    │┈┈┈┈┈┈┈┈┈┈┈·┈┈┈┈┈│tower 3 │        │
-    │                 │        │        │
-    │                 └────────┘        │
-    │                                   │
-    │                                   │
-    │                                   │
+    │░░░░░░░░░░░┊░░░░░│     ┊  │░░░░░░░░│
+    │░░░░░░░░░░░┊░░░░░│ ! 50%  │░░░░░░░░│
+    │░░░░░░░░░░░┊░░░░░│2 loose │░░░░░░░░│
+    │┈┈┈┈┈┈┈┈┈┈┈·┈┈┈┈┈│tower 3 │░░░░░░░░│
+    │░░░░░░░░░░░░░░░░░│        │░░░░░░░░│
+    │░░░░░░░░░░░░░░░░░└────────┘░░░░░░░░│
+    │░░░░░░░░░░░░░░░░░░░░░░░░░░░░░░░░░░░│
+    │░░░░░░░░░░░░░░░░░░░░░░░░░░░░░░░░░░░│
+    │░░░░░░░░░░░░░░░░░░░░░░░░░░░░░░░░░░░│
     └───────────────────────────────────┘
     """
 }

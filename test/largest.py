@@ -1,0 +1,34 @@
+#!/usr/bin/env python3
+# Prints the sheet for the smallest cartons on the largest pallet, stacked 50 layers high.
+import json
+import os
+import subprocess
+
+
+def layer(offset):
+    places = range(offset, 2500 - 49, 50)
+    return [{"x": x, "y": y, "turned": False} for y in places for x in places]
+
+
+def sheet(layers):
+    plan = {
+        "pallet": {"length_mm": 2500, "width_mm": 2500, "height_mm": 150, "grams": 1_000_000},
+        "carton": {"length_mm": 50, "width_mm": 50, "height_mm": 50, "grams": 1_000_000},
+        "min_support_percent": 75,
+        "layers": layers,
+    }
+    with open("plan.json", "w") as file:
+        json.dump(plan, file)
+    command = [os.environ["PROGRAM"], "plan.json", "--print"]
+    return subprocess.run(command, capture_output=True, check=True, timeout=60).stdout.decode()
+
+
+columns = sheet([layer(0)] * 50)
+assert "2,650 mm high with pallet, 125,001,000 kg with pallet" in columns
+assert "2,500 unconnected towers" in columns and "98 unbridged splits" in columns
+
+# Above the bottom layer, each full layer's outer ring of 196 cartons hangs over the one below.
+staggered = sheet([layer(0), layer(25)] * 25)
+assert "4,704 under 75% support" in staggered
+assert "towers" not in staggered and "split" not in staggered
+assert staggered.count("same as layer") == 48

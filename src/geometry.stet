@@ -40,13 +40,19 @@ pub fn Rect.right(self) -> Int { @x + @size.width }
 pub fn Rect.front(self) -> Int { @y + @size.depth }
 
 pub fn Rect.start(self, axis: Axis) -> Offset {
+  claim result == if axis is :x { @x } else { @y }
+
   match axis {
     :x => @x
     :y => @y
   }
 }
 
-pub fn Rect.end(self, axis: Axis) -> Int { @start(axis) + @size.along(axis) }
+pub fn Rect.end(self, axis: Axis) -> Int {
+  claim result == if axis is :x { @x + @size.width } else { @y + @size.depth }
+
+  @start(axis) + @size.along(axis)
+}
 
 pub fn Rect.starting_at(self, axis: Axis, start: Offset) -> Rect {
   match axis {
@@ -87,9 +93,20 @@ pub fn Rect.overlaps_along(self, axis: Axis, other: Rect) -> Bool {
 pub fn Rect.shared_area(self, other: Rect) -> Area {
   claim (result > 0) == @overlaps(other)
   claim result <= @size.area()
+  claim result
+    == shared_length(@x, @size.width, other.x, other.size.width)
+      * shared_length(@y, @size.depth, other.y, other.size.depth)
 
   if not @overlaps(other) { return 0 }
   width: Offset = min(@right(), other.right()) - max(@x, other.x)
   depth: Offset = min(@front(), other.front()) - max(@y, other.y)
   width * depth
+}
+
+// The length that two intervals have in common: the first, less what lies before and after the
+// other.
+spec fn shared_length(start: Int, length: Int, other_start: Int, other_length: Int) -> Int {
+  before = max(other_start - start, 0)
+  after = max(start + length - other_start - other_length, 0)
+  max(length - before - after, 0)
 }

@@ -13,9 +13,7 @@ pub fn Layer.of(pallet: Extent, cartons: [Rect]) -> Layer? {
   claim if result is some(layer) { layer.pallet == pallet and layer.cartons == cartons }
 
   var layer = Layer.empty(pallet)
-  for at, carton in cartons {
-    invariant layer.pallet == pallet and layer.cartons == cartons[..at]
-
+  for carton in cartons {
     if not layer.add(carton) { return none }
   }
 

@@ -43,7 +43,6 @@ fn share_out(grams: Int, contacts: [Contact], edit carried: [Int]) {
     invariant area_left == contacts[at..].sum(each => each.area)
     invariant grams_left >= 0 and (at < contacts.size or grams_left == 0)
     invariant carried.sum() + grams_left == (old carried).sum() + grams
-    invariant every load in carried { load >= 0 }
 
     share = grams_left * contact.area / area_left
     carried[contact.below] += share

@@ -86,9 +86,6 @@ fn gaps_by_level(layers: [Layer], axis: Axis) -> List<List<Span>> {
 
     add_spans(edit spans, layers[level].cartons, axis)
     prove are_spans_of(spans, layers, level, axis)
-    prove every at: Int {
-      if level == 0 and cuts_through(layers, axis, at) { separates(spans, at) }
-    }
 
     open[level] = gaps_between(spans)
   }
@@ -132,12 +129,12 @@ fn gaps_between(spans: Set<Span>) -> List<Span> {
   }
 
   sorted = spans.keys().sorted_by(span => span.start)
-  prove every span in spans { sorted.has(span) }
-  prove every span in sorted { spans.has(span) }
   var gaps = List<Span>(), reach = (sorted.first() else return []).end
   for index, span in sorted {
     invariant every done in sorted[..index] { done.end <= reach }
     invariant any i in 0..max(index, 1) { sorted[i].end == reach }
+
+    // Earlier spans end before a gap, and the sort means that later ones start after it.
     invariant every gap in gaps {
       every each in sorted { each.end <= gap.start or gap.end <= each.start }
     }

@@ -63,22 +63,16 @@ pub fn stack_up(layers: [Layer]) -> List<Stacked> {
   var stack = List<Stacked>()
   for level, layer in layers {
     invariant stack.size == first_id(layers, level)
-    invariant every id in 0..stack.size {
-      (stack[id].level == level - 1) == (id >= first_id(layers, max(level - 1, 0)))
-    }
 
     invariant every id in 0..stack.size {
       stack[id].level < level and is_from(layers, id, stack[id])
     }
-
-    invariant has_only_real_contacts(stack) and has_all_contacts(stack)
 
     below: [Rect] = if level == 0 { [] } else { layers[level - 1].cartons }
     first_below = stack.size - below.size
     spec first = stack.size
     prove every id in 0..first { (stack[id].level == level - 1) == (id >= first_below) }
     for index, rect in layer.cartons {
-      invariant stack.size == first + index
       invariant every id in 0..stack.size {
         stack[id].level <= level and is_from(layers, id, stack[id])
       }

@@ -50,12 +50,6 @@ fn first_cartons(stack: [Stacked]) -> List<Size> {
 
   var sets = UnionFind.new()
   for id, carton in stack {
-    invariant every is_lifted: [Bool] {
-      if comes_apart(stack, is_lifted) { never_mixes(sets, is_lifted) }
-    }
-
-    invariant joins_contacts(sets, stack, id)
-
     for at, contact in carton.contacts {
       invariant every is_lifted: [Bool] {
         if comes_apart(stack, is_lifted) { never_mixes(sets, is_lifted) }

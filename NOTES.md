@@ -17,3 +17,26 @@
 5. No carton bridges a split that is reported, and no split from top to bottom is missed.
 6. The packers' sheet shows every carton of every layer, with the right count, height and weight.
 7. A plan opens as I left it, and a file that can't be read is never overwritten.
+
+## Other rules
+- Lengths are whole millimetres, and weights whole grams. A pallet's or a carton's sides are 50 to
+  2,500 mm, its height is 1 to 2,500 mm, and its weight is 1 g to 1,000 kg. Layers aren't limited.
+- The share of support is 1 to 100%, and starts at 75%. Exactly that share is enough. Only the layer
+  directly below gives support, and percentages are shown rounded down.
+- A carton shares its weight and its load among those under it by area of contact. Tipping and
+  crushing aren't modelled.
+- The pallet doesn't join towers, so a single layer is as many towers as it has cartons.
+- A split is a straight plane right across the stack, with cartons on both sides. It's reported if it
+  runs from top to bottom, or parts two or more layers at the top. A crooked one shows as towers.
+- The total height and weight include the pallet. Empty layers on top aren't counted or printed, and
+  one lower down is.
+- A new layer repeats the one two below it, and the second layer starts as a copy of the first.
+- A sliding carton stops at the first thing it meets. A turning one shifts to the nearest free place
+  that overlaps where it stood, or stays put.
+- With new sizes, each carton keeps its back left corner. If they no longer fit, a second Enter
+  empties the pallet, which can be undone. Undo lasts until the program ends.
+- The plan is saved about half a second after a change, and on the way out. No file is made until
+  the first change.
+- A plan that something else has changed isn't overwritten. If the last save fails, the plan is
+  printed to standard output, and the exit code is 1.
+- `p` replaces an earlier sheet without asking, but never the plan. It refuses an empty pallet.

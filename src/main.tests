@@ -143,3 +143,32 @@ test "--print needs no terminal, but does need a plan" with scenarios {
     expect run_command("plan.json --print --sheet sheet.html").exit_code == 2
   })
 }
+
+test "nine columns that overlap by 1 mm are reported on the screen and both sheets" with scenarios {
+  scenarios.run(main, autostart: false, () => {
+    app = start()
+    press(app, "e\t\t\t\t\x15395\t\x15325\r", "carton 395 × 325")
+    press(app, "fnrnnnp", "Wrote packing-sheet.html")
+    shown = screen(app)
+    expect quit(app) == 0
+    page = read_file("packing-sheet.html") else panic("no sheet")
+    printed = run_command("plan.json --print").stdout
+
+    for output in [shown, page, printed] {
+      expect output.contains("9 unconnected towers") and output.contains("4 unbridged splits")
+      expect output.contains("45 in loose columns") and not output.contains("under 75%")
+    }
+
+    for sheet in [page, printed] {
+      expect sheet.contains("Split 402 to 403 mm from the left, top to bottom")
+      expect sheet.contains("Split 797 to 798 mm from the left, top to bottom")
+      expect sheet.contains("Split 337 to 338 mm from the back, top to bottom")
+      expect sheet.contains("Split 662 to 663 mm from the back, top to bottom")
+    }
+
+    // Each split is drawn: in one layer on the screen, and in all five on the sheets.
+    expect shown.count("▲") == 2 and shown.count("◄") == 2
+    expect printed.count("▲") == 10 and printed.count("◄") == 10
+    expect page.count("<line ") == 20
+  })
+}

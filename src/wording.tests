@@ -1,4 +1,4 @@
-import ./analysis { analyse }
+import ./analysis { Role, analyse }
 import ./geometry { Rect }
 import ./samples { Pile, plan_of, rect, scattered_plan }
 
@@ -31,6 +31,72 @@ test "a split says where it is and how deep it goes" {
     == ["Split 300 to 350 mm from the back, top to bottom"]
   expect analyse(plan_of([[rect(200, 0)], pair, pair])).splits.map(split => split_text(split))
     == ["Split 400 mm from the left, from layer 2 up"]
+}
+
+fn problems_for(plan: Plan) -> List<Text> { problems(plan, analyse(plan)) }
+
+fn roles_in(plan: Plan) -> List<Role> { analyse(plan).findings.map(finding => finding.role) }
+
+test "a strip of 10 mm gives support, but ties nothing" {
+  plan = plan_of([pair, [rect(10, 0)]])
+  expect problems_for(plan) == [
+    "2 unconnected towers",
+    "1 unbridged split",
+    "3 in loose columns",
+    "Split 400 to 410 mm from the left, top to bottom",
+  ]
+  expect carton_text(analyse(plan), 2).contains("rests on 1, 2, is 100% supported")
+}
+
+test "a strip of 11 mm ties two cartons" {
+  plan = plan_of([pair, [rect(11, 0)]])
+  expect problems_for(plan).is_empty() and all_clear(analyse(plan)) == "Tied into one stack"
+  expect roles_in(plan) == [:held, :held, :tie]
+}
+
+test "a tie holds only the cartons that it grips" {
+  plan = plan_of([pair + [rect(0, 300), rect(400, 300)], [rect(200, 5)]])
+  expect roles_in(plan) == [:held, :held, :loose, :loose, :tie]
+  expect problems_for(plan) == [
+    "3 unconnected towers",
+    "1 unbridged split",
+    "2 in loose columns",
+    "Split 300 to 305 mm from the back, top to bottom",
+  ]
+}
+
+test "a narrow strip doesn't close a split that stops part of the way down" {
+  expect problems_for(plan_of([[rect(200, 0)], pair, [rect(3, 0), rect(403, 0)]])) == [
+    "2 under 75% support",
+    "1 unbridged split",
+    "5 in loose columns",
+    "Split 400 to 403 mm from the left, from layer 2 up",
+  ]
+}
+
+test "a split's sides are measured over all the layers that it parts" {
+  leaning = plan_of([pair, [rect(6, 0), rect(406, 0)], [rect(12, 0), rect(412, 0)]])
+  expect problems_for(leaning) == [
+    "2 unconnected towers",
+    "1 unbridged split",
+    "6 in loose columns",
+    "Split 406 to 412 mm from the left, from layer 2 up",
+  ]
+}
+
+test "a carton that grips nothing still weighs on what it rests on" {
+  plan = plan_of([[rect(0, 0)], [rect(395, 0)]])
+  expect problems_for(plan) == [
+    "2 unconnected towers",
+    "1 under 75% support",
+    "1 unbridged split",
+    "2 in loose columns",
+    "Split 395 to 400 mm from the left, top to bottom",
+  ]
+
+  found = analyse(plan)
+  expect found.findings[1].is_marked and carton_text(found, 1).contains("is 1% supported")
+  expect carton_text(found, 0).ends_with("carries 8.5 kg.") and found.grams_on_pallet == 17_000
 }
 
 test "a carton says what it rests on" {

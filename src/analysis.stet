@@ -1,5 +1,5 @@
 // Everything that the program works out about a plan. The screen and the sheets only show this.
-import ./geometry { Axis }
+import ./geometry { Axis, Offset }
 import ./loads
 import ./plan { Plan }
 import ./splits { Split, cuts_through, is_unbridged }
@@ -57,10 +57,10 @@ pub fn analyse(plan: Plan) -> Analysis {
     is_unbridged(plan.layers, split.level, split.axis, split.gap)
   }
 
-  claim every axis: Axis, at: Int {
+  claim every axis: Axis, at: Offset {
     if cuts_through(plan.layers, axis, at) {
       result.splits.any(split => {
-        split.axis == axis and split.level == 0 and split.gap.start <= at <= split.gap.end
+        split.axis == axis and split.level == 0 and split.gap.start - 10 <= at <= split.gap.end
       })
     }
   }

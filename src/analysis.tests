@@ -1,7 +1,7 @@
 import ./geometry { Rect }
 import ./patterns
 import ./plan { Setup }
-import ./samples { plan_of, rect }
+import ./samples { RoughPile, model_grips, plan_of, rect, rough_plan }
 
 const pair: List<Rect> = [rect(0, 0), rect(400, 0)]
 const bridge: List<Rect> = [rect(200, 0)]
@@ -22,6 +22,18 @@ test "a column that stands on a tie is still loose" {
 test "a tie stays a tie when another holds it" {
   expect roles([pair + [rect(800, 0)], [rect(200, 0), rect(600, 0)], [rect(400, 0)]])
     == [:held, :held, :held, :tie, :tie, :tie]
+}
+
+fn model_role(stack: [Stacked], carton: Stacked) -> Role {
+  if stack.count(lower => model_grips(carton, lower)) >= 2 { return :tie }
+  is_held = stack.any(upper => model_grips(upper, carton) and model_role(stack, upper) != :loose)
+  if is_held { :held } else { :loose }
+}
+
+test "roles agree with following the grips upward from each carton" (pile: RoughPile) {
+  found = analyse(rough_plan(pile))
+  expect found.findings.map(finding => finding.role)
+    == found.stack.map(carton => model_role(found.stack, carton))
 }
 
 test "each layer's findings are its own, even around an empty layer" {

@@ -103,6 +103,12 @@ pub fn Rect.shared_area(self, other: Rect) -> Area {
   width * depth
 }
 
+// Whether the overlap is more than this long both from left to right and from back to front.
+pub spec fn Rect.overlaps_by_more_than(self, length: Int, other: Rect) -> Bool {
+  shared_length(@x, @size.width, other.x, other.size.width) > length
+    and shared_length(@y, @size.depth, other.y, other.size.depth) > length
+}
+
 // The length that two intervals have in common: the first, less what lies before and after the
 // other.
 spec fn shared_length(start: Int, length: Int, other_start: Int, other_length: Int) -> Int {

@@ -2,6 +2,7 @@
 import ./geometry { Extent, Offset, Rect, Side }
 import ./layer { Layer }
 import ./plan { Plan, Setup }
+import ./support { Stacked }
 
 pub const pallet = Extent { width: 1200, depth: 1000 }
 
@@ -53,4 +54,35 @@ pub fn squares(carton: Rect) -> List<(Int, Int)> {
   }
 
   covered
+}
+
+pub data RoughSpot { column: u8, row: u8, is_turned: Bool, x_slip: u8, y_slip: u8 }
+pub type RoughPile = List<List<RoughSpot>> where 1 <= it.size <= 6
+
+// Generated cartons that slip by these amounts overlap by strips of 9, 10 and 11 mm, among others.
+const slips: List<Int> = [0, 1, 5, 15, 16]
+
+// A plan of 195 × 95 cartons, crowded into one corner and each a little off the grid.
+pub fn rough_plan(pile: RoughPile) -> Plan {
+  carton = Extent { width: 195, depth: 95 }
+  Plan.of(Setup { carton }, pile.map(spots => {
+    var layer = Layer.empty(pallet)
+    for spot in spots {
+      _ = layer.add(Rect {
+        x: Int(spot.column % 4) * grid + slips[spot.x_slip % slips.size],
+        y: Int(spot.row % 3) * grid + slips[spot.y_slip % slips.size],
+        size: if spot.is_turned { carton.turned() } else { carton },
+      })
+    }
+
+    layer
+  }))
+}
+
+// The rule for a grip, by counting millimetres. Models use this in place of the program's geometry.
+pub fn model_grips(upper: Stacked, lower: Stacked) -> Bool {
+  (a, b) = (upper.rect, lower.rect)
+  upper.level == lower.level + 1
+    and List.filled_by(a.size.width, mm => a.x + mm).count(x => b.x <= x < b.right()) > 10
+    and List.filled_by(a.size.depth, mm => a.y + mm).count(y => b.y <= y < b.front()) > 10
 }

@@ -1,5 +1,5 @@
 // Finds straight vertical splits: planes right across the stack that no carton bridges.
-import ./geometry { Axis, Rect }
+import ./geometry { Axis, Offset, Rect }
 import ./layer { Layer }
 
 // Offsets along one axis. Where cartons touch, the gap between them has its start at its end.
@@ -9,20 +9,22 @@ pub data Span { start: Int, end: Int }
 // level 0 goes all the way through.
 pub data Split { axis: Axis, gap: Span, level: Size }
 
-// No carton from `level` upward reaches into the gap, or across it.
+// Every carton from `level` upward is on one side of the gap or the other, and the two sides reach
+// past each other by 10 mm at most.
 pub spec fn is_unbridged(layers: [Layer], level: Size, axis: Axis, gap: Span) -> Bool {
-  every above in level..layers.size {
+  gap.start - gap.end <= 10 and every above in level..layers.size {
     every carton in layers[above].cartons {
       carton.end(axis) <= gap.start or gap.end <= carton.start(axis)
     }
   }
 }
 
-// A sheet could be pushed down to the pallet at this offset, and would have cartons on both sides.
-pub spec fn cuts_through(layers: [Layer], axis: Axis, at: Int) -> Bool {
-  is_unbridged(layers, 0, axis, Span { start: at, end: at })
+// No carton sticks out on both sides of the 10 mm strip that starts at this offset, and there are
+// cartons on each side of it.
+pub spec fn cuts_through(layers: [Layer], axis: Axis, at: Offset) -> Bool {
+  is_unbridged(layers, 0, axis, Span { start: at + 10, end: at })
     and (any layer in layers {
-      any carton in layer.cartons { carton.end(axis) <= at }
+      any carton in layer.cartons { carton.end(axis) <= at + 10 }
     })
     and (any layer in layers {
       any carton in layer.cartons { at <= carton.start(axis) }
@@ -36,9 +38,9 @@ pub fn along(layers: [Layer], axis: Axis) -> List<Split> {
     split.axis == axis and is_unbridged(layers, split.level, axis, split.gap)
   }
 
-  claim every at: Int {
+  claim every at: Offset {
     if cuts_through(layers, axis, at) {
-      result.any(split => split.level == 0 and split.gap.start <= at <= split.gap.end)
+      result.any(split => split.level == 0 and split.gap.start - 10 <= at <= split.gap.end)
     }
   }
 
@@ -66,7 +68,7 @@ fn gaps_by_level(layers: [Layer], axis: Axis) -> List<List<Span>> {
     every gap in result[level] { is_unbridged(layers, level, axis, gap) }
   }
 
-  claim every at: Int {
+  claim every at: Offset {
     if cuts_through(layers, axis, at) { result[0].any(gap => gap.start <= at <= gap.end) }
   }
 
@@ -78,7 +80,7 @@ fn gaps_by_level(layers: [Layer], axis: Axis) -> List<List<Span>> {
       every gap in open[done] { is_unbridged(layers, done, axis, gap) }
     }
 
-    invariant every at: Int {
+    invariant every at: Offset {
       if level == 0 and cuts_through(layers, axis, at) {
         open[0].any(gap => gap.start <= at <= gap.end)
       }
@@ -124,7 +126,7 @@ fn gaps_between(spans: Set<Span>) -> List<Span> {
     every span in spans { span.end <= gap.start or gap.end <= span.start }
   }
 
-  claim every at: Int {
+  claim every at: Offset {
     if separates(spans, at) { result.any(gap => gap.start <= at <= gap.end) }
   }
 
@@ -139,7 +141,7 @@ fn gaps_between(spans: Set<Span>) -> List<Span> {
       every each in sorted { each.end <= gap.start or gap.end <= each.start }
     }
 
-    invariant every at: Int {
+    invariant every at: Offset {
       if separates(spans, at) and index > 0 and at <= sorted[index - 1].start {
         gaps.any(gap => gap.start <= at <= gap.end)
       }

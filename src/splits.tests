@@ -1,5 +1,5 @@
 import ./geometry { Rect }
-import ./samples { Pile, grid, plan_of, rect, scattered_plan }
+import ./samples { Pile, RoughPile, grid, plan_of, rect, rough_plan, scattered_plan }
 
 const pair: List<Rect> = [rect(0, 0), rect(400, 0)]
 const bridge: List<Rect> = [rect(200, 0)]
@@ -51,4 +51,37 @@ test "splits through the stack agree with trying each line" (pile: Pile, axis: A
     expect through.count(each => each.gap.start <= at <= each.gap.end)
       == if is_split { 1 } else { 0 }
   }
+}
+
+// Deals the cartons to two sides by where they start. Returns each side's furthest edge, or none if
+// a side is empty or the two reach more than 10 mm past each other.
+fn model_edges(layers: [Layer], axis: Axis, at: Int) -> (Int, Int)? {
+  cartons = layers.flat_map(layer => layer.cartons)
+  near = try cartons.filter(each => each.start(axis) < at).map(each => each.end(axis)).max()
+  far: Int = try cartons.map(each => each.start(axis)).filter(start => start >= at).min()
+  if near - far <= 10 { (near, far) } else { none }
+}
+
+test "splits agree with trying each way to part the cartons" (pile: RoughPile, axis: Axis) {
+  layers = rough_plan(pile).layers
+  var expected = List<Split>()
+  for level in 0..layers.size {
+    var partings = Map<(Int, Int), List<Int>>()
+    for at in 0..400 {
+      if model_edges(layers[level..], axis, at) is some(edges) {
+        partings.get_or_insert(edges, []).push(at)
+      }
+    }
+
+    for (near, far), offsets in partings {
+      parts_two = offsets.any(at => model_edges(layers[level + 1..], axis, at) is not none)
+      goes_deeper =
+        level > 0 and offsets.any(at => model_edges(layers[level - 1..], axis, at) is not none)
+      if level == 0 or (parts_two and not goes_deeper) {
+        expected.push(split(near, far, level, axis))
+      }
+    }
+  }
+
+  expect along(layers, axis) == expected
 }

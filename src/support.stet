@@ -14,6 +14,10 @@ pub spec fn rests_on(upper: Stacked, lower: Stacked) -> Bool {
   upper.level == lower.level + 1 and upper.rect.overlaps(lower.rect)
 }
 
+pub spec fn grips(upper: Stacked, lower: Stacked) -> Bool {
+  upper.level == lower.level + 1 and upper.rect.overlaps_by_more_than(10, lower.rect)
+}
+
 // Every contact is with a carton that this one really rests on.
 pub spec fn has_only_real_contacts(stack: [Stacked]) -> Bool {
   every id in 0..stack.size {

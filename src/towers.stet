@@ -1,15 +1,15 @@
 // Finds the groups of cartons that nothing but the pallet joins.
 import graph { UnionFind }
-import ./support { Stacked, has_all_contacts, has_only_real_contacts, rests_on }
+import ./support { Stacked, grips, has_all_contacts, has_only_real_contacts }
 
 // `of[id]` is that carton's tower. Towers are numbered from 0, in the order of their first cartons.
 pub data Towers { count: Size, of: List<Size> }
 
 // Whether the cartons for which `is_lifted` is true could be parted from the rest, because no
-// carton of either group rests on one of the other.
+// carton of either group grips one of the other.
 pub spec fn comes_apart(stack: [Stacked], is_lifted: [Bool]) -> Bool {
   is_lifted.size == stack.size and every upper in 0..stack.size, lower in 0..stack.size {
-    if rests_on(stack[upper], stack[lower]) { is_lifted[upper] == is_lifted[lower] }
+    if grips(stack[upper], stack[lower]) { is_lifted[upper] == is_lifted[lower] }
   }
 }
 
@@ -27,9 +27,9 @@ pub fn find(stack: [Stacked]) -> Towers {
     }
   }
 
-  // A carton is always in the same tower as those that it rests on.
+  // A carton is always in the same tower as those that it grips.
   claim every upper in 0..stack.size, lower in 0..stack.size {
-    if rests_on(stack[upper], stack[lower]) { result.of[upper] == result.of[lower] }
+    if grips(stack[upper], stack[lower]) { result.of[upper] == result.of[lower] }
   }
 
   numbered(first_cartons(stack))

@@ -1,5 +1,9 @@
 // A Session runs the view with no terminal.
+import ./geometry { Extent }
 import ./plan { Setup }
+import ./samples { layer_of, rect }
+import ./sheet
+import ./text_sheet
 
 const right = "\x1b[C"
 const shift_right = "\x1b[1;2C"
@@ -10,7 +14,11 @@ const escape = "\x1b"
 type Outcome { app: App, screen: Text, has_quit: Bool }
 
 fn after_keys(typed: Str, size: (Int, Int) = (80, 24)) -> Outcome {
-  var app = App { editor: Editor.new(Plan.new(Setup {})) }, session = ui.Session.new(size)
+  after_keys_on(Plan.new(Setup {}), typed, size)
+}
+
+fn after_keys_on(plan: Plan, typed: Str, size: (Int, Int)) -> Outcome {
+  var app = App { editor: Editor.new(plan) }, session = ui.Session.new(size)
   session.send_keys(typed, uses_alt: false)
   frame = session.render((edit provider) => with ui.View = edit provider { show(edit app) })
   Outcome { app, screen: frame.text(), has_quit: session.has_quit() }
@@ -59,6 +67,29 @@ test "the help fits on the screen, and takes the keys until it's closed" {
 
 test "towers are reported even on a small terminal" {
   expect after_keys("fn", (40, 8)).screen.contains("10 unconnected towers")
+}
+
+type ColumnSide = Int where 50 <= it <= 330
+type Slip = Int where 0 <= it <= 10
+type LayerSlips = List<(Slip, Slip)> where 2 <= it.size <= 5
+
+test "columns up to 10 mm out of line are towers on the screen and both sheets" (
+  width: ColumnSide,
+  depth: ColumnSide,
+  slips: LayerSlips,
+) {
+  layers = slips.map(((x, y)) => {
+    layer_of(List.filled_by(9, at => rect(x + at % 3 * width, y + at / 3 * depth, width, depth)))
+  })
+
+  plan = Plan.of(Setup { carton: Extent { width, depth } }, layers)
+  shown = after_keys_on(plan, "", (80, 24))
+  found = shown.app.editor.found.value
+  outputs: List<Text> = [shown.screen, sheet.page(plan, found).text(), text_sheet.text(plan, found)]
+  for output in outputs {
+    expect output.contains("9 unconnected towers") and output.contains("4 unbridged splits")
+    expect output.contains("{9 * slips.size} in loose columns")
+  }
 }
 
 // The keys that open the form, and replace what one field holds.

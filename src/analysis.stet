@@ -2,12 +2,12 @@
 import ./geometry { Axis, Offset }
 import ./loads
 import ./plan { Plan }
-import ./splits { Split, cuts_through, is_unbridged }
+import ./splits { Split, cuts_through, is_split }
 import ./support { Stacked, area_held, is_from }
 import ./towers { comes_apart }
 
 pub table Role | meaning: Str {
-  tie          | "rests on two or more cartons, and ties them together"
+  tie          | "grips two or more cartons, each by over 10 mm both ways"
   held         | "is held by a tie somewhere above it"
   loose        | "stands in a column with no tie above it"
 }
@@ -53,14 +53,12 @@ pub fn analyse(plan: Plan) -> Analysis {
     }
   }
 
-  claim every split in result.splits {
-    is_unbridged(plan.layers, split.level, split.axis, split.gap)
-  }
+  claim every split in result.splits { is_split(plan.layers, split.level, split.axis, split.gap) }
 
   claim every axis: Axis, at: Offset {
     if cuts_through(plan.layers, axis, at) {
       result.splits.any(split => {
-        split.axis == axis and split.level == 0 and split.gap.start - 10 <= at <= split.gap.end
+        split.axis == axis and split.level == 0 and split.gap.is_at(at)
       })
     }
   }
@@ -85,13 +83,15 @@ pub fn analyse(plan: Plan) -> Analysis {
   }
 }
 
-// Works from the top down, since a tie holds everything that it stands on.
+// Works from the top down, since being held passes down from a tie through each grip.
 fn roles_of(stack: [Stacked]) -> List<Role> {
   var roles = List.filled(stack.size, Role.loose)
   for id, carton in reverse stack {
-    if carton.contacts.size >= 2 { roles[id] = :tie }
+    if carton.contacts.count(contact => contact.is_grip) >= 2 { roles[id] = :tie }
     if roles[id] is :loose { continue }
-    for contact in carton.contacts { roles[contact.below] = :held }
+    for contact in carton.contacts {
+      if contact.is_grip { roles[contact.below] = :held }
+    }
   }
 
   roles

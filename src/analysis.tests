@@ -47,7 +47,7 @@ test "a full pallet stands in ten columns, until every second layer is mirrored"
   pattern = patterns.fills(setup.pallet, setup.carton)[0]
   columns = analyse(Plan.of(setup, [pattern, pattern, pattern, pattern]))
   expect columns.tower_count == 10 and columns.findings.all(each => each.role is :loose)
-  expect columns.splits.map(split => (split.axis, split.gap.start)) == [(:y, 300), (:y, 600)]
+  expect columns.splits.map(split => (split.axis, split.gap.near)) == [(:y, 300), (:y, 600)]
 
   mirror = patterns.mirrored(pattern, :y)
   tied = analyse(Plan.of(setup, [pattern, mirror, pattern, mirror]))

@@ -4,6 +4,9 @@
 pub const min_side = 50
 pub const max_side = 2500
 
+// No packer works to the millimetre, so a strip of overlap this wide, or narrower, ties nothing.
+pub const slack = 10
+
 pub type Side = Int where min_side <= it <= max_side
 pub type Offset = Int where 0 <= it <= max_side
 pub type Area = Int where 0 <= it <= max_side * max_side
@@ -101,6 +104,14 @@ pub fn Rect.shared_area(self, other: Rect) -> Area {
   width: Offset = min(@right(), other.right()) - max(@x, other.x)
   depth: Offset = min(@front(), other.front()) - max(@y, other.y)
   width * depth
+}
+
+// Whether the overlap is wide enough for one carton to grip the other.
+pub fn Rect.can_grip(self, other: Rect) -> Bool {
+  claim result == @overlaps_by_more_than(10, other)
+
+  min(@right(), other.right()) - max(@x, other.x) > slack
+    and min(@front(), other.front()) - max(@y, other.y) > slack
 }
 
 // Whether the overlap is more than this long both from left to right and from back to front.

@@ -165,7 +165,7 @@ fn fill(edit frame: Frame, outline: Outline, style: Style, faint: Map<(Int, Int)
 
 // A red line across the pallet, with an arrow at each end.
 fn draw_split(edit frame: Frame, scale: Scale, split: Split, solid: Map<(Int, Int), u8>) {
-  middle = (split.gap.start + split.gap.end) / 2
+  middle = (split.gap.near + split.gap.far) / 2
   (length, first, dash, last) = match split.axis {
     :x => (scale.rows, "▼", "╎", "▲")
     :y => (scale.columns, "►", "╌", "◄")

@@ -101,7 +101,7 @@ fn text(x: Int, y: Int, size: Int, words: Str) -> Html {
 }
 
 fn split_line(plan: Plan, split: Split) -> Html {
-  at = (split.gap.start + split.gap.end) / 2
+  at = (split.gap.near + split.gap.far) / 2
   match split.axis {
     :x => "<line x1='{at}' y1='0' x2='{at}' y2='{plan.setup.pallet.depth}'/>"
     :y => "<line x1='0' y1='{at}' x2='{plan.setup.pallet.width}' y2='{at}'/>"

@@ -8,8 +8,8 @@ fn splits_of(layers: [List<Rect>], axis: Axis = :x) -> List<Split> {
   along(plan_of(layers).layers, axis)
 }
 
-fn split(start: Int, end: Int, level: Size, axis: Axis = :x) -> Split {
-  Split { axis, gap: Span { start, end }, level }
+fn split(near: Int, far: Int, level: Size, axis: Axis = :x) -> Split {
+  Split { axis, gap: Gap { near, far }, level }
 }
 
 test "a joint that every layer repeats is a split" {
@@ -26,8 +26,16 @@ test "a gap is one split, as wide as its narrowest part" {
   ]) == [split(420, 450, 0)]
 }
 
-test "a carton that crosses by a millimetre bridges the joint" {
-  expect splits_of([pair, pair, [rect(1, 0)]]).is_empty()
+test "a carton bridges the joint only if it crosses by more than 10 mm" {
+  expect splits_of([pair, pair, [rect(1, 0)]]) == [split(401, 400, 0)]
+  expect splits_of([pair, pair, [rect(10, 0)]]) == [split(410, 400, 0)]
+  expect splits_of([pair, pair, [rect(390, 0)]]) == [split(400, 390, 0)]
+  expect splits_of([pair, pair, [rect(each(11, 389), 0)]]).is_empty()
+}
+
+test "what the two sides reach past a joint is added up" {
+  expect splits_of([[rect(5, 0)], pair, [rect(395, 0)]]) == [split(405, 395, 0)]
+  expect splits_of([[rect(6, 0)], pair, [rect(395, 0)]]).is_empty()
 }
 
 test "a split may stop at a tie lower down, if it parts two layers or more" {
@@ -48,7 +56,7 @@ test "splits through the stack agree with trying each line" (pile: Pile, axis: A
     before = cartons.count(carton => carton.end(axis) <= at)
     after = cartons.count(carton => carton.start(axis) >= at)
     is_split = before > 0 and after > 0 and before + after == cartons.size
-    expect through.count(each => each.gap.start <= at <= each.gap.end)
+    expect through.count(each => each.gap.near <= at <= each.gap.far)
       == if is_split { 1 } else { 0 }
   }
 }

@@ -4,8 +4,9 @@ import ./geometry { Area, Rect }
 import ./layer { Layer }
 import ./plan { Percent }
 
-// `below` is the id of a carton underneath, and `area` is how much of it is covered.
-pub data Contact { below: Size, area: Area }
+// `below` is the id of a carton underneath, and `area` is how much of it is covered. Every contact
+// gives support and takes weight, but only a grip ties the two cartons together.
+pub data Contact { below: Size, area: Area, is_grip: Bool }
 
 // The carton at `index` in the layer at `level`, where the bottom layer's level is 0.
 pub data Stacked { level: Size, index: Size, rect: Rect, contacts: List<Contact> }
@@ -18,11 +19,14 @@ pub spec fn grips(upper: Stacked, lower: Stacked) -> Bool {
   upper.level == lower.level + 1 and upper.rect.overlaps_by_more_than(10, lower.rect)
 }
 
-// Every contact is with a carton that this one really rests on.
+// Every contact is with a carton that this one really rests on, and says whether it grips it.
 pub spec fn has_only_real_contacts(stack: [Stacked]) -> Bool {
   every id in 0..stack.size {
     every contact in stack[id].contacts {
-      contact.below < id and contact.area > 0 and rests_on(stack[id], stack[contact.below])
+      contact.below < id
+        and contact.area > 0
+        and rests_on(stack[id], stack[contact.below])
+        and contact.is_grip == grips(stack[id], stack[contact.below])
     }
   }
 }
@@ -101,6 +105,7 @@ fn contacts(carton: Rect, below: [Rect], first: Size) -> List<Contact> {
     first <= contact.below < first + below.size
       and contact.area > 0
       and carton.overlaps(below[contact.below - first])
+      and contact.is_grip == carton.overlaps_by_more_than(10, below[contact.below - first])
   }
 
   claim every id in first..first + below.size {
@@ -110,7 +115,9 @@ fn contacts(carton: Rect, below: [Rect], first: Size) -> List<Contact> {
   var found = List<Contact>()
   for at, other in below {
     area = carton.shared_area(other)
-    if area > 0 { found.push(Contact { below: first + at, area }) }
+    if area > 0 {
+      found.push(Contact { below: first + at, area, is_grip: carton.can_grip(other) })
+    }
   }
 
   found

@@ -4,9 +4,17 @@ fn stack_of(layers: [List<Rect>]) -> List<Stacked> { stack_up(plan_of(layers).la
 
 test "a carton rests on what it overlaps, and not on what it only touches" {
   stack = stack_of([[rect(0, 0), rect(400, 0), rect(0, 300)], [rect(100, 0)]])
-  expect stack[3].contacts
-    == [Contact { below: 0, area: 90_000 }, Contact { below: 1, area: 30_000 }]
+  expect stack[3].contacts == [
+    Contact { below: 0, area: 90_000, is_grip: true },
+    Contact { below: 1, area: 30_000, is_grip: true },
+  ]
   expect stack[3].supported_percent() == 100
+}
+
+test "a grip takes more than 10 mm both ways, and a narrower overlap is still a contact" {
+  (width, depth) = (each(1, 10, 11, 400), each(1, 10, 11, 300))
+  expect stack_of([[rect(0, 0)], [rect(400 - width, 300 - depth)]])[1].contacts
+    == [Contact { below: 0, area: width * depth, is_grip: width >= 11 and depth >= 11 }]
 }
 
 test "the bottom layer is fully supported by the pallet" {

@@ -1,4 +1,4 @@
-// Finds the groups of cartons that nothing but the pallet joins.
+// Finds the groups of cartons that no grip joins to one another.
 import graph { UnionFind }
 import ./support { Stacked, grips, has_all_contacts, has_only_real_contacts }
 
@@ -45,7 +45,9 @@ fn first_cartons(stack: [Stacked]) -> List<Size> {
   }
 
   claim every id in 0..stack.size {
-    every contact in stack[id].contacts { result[id] == result[contact.below] }
+    every contact in stack[id].contacts {
+      if contact.is_grip { result[id] == result[contact.below] }
+    }
   }
 
   var sets = UnionFind.new()
@@ -57,10 +59,10 @@ fn first_cartons(stack: [Stacked]) -> List<Size> {
 
       invariant joins_contacts(sets, stack, id)
       invariant every done in carton.contacts[..at] {
-        sets.smallest_in_set(id) == sets.smallest_in_set(done.below)
+        if done.is_grip { sets.smallest_in_set(id) == sets.smallest_in_set(done.below) }
       }
 
-      _ = sets.union(id, contact.below)
+      if contact.is_grip { _ = sets.union(id, contact.below) }
     }
   }
 
@@ -73,11 +75,13 @@ spec fn never_mixes(sets: UnionFind, is_lifted: [Bool]) -> Bool {
   }
 }
 
-// Each of the first `count` cartons is in the same set as those that it rests on.
+// Each of the first `count` cartons is in the same set as those that it grips.
 spec fn joins_contacts(sets: UnionFind, stack: [Stacked], count: Int) -> Bool {
   every id in 0..min(count, stack.size) {
     every contact in stack[id].contacts {
-      sets.smallest_in_set(id) == sets.smallest_in_set(contact.below)
+      if contact.is_grip {
+        sets.smallest_in_set(id) == sets.smallest_in_set(contact.below)
+      }
     }
   }
 }

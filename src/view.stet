@@ -144,7 +144,7 @@ fn help_dialog(edit app: App) {
     ui.separator()
     for role in Role.all { explain(role.name, picture.role_style(role), role.meaning) }
     explain("!", picture.marked_style, "has less than the chosen share of its base supported")
-    explain("► ◄", alarm, "a split that no carton bridges")
+    explain("► ◄", alarm, "a split that no carton bridges by more than 10 mm")
     explain("┈┈┈", dim, "the layer below")
     if ui.is_pressed(:escape) or ui.is_pressed(:char('?')) or ui.is_pressed(:char('q')) {
       app.dialog = none

@@ -67,7 +67,7 @@ pub fn all_clear(found: Analysis) -> Str {
 }
 
 fn split_text(split: Split) -> Text {
-  (start, end) = (split.gap.start, split.gap.end)
+  (start, end) = (min(split.gap.near, split.gap.far), max(split.gap.near, split.gap.far))
   offset = if start == end { "{start}" } else { "{start} to {end}" }
   edge = if split.axis is :x { "left" } else { "back" }
   depth = if split.level == 0 { "top to bottom" } else { "from layer {split.level + 1} up" }

@@ -3,7 +3,7 @@ import ./geometry { Axis, Offset }
 import ./loads
 import ./plan { Plan }
 import ./splits { Split, cuts_through, is_split }
-import ./support { Stacked, area_held, is_from }
+import ./support { Stacked, area_held, grips, is_from }
 import ./towers { comes_apart }
 
 pub table Role | meaning: Str {
@@ -50,6 +50,12 @@ pub fn analyse(plan: Plan) -> Analysis {
   claim every is_lifted: [Bool] {
     if comes_apart(result.stack, is_lifted) and is_lifted.has(true) and is_lifted.has(false) {
       result.tower_count > 1
+    }
+  }
+
+  claim every upper in 0..result.stack.size, lower in 0..result.stack.size {
+    if grips(result.stack[upper], result.stack[lower]) {
+      result.findings[upper].tower == result.findings[lower].tower
     }
   }
 

@@ -32,3 +32,8 @@ staggered = sheet([layer(0), layer(25)] * 25)
 assert "4,704 under 75% support" in staggered
 assert "towers" not in staggered and "split" not in staggered
 assert staggered.count("same as layer") == 48
+
+# Strips of 10 mm tie nothing. Above the bottom layer, the 99 cartons on each full layer's right and
+# front edges rest on no more than that, so each is a tower too.
+uneven = sheet([layer(0), layer(10)] * 25)
+assert f"{2500 + 24 * 99:,} unconnected towers" in uneven and "98 unbridged splits" in uneven

@@ -1,30 +1,27 @@
 # Notes
 
 ## Open questions about the spec
-- **Can a pallet hold cartons of several sizes?** The spec doesn't say. A plan has one size and weight
-  of carton, so that every layer is level.
-- **How much overlap ties two cartons?** Any area does, even a strip 1 mm wide. Touching along an
-  edge doesn't. A shipper may want a larger minimum.
-- **May cartons hang over the pallet's edge?** They may not.
-- **Where does the weight of a carton with nothing under it go?** Straight to the pallet, so that the
-  total still holds. The carton is always marked.
+None.
 
 ## Rules that must always hold
 1. Cartons in a layer never overlap, and never leave the pallet.
 2. Any carton with less than the chosen share of its base supported is marked, and no other is.
 3. The weight reaching the pallet equals the sum of the cartons.
-4. A stack that separates into unconnected towers is always reported.
-5. No carton bridges a split that is reported, and no split from top to bottom is missed.
+4. A stack that separates into unconnected towers is always reported, on the screen and both sheets.
+   That includes columns joined only by strips of 10 mm or less.
+5. No split from top to bottom is missed, and none that's reported is bridged by more than 10 mm.
 6. The packers' sheet shows every carton of every layer, with the right count, height and weight.
 7. A plan opens as I left it, and a file that can't be read is never overwritten.
 
 ## Other rules
+- A plan has one size and weight of carton, so that every layer is level.
 - Lengths are whole millimetres, and weights whole grams. A pallet's or a carton's sides are 50 to
   2,500 mm, its height is 1 to 2,500 mm, and its weight is 1 g to 1,000 kg. Layers aren't limited.
 - The share of support is 1 to 100%, and starts at 75%. Exactly that share is enough. Only the layer
   directly below gives support, and percentages are shown rounded down.
 - A carton shares its weight and its load among those under it by area of contact. Tipping and
   crushing aren't modelled.
+- A carton with nothing under it is always marked, and gives its weight straight to the pallet.
 - The pallet doesn't join towers, so a single layer is as many towers as it has cartons.
 - A split is a straight plane right across the stack, with cartons on both sides. It's reported if it
   runs from top to bottom, or parts two or more layers at the top. A crooked one shows as towers.

@@ -25,18 +25,30 @@ packing-sheet.html, a drawing to scale to print from a browser. `--sheet FILE` g
 | `e` | Set the sizes, the weights and the least share of support |
 | `u` `U` `p` `?` `q` | Undo, redo, write the sheet, help, quit |
 
-Each carton is a **tie** (it rests on two or more), **held** (by a tie somewhere above it) or
-**loose** (in a column with no tie above). A **!** marks one with too little support. Dotted lines
-are the layer below, and a red line between arrows is a split.
+Each carton is labelled tie, held or loose, and a **!** marks one with too little support. Dotted
+lines are the layer below, and a red line between arrows is a split.
+
+## What ties a stack together
+No packer works to the millimetre, so a narrow strip of overlap ties nothing.
+- A carton **grips** one directly below only if their overlap is more than 10 mm both from left to
+  right and from back to front.
+- A **tie** grips two or more cartons. Any other carton is **held** if a tie or a held carton grips
+  it, and otherwise **loose**. Only grips join cartons into a **tower**.
+- A **split** stays open while the cartons on its two sides reach past each other by 10 mm or less,
+  measured between each side's furthest edge over all the layers that it parts. Its place is given
+  by those two edges, the smaller first, or as one number if they're equal.
+- What a carton rests on, its share of support and the weight passed down count all contact, however
+  narrow.
 
 ## What's proved
 For every plan, including one read from an edited file:
 - No two cartons in a layer overlap, and none leaves the pallet.
 - A carton is marked exactly when less than the chosen share of its base lies on the layer below.
 - The weight reaching the pallet is the sum of the cartons, to the gram.
-- If the cartons can be parted into two groups with neither resting on the other, more than one
-  tower is counted. A carton is always in the same tower as those that it rests on.
-- No carton bridges a split that's found, and every straight split from top to bottom is found.
+- If the cartons can be parted into two groups with neither gripping the other, more than one
+  tower is counted. A carton is always in the same tower as those that it grips.
+- The two sides of a split that's found reach past each other by 10 mm at most, and it lies between
+  their furthest edges. Every straight split from top to bottom is found.
 - The editor's results are always those of the plan that it holds.
 
 ## What's only tested

@@ -46,6 +46,9 @@ pub fn analyse(plan: Plan) -> Analysis {
   claim result.grams_on_pallet
     == plan.layers.sum(layer => layer.cartons.size) * plan.setup.carton_grams
 
+  // The total that's printed is the pallet and what reaches it.
+  claim plan.total_grams() == plan.setup.pallet_grams + result.grams_on_pallet
+
   // If the stack can be parted in two, more than one tower is reported.
   claim every is_lifted: [Bool] {
     if comes_apart(result.stack, is_lifted) and is_lifted.has(true) and is_lifted.has(false) {

@@ -86,17 +86,55 @@ pub fn Plan.with_setup(self, setup: Setup) -> Plan? {
 
 // The layers up to the highest one that has a carton.
 pub fn Plan.loaded_layers(self) -> [Layer] {
+  claim result.is_prefix_of(@layers) and result.size == loaded_count(@layers)
+
+  // No carton is left out, and the top layer isn't empty.
+  claim every level in result.size..@layers.size { @layers[level].cartons.is_empty() }
+  claim if result.last() is some(top) { not top.cartons.is_empty() }
+
   top = @layers.find_last_where(layer => not layer.cartons.is_empty()) else return []
   @layers[..top + 1]
 }
 
-pub fn Plan.carton_count(self) -> Int { @layers.sum(layer => layer.cartons.size) }
+// How many layers are left once the empty ones are taken off the top.
+pub spec fn loaded_count(layers: [Layer]) -> Int {
+  claim 0 <= result <= layers.size
+  claim every level in result..layers.size { layers[level].cartons.is_empty() }
+  claim result == 0 or not layers[result - 1].cartons.is_empty()
+
+  top = layers.last() else return 0
+  if top.cartons.is_empty() { loaded_count(layers[..layers.size - 1]) } else { layers.size }
+}
+
+pub fn Plan.carton_count(self) -> Int {
+  // It's the number in the layers that are printed, and there are no others.
+  claim result == @layers[..loaded_count(@layers)].sum(layer => layer.cartons.size)
+  claim result == @layers.sum(layer => layer.cartons.size)
+
+  @layers.sum(layer => layer.cartons.size)
+}
 
 // From the floor, so it includes the pallet.
 pub fn Plan.total_height(self) -> Int {
+  claim result == @setup.pallet_height + loaded_count(@layers) * @setup.carton_height
+
+  // No carton stands higher than this, so the load passes under whatever this height does.
+  claim every level, layer in @layers {
+    layer.cartons.is_empty() or @setup.pallet_height + (level + 1) * @setup.carton_height <= result
+  }
+
   @setup.pallet_height + @loaded_layers().size * @setup.carton_height
 }
 
-pub fn Plan.carton_grams(self) -> Int { @carton_count() * @setup.carton_grams }
+pub fn Plan.carton_grams(self) -> Int {
+  claim result == @layers.sum(layer => layer.cartons.size * @setup.carton_grams)
 
-pub fn Plan.total_grams(self) -> Int { @setup.pallet_grams + @carton_grams() }
+  @carton_count() * @setup.carton_grams
+}
+
+pub fn Plan.total_grams(self) -> Int {
+  claim result
+    == @setup.pallet_grams + @layers.sum(layer => layer.cartons.size * @setup.carton_grams)
+
+  @setup.pallet_grams + @carton_grams()
+}

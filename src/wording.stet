@@ -1,6 +1,6 @@
 // The results in words, for both the screen and the packers' sheet.
 import ./analysis { Analysis }
-import ./plan { Plan, Setup }
+import ./plan { Plan, Setup, loaded_count }
 import ./splits { Split }
 
 pub type Kilograms = Decimal(3)
@@ -11,12 +11,26 @@ pub fn kilograms(grams: Int) -> Text {
 }
 
 pub fn totals(plan: Plan) -> List<Text> {
+  spec cartons = plan.layers.sum(layer => layer.cartons.size)
+  spec layers = loaded_count(plan.layers)
+  spec setup = plan.setup
+  claim result.size == 3
+  claim result[0] == counted(cartons, "carton") + " in " + counted(layers, "layer")
+  claim result[1]
+    == decimal_with_commas(setup.pallet_height + layers * setup.carton_height)
+      + " mm high with pallet"
+  claim result[2] == kilograms(plan.total_grams()) + " kg with pallet"
+
   layer_count = plan.loaded_layers().size
   [
     "{plan.carton_count().with_noun("carton", "cartons")} in {layer_count.with_noun("layer", "layers")}",
     "{plan.total_height().with_commas()} mm high with pallet",
     "{kilograms(plan.total_grams())} kg with pallet",
   ]
+}
+
+spec fn counted(count: Int, noun: [u8]) -> [u8] {
+  decimal_with_commas(count) + " " + if count == 1 { noun } else { noun + "s" }
 }
 
 pub fn measurements(setup: Setup) -> List<Text> {

@@ -9,6 +9,11 @@ fn warnings_for(plan: Plan) -> List<Text> { warnings(plan, analyse(plan)) }
 expect [0, 1, 8500, 10_000, 1_020_250].map(grams => kilograms(grams))
   == ["0", "0.001", "8.5", "10", "1,020.25"]
 
+test "kilograms read back as the same grams" (grams: u32) {
+  (whole, places) = kilograms(grams).replace(",", "").cut('.')
+  expect "{whole}{(places else "").pad_end(3, '0')}".to_int() == Int(grams)
+}
+
 test "the totals give the count, the height and the weight" {
   expect totals(plan_of([pair, pair, pair, pair, []]))
     == ["8 cartons in 4 layers", "1,150 mm high with pallet", "93 kg with pallet"]

@@ -4,7 +4,7 @@ import ./loads
 import ./plan { Plan }
 import ./splits { Split, cuts_through, is_split }
 import ./support { Stacked, area_held, grips, is_from }
-import ./towers { comes_apart }
+import ./towers { comes_apart, comes_in_two }
 
 pub table Role | meaning: Str {
   tie          | "grips two or more cartons, each by over 10 mm both ways"
@@ -51,8 +51,26 @@ pub fn analyse(plan: Plan) -> Analysis {
 
   // If the stack can be parted in two, more than one tower is reported.
   claim every is_lifted: [Bool] {
-    if comes_apart(result.stack, is_lifted) and is_lifted.has(true) and is_lifted.has(false) {
-      result.tower_count > 1
+    if comes_in_two(result.stack, is_lifted) { result.tower_count > 1 }
+  }
+
+  // If it can't, it's one tower, unless the pallet is empty.
+  claim if every is_lifted: [Bool] { not comes_in_two(result.stack, is_lifted) } {
+    result.tower_count == min(result.stack.size, 1)
+  }
+
+  // The count is exact. Each tower has a carton, and each carton has a tower, which it shares with
+  // those that it grips and with none that it can be parted from.
+  claim every tower in 0..result.tower_count {
+    any finding in result.findings { finding.tower == tower }
+  }
+
+  claim every finding in result.findings { finding.tower < result.tower_count }
+  claim every is_lifted: [Bool] {
+    if comes_apart(result.stack, is_lifted) {
+      every a in 0..result.stack.size, b in 0..result.stack.size {
+        if is_lifted[a] != is_lifted[b] { result.findings[a].tower != result.findings[b].tower }
+      }
     }
   }
 

@@ -13,10 +13,23 @@ pub spec fn comes_apart(stack: [Stacked], is_lifted: [Bool]) -> Bool {
   }
 }
 
+// The same, with at least one carton in each group.
+pub spec fn comes_in_two(stack: [Stacked], is_lifted: [Bool]) -> Bool {
+  comes_apart(stack, is_lifted) and is_lifted.has(true) and is_lifted.has(false)
+}
+
 pub fn find(stack: [Stacked]) -> Towers {
   proved require has_only_real_contacts(stack) and has_all_contacts(stack)
 
   claim result.of.size == stack.size and every tower in result.of { tower < result.count }
+
+  // No tower is counted that has no carton.
+  claim every tower in 0..result.count { result.of.has(tower) }
+
+  // More than one tower is counted only if the stack really comes apart.
+  claim if result.count > 1 {
+    any is_lifted: [Bool] { comes_in_two(stack, is_lifted) }
+  }
 
   // Cartons that can be parted are never said to be in one tower.
   claim every is_lifted: [Bool] {
@@ -32,7 +45,15 @@ pub fn find(stack: [Stacked]) -> Towers {
     if grips(stack[upper], stack[lower]) { result.of[upper] == result.of[lower] }
   }
 
-  numbered(first_cartons(stack))
+  towers = numbered(first_cartons(stack))
+
+  // The first tower can be lifted away from any others.
+  spec is_first = towers.of.map(tower => tower == 0)
+  prove if towers.count > 1 { comes_in_two(stack, is_first) } by {
+    prove towers.of.has(0) and towers.of.has(1)
+  }
+
+  towers
 }
 
 // For each carton, the smallest id in its tower.
@@ -95,6 +116,7 @@ spec fn is_unmixed(labels: [Size], is_lifted: [Bool]) -> Bool {
 // Replaces labels by 0, 1, 2 and so on, in the order in which they first appear.
 fn numbered(labels: [Size]) -> Towers {
   claim result.of.size == labels.size and every tower in result.of { tower < result.count }
+  claim every tower in 0..result.count { result.of.has(tower) }
   claim every a in 0..labels.size, b in 0..labels.size {
     (result.of[a] == result.of[b]) == (labels[a] == labels[b])
   }
@@ -103,6 +125,7 @@ fn numbered(labels: [Size]) -> Towers {
   for at, label in labels {
     invariant of.size == at and every id in 0..at { numbers.get(labels[id]) == of[id] }
     invariant every _, number in numbers { number < numbers.size }
+    invariant every tower in 0..numbers.size { of.has(tower) }
     invariant every a, m in numbers {
       every b, n in numbers {
         if m == n { a == b }

@@ -1,9 +1,14 @@
 // Everything that the program works out about a plan. The screen and the sheets only show this.
+part proofs/roles
+
 import ./geometry { Axis, Offset }
 import ./loads
 import ./plan { Plan }
 import ./splits { Split, cuts_through, is_split }
-import ./support { Stacked, area_held, grips, is_from }
+import ./support {
+  Contact, Stacked, are_in_order, area_held, grips, has_all_contacts, has_only_real_contacts,
+  is_from,
+}
 import ./towers { comes_apart, comes_in_two }
 
 pub table Role | meaning: Str {
@@ -28,6 +33,18 @@ pub data Analysis {
   grams_on_pallet: Int,
   tower_count: Size,
   splits: List<Split>,
+}
+
+spec fn grips_two(stack: [Stacked], carton: Stacked) -> Bool {
+  any b in 0..stack.size, a in 0..b { grips(carton, stack[a]) and grips(carton, stack[b]) }
+}
+
+spec fn has_tie_over(stack: [Stacked], findings: [Finding], id: Size) -> Bool {
+  id < stack.size and findings.size == stack.size and any tie in 0..stack.size {
+    grips_two(stack, stack[tie])
+      and findings[tie].tower == findings[id].tower
+      and stack[tie].level >= stack[id].level
+  }
 }
 
 pub fn analyse(plan: Plan) -> Analysis {
@@ -80,6 +97,24 @@ pub fn analyse(plan: Plan) -> Analysis {
     }
   }
 
+  // A tie grips two or more cartons. Any other is held if a tie or a held carton grips it, and
+  // otherwise loose.
+  claim every id, carton in result.stack {
+    (result.findings[id].role is :tie) == grips_two(result.stack, carton)
+  }
+
+  claim every id, carton in result.stack {
+    result.findings[id].role is :tie
+      or (result.findings[id].role is :held) == any upper in 0..result.stack.size {
+        grips(result.stack[upper], carton) and result.findings[upper].role is not :loose
+      }
+  }
+
+  // A carton never passes for safe unless there's a tie in its own tower, at its height or above.
+  claim every id, finding in result.findings {
+    finding.role is :loose or has_tie_over(result.stack, result.findings, id)
+  }
+
   claim every split in result.splits { is_split(plan.layers, split.level, split.axis, split.gap) }
 
   claim every axis: Axis, at: Offset {
@@ -101,6 +136,12 @@ pub fn analyse(plan: Plan) -> Analysis {
     tower: found.of[id],
   })
 
+  prove every id in 0..stack.size {
+    findings[id].role is :loose or has_tie_over(stack, findings, id)
+  } by {
+    ties_are_over(stack, roles, findings, id)
+  }
+
   Analysis {
     stack,
     findings,
@@ -112,12 +153,34 @@ pub fn analyse(plan: Plan) -> Analysis {
 
 // Works from the top down, since being held passes down from a tie through each grip.
 fn roles_of(stack: [Stacked]) -> List<Role> {
+  proved require has_only_real_contacts(stack) and has_all_contacts(stack)
+  proved require every carton in stack { are_in_order(carton.contacts) }
+
+  claim are_settled(stack, result, 0)
+
   var roles = List.filled(stack.size, Role.loose)
   for id, carton in reverse stack {
+    invariant are_settled(stack, roles, id)
+
+    proof counts_grips(stack, id)
     if carton.contacts.count(contact => contact.is_grip) >= 2 { roles[id] = :tie }
     if roles[id] is :loose { continue }
-    for contact in carton.contacts {
+    spec before = roles
+    for at, contact in carton.contacts {
+      invariant roles.size == stack.size and every lower in 0..stack.size {
+        roles[lower]
+          == if carton.contacts[..at].any(done => done.is_grip and done.below == lower) {
+            Role.held
+          } else {
+            before[lower]
+          }
+      }
+
       if contact.is_grip { roles[contact.below] = :held }
+    }
+
+    prove every lower in 0..stack.size {
+      roles[lower] == if grips(carton, stack[lower]) { Role.held } else { before[lower] }
     }
   }
 

@@ -39,6 +39,11 @@ pub spec fn has_all_contacts(stack: [Stacked]) -> Bool {
   }
 }
 
+// The contacts are listed by id, so none is listed twice.
+pub spec fn are_in_order(contacts: [Contact]) -> Bool {
+  every j in 0..contacts.size, i in 0..j { contacts[i].below < contacts[j].below }
+}
+
 // How much of a carton's base lies on the layer below, or on the pallet.
 pub spec fn area_held(layers: [Layer], level: Int, carton: Rect) -> Int {
   if 0 < level <= layers.size {
@@ -67,6 +72,7 @@ pub fn stack_up(layers: [Layer]) -> List<Stacked> {
   claim result.size == layers.sum(layer => layer.cartons.size)
   claim every id in 0..result.size { is_from(layers, id, result[id]) }
   claim has_only_real_contacts(result) and has_all_contacts(result)
+  claim every carton in result { are_in_order(carton.contacts) }
 
   var stack = List<Stacked>()
   for level, layer in layers {
@@ -90,6 +96,7 @@ pub fn stack_up(layers: [Layer]) -> List<Stacked> {
       }
 
       invariant has_only_real_contacts(stack) and has_all_contacts(stack)
+      invariant every carton in stack { are_in_order(carton.contacts) }
 
       stack.push(Stacked { level, index, rect, contacts: contacts(rect, below, first_below) })
     }
@@ -101,6 +108,7 @@ pub fn stack_up(layers: [Layer]) -> List<Stacked> {
 // `first` is the id of the first carton in `below`.
 fn contacts(carton: Rect, below: [Rect], first: Size) -> List<Contact> {
   claim result.sum(contact => contact.area) == below.sum(other => carton.shared_area(other))
+  claim are_in_order(result)
   claim every contact in result {
     first <= contact.below < first + below.size
       and contact.area > 0
@@ -114,6 +122,8 @@ fn contacts(carton: Rect, below: [Rect], first: Size) -> List<Contact> {
 
   var found = List<Contact>()
   for at, other in below {
+    invariant are_in_order(found) and every contact in found { contact.below < first + at }
+
     area = carton.shared_area(other)
     if area > 0 {
       found.push(Contact { below: first + at, area, is_grip: carton.can_grip(other) })

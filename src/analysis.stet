@@ -118,12 +118,23 @@ pub fn analyse(plan: Plan) -> Analysis {
   claim every split in result.splits { is_split(plan.layers, split.level, split.axis, split.gap) }
 
   claim every axis: Axis, at: Offset {
-    if cuts_through(plan.layers, axis, at) {
+    if cuts_through(plan.layers, 0, axis, at) {
       result.splits.any(split => {
         split.axis == axis and split.level == 0 and split.gap.is_at(at)
       })
     }
   }
+
+  // A split that stops part of the way down is reported if it parts two layers, and only then.
+  claim every axis: Axis, level: Size, at: Offset {
+    if level < plan.layers.size
+        and cuts_through(plan.layers, level, axis, at)
+        and cuts_through(plan.layers, level + 1, axis, at) {
+      result.splits.any(split => split.parts_like(plan.layers, level, axis, at + 10))
+    }
+  }
+
+  claim every split in result.splits { split.level == 0 or split.parts_two_layers(plan.layers) }
 
   stack = support.stack_up(plan.layers)
   weights = loads.pass_down(stack, plan.setup.carton_grams)

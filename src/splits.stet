@@ -1,5 +1,7 @@
 // Finds straight vertical splits: planes right across the stack, where the cartons on the two sides
 // reach past each other by no more than the slack.
+part proofs/splits
+
 import ./geometry { Axis, Offset, Rect, min_side, slack }
 import ./layer { Layer }
 
@@ -35,16 +37,37 @@ pub spec fn is_split(layers: [Layer], level: Size, axis: Axis, gap: Gap) -> Bool
     })
 }
 
-// No carton sticks out on both sides of the 10 mm strip that starts at this offset, and there are
-// cartons on each side of it.
-pub spec fn cuts_through(layers: [Layer], axis: Axis, at: Offset) -> Bool {
-  is_unbridged(layers, 0, axis, Gap { near: at + 10, far: at })
-    and (any layer in layers {
-      any carton in layer.cartons { carton.end(axis) <= at + 10 }
-    })
-    and (any layer in layers {
-      any carton in layer.cartons { at <= carton.start(axis) }
-    })
+// From `level` upward, no carton sticks out on both sides of the 10 mm strip that starts at this
+// offset, and there are cartons on each side of it.
+pub spec fn cuts_through(layers: [Layer], level: Size, axis: Axis, at: Offset) -> Bool {
+  is_unbridged(layers, level, axis, Gap { near: at + 10, far: at })
+    and has_both_sides(layers, level, axis, at + 10, at)
+}
+
+// From `level` upward, some carton ends by `near`, and some carton starts from `far`.
+spec fn has_both_sides(layers: [Layer], level: Int, axis: Axis, near: Int, far: Int) -> Bool {
+  (any above in max(level, 0)..layers.size {
+    any carton in layers[above].cartons { carton.end(axis) <= near }
+  })
+    and any above in max(level, 0)..layers.size {
+      any carton in layers[above].cartons { far <= carton.start(axis) }
+    }
+}
+
+// The split has cartons on both sides even without its lowest layer.
+pub spec fn Split.parts_two_layers(self, layers: [Layer]) -> Bool {
+  has_both_sides(layers, @level + 1, @axis, @gap.near, @gap.far)
+}
+
+// The split goes down to `level` or further, and from there upward, the cartons on its near side
+// are just those that end by `near`. A lower layer may have narrowed it to somewhere else in a wide
+// gap, so this doesn't say where it lies.
+pub spec fn Split.parts_like(self, layers: [Layer], level: Size, axis: Axis, near: Int) -> Bool {
+  @axis == axis and @level <= level and every above in level..layers.size {
+    every carton in layers[above].cartons {
+      (carton.end(axis) <= @gap.near) == (carton.end(axis) <= near)
+    }
+  }
 }
 
 // Neither side of the gap goes beyond the 10 mm strip that starts at this offset.
@@ -58,8 +81,17 @@ pub fn along(layers: [Layer], axis: Axis) -> List<Split> {
   }
 
   claim every at: Offset {
-    if cuts_through(layers, axis, at) {
+    if cuts_through(layers, 0, axis, at) {
       result.any(split => split.level == 0 and split.gap.is_at(at))
+    }
+  }
+
+  claim every split in result { split.level == 0 or split.parts_two_layers(layers) }
+  claim every level: Size, at: Offset {
+    if level < layers.size
+        and cuts_through(layers, level, axis, at)
+        and cuts_through(layers, level + 1, axis, at) {
+      result.any(split => split.parts_like(layers, level, axis, at + 10))
     }
   }
 
@@ -67,12 +99,36 @@ pub fn along(layers: [Layer], axis: Axis) -> List<Split> {
   open = gaps_by_level(layers, axis)
   var found = open[0].map(gap => Split { axis, gap, level: 0 })
   for level in 1..layers.size - 1 {
-    for gap in open[level] {
+    invariant every split in found { split.level < level }
+    invariant every split in found { split.level == 0 or split.parts_two_layers(layers) }
+    invariant every done in 0..level {
+      every gap in open[done] { is_accounted_for(found, open, done, gap) }
+    }
+
+    for index, gap in open[level] {
+      invariant every split in found { split.level <= level }
+      invariant every split in found { split.level == 0 or split.parts_two_layers(layers) }
+      invariant every done in 0..level {
+        every each in open[done] { is_accounted_for(found, open, done, each) }
+      }
+
+      invariant every each in open[level][..index] { is_accounted_for(found, open, level, each) }
+
       parts_layer_above = open[level + 1].any(higher => higher.contains(gap))
       if parts_layer_above and not found.any(deeper => gap.contains(deeper.gap)) {
         found.push(Split { axis, gap, level })
       }
     }
+  }
+
+  prove every level: Size, at: Offset {
+    if level < layers.size
+        and cuts_through(layers, level, axis, at)
+        and cuts_through(layers, level + 1, axis, at) {
+      found.any(split => split.parts_like(layers, level, axis, at + 10))
+    }
+  } by {
+    cut_is_found(found, open, layers, level, axis, at)
   }
 
   found
@@ -88,9 +144,7 @@ fn gaps_by_level(layers: [Layer], axis: Axis) -> List<List<Gap>> {
     every gap in result[level] { is_split(layers, level, axis, gap) }
   }
 
-  claim every at: Offset {
-    if cuts_through(layers, axis, at) { result[0].any(gap => gap.is_at(at)) }
-  }
+  claim every level in 0..layers.size { has_every_cut(result[level], layers, level, axis) }
 
   // Most cartons are in line with others, so this set stays small however tall the stack is.
   var spans = Set<Span>(), open = List.filled(layers.size, List<Gap>())
@@ -100,14 +154,13 @@ fn gaps_by_level(layers: [Layer], axis: Axis) -> List<List<Gap>> {
       every gap in open[done] { is_split(layers, done, axis, gap) }
     }
 
-    invariant every at: Offset {
-      if level == 0 and cuts_through(layers, axis, at) { open[0].any(gap => gap.is_at(at)) }
-    }
+    invariant every done in level..layers.size { has_every_cut(open[done], layers, done, axis) }
 
     add_spans(edit spans, layers[level].cartons, axis)
     prove are_spans_of(spans, layers, level, axis)
 
     open[level] = gaps_between(spans)
+    prove has_every_cut(open[level], layers, level, axis)
   }
 
   open

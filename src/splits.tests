@@ -44,6 +44,18 @@ test "a split may stop at a tie lower down, if it parts two layers or more" {
   expect splits_of([bridge, pair, [rect(0, 0)]]).is_empty()
 }
 
+test "a split under cartons in mid-air goes down through the layers that leave it open" {
+  middle: List<Rect> = each([], [rect(0, 0)])
+  expect splits_of([bridge, middle, pair]) == [split(400, 400, 1)]
+}
+
+test "a lower layer may narrow a wide gap to one side, or into two splits" {
+  wide: List<Rect> = [rect(0, 0), rect(800, 0)]
+  expect splits_of([[rect(300, 0)], wide, wide]) == [split(700, 800, 0)]
+  expect splits_of([[rect(450, 0, 300, 400)], wide, wide])
+    == [split(400, 450, 0), split(750, 800, 0)]
+}
+
 test "the stack's outer sides aren't splits" {
   expect splits_of(each([[rect(400, 300)]], [List<Rect>()]), each(Axis.all)).is_empty()
 }

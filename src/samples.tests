@@ -1,8 +1,10 @@
 // Values that the tests of several modules use.
+import random
 import ./geometry { Extent, Offset, Rect, Side }
 import ./layer { Layer }
 import ./plan { Plan, Setup }
 import ./support { Stacked }
+import ./towers { Towers }
 
 pub const pallet = Extent { width: 1200, depth: 1000 }
 
@@ -79,6 +81,49 @@ pub fn rough_plan(pile: RoughPile) -> Plan {
   }))
 }
 
+// A plan with any measurements. Generated numbers lean toward small ones, which would leave room
+// for few cartons, so the seed chooses most pallets, and all of the cartons.
+pub data Draft { setup: Setup, seed: u64 }
+
+pub fn Draft.plan(self) -> Plan {
+  var rng = random.new(@seed)
+  deck = if rng.chance(0.25) { @setup.pallet } else { extent_up_to(edit rng, 2500, 2500) }
+  divisor = rng.between(1, 6)
+  carton = extent_up_to(edit rng, deck.width / divisor, deck.depth / divisor)
+  left = rng.between(0, max(deck.width - 3 * carton.width, 0))
+  back = rng.between(0, max(deck.depth - 3 * carton.depth, 0))
+
+  var layers = List.filled(rng.between(1, 5), Layer.empty(deck))
+  for edit layer in layers {
+    if rng.chance(0.1) { continue }
+    for _ in 0..rng.between(1, 2) { add_block(edit layer, edit rng, carton, left, back) }
+  }
+
+  Plan.of(Setup { ..@setup, pallet: deck, carton }, layers)
+}
+
+fn extent_up_to(edit rng: random.Rng, width: Int, depth: Int) -> Extent {
+  Extent { width: rng.between(50, max(width, 50)), depth: rng.between(50, max(depth, 50)) }
+}
+
+// Adds those that fit of some rows of touching cartons. They start at (left, back) or half a carton
+// from it, and then slip a little.
+fn add_block(edit layer: Layer, edit rng: random.Rng, carton: Extent, left: Int, back: Int) {
+  size = if rng.chance(0.3) { carton.turned() } else { carton }
+  x = left + rng.below(2) * size.width / 2 + slips[rng.below(slips.size)]
+  y = back + rng.below(2) * size.depth / 2 + slips[rng.below(slips.size)]
+  (columns, rows) = (rng.between(1, 4), rng.between(1, 3))
+  for row in 0..rows {
+    for column in 0..columns {
+      _ = layer.add(Rect {
+        x: Offset.of(x + column * size.width) else continue,
+        y: Offset.of(y + row * size.depth) else continue,
+        size,
+      })
+    }
+  }
+}
+
 // The rule for a grip, by counting millimetres. Models use this in place of the program's geometry.
 pub fn model_grips(upper: Stacked, lower: Stacked) -> Bool {
   (a, b) = (upper.rect, lower.rect)
@@ -86,3 +131,24 @@ pub fn model_grips(upper: Stacked, lower: Stacked) -> Bool {
     and List.filled_by(a.size.width, mm => a.x + mm).count(x => b.x <= x < b.right()) > 10
     and List.filled_by(a.size.depth, mm => a.y + mm).count(y => b.y <= y < b.front()) > 10
 }
+
+// Each carton's tower, by spreading from carton to carton.
+pub fn model_towers(stack: [Stacked]) -> Towers {
+  var of = List<Size?>.filled(stack.size, none), count = 0
+  for start in 0..stack.size {
+    if of[start] is not none { continue }
+    var waiting: List<Int> = [start]
+    while waiting.pop() is some(id) {
+      of[id] = count
+      for other in 0..stack.size {
+        if of[other] is none and are_joined(stack[id], stack[other]) { waiting.push(other) }
+      }
+    }
+
+    count += 1
+  }
+
+  Towers { count, of: of.filter_map(tower => tower) }
+}
+
+fn are_joined(a: Stacked, b: Stacked) -> Bool { model_grips(a, b) or model_grips(b, a) }

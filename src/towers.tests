@@ -1,5 +1,5 @@
 import ./geometry { Rect }
-import ./samples { Pile, RoughPile, model_grips, plan_of, rect, rough_plan, scattered_plan }
+import ./samples { Pile, RoughPile, model_towers, plan_of, rect, rough_plan, scattered_plan }
 import ./support { stack_up }
 
 const pair: List<Rect> = [rect(0, 0), rect(400, 0)]
@@ -29,23 +29,7 @@ test "a column is found when tied cartons run along two sides of it" {
   expect towers_of([under + middle, over + middle]).of == [0, 0, 0, 0, 1, 0, 0, 0, 1]
 }
 
-fn are_joined(a: Stacked, b: Stacked) -> Bool { model_grips(a, b) or model_grips(b, a) }
-
 test "towers agree with spreading from carton to carton" (pile: Pile, rough: RoughPile) {
   stack = stack_up(each(scattered_plan(pile), rough_plan(rough)).layers)
-  var of = List<Size?>.filled(stack.size, none), count = 0
-  for start in 0..stack.size {
-    if of[start] is not none { continue }
-    var waiting: List<Int> = [start]
-    while waiting.pop() is some(id) {
-      of[id] = count
-      for other in 0..stack.size {
-        if of[other] is none and are_joined(stack[id], stack[other]) { waiting.push(other) }
-      }
-    }
-
-    count += 1
-  }
-
-  expect find(stack) == Towers { count, of: of.filter_map(tower => tower) }
+  expect find(stack) == model_towers(stack)
 }

@@ -1,8 +1,9 @@
 // A Session runs the view with no terminal.
 import ./geometry { Extent }
 import ./plan { Setup }
-import ./samples { layer_of, rect }
+import ./samples { Draft, layer_of, model_towers, rect }
 import ./sheet
+import ./support
 import ./text_sheet
 
 const right = "\x1b[C"
@@ -89,6 +90,64 @@ test "columns up to 10 mm out of line are towers on the screen and both sheets" 
   for output in outputs {
     expect output.contains("9 unconnected towers") and output.contains("4 unbridged splits")
     expect output.contains("{9 * slips.size} in loose columns")
+  }
+}
+
+// The screen and both sheets.
+fn outputs_for(plan: Plan) -> List<Text> {
+  shown = after_keys_on(plan, "", (80, 24))
+  found = shown.app.editor.found.value
+  [shown.screen, sheet.page(plan, found).text(), text_sheet.text(plan, found)]
+}
+
+// The number that stands just before these words, without its commas or its decimal point.
+fn digits_before(output: Str, words: Str) -> Text? {
+  (before, some(_)) = output.cut_text(words) else return none
+  start = before.bytes.find_last_where(byte => byte is not '0'..='9' | ',' | '.') else -1
+  before[start + 1..].replace(",", "")
+}
+
+fn number_before(output: Str, words: Str) -> Int? { (try digits_before(output, words)).to_int() }
+
+fn grams_before(output: Str, words: Str) -> Int? {
+  digits = try digits_before(output, words)
+  (whole, places) = digits.cut('.')
+  "{whole}{(places else "").pad_end(3, '0')}".to_int()
+}
+
+test "the towers of any plan are read back from the screen and both sheets" (draft: Draft) {
+  plan = draft.plan()
+  count = model_towers(support.stack_up(plan.layers)).count
+  for output in outputs_for(plan) {
+    if count > 1 {
+      expect number_before(output, " unconnected towers") == count
+      expect not output.contains("Tied into one stack")
+    } else {
+      expect not output.contains("tower")
+    }
+  }
+}
+
+test "the totals of any plan are read back from the screen and both sheets" (draft: Draft) {
+  plan = draft.plan()
+  var cartons = 0, grams = 0, layers = 0
+  for level, layer in plan.layers {
+    for _ in layer.cartons {
+      (cartons, grams, layers) = (cartons + 1, grams + plan.setup.carton_grams, level + 1)
+    }
+  }
+
+  outputs = outputs_for(plan)
+
+  // The sidebar cuts off this line's last word after a weight such as 1,000.012 kg.
+  expect grams_before(outputs[0], " kg reaches") == grams
+  for output in outputs {
+    expect number_before(output, if cartons == 1 { " carton in " } else { " cartons in " })
+      == cartons
+    expect output.contains(" in {layers} layer")
+    expect number_before(output, " mm high with pallet")
+      == plan.setup.pallet_height + layers * plan.setup.carton_height
+    expect grams_before(output, " kg with pallet") == plan.setup.pallet_grams + grams
   }
 }
 

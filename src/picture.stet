@@ -104,9 +104,16 @@ table selected_glyph(directions: u8) -> Str {
   else  => "═"
 }
 
-// `selected` is a carton's index in the layer.
-pub fn draw(edit frame: Frame, plan: Plan, found: Analysis, level: Size, selected: Size? = none) {
-  if frame.columns == 0 or frame.rows == 0 { return }
+// `selected` is a carton's index in the layer. Returns false if some carton is too small to hold
+// its number, and so may not be told from its neighbours.
+pub fn draw(
+  edit frame: Frame,
+  plan: Plan,
+  found: Analysis,
+  level: Size,
+  selected: Size? = none,
+) -> Bool {
+  if frame.columns == 0 or frame.rows == 0 { return plan.layers[level].cartons.is_empty() }
   scale = Scale.fitting(plan.setup.pallet, frame)
   outlines = plan.layers[level].cartons.map(carton => scale.outline(carton))
   below: [Rect] = if level == 0 { [] } else { plan.layers[level - 1].cartons }
@@ -133,11 +140,15 @@ pub fn draw(edit frame: Frame, plan: Plan, found: Analysis, level: Size, selecte
 
   // Marked cartons come last, so that no neighbour hides the mark of one that's too small to see.
   first = found.first_id(level)
+  var are_all_numbered = true
   for is_marked in [false, true] {
     for index, outline in outlines {
-      if findings[index].is_marked == is_marked { label(edit frame, outline, found, first + index) }
+      if findings[index].is_marked != is_marked { continue }
+      if not label(edit frame, outline, found, first + index) { are_all_numbered = false }
     }
   }
+
+  are_all_numbered
 }
 
 fn style_of(finding: Finding) -> Style {
@@ -188,7 +199,8 @@ fn draw_split(edit frame: Frame, scale: Scale, split: Split, solid: Map<(Int, In
 }
 
 // Writes as much about a carton as fits inside it. A mark is drawn even if nothing fits.
-fn label(edit frame: Frame, outline: Outline, found: Analysis, id: Size) {
+// Returns true if its number was written.
+fn label(edit frame: Frame, outline: Outline, found: Analysis, id: Size) -> Bool {
   (carton, finding) = (found.stack[id], found.findings[id])
   (width, height) = (outline.right - outline.left - 1, outline.bottom - outline.top - 1)
   (number, role) = (carton.index + 1, finding.role.name)
@@ -197,6 +209,7 @@ fn label(edit frame: Frame, outline: Outline, found: Analysis, id: Size) {
   var lines = List<List<Text>>()
   if finding.is_marked { lines.push(["! {carton.supported_percent()}%", "!"]) }
   lines.push(["{number} {role}", "{number}{role[..1]}", "{number}"])
+  is_numbered = "{number}".size <= width and lines.size <= height
   if found.tower_count > 1 {
     lines.push(["tower {finding.tower + 1}", "T{finding.tower + 1}"])
   }
@@ -216,4 +229,6 @@ fn label(edit frame: Frame, outline: Outline, found: Analysis, id: Size) {
       marked_style,
     )
   }
+
+  is_numbered
 }

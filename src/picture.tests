@@ -7,7 +7,7 @@ const pair: List<Rect> = [rect(0, 0), rect(400, 0)]
 
 fn drawn(plan: Plan, level: Size, size: (Int, Int) = (37, 16), selected: Size? = none) -> Frame {
   var frame = Frame.new(size)
-  draw(edit frame, plan, analyse(plan), level, selected)
+  _ = draw(edit frame, plan, analyse(plan), level, selected)
   frame
 }
 

@@ -1,5 +1,9 @@
-import ./analysis { analyse }
-import ./samples { plan_of, rect }
+import ./analysis { Finding, analyse }
+import ./geometry { Extent, Rect }
+import ./layer { Layer }
+import ./plan { Setup }
+import ./samples { Draft, plan_of, rect }
+import ./support { Stacked }
 
 test "the text has the totals, the warnings and a picture of each layer" {
   plan = plan_of([[rect(0, 0), rect(400, 0)], [rect(0, 100)], []])
@@ -11,3 +15,113 @@ test "the text has the totals, the warnings and a picture of each layer" {
     == ["Layer 1: 2 cartons", "Layer 2: 1 carton"]
   expect lines.all(line => line.char_count() <= 80)
 }
+
+test "cartons that are too small to number are listed, each with its mark" {
+  setup = Setup {
+    pallet: Extent { width: 2500, depth: 2500 },
+    carton: Extent { width: 50, depth: 60 },
+  }
+
+  layers: List<List<Rect>> = [
+    [rect(1000, 1050, 50, 60)],
+    [rect(1000, 1080, 50, 60), rect(1000, 1140, 60, 50)],
+  ]
+  plan = Plan.of(setup, layers.map(each => Layer.of(setup.pallet, each) else panic("they fit")))
+  expect text(plan, analyse(plan)).lines().last_items(3) == [
+    "Some are too small to number. Places are in mm from the left and the back:",
+    "1 loose at 1000, 1080, 50 × 60, ! 50%",
+    "2 loose at 1000, 1140, 60 × 50, ! 0%",
+  ]
+}
+
+test "cartons that the picture numbers aren't listed" {
+  plan = plan_of([[rect(0, 0), rect(400, 0)], [rect(0, 100)]])
+  expect text(plan, analyse(plan)).ends_with("┘\n")
+}
+
+// A picture as it's read from the sheet, a row of characters for each line.
+data Drawing { cells: List<List<Char>>, pallet: Extent }
+
+// The cell that's nearest to a place on the pallet.
+fn Drawing.cell_at(self, x: Int, y: Int) -> (Int, Int) {
+  (columns, rows) = (@cells[0].size - 1, @cells.size - 1)
+  (
+    x.mul_div(columns, @pallet.width, :half_up) else panic("it's small"),
+    y.mul_div(rows, @pallet.depth, :half_up) else panic("it's small"),
+  )
+}
+
+// The lines of writing inside a carton. Returns none unless it has a whole outline, and nothing in
+// it is shaded as bare.
+fn Drawing.writing_in(self, carton: Rect) -> List<Text>? {
+  (left, top) = @cell_at(carton.x, carton.y)
+  (right, bottom) = @cell_at(carton.right(), carton.front())
+  var lines = List<Text>()
+  for row in top..=bottom {
+    var line = ""
+    for column in left..=right {
+      glyph = "{@cells[row][column]}"
+      is_edge = row == top or row == bottom or column == left or column == right
+      if is_edge and not "─│┌┐└┘├┤┬┴┼▼▲►◄".contains(glyph) { return none }
+      if glyph == "░" { return none }
+      if glyph.bytes.is_ascii() { line.add(glyph) }
+    }
+
+    if not line.is_blank() { lines.push(line.trim()) }
+  }
+
+  lines
+}
+
+fn expect_drawn(drawing: Drawing, carton: Stacked, finding: Finding) {
+  writing = drawing.writing_in(carton.rect) else panic("{carton.rect} isn't drawn")
+  (number, role) = (carton.index + 1, finding.role.name)
+  names: List<Text> = ["{number} {role}", "{number}{role[..1]}", "{number}"]
+  marks: List<Text> = ["! {carton.supported_percent()}%", "!"]
+  towers: List<Text> = ["tower {finding.tower + 1}", "T{finding.tower + 1}"]
+  expect writing.count(line => names.has(line)) == 1
+  expect writing.count(line => marks.has(line)) == if finding.is_marked { 1 } else { 0 }
+  expect writing.all(line => names.has(line) or marks.has(line) or towers.has(line))
+}
+
+fn expect_listed(line: Str, carton: Stacked, finding: Finding) {
+  (place, size) = (carton.rect, carton.rect.size)
+  var words: List<Text> = ["{carton.index + 1}", finding.role.name, "at", "{place.x}", "{place.y}"]
+  words.extend(["{size.width}", "×", "{size.depth}"])
+  if finding.is_marked { words.extend(["!", "{carton.supported_percent()}%"]) }
+  expect line.replace(",", "") == words.join(" ")
+}
+
+test "every carton of any plan is read back, from its layer's picture or its list" (draft: Draft) {
+  plan = draft.plan()
+  found = analyse(plan)
+  sections = text(plan, found).split_text("\n\n").list()[1..]
+  expect sections.size == plan.loaded_layers().size
+  for level, section in sections {
+    lines = section.lines()
+    ids = List.filled_by(found.stack.size, id => id).filter(id => found.stack[id].level == level)
+    expect lines[0].starts_with("Layer {level + 1}: {ids.size} carton")
+    expect lines.all(line => line.char_count() <= 80)
+
+    if lines.find_where(line => line.starts_with("Some are too small")) is some(heading) {
+      listed = lines[heading + 1..]
+      expect listed.size == ids.size
+      for at, id in ids {
+        expect_listed(listed[at], found.stack[id], found.findings[id])
+      }
+    } else {
+      drawing = Drawing {
+        cells: lines[1..].map(line => line.char_list()),
+        pallet: plan.setup.pallet,
+      }
+
+      for id in ids { expect_drawn(drawing, found.stack[id], found.findings[id]) }
+
+      // Nothing is written anywhere else, as it would be for a carton from another layer.
+      inside = ids.flat_map(id => drawing.writing_in(found.stack[id].rect) else [])
+      expect writing_size(inside.join("")) == writing_size(lines[1..].join(""))
+    }
+  }
+}
+
+fn writing_size(text: Str) -> Int { text.bytes.count(byte => byte is '!'..='~') }

@@ -31,7 +31,13 @@ pub fn show(edit app: App) {
   ui.row(height: :fill, gap: 1, () => {
     now = app.editor.now
     ui.canvas((edit frame) => {
-      picture.draw(edit frame, now.plan.value, app.editor.found.value, now.level, now.selection())
+      _ = picture.draw(
+        edit frame,
+        now.plan.value,
+        app.editor.found.value,
+        now.level,
+        now.selection(),
+      )
     })
 
     ui.column(width: :fixed(sidebar_width), gap: 1, () => {

@@ -27,9 +27,13 @@ columns = sheet([layer(0)] * 50)
 assert "2,650 mm high with pallet, 125,001,000 kg with pallet" in columns
 assert "2,500 unconnected towers" in columns and "98 unbridged splits" in columns
 
+# The pictures can't number cartons this small, so every one is listed.
+assert columns.count(" loose at ") == 125_000
+assert columns.count("\n2500 loose at 2450, 2450, 50 × 50\n") == 50
+
 # Above the bottom layer, each full layer's outer ring of 196 cartons hangs over the one below.
 staggered = sheet([layer(0), layer(25)] * 25)
-assert "4,704 under 75% support" in staggered
+assert "4,704 under 75% support" in staggered and staggered.count(", ! ") == 4704
 assert "towers" not in staggered and "split" not in staggered
 assert staggered.count("same as layer") == 48
 

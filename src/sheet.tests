@@ -1,5 +1,5 @@
 import ./analysis { analyse }
-import ./samples { Pile, plan_of, rect, scattered_plan }
+import ./samples { Draft, Pile, plan_of, rect, scattered_plan }
 
 const pair: List<Rect> = [rect(0, 0), rect(400, 0)]
 
@@ -35,5 +35,37 @@ test "each layer's picture has exactly its own cartons and marks" (pile: Pile) {
     }
 
     expect picture.count(">! ") == analyse(plan).in_layer(level).count(finding => finding.is_marked)
+  }
+}
+
+// The words of each <text> element in some markup.
+fn texts_in(markup: Str) -> List<Text> {
+  markup.split_text("<text ").list()[1..].map(element => {
+    "{(element.cut('>').1 else panic("the tag isn't closed")).cut('<').0}"
+  })
+}
+
+test "every carton of any plan is drawn, and labelled with its own role and mark" (draft: Draft) {
+  plan = draft.plan()
+  found = analyse(plan)
+  pictures = page_for(plan).split_text("<figure>").list()[1..]
+  expect pictures.size == plan.loaded_layers().size
+  for level, picture in pictures {
+    shapes = picture.split_text("class='carton'").list()[1..]
+    expect shapes.size == plan.layers[level].cartons.size
+    expect picture.contains("<figcaption>Layer {level + 1}: {shapes.size} carton")
+
+    var labels = List<Text>()
+    for id, carton in found.stack {
+      if carton.level != level { continue }
+      (place, size, finding) = (carton.rect, carton.rect.size, found.findings[id])
+      expect shapes[carton.index].cut_text("</g>").0
+        .ends_with("<rect x='{place.x}' y='{place.y}' width='{size.width}' height='{size.depth}'/>")
+
+      labels.extend(["{carton.index + 1} {finding.role.name}", "{place.x}, {place.y}"])
+      if finding.is_marked { labels.push("! {carton.supported_percent()}%") }
+    }
+
+    expect texts_in(picture) == labels
   }
 }

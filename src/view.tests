@@ -70,6 +70,14 @@ test "towers are reported even on a small terminal" {
   expect after_keys("fn", (40, 8)).screen.contains("10 unconnected towers")
 }
 
+// The warning is 21 characters, after a gap of one and before the … that says there is more below.
+type Columns = Int where 23 <= it <= 200
+type Rows = Int where 2 <= it <= 60
+
+test "towers are on the screen at any size from 23 by 2" (columns: Columns, rows: Rows) {
+  expect after_keys("fn", (columns, rows)).screen.contains("10 unconnected towers")
+}
+
 type ColumnSide = Int where 50 <= it <= 330
 type Slip = Int where 0 <= it <= 10
 type LayerSlips = List<(Slip, Slip)> where 2 <= it.size <= 5
@@ -125,6 +133,42 @@ test "the towers of any plan are read back from the screen and both sheets" (dra
     } else {
       expect not output.contains("tower")
     }
+  }
+}
+
+test "the other warnings of any plan are read back from the screen and both sheets" (draft: Draft) {
+  plan = draft.plan()
+  found = analysis.analyse(plan)
+  counts: List<(Text, Int)> = [
+    (" under {plan.setup.min_support}% support", found.findings.count(each => each.is_marked)),
+    (" unbridged split", found.splits.size),
+    (" in loose columns", found.findings.count(each => each.role is :loose)),
+  ]
+
+  is_sound = found.tower_count == 1 and counts.all(((_, count)) => count == 0)
+  outputs = outputs_for(plan)
+  for output in outputs {
+    for (words, count) in counts {
+      expect number_before(output, words) == if count > 0 { count } else { none }
+    }
+
+    expect output.contains("Tied into one stack") == is_sound
+  }
+
+  for printed in outputs[1..] { expect printed.count("Split ") == found.splits.size }
+}
+
+test "the screen's table gives each layer's roles and marks" (draft: Draft) {
+  shown = after_keys_on(draft.plan(), "", (80, 24))
+  found = shown.app.editor.found.value
+  rows = shown.screen.lines().map(line => line.words().list().last_items(5).join(" "))
+  for level in 0..shown.app.editor.now.plan.layers.size {
+    ids = List.filled_by(found.stack.size, id => id).filter(id => found.stack[id].level == level)
+    counts = [Role.tie, :held, :loose].map(role => ids.count(id => found.findings[id].role == role))
+      + [ids.count(id => found.findings[id].is_marked)]
+    expect rows.has(
+      "{level + 1} " + counts.map(count => if count == 0 { "-" } else { "{count}" }).join(" ")
+    )
   }
 }
 

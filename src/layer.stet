@@ -11,6 +11,9 @@ pub fn Layer.empty(pallet: Extent) -> Layer { Layer { pallet } }
 // Returns none if a carton is off the pallet or overlaps another.
 pub fn Layer.of(pallet: Extent, cartons: [Rect]) -> Layer? {
   claim if result is some(layer) { layer.pallet == pallet and layer.cartons == cartons }
+  claim (result is not none)
+    == ((every carton in cartons { carton.is_within(pallet) })
+      and every i in 0..cartons.size, j in 0..i { not cartons[i].overlaps(cartons[j]) })
 
   var layer = Layer.empty(pallet)
   for carton in cartons {
@@ -39,6 +42,9 @@ pub fn Layer.add(edit self, carton: Rect) -> Bool {
 pub fn Layer.move(edit self, index: Size, to: Rect) -> Bool {
   require index < @cartons.size
 
+  claim result
+    == (to.is_within(@pallet)
+      and every i, other in old @cartons { i == index or not to.overlaps(other) })
   claim @cartons.size == old @cartons.size
   claim every i in 0..@cartons.size {
     @cartons[i] == if result and i == index { to } else { (old @cartons)[i] }
@@ -55,6 +61,8 @@ pub fn Layer.move(edit self, index: Size, to: Rect) -> Bool {
 
 pub fn Layer.remove(edit self, index: Size) {
   require index < @cartons.size
+
+  claim @cartons == (old @cartons).without(index)
 
   _ = @cartons.remove(index)
 }

@@ -2,7 +2,7 @@
 part proofs/roles
 
 import ./geometry { Axis, Offset }
-import ./loads
+import ./loads { grams_set_down }
 import ./plan { Plan }
 import ./splits { Split, cuts_through, is_split }
 import ./support {
@@ -62,6 +62,14 @@ pub fn analyse(plan: Plan) -> Analysis {
 
   claim result.grams_on_pallet
     == plan.layers.sum(layer => layer.cartons.size) * plan.setup.carton_grams
+
+  // The loads that are shown for the lowest cartons add up to the same.
+  claim result.grams_on_pallet == grams_set_down(
+    result.stack,
+    result.findings.map(finding => finding.carried_grams),
+    plan.setup.carton_grams,
+    0,
+  )
 
   // The total that's printed is the pallet and what reaches it.
   claim plan.total_grams() == plan.setup.pallet_grams + result.grams_on_pallet
@@ -147,6 +155,7 @@ pub fn analyse(plan: Plan) -> Analysis {
     tower: found.of[id],
   })
 
+  prove findings.map(finding => finding.carried_grams) == weights.carried
   prove every id in 0..stack.size {
     findings[id].role is :loose or has_tie_over(stack, findings, id)
   } by {

@@ -29,9 +29,21 @@ pub Problem is Shown {
   }
 }
 
-pub fn encode(plan: Plan) -> Text {
+pub fn encode(plan: Plan) -> Text { json.encode(SavedPlan.of(plan)) + "\n" }
+
+pub fn decode(source: [u8]) -> Plan { json.decode_saved<SavedPlan>(source).plan() }
+
+// Every plan is accepted again after it's written, and is the same plan.
+pub proof fn opens_as_saved(plan: Plan) {
+  claim SavedPlan.of(plan).plan() == plan
+  claim decode(encode(plan)) == plan
+}
+
+fn SavedPlan.of(plan: Plan) -> SavedPlan {
+  claim result.describes(plan)
+
   setup = plan.setup
-  saved = SavedPlan {
+  SavedPlan {
     pallet: Measurements.of(setup.pallet, setup.pallet_height, setup.pallet_grams),
     carton: Measurements.of(setup.carton, setup.carton_height, setup.carton_grams),
     min_support_percent: setup.min_support,
@@ -39,36 +51,52 @@ pub fn encode(plan: Plan) -> Text {
       Placement { x: carton.x, y: carton.y, turned: carton.size != setup.carton }
     })),
   }
-
-  json.encode(saved) + "\n"
 }
 
-pub fn decode(source: [u8]) -> Plan {
-  saved = json.decode_saved<SavedPlan>(source)
-  setup = Setup {
-    pallet: saved.pallet.extent(),
-    pallet_height: saved.pallet.height_mm,
-    pallet_grams: saved.pallet.grams,
-    carton: saved.carton.extent(),
-    carton_height: saved.carton.height_mm,
-    carton_grams: saved.carton.grams,
-    min_support: saved.min_support_percent,
+spec fn SavedPlan.describes(self, plan: Plan) -> Bool {
+  @setup() == plan.setup
+    and @layers.size == plan.layers.size
+    and every level, placements in @layers {
+      cartons_at(placements, plan.setup.carton) == plan.layers[level].cartons
+    }
+}
+
+fn SavedPlan.plan(self) -> Plan {
+  claim every plan: Plan {
+    if @describes(plan) { succeeds and result == plan }
   }
 
+  setup = @setup()
   var layers = List<Layer>()
-  for level, placements in saved.layers {
-    cartons = placements.map(placed => {
-      Rect {
-        x: placed.x,
-        y: placed.y,
-        size: if placed.turned { setup.carton.turned() } else { setup.carton },
-      }
-    })
+  for level, placements in @layers {
+    invariant layers.size == level
+    invariant every plan: Plan {
+      if @describes(plan) { layers == plan.layers[..level] }
+    }
 
+    cartons = cartons_at(placements, setup.carton)
     layers.push(Layer.of(setup.pallet, cartons) else fail Problem.cartons_collide(level))
   }
 
   Plan.of(setup, layers)
+}
+
+fn SavedPlan.setup(self) -> Setup {
+  Setup {
+    pallet: @pallet.extent(),
+    pallet_height: @pallet.height_mm,
+    pallet_grams: @pallet.grams,
+    carton: @carton.extent(),
+    carton_height: @carton.height_mm,
+    carton_grams: @carton.grams,
+    min_support: @min_support_percent,
+  }
+}
+
+fn cartons_at(placements: [Placement], carton: Extent) -> List<Rect> {
+  placements.map(placed => {
+    Rect { x: placed.x, y: placed.y, size: if placed.turned { carton.turned() } else { carton } }
+  })
 }
 
 fn Measurements.of(extent: Extent, height_mm: Height, grams: Grams) -> Measurements {

@@ -5,6 +5,7 @@ import extra/tui
 import server/scenarios {
   HostProcess, becomes_true, main_host, read_file, run_command, start_command, write_file,
 }
+import ./samples { plan_of, rect }
 
 const leave_full_screen = "\x1b[?1049l"
 
@@ -78,6 +79,37 @@ test "a file that can't be read is left alone" with scenarios {
     write_file("plan.json", "shopping list")
     result = run_command("plan.json", has_terminal: true)
     expect result.exit_code == 1 and read_file("plan.json") == "shopping list"
+  })
+}
+
+test "a file that's damaged while its plan is open is left alone, and the work is printed"
+    with scenarios {
+  scenarios.run(main, autostart: false, () => {
+    app = start()
+    press(app, "f", "10 cartons")
+    _ = tasks.sleep(1s)
+    saved = read_file("plan.json") else panic("no file")
+    damaged: Text =
+      each("shopping list", "", "{saved[..saved.size / 2]}", saved.replace(`"x":400`, `"x":399`))
+    write_file("plan.json", damaged)
+    press(app, "n", "Not saved: something else has changed the file")
+    press(app, "p", "Wrote packing-sheet.html")
+    expect quit(app) == 1 and read_file("plan.json") == damaged
+
+    printed = app.terminal_output().cut_text(leave_full_screen).1 else panic("still on the screen")
+    line = printed.lines().first_where(line => line.contains(`"layers"`)) else panic("no plan")
+    expect plan_file.decode(line[line.find('{') else 0..]).carton_count() == 20
+  })
+}
+
+test "a plan whose cartons overlap is refused by layer, and left alone" with scenarios {
+  scenarios.run(main, autostart: false, () => {
+    plan = plan_of([[rect(0, 0)], [rect(0, 0), rect(400, 0)]])
+    edited = plan_file.encode(plan).replace(`"x":400`, `"x":399`)
+    write_file("plan.json", edited)
+    result = run_command(each("plan.json", "plan.json --print"))
+    expect result.exit_code == 1 and result.stderr.contains("cartons in layer 2 overlap")
+    expect result.stdout.is_empty() and read_file("plan.json") == edited
   })
 }
 

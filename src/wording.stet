@@ -51,6 +51,15 @@ pub fn layer_title(plan: Plan, level: Size) -> Text {
 
 // A short line for each kind of trouble, the worst first. A sound stack has none.
 pub fn warnings(plan: Plan, found: Analysis) -> List<Text> {
+  claim if found.tower_count > 1 {
+    result.size > 0 and result[0] == decimal_with_commas(found.tower_count) + " unconnected towers"
+  }
+
+  claim result.is_empty()
+    == (found.tower_count <= 1
+      and found.splits.is_empty()
+      and every finding in found.findings { not finding.is_marked and finding.role is not :loose })
+
   marked = found.findings.count(finding => finding.is_marked)
   loose = found.findings.count(finding => finding.role is :loose)
   var lines = List<Text>()

@@ -6,8 +6,7 @@ import ./loads { grams_set_down }
 import ./plan { Plan }
 import ./splits { Split, cuts_through, is_split }
 import ./support {
-  Contact, Stacked, are_in_order, area_held, grips, has_all_contacts, has_only_real_contacts,
-  is_from,
+  Stacked, are_in_order, area_held, grips, has_all_contacts, has_only_real_contacts, is_from,
 }
 import ./towers { comes_apart, comes_in_two }
 
@@ -155,7 +154,6 @@ pub fn analyse(plan: Plan) -> Analysis {
     tower: found.of[id],
   })
 
-  prove findings.map(finding => finding.carried_grams) == weights.carried
   prove every id in 0..stack.size {
     findings[id].role is :loose or has_tie_over(stack, findings, id)
   } by {

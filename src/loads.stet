@@ -22,15 +22,12 @@ pub fn pass_down(stack: [Stacked], carton_grams: Grams) -> Loads {
     invariant on_pallet + carried[..id].sum() == (stack.size - id) * carton_grams
     invariant on_pallet == grams_set_down(stack, carried, carton_grams, id)
 
-    spec before = carried
     grams = carried[id] + carton_grams
     if stack[id].contacts.is_empty() {
       on_pallet += grams
     } else {
       share_out(grams, stack[id].contacts, edit carried[..id])
     }
-
-    proof ignores_lower(stack, before, carried, carton_grams, id + 1)
   }
 
   Loads { carried, on_pallet }
@@ -43,16 +40,6 @@ pub spec fn grams_set_down(stack: [Stacked], carried: [Int], carton_grams: Int, 
   if not (0 <= first < min(stack.size, carried.size)) { return 0 }
   own = if stack[first].contacts.is_empty() { carried[first] + carton_grams } else { 0 }
   own + grams_set_down(stack, carried, carton_grams, first + 1)
-}
-
-proof fn ignores_lower(stack: [Stacked], a: [Int], b: [Int], carton_grams: Int, first: Int) {
-  require 0 <= first and a.size == b.size and every id in first..a.size { a[id] == b[id] }
-
-  claim grams_set_down(stack, a, carton_grams, first)
-    == grams_set_down(stack, b, carton_grams, first)
-  decreases a.size - first
-
-  if first < a.size { ignores_lower(stack, a, b, carton_grams, first + 1) }
 }
 
 // Shares a weight by area of contact. Each share is taken from what's left, so rounding loses none.

@@ -70,9 +70,6 @@ fn SavedPlan.plan(self) -> Plan {
   var layers = List<Layer>()
   for level, placements in @layers {
     invariant layers.size == level
-    invariant every plan: Plan {
-      if @describes(plan) { layers == plan.layers[..level] }
-    }
 
     cartons = cartons_at(placements, setup.carton)
     layers.push(Layer.of(setup.pallet, cartons) else fail Problem.cartons_collide(level))

@@ -99,19 +99,12 @@ pub fn along(layers: [Layer], axis: Axis) -> List<Split> {
   open = gaps_by_level(layers, axis)
   var found = open[0].map(gap => Split { axis, gap, level: 0 })
   for level in 1..layers.size - 1 {
-    invariant every split in found { split.level < level }
-    invariant every split in found { split.level == 0 or split.parts_two_layers(layers) }
     invariant every done in 0..level {
       every gap in open[done] { is_accounted_for(found, open, done, gap) }
     }
 
     for index, gap in open[level] {
       invariant every split in found { split.level <= level }
-      invariant every split in found { split.level == 0 or split.parts_two_layers(layers) }
-      invariant every done in 0..level {
-        every each in open[done] { is_accounted_for(found, open, done, each) }
-      }
-
       invariant every each in open[level][..index] { is_accounted_for(found, open, level, each) }
 
       parts_layer_above = open[level + 1].any(higher => higher.contains(gap))

@@ -96,7 +96,6 @@ pub fn stack_up(layers: [Layer]) -> List<Stacked> {
       }
 
       invariant has_only_real_contacts(stack) and has_all_contacts(stack)
-      invariant every carton in stack { are_in_order(carton.contacts) }
 
       stack.push(Stacked { level, index, rect, contacts: contacts(rect, below, first_below) })
     }

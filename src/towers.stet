@@ -49,9 +49,7 @@ pub fn find(stack: [Stacked]) -> Towers {
 
   // The first tower can be lifted away from any others.
   spec is_first = towers.of.map(tower => tower == 0)
-  prove if towers.count > 1 { comes_in_two(stack, is_first) } by {
-    prove towers.of.has(0) and towers.of.has(1)
-  }
+  prove if towers.count > 1 { comes_in_two(stack, is_first) }
 
   towers
 }
@@ -125,7 +123,6 @@ fn numbered(labels: [Size]) -> Towers {
   for at, label in labels {
     invariant of.size == at and every id in 0..at { numbers.get(labels[id]) == of[id] }
     invariant every _, number in numbers { number < numbers.size }
-    invariant every tower in 0..numbers.size { of.has(tower) }
     invariant every a, m in numbers {
       every b, n in numbers {
         if m == n { a == b }

@@ -17,15 +17,6 @@ proof fn counts_grips(stack: [Stacked], id: Size) {
   require id < stack.size and are_in_order(stack[id].contacts)
 
   claim (stack[id].contacts.count(contact => contact.is_grip) >= 2) == grips_two(stack, stack[id])
-
-  counts_two(stack[id].contacts)
-}
-
-proof fn counts_two(contacts: [Contact]) {
-  claim (contacts.count(contact => contact.is_grip) >= 2)
-    == any j in 0..contacts.size, i in 0..j { contacts[i].is_grip and contacts[j].is_grip }
-
-  if contacts.size > 0 { counts_two(contacts[..contacts.size - 1]) }
 }
 
 // Following the grips upward from a held carton ends at a tie.

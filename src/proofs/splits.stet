@@ -35,9 +35,12 @@ proof fn cut_is_found(
 
   claim found.any(split => split.parts_like(layers, level, axis, at + 10))
 
+  // The layers above can only leave a wider gap around the cut.
   gap = open[level].first_where(each => each.is_at(at)) else return
   higher = open[level + 1].first_where(each => each.is_at(at)) else return
   prove higher.contains(gap)
+
+  // So a split was found within this level's gap, and no carton is thin enough to change sides.
   split = found.first_where(each => each.level <= level and gap.contains(each.gap)) else return
   prove split.parts_like(layers, level, axis, at + 10)
 }

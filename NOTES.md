@@ -25,6 +25,8 @@ None.
 - The pallet doesn't join towers, so a single layer is as many towers as it has cartons.
 - A split is a straight plane right across the stack, with cartons on both sides. It's reported if it
   runs from top to bottom, or parts two or more layers at the top. A crooked one shows as towers.
+- A split parts two layers if it has cartons on both sides even without its lowest layer. Under
+  cartons in mid-air, that lowest layer may be empty, or have cartons on one side only.
 - The total height and weight include the pallet. Empty layers on top aren't counted or printed, and
   one lower down is.
 - If a layer's picture on the text sheet has no room for some carton's number, all of that layer's

@@ -42,21 +42,36 @@ No packer works to the millimetre, so a narrow strip of overlap ties nothing.
 
 ## What's proved
 For every plan, including one read from an edited file:
-- No two cartons in a layer overlap, and none leaves the pallet.
-- A carton is marked exactly when less than the chosen share of its base lies on the layer below.
-- The weight reaching the pallet is the sum of the cartons, to the gram.
-- If the cartons can be parted into two groups with neither gripping the other, more than one
-  tower is counted. A carton is always in the same tower as those that it grips.
-- The two sides of a split that's found reach past each other by 10 mm at most, and it lies between
-  their furthest edges. Every straight split from top to bottom is found.
+- **Cartons.** No two in a layer overlap, and none leaves the pallet. A layer refuses a carton or a
+  move for no other reason. Choosing the place to try is only tested.
+- **Support.** A carton is marked exactly when less than the chosen share of its base lies on the
+  layer below.
+- **Weight.** What reaches the pallet is the sum of the cartons, to the gram. It's also the weight
+  and the loads of the cartons that rest on no other. How a load is shared out is only tested.
+- **Totals.** The count is of every carton. The height is the pallet and the layers up to the
+  highest carton, and the weight is the pallet and every carton. The three lines of totals give
+  those numbers, though writing grams as kilograms is only tested.
+- **Towers.** The count is exact. A stack that can be parted into two groups, with neither gripping
+  the other, is more than one tower, and any other stack with a carton is one.
+- **Tie, held and loose** follow the rules above. A carton is never a tie or held unless its own
+  tower has a tie at its height or higher.
+- **Splits.** The two sides of a split that's found reach past each other by 10 mm at most, and it
+  lies between their furthest edges. Every straight split from top to bottom is found. One that
+  stops part of the way down is found, to its full depth, exactly when it still has cartons on both
+  sides above its lowest layer. That none is listed twice is only tested.
+- **Warnings.** The list starts with the number of towers whenever there's more than one. It's empty
+  only if there's no second tower, split, mark or loose carton.
+- **The file.** The text that's written for a plan is accepted again, and gives the same plan.
+  Getting that text to the disk and back is only tested.
 - The editor's results are always those of the plan that it holds.
 
-## What's only tested
-- Showing those results, on the screen and on both sheets, and the total count, height and weight.
-- The load on each carton, the words tie, held and loose, the exact number of towers, and finding
-  the splits that stop part of the way down.
-- Where sliding, turning, mirroring, rotating and filling put cartons, and undo.
-- Saving and opening, including a full disk, a power cut and two copies editing one plan.
+The proofs stop before anything is drawn, and they don't rule out a panic. Indexes and sums that
+aren't proved safe are checked at run time, as is that an edited layer is made of the plan's carton.
 
-The proofs don't rule out a panic. Indexes and sums that aren't proved safe are checked at run time,
-as is that an edited layer is made of the plan's carton.
+## What's only tested
+- Showing the results. On generated plans with any pallet and carton, the totals and the warnings
+  are read back from the screen and both sheets, and every carton with its number and mark from both
+  sheets. The screen's picture and the words that place a split are tested on fewer kinds of plan.
+- Where sliding, turning, mirroring, rotating and filling put cartons, and undo.
+- Saving and opening, including a full disk, a power cut, two copies editing one plan, and leaving a
+  damaged file alone.

@@ -3,7 +3,8 @@
 import tasks
 import extra/tui
 import server/scenarios {
-  HostProcess, becomes_true, main_host, read_file, run_command, start_command, write_file,
+  HostProcess, becomes_true, main_host, read_file, remove_file, run_command, start_command,
+  write_file,
 }
 import ./samples { plan_of, rect }
 
@@ -34,6 +35,13 @@ fn quit(app: HostProcess) -> Int? {
 
 fn saved_count() -> Int {
   plan_file.decode(read_file("plan.json") else panic("no file")).carton_count()
+}
+
+// The cartons in the plan that the program printed on its way out.
+fn printed_count(app: HostProcess) -> Int {
+  printed = app.terminal_output().cut_text(leave_full_screen).1 else panic("still on the screen")
+  line = printed.lines().first_where(line => line.contains(`"layers"`)) else panic("no plan")
+  plan_file.decode(line[line.find('{') else 0..]).carton_count()
 }
 
 test "a plan opens as it was left" with scenarios {
@@ -94,11 +102,29 @@ test "a file that's damaged while its plan is open is left alone, and the work i
     write_file("plan.json", damaged)
     press(app, "n", "Not saved: something else has changed the file")
     press(app, "p", "Wrote packing-sheet.html")
-    expect quit(app) == 1 and read_file("plan.json") == damaged
+    expect quit(app) == 1 and read_file("plan.json") == damaged and printed_count(app) == 20
+  })
+}
 
-    printed = app.terminal_output().cut_text(leave_full_screen).1 else panic("still on the screen")
-    line = printed.lines().first_where(line => line.contains(`"layers"`)) else panic("no plan")
-    expect plan_file.decode(line[line.find('{') else 0..]).carton_count() == 20
+test "a file that's removed after the last change is saved again on the way out" with scenarios {
+  scenarios.run(main, autostart: false, () => {
+    app = start()
+    press(app, "fnm", "20 cartons")
+    _ = tasks.sleep(1s)
+    remove_file("plan.json")
+    expect quit(app) == 0 and read_file("plan.json") is not none and saved_count() == 20
+  })
+}
+
+test "a file that's replaced after the last change is left alone, and the work is printed"
+    with scenarios {
+  scenarios.run(main, autostart: false, () => {
+    app = start()
+    press(app, "fnm", "20 cartons")
+    _ = tasks.sleep(1s)
+    replacement: Text = each("", plan_file.encode(plan_of([[rect(0, 0)]])))
+    write_file("plan.json", replacement)
+    expect quit(app) == 1 and read_file("plan.json") == replacement and printed_count(app) == 20
   })
 }
 

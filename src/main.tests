@@ -60,6 +60,15 @@ test "looking at an empty plan makes no file" with scenarios {
   })
 }
 
+test "looking at a plan leaves its file to whatever else changes it" with scenarios {
+  scenarios.run(main, autostart: false, () => {
+    write_file("plan.json", plan_file.encode(plan_of([[rect(400, 0)]])))
+    app = start()
+    left = meddle(each(Meddling.all))
+    expect quit(app) == 0 and read_file("plan.json") == left
+  })
+}
+
 test "the plan is saved at Ctrl-C and at SIGTERM" with scenarios {
   scenarios.run(main, autostart: false, () => {
     interrupted = start()
@@ -125,6 +134,47 @@ test "a file that's replaced after the last change is left alone, and the work i
     replacement: Text = each("", plan_file.encode(plan_of([[rect(0, 0)]])))
     write_file("plan.json", replacement)
     expect quit(app) == 1 and read_file("plan.json") == replacement and printed_count(app) == 20
+  })
+}
+
+type Meddling = remove | cut_short | replace
+type Event = add_layer | write_sheet | meddle(Meddling)
+type Events = List<Event> where it.size <= 5
+
+// Does something to the file behind the program's back, and returns what it then holds.
+fn meddle(meddling: Meddling) -> Text? {
+  match meddling {
+    :remove => if read_file("plan.json") is not none { remove_file("plan.json") }
+    :cut_short => write_file("plan.json", (read_file("plan.json") else "").first_bytes(100))
+    :replace => write_file("plan.json", plan_file.encode(plan_of([[rect(0, 0)]])))
+  }
+
+  read_file("plan.json")
+}
+
+test "whatever happens to the file, the work ends up in it or printed" (events: Events)
+    with scenarios {
+  scenarios.run(main, autostart: false, () => {
+    app = start()
+    press(app, "f", "10 cartons")
+    var count = 10, foreign: Text? = none
+    for event in events {
+      _ = tasks.sleep(1s)
+      match event {
+        :add_layer => {
+          count += 10
+          press(app, "n", "{count} cartons")
+        }
+        :write_sheet => press(app, "p", "Wrote packing-sheet.html")
+        :meddle(meddling) => foreign = meddle(meddling)
+      }
+    }
+
+    if foreign is none {
+      expect quit(app) == 0 and read_file("plan.json") is not none and saved_count() == count
+    } else {
+      expect quit(app) == 1 and read_file("plan.json") == foreign and printed_count(app) == count
+    }
   })
 }
 

@@ -41,4 +41,6 @@ None.
   the first change.
 - A plan that something else has changed isn't overwritten. If the last save fails, the plan is
   printed to standard output, and the exit code is 1.
+- A session that has saved a change looks at the file again on the way out. It makes a missing file
+  again, and counts one that holds anything else, even a later plan, as a failed save.
 - `p` replaces an earlier sheet without asking, but never the plan. It refuses an empty pallet.

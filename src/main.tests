@@ -199,6 +199,16 @@ test "a full disk is reported until there's room again" with scenarios {
   })
 }
 
+test "a plan that's already saved needs no room on the way out" with scenarios {
+  scenarios.run(main, autostart: false, () => {
+    app = start()
+    press(app, "f", "10 cartons")
+    _ = tasks.sleep(1s)
+    main_host().edit_disk(disk => disk.free_bytes = 0)
+    expect quit(app) == 0 and saved_count() == 10
+  })
+}
+
 test "of two copies that change one plan at once, one saves and the other prints its work"
     with scenarios {
   scenarios.run(main, autostart: false, () => {

@@ -104,10 +104,12 @@ fn Measurements.extent(self) -> Extent { Extent { width: @length_mm, depth: @wid
 
 // What this run knows of its file.
 pub type PlanFile {
-  // The plan that the file holds. If there's no file yet, it's the empty plan.
+  // The plan that was last read or written. If there's no file yet, it's the empty plan.
   pub readonly plan: Frozen<Plan>,
   // The plan of a save that failed, and so may or may not have reached the disk.
   attempted: Frozen<Plan>? = none,
+  // Whether this run has put work of its own in the file.
+  has_written: Bool = false,
 }
 
 pub fn load(path: Path) -> PlanFile {
@@ -122,7 +124,8 @@ pub fn PlanFile.holds(self, plan: Frozen<Plan>) -> Bool { @attempted is none and
 
 // Refuses to replace anything but the plan that this run last read or wrote.
 pub fn PlanFile.save(edit self, path: Path, plan: Frozen<Plan>) {
-  if @holds(plan) { return }
+  // Work that was saved earlier may have gone since, if the file was removed or replaced.
+  if @holds(plan) and (not @has_written or is_on_disk(path, plan.value)) { return }
   io.update(path, contents => {
     if contents is some(source) {
       current = Frozen.of(decode(source) catch _ { fail Problem.changed_elsewhere })
@@ -134,5 +137,10 @@ pub fn PlanFile.save(edit self, path: Path, plan: Frozen<Plan>) {
     encode(plan.value).into_bytes()
   })
 
-  (@plan, @attempted) = (plan, none)
+  (@plan, @attempted, @has_written) = (plan, none, true)
+}
+
+// If the file can't be read, the save that follows will say why.
+fn is_on_disk(path: Path, plan: Plan) -> Bool {
+  (decode(io.read(path)) == plan) catch _ { false }
 }

@@ -220,6 +220,13 @@ test "a size that doesn't fit empties the pallet only after a warning, and can b
   expect screen_after("{typed}\ru") == screen_after("fnm")
 }
 
+test "a warning that another message has replaced is given again" {
+  mistyped = "fnm{entering(:carton_width, "450")}\rx\r"
+  expect screen_after(mistyped).contains("Carton length must be")
+  corrected = screen_after("{mistyped}\x7f\r")
+  expect corrected.contains("20 cartons") and corrected.contains("wouldn't fit")
+}
+
 const key_choices: List<Text> = [right, shift_right, "\x1b[B", "\t", escape]
   + "staxhjkl[]fmMrRcnXAuU?".chars.map(char => "{char}")
 

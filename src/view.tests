@@ -227,6 +227,26 @@ test "a warning that another message has replaced is given again" {
   expect corrected.contains("20 cartons") and corrected.contains("wouldn't fit")
 }
 
+table Length | typed: Str {
+  too_long   | "450"
+  far_longer | "600"
+  mistyped   | "45o"
+  too_large  | "2000"
+}
+
+test "Enter empties the pallet only while the form warns of it, for those sizes" {
+  var typed = "f{entering(:carton_width, "")}", previous: Length? = none
+  for _ in 0..3 {
+    length = each(Length.all)
+    typed.add("{clear}{length.typed}")
+    is_warned = previous == length and screen_after(typed).contains("again to empty the pallet")
+    typed.add("\r")
+    expect after_keys(typed).app.editor.now.plan.carton_count() == if is_warned { 0 } else { 10 }
+    if is_warned { return }
+    previous = length
+  }
+}
+
 const key_choices: List<Text> = [right, shift_right, "\x1b[B", "\t", escape]
   + "staxhjkl[]fmMrRcnXAuU?".chars.map(char => "{char}")
 

@@ -35,8 +35,8 @@ None.
 - A new layer repeats the one two below it, and the second layer starts as a copy of the first.
 - A sliding carton stops at the first thing it meets. A turning one shifts to the nearest free place
   that overlaps where it stood, or stays put.
-- With new sizes, each carton keeps its back left corner. If they no longer fit, a second Enter
-  empties the pallet, which can be undone. Undo lasts until the program ends.
+- With new sizes, each carton keeps its back left corner. If they no longer fit, the form says so,
+  and Enter under that warning empties the pallet. Undo brings it back, until the program ends.
 - The plan is saved about half a second after a change, and on the way out. No file is made until
   the first change.
 - A plan that something else has changed isn't overwritten. If the last save fails, the plan is

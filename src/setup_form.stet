@@ -18,12 +18,21 @@ pub table Field | title: Str      | unit: Str | low: Int | high: Int {
 
 pub data Invalid { message: Text }
 
+// Why the last Enter didn't apply the form.
+pub type Problem = invalid(message: Text) | wont_fit(Setup)
+
+pub fn Problem.message(self) -> Text {
+  match self {
+    :invalid(message) => message
+    :wont_fit(_) =>
+      "The cartons wouldn't fit where they are. Press Enter again to empty the pallet."
+  }
+}
+
 pub data Form {
   // What's typed in each field, in the order of Field.all.
   entries: List<Text>,
-  problem: Text = "",
-  // Measurements that the cartons don't fit, about which the user has been warned.
-  warned_of: Setup? = none,
+  problem: Problem? = none,
 }
 
 pub fn Form.new(setup: Setup) -> Form {

@@ -177,7 +177,7 @@ fn setup_dialog(edit app: App) {
       })
     }
 
-    ui.text(form.problem, style: alarm)
+    ui.text(form.problem?.message() else "", style: alarm)
     ui.label("Tab next  Ctrl-U clear  Enter apply  Esc cancel", style: dim)
     if ui.is_pressed(:escape) { is_done = true }
   })
@@ -188,14 +188,13 @@ fn setup_dialog(edit app: App) {
 // Returns true if the plan now has the form's measurements.
 fn submit(edit form: Form, edit editor: Editor) -> Bool {
   setup = form.read() catch invalid {
-    form.problem = invalid.message
+    form.problem = :invalid(invalid.message)
     return false
   }
 
   resized = editor.now.plan.with_setup(setup)
-  if resized is none and form.warned_of != setup {
-    form.warned_of = setup
-    form.problem = "The cartons wouldn't fit where they are. Press Enter again to empty the pallet."
+  if resized is none and form.problem != :wont_fit(setup) {
+    form.problem = :wont_fit(setup)
     return false
   }
 

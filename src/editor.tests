@@ -41,6 +41,11 @@ test "filling again gives the next pattern, and then starts over" {
   expect counts == [10, 9, 10]
 }
 
+test "a fill that a mirror leaves as it was is followed by the next" {
+  editor = edited(plan_of([[]]), [:change(:fill), :change(:mirror(:x)), :change(:fill)])
+  expect editor.now.plan.carton_count() == 9
+}
+
 test "a mirrored second layer ties the stack, and further layers alternate" {
   editor = edited(plan_of([[]]), [
     :change(:fill),

@@ -118,3 +118,8 @@ test "a layer's title says which layer it repeats" {
   expect [0, 1, 2].map(level => layer_title(plan, level))
     == ["Layer 1: 2 cartons", "Layer 2: 1 carton", "Layer 3: 2 cartons, same as layer 1"]
 }
+
+test "a layer that a mirror leaves as it was is still a repeat" {
+  plan = plan_of([[rect(0, 0), rect(800, 0)], [rect(800, 0), rect(0, 0)]])
+  expect layer_title(plan, 1) == "Layer 2: 2 cartons, same as layer 1"
+}

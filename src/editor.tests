@@ -1,4 +1,4 @@
-import ./samples { plan_of, rect }
+import ./samples { Draft, plan_of, rect, renumbered }
 
 fn edited(plan: Plan, actions: [Action]) -> Editor {
   var editor = Editor.new(plan)
@@ -44,6 +44,14 @@ test "filling again gives the next pattern, and then starts over" {
 test "a fill that a mirror leaves as it was is followed by the next" {
   editor = edited(plan_of([[]]), [:change(:fill), :change(:mirror(:x)), :change(:fill)])
   expect editor.now.plan.carton_count() == 9
+}
+
+test "the next fill doesn't depend on how the cartons are numbered" (draft: Draft, choice: u8) {
+  setup = draft.plan().setup
+  fills = patterns.fills(setup.pallet, setup.carton)
+  at = choice % fills.size
+  plan = Plan.of(setup, [renumbered(fills[at], draft.seed)])
+  expect next_fill(plan, plan.layers[0]) == fills[(at + 1) % fills.size]
 }
 
 test "a mirrored second layer ties the stack, and further layers alternate" {

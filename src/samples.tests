@@ -21,6 +21,13 @@ pub fn plan_of(layers: [List<Rect>]) -> Plan {
   Plan.of(Setup {}, layers.map(cartons => layer_of(cartons)))
 }
 
+// The same pattern, with its cartons numbered in another order.
+pub fn renumbered(layer: Layer, seed: u64) -> Layer {
+  var rng = random.new(seed), cartons = copy layer.cartons
+  rng.shuffle(edit cartons)
+  Layer.of(layer.pallet, cartons) else panic("they haven't moved")
+}
+
 // Generated cartons lie on a grid of this many millimetres, so that they often touch exactly.
 pub const grid = 100
 

@@ -1,6 +1,6 @@
 import ./analysis { Role, analyse }
 import ./geometry { Rect }
-import ./samples { Pile, plan_of, rect, scattered_plan }
+import ./samples { Pile, plan_of, rect, renumbered, scattered_plan }
 
 const pair: List<Rect> = [rect(0, 0), rect(400, 0)]
 
@@ -122,4 +122,14 @@ test "a layer's title says which layer it repeats" {
 test "a layer that a mirror leaves as it was is still a repeat" {
   plan = plan_of([[rect(0, 0), rect(800, 0)], [rect(800, 0), rect(0, 0)]])
   expect layer_title(plan, 1) == "Layer 2: 2 cartons, same as layer 1"
+}
+
+test "a title names the first layer with cartons in the same places" (pile: Pile, seed: u64) {
+  lower = scattered_plan(pile)
+  plan = Plan.of(lower.setup, lower.layers + lower.layers.map(layer => renumbered(layer, seed)))
+  for level, layer in plan.layers {
+    first = plan.layers[..level].find_where(other => Set.of(other.cartons) == Set.of(layer.cartons))
+    named = layer_title(plan, level).cut_text(", same as layer ").1?.to_int()
+    expect named == first.map(at => at + 1)
+  }
 }

@@ -32,6 +32,8 @@ None.
 - If a layer's picture on the text sheet has no room for some carton's number, all of that layer's
   cartons are listed under it, each with its role, place, size and any mark. On the screen, cartons
   that small may run together and share a **!**, but the counts beside the picture stay exact.
+- On the sheets, a layer is the "same as" the lowest one with cartons in the same places, however
+  they're numbered.
 - A new layer repeats the one two below it, and the second layer starts as a copy of the first.
 - A sliding carton stops at the first thing it meets. A turning one shifts to the nearest free place
   that overlaps where it stood, or stays put.

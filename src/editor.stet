@@ -188,5 +188,6 @@ fn Version.after(self, change: Change, step: Offset) -> Version {
 fn next_fill(plan: Plan, layer: Layer) -> Layer {
   fills = patterns.fills(plan.setup.pallet, plan.setup.carton)
   if fills.is_empty() { fail Refusal.layer_full }
-  fills[if fills.find(layer) is some(at) { (at + 1) % fills.size } else { 0 }]
+  at = fills.find_where(fill => fill.has_pattern_of(layer)) else return fills[0]
+  fills[(at + 1) % fills.size]
 }

@@ -45,7 +45,7 @@ pub fn measurements(setup: Setup) -> List<Text> {
 pub fn layer_title(plan: Plan, level: Size) -> Text {
   layer = plan.layers[level]
   title = "Layer {level + 1}: {layer.cartons.size.with_noun("carton", "cartons")}"
-  first = plan.layers[..level].find(layer) else return title
+  first = plan.layers[..level].find_where(lower => lower.has_pattern_of(layer)) else return title
   "{title}, same as layer {first + 1}"
 }
 

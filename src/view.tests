@@ -195,6 +195,23 @@ test "the totals of any plan are read back from the screen and both sheets" (dra
   }
 }
 
+// What the sidebar of a screen with 80 columns says, with its lines run together.
+fn sidebar_text(screen: Str) -> Text {
+  rows = screen.lines().map(line => line.char_list())
+  rows
+    .flat_map(row => row[min(row.size, 80 - sidebar_width)..] + [' '])
+    .map(char => "{char}")
+    .join("")
+    .words()
+    .list()
+    .join(" ")
+}
+
+test "a long weight doesn't cut its line short" {
+  screen = screen_after("fnm{"n".repeat(10)}x{entering(:carton_weight, "9.125")}\r")
+  expect sidebar_text(screen).contains("1,085.875 kg reaches the pallet")
+}
+
 // The keys that open the form, and replace what one field holds.
 fn entering(field: Field, text: Str) -> Text { "e{"\t".repeat(Int(field))}{clear}{text}" }
 

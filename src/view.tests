@@ -182,9 +182,7 @@ test "the totals of any plan are read back from the screen and both sheets" (dra
   }
 
   outputs = outputs_for(plan)
-
-  // The sidebar cuts off this line's last word after a weight such as 1,000.012 kg.
-  expect grams_before(outputs[0], " kg reaches") == grams
+  expect grams_before(sidebar_text(outputs[0]), " kg reaches the pallet") == grams
   for output in outputs {
     expect number_before(output, if cartons == 1 { " carton in " } else { " cartons in " })
       == cartons

@@ -95,7 +95,7 @@ fn summary(editor: Editor) {
     }
 
     for line in wording.totals(plan) { ui.label(line) }
-    ui.label("{wording.kilograms(found.grams_on_pallet)} kg reaches the pallet")
+    ui.text("{wording.kilograms(found.grams_on_pallet)} kg reaches the pallet")
   })
 }
 

@@ -1,7 +1,21 @@
 # Notes
 
 ## Open questions about the spec
-None.
+1. **Should a crooked split that stops part of the way down be reported?** Four blocks in a pinwheel,
+   seven layers high and joined only by the bottom layer, are "Tied into one stack". A straight split
+   of that depth is a warning. The alternative is to count the towers above each layer too.
+2. **Is the HTML sheet's print large enough for small cartons?** Labels shrink with the carton. By
+   the sheet's own sizes, on A4 and the usual pallet, they're about 8 pt for 400 × 300 mm, 5.5 pt for
+   300 × 200 and 3 pt for 200 × 100. The alternative is a list under the picture, as on the text
+   sheet, or one layer to a page.
+3. **Should a square carton remember that it was turned?** Going from 400 × 300 to 300 × 200 in two
+   steps, by way of 300 × 300, leaves no carton turned. In one step the turns are kept.
+4. **Should `p` refuse to replace a file that isn't a sheet?** `--sheet other.json` overwrites
+   another plan without asking.
+5. **Does a split under cartons in mid-air need reporting?** It can be "from layer 2 up" when layer 2
+   is empty. That errs toward a warning, on a stack that's marked anyway.
+6. **Must the screen show every mark?** At 80 × 24 on the usual pallet, 480 marked cartons of 50 × 50
+   mm show 432 **!**, while cartons of 60 × 60 show them all. The alternative is a way to zoom.
 
 ## Rules that must always hold
 1. Cartons in a layer never overlap, and never leave the pallet.
@@ -24,7 +38,8 @@ None.
 - A carton with nothing under it is always marked, and gives its weight straight to the pallet.
 - The pallet doesn't join towers, so a single layer is as many towers as it has cartons.
 - A split is a straight plane right across the stack, with cartons on both sides. It's reported if it
-  runs from top to bottom, or parts two or more layers at the top. A crooked one shows as towers.
+  runs from top to bottom, or parts two or more layers at the top. A crooked one shows as towers if
+  it runs from top to bottom, and otherwise isn't reported.
 - A split parts two layers if it has cartons on both sides even without its lowest layer. Under
   cartons in mid-air, that lowest layer may be empty, or have cartons on one side only.
 - The total height and weight include the pallet. Empty layers on top aren't counted or printed, and
@@ -37,8 +52,9 @@ None.
 - A new layer repeats the one two below it, and the second layer starts as a copy of the first.
 - A sliding carton stops at the first thing it meets. A turning one shifts to the nearest free place
   that overlaps where it stood, or stays put.
-- With new sizes, each carton keeps its back left corner. If they no longer fit, the form says so,
-  and Enter under that warning empties the pallet. Undo brings it back, until the program ends.
+- With new sizes, each carton keeps its back left corner, and stays turned unless it was square. If
+  they no longer fit, the form says so, and Enter under that warning empties the pallet. Undo brings
+  it back, until the program ends.
 - The plan is saved about half a second after a change, and on the way out. No file is made until
   the first change.
 - A plan that something else has changed isn't overwritten. If the last save fails, the plan is

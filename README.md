@@ -58,9 +58,11 @@ For every plan, including one read from an edited file:
 - **Splits.** The two sides of a split that's found reach past each other by 10 mm at most, and it
   lies between their furthest edges. Every straight split from top to bottom is found. One that
   stops part of the way down is found, to its full depth, exactly when it still has cartons on both
-  sides above its lowest layer. That none is listed twice is only tested.
+  sides above its lowest layer. That none is listed twice is only tested. Crooked splits aren't
+  looked for, and show only if they part the whole stack into towers.
 - **Warnings.** The list starts with the number of towers whenever there's more than one. It's empty
-  only if there's no second tower, split, mark or loose carton.
+  only if there's no second tower, split, mark or loose carton. The numbers in its other lines are
+  only tested.
 - **The file.** The text that's written for a plan is accepted again, and gives the same plan.
   Getting that text to the disk and back is only tested.
 - The editor's results are always those of the plan that it holds.
@@ -72,6 +74,7 @@ aren't proved safe are checked at run time, as is that an edited layer is made o
 - Showing the results. On generated plans with any pallet and carton, the totals and the warnings
   are read back from the screen and both sheets, and every carton with its number and mark from both
   sheets. The screen's picture and the words that place a split are tested on fewer kinds of plan.
-- Where sliding, turning, mirroring, rotating and filling put cartons, and undo.
-- Saving and opening, including a full disk, a power cut, two copies editing one plan, and leaving a
-  damaged file alone.
+- Where sliding, turning, mirroring, rotating, filling and new sizes put cartons, and undo.
+- That new sizes empty the pallet only after a warning, and which layer a sheet says is repeated.
+- Saving and opening, including a full disk, a power cut, two copies editing one plan, and a file
+  that's removed, damaged or replaced while its plan is open.

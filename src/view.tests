@@ -1,7 +1,7 @@
 // A Session runs the view with no terminal.
-import ./geometry { Extent }
+import ./geometry { Extent, Rect }
 import ./plan { Setup }
-import ./samples { Draft, layer_of, model_towers, rect }
+import ./samples { Draft, layer_of, model_towers, plan_of, rect }
 import ./sheet
 import ./support
 import ./text_sheet
@@ -273,4 +273,39 @@ test "any keys can be pressed on a terminal of any size" (
   typed = choices.map(choice => key_choices[choice % key_choices.size]).join("")
   editor = after_keys(typed, (columns / 2, rows / 8)).app.editor
   expect editor.found.grams_on_pallet == editor.now.plan.carton_count() * 8500
+}
+
+// Two blocks that meet along a crooked joint, and a layer that can join them from below.
+const joining: List<Rect> = [rect(100, 0), rect(500, 0), rect(900, 0, 300, 400), rect(500, 300)]
+const blocks: List<Rect> = [rect(0, 0), rect(400, 0), rect(800, 0), rect(600, 300)]
+const block_tops: List<Rect> = [rect(200, 0), rect(800, 150)]
+
+// Checks that the screen and both sheets give just these warnings, in this order.
+fn expect_warnings(plan: Plan, expected: [Text]) {
+  expect wording.warnings(plan, analysis.analyse(plan)) == expected
+  for output in outputs_for(plan) {
+    places = expected.filter_map(line => output.find_bytes(line))
+    expect places.size == expected.size and places.is_sorted()
+    expect output.contains("Tied into one stack") == expected.is_empty()
+  }
+}
+
+test "blocks that only a lower layer joins are towers from the layer above it" {
+  expect_warnings(plan_of([joining, blocks, block_tops]), ["2 towers from layer 2 up"])
+  expect_warnings(plan_of([joining, joining, blocks, block_tops]), ["2 towers from layer 3 up"])
+}
+
+test "a tower higher up counts only if it's two layers high, and the whole stack is one" {
+  expect_warnings(plan_of([joining, blocks, [rect(200, 0)]]), [])
+  expect_warnings(plan_of([blocks, block_tops]), ["2 unconnected towers"])
+}
+
+test "towers higher up come before a straight split" {
+  tied = after_keys("fnmnn").app.editor.now.plan.value
+  expect_warnings(tied, [])
+  expect_warnings(Plan.of(tied.setup, tied.layers + [tied.layers[3]]), [
+    "10 towers from layer 4 up",
+    "2 unbridged splits",
+    "10 in loose columns",
+  ])
 }

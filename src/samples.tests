@@ -3,7 +3,7 @@ import random
 import ./geometry { Extent, Offset, Rect, Side }
 import ./layer { Layer }
 import ./plan { Plan, Setup }
-import ./support { Stacked }
+import ./support { Stacked, stack_up }
 import ./towers { Towers }
 
 pub const pallet = Extent { width: 1200, depth: 1000 }
@@ -159,3 +159,50 @@ pub fn model_towers(stack: [Stacked]) -> Towers {
 }
 
 fn are_joined(a: Stacked, b: Stacked) -> Bool { model_grips(a, b) or model_grips(b, a) }
+
+// The first warning that a stack should get about towers, by setting its layers aside one by one.
+pub fn model_tower_warning(stack: [Stacked]) -> Text? {
+  count = model_towers(stack).count
+  if count > 1 { return "{count} unconnected towers" }
+  top = try stack.last()
+  for level in 1..=top.level {
+    rest = stack.filter(carton => carton.level >= level)
+    var levels = Map<Size, Set<Size>>()
+    for id, tower in model_towers(rest).of {
+      levels.get_or_insert(tower, Set()).add(rest[id].level)
+    }
+
+    tall = levels.count((_, spanned) => spanned.size >= 2)
+    if tall >= 2 { return "{tall} towers from layer {level + 1} up" }
+  }
+
+  none
+}
+
+// The plan with only its largest tower, since few generated plans are one tower by chance.
+pub fn largest_tower(plan: Plan) -> Plan {
+  stack = stack_up(plan.layers)
+  of = model_towers(stack).of
+  largest = of.max_by(tower => of.count(other => other == tower))
+  var layers = List.filled(plan.layers.size, Layer.empty(plan.setup.pallet))
+  for id, carton in stack {
+    if of[id] == largest { _ = layers[carton.level].add(carton.rect) }
+  }
+
+  Plan.of(plan.setup, layers)
+}
+
+// One tower that branches: each layer has many cartons, and most of them repeat the layer below.
+pub fn branching_plan(seed: u64) -> Plan {
+  var rng = random.new(seed), pile: List<List<Spot>> = [[]]
+  for _ in 0..rng.between(3, 5) {
+    kept = pile[pile.size - 1].filter(_ => rng.chance(0.7))
+    added = List.filled_by(8, _ => {
+      Spot { column: rng.below(10), row: rng.below(5), is_turned: rng.chance(0.5) }
+    })
+
+    pile.push(if rng.chance(0.5) { kept + added } else { added })
+  }
+
+  largest_tower(scattered_plan(copy pile[rng.below(2)..]))
+}

@@ -18,6 +18,34 @@ pub spec fn comes_in_two(stack: [Stacked], is_lifted: [Bool]) -> Bool {
   comes_apart(stack, is_lifted) and is_lifted.has(true) and is_lifted.has(false)
 }
 
+// Whether the layers from `level` upward could be parted into two groups, with neither gripping the
+// other, and with a tower of two or more layers in each.
+pub spec fn comes_in_two_from(stack: [Stacked], level: Int, is_lifted: [Bool]) -> Bool {
+  comes_apart_from(stack, level, is_lifted)
+    and has_grip_from(stack, level, is_lifted, true)
+    and has_grip_from(stack, level, is_lifted, false)
+}
+
+spec fn comes_apart_from(stack: [Stacked], level: Int, is_lifted: [Bool]) -> Bool {
+  is_lifted.size == stack.size and every upper in 0..stack.size, lower in 0..stack.size {
+    if grips_from(stack, level, upper, lower) { is_lifted[upper] == is_lifted[lower] }
+  }
+}
+
+spec fn has_grip_from(stack: [Stacked], level: Int, is_lifted: [Bool], group: Bool) -> Bool {
+  is_lifted.size == stack.size and any upper in 0..stack.size, lower in 0..stack.size {
+    grips_from(stack, level, upper, lower) and is_lifted[upper] == group
+  }
+}
+
+// Whether one carton grips the other, and neither is below `level`.
+spec fn grips_from(stack: [Stacked], level: Int, upper: Int, lower: Int) -> Bool {
+  0 <= upper < stack.size
+    and 0 <= lower < stack.size
+    and stack[lower].level >= level
+    and grips(stack[upper], stack[lower])
+}
+
 pub fn find(stack: [Stacked]) -> Towers {
   proved require has_only_real_contacts(stack) and has_all_contacts(stack)
 

@@ -1,7 +1,9 @@
 // A Session runs the view with no terminal.
 import ./geometry { Extent, Rect }
 import ./plan { Setup }
-import ./samples { Draft, layer_of, model_towers, plan_of, rect }
+import ./samples {
+  Draft, branching_plan, largest_tower, layer_of, model_tower_warning, model_towers, plan_of, rect,
+}
 import ./sheet
 import ./support
 import ./text_sheet
@@ -308,4 +310,18 @@ test "towers higher up come before a straight split" {
     "2 unbridged splits",
     "10 in loose columns",
   ])
+}
+
+test "towers at any height are the first warning on the screen and both sheets" (draft: Draft) {
+  plan = each(largest_tower(draft.plan()), branching_plan(draft.seed))
+  outputs = outputs_for(plan)
+  warning = model_tower_warning(support.stack_up(plan.layers)) else {
+    expect not outputs.any(output => output.contains("tower"))
+    return
+  }
+
+  expect outputs[0].lines()[1].trim_end().ends_with(" {warning}")
+  expect outputs[1].contains("<ul class='warnings'><li>{warning}</li>")
+  expect outputs[2].lines().first_where(line => line.starts_with("WARNING")) == "WARNING: {warning}"
+  expect outputs.all(output => output.count("tower") == 1 and not output.contains("Tied into"))
 }

@@ -1,7 +1,8 @@
 // The results in words, for both the screen and the packers' sheet.
-import ./analysis { Analysis }
+import ./analysis { Analysis, analyse }
 import ./plan { Plan, Setup, loaded_count }
 import ./splits { Split }
+import ./towers { comes_in_two_from }
 
 pub type Kilograms = Decimal(3)
 
@@ -77,6 +78,13 @@ pub fn warnings(plan: Plan, found: Analysis) -> List<Text> {
 
   if loose > 0 { lines.push("{loose.with_commas()} in loose columns") }
   lines
+}
+
+// No stack gets the all-clear if its layers from any one upward part into towers.
+pub proof fn warns_of_towers_at_any_height(plan: Plan, level: Size, is_lifted: [Bool]) {
+  claim if comes_in_two_from(analyse(plan).stack, level, is_lifted) {
+    not warnings(plan, analyse(plan)).is_empty()
+  }
 }
 
 // The warnings, and then where each split is.

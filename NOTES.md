@@ -1,9 +1,6 @@
 # Notes
 
 ## Open questions about the spec
-1. **Should a crooked split that stops part of the way down be reported?** Four blocks in a pinwheel,
-   seven layers high and joined only by the bottom layer, are "Tied into one stack". A straight split
-   of that depth is a warning. The alternative is to count the towers above each layer too.
 2. **Is the HTML sheet's print large enough for small cartons?** Labels shrink with the carton. By
    the sheet's own sizes, on A4 and the usual pallet, they're about 8 pt for 400 × 300 mm, 5.5 pt for
    300 × 200 and 3 pt for 200 × 100. The alternative is a list under the picture, as on the text
@@ -22,7 +19,8 @@
 2. Any carton with less than the chosen share of its base supported is marked, and no other is.
 3. The weight reaching the pallet equals the sum of the cartons.
 4. A stack that separates into unconnected towers is always reported, on the screen and both sheets.
-   That includes columns joined only by strips of 10 mm or less.
+   That includes columns joined only by strips of 10 mm or less. "Tied into one stack" is never shown
+   if the layers from any one upward part into two or more towers, each at least two layers high.
 5. No split from top to bottom is missed, and none that's reported is bridged by more than 10 mm.
 6. The packers' sheet shows every carton of every layer, with the right count, height and weight.
 7. A plan opens as I left it, and a file that can't be read is never overwritten.
@@ -38,8 +36,8 @@
 - A carton with nothing under it is always marked, and gives its weight straight to the pallet.
 - The pallet doesn't join towers, so a single layer is as many towers as it has cartons.
 - A split is a straight plane right across the stack, with cartons on both sides. It's reported if it
-  runs from top to bottom, or parts two or more layers at the top. A crooked one shows as towers if
-  it runs from top to bottom, and otherwise isn't reported.
+  runs from top to bottom, or parts two or more layers at the top. A crooked one shows only as
+  towers, whether of the whole stack or from some layer up.
 - A split parts two layers if it has cartons on both sides even without its lowest layer. Under
   cartons in mid-air, that lowest layer may be empty, or have cartons on one side only.
 - The total height and weight include the pallet. Empty layers on top aren't counted or printed, and

@@ -34,6 +34,9 @@ No packer works to the millimetre, so a narrow strip of overlap ties nothing.
   right and from back to front.
 - A **tie** grips two or more cartons. Any other carton is **held** if a tie or a held carton grips
   it, and otherwise **loose**. Only grips join cartons into a **tower**.
+- A stack that's one tower may still come apart higher up. "2 towers from layer 3 up" means that
+  without the layers below it, the rest has two towers that are each two or more layers high. It's
+  the first warning, and is given for the lowest such layer only. It changes no role or split.
 - A **split** stays open while the cartons on its two sides reach past each other by 10 mm or less,
   measured between each side's furthest edge over all the layers that it parts. Its place is given
   by those two edges, the smaller first, or as one number if they're equal.
@@ -53,16 +56,19 @@ For every plan, including one read from an edited file:
   those numbers, though writing grams as kilograms is only tested.
 - **Towers.** The count is exact. A stack that can be parted into two groups, with neither gripping
   the other, is more than one tower, and any other stack with a carton is one.
+- **Towers higher up.** One tower is reported exactly when its layers from the second or a higher
+  one upward can be parted into two such groups, each with a carton that grips another. The layer
+  that's named is the lowest of those. The count is two or more, but its exact value is only tested.
 - **Tie, held and loose** follow the rules above. A carton is never a tie or held unless its own
   tower has a tie at its height or higher.
 - **Splits.** The two sides of a split that's found reach past each other by 10 mm at most, and it
   lies between their furthest edges. Every straight split from top to bottom is found. One that
   stops part of the way down is found, to its full depth, exactly when it still has cartons on both
   sides above its lowest layer. That none is listed twice is only tested. Crooked splits aren't
-  looked for, and show only if they part the whole stack into towers.
-- **Warnings.** The list starts with the number of towers whenever there's more than one. It's empty
-  only if there's no second tower, split, mark or loose carton. The numbers in its other lines are
-  only tested.
+  looked for, and show only as towers.
+- **Warnings.** The list starts with the number of towers whenever there's more than one, and
+  otherwise with any towers higher up. It's empty only if there are neither, and no split, mark or
+  loose carton. The numbers in its other lines are only tested.
 - **The file.** The text that's written for a plan is accepted again, and gives the same plan.
   Getting that text to the disk and back is only tested.
 - The editor's results are always those of the plan that it holds.

@@ -8,7 +8,7 @@ import ./splits { Split, cuts_through, is_split }
 import ./support {
   Stacked, are_in_order, area_held, grips, has_all_contacts, has_only_real_contacts, is_from,
 }
-import ./towers { comes_apart, comes_in_two }
+import ./towers { UpperTowers, comes_apart, comes_in_two, is_lowest_parting }
 
 pub table Role | meaning: Str {
   tie          | "grips two or more cartons, each by over 10 mm both ways"
@@ -31,6 +31,8 @@ pub data Analysis {
   findings: List<Finding>,
   grams_on_pallet: Int,
   tower_count: Size,
+  // These are looked for only if the whole stack is one tower.
+  upper_towers: UpperTowers?,
   splits: List<Split>,
 }
 
@@ -104,6 +106,13 @@ pub fn analyse(plan: Plan) -> Analysis {
     }
   }
 
+  // One tower that comes apart higher up is reported, at the lowest layer from which it does.
+  claim if result.tower_count == 1 {
+    is_lowest_parting(result.stack, 1, result.upper_towers)
+  } else {
+    result.upper_towers is none
+  }
+
   // A tie grips two or more cartons. Any other is held if a tie or a held carton grips it, and
   // otherwise loose.
   claim every id, carton in result.stack {
@@ -165,6 +174,7 @@ pub fn analyse(plan: Plan) -> Analysis {
     findings,
     grams_on_pallet: weights.on_pallet,
     tower_count: found.count,
+    upper_towers: if found.count == 1 { towers.find_upper(stack) } else { none },
     splits: splits.along(plan.layers, :x) + splits.along(plan.layers, :y),
   }
 }

@@ -44,6 +44,11 @@ pub spec fn are_in_order(contacts: [Contact]) -> Bool {
   every j in 0..contacts.size, i in 0..j { contacts[i].below < contacts[j].below }
 }
 
+// The cartons are listed from the bottom layer up.
+pub spec fn rises(stack: [Stacked]) -> Bool {
+  every upper in 0..stack.size, lower in 0..upper { stack[lower].level <= stack[upper].level }
+}
+
 // How much of a carton's base lies on the layer below, or on the pallet.
 pub spec fn area_held(layers: [Layer], level: Int, carton: Rect) -> Int {
   if 0 < level <= layers.size {
@@ -71,7 +76,7 @@ pub spec fn is_from(layers: [Layer], id: Int, carton: Stacked) -> Bool {
 pub fn stack_up(layers: [Layer]) -> List<Stacked> {
   claim result.size == layers.sum(layer => layer.cartons.size)
   claim every id in 0..result.size { is_from(layers, id, result[id]) }
-  claim has_only_real_contacts(result) and has_all_contacts(result)
+  claim has_only_real_contacts(result) and has_all_contacts(result) and rises(result)
   claim every carton in result { are_in_order(carton.contacts) }
 
   var stack = List<Stacked>()

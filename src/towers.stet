@@ -1,9 +1,14 @@
 // Finds the groups of cartons that no grip joins to one another.
+part proofs/towers
+
 import graph { UnionFind }
-import ./support { Stacked, grips, has_all_contacts, has_only_real_contacts }
+import ./support { Stacked, grips, has_all_contacts, has_only_real_contacts, rises }
 
 // `of[id]` is that carton's tower. Towers are numbered from 0, in the order of their first cartons.
 pub data Towers { count: Size, of: List<Size> }
+
+// The layers from `level` upward have `count` towers that are two or more layers high.
+pub data UpperTowers { level: Size, count: Size }
 
 // Whether the cartons for which `is_lifted` is true could be parted from the rest, because no
 // carton of either group grips one of the other.
@@ -162,4 +167,83 @@ fn numbered(labels: [Size]) -> Towers {
   }
 
   Towers { count: numbers.size, of }
+}
+
+// Finds the lowest layer above the first from which the stack is two or more tall towers. It adds
+// the layers from the top down, so that each grip is looked at once, however many layers there are.
+pub fn find_upper(stack: [Stacked]) -> UpperTowers? {
+  proved require has_only_real_contacts(stack) and has_all_contacts(stack) and rises(stack)
+
+  claim is_lowest_parting(stack, 1, result)
+
+  top = stack.last() else return none
+  var tall = TallTowers { sets: UnionFind.new(), firsts: Set() }
+  var next: Size = stack.size, lowest: UpperTowers? = none
+  for level in reverse 1..max(top.level, 1) {
+    invariant next <= stack.size and every id in 0..stack.size {
+      if id < next { stack[id].level <= level } else { stack[id].level > level }
+    }
+
+    invariant tall.has_only_grips_from(stack, level) and tall.has_grips_of(stack, next)
+    invariant is_lowest_parting(stack, level, lowest)
+
+    while next > 0 and stack[next - 1].level > level {
+      invariant next <= stack.size and every id in next..stack.size { stack[id].level > level }
+      invariant tall.has_only_grips_from(stack, level) and tall.has_grips_of(stack, next)
+
+      next -= 1
+      tall.add_grips(stack, next, level)
+    }
+
+    proof counts_tall_towers(tall, stack, next, level)
+    if tall.firsts.size >= 2 { lowest = UpperTowers { level, count: tall.firsts.size } }
+  }
+
+  lowest
+}
+
+// Whether `found` is the lowest level from `first` upward at which the stack comes in two, or is
+// none and there's no such level.
+pub spec fn is_lowest_parting(stack: [Stacked], first: Int, found: UpperTowers?) -> Bool {
+  (every level: Size, is_lifted: [Bool] {
+    if level >= first and comes_in_two_from(stack, level, is_lifted) {
+      found is some(upper) and upper.level <= level
+    }
+  })
+    and if found is some(upper) {
+      upper.level >= first
+        and upper.count >= 2
+        and any is_lifted: [Bool] { comes_in_two_from(stack, upper.level, is_lifted) }
+    }
+}
+
+// The cartons that some grips join. `firsts` has the smallest id of each group of two or more.
+type TallTowers { sets: UnionFind, firsts: Set<Size> }
+
+fn TallTowers.add_grips(edit self, stack: [Stacked], id: Size, level: Size) {
+  proved require has_only_real_contacts(stack) and id < stack.size and stack[id].level > level
+  proved require @has_only_grips_from(stack, level) and @has_grips_of(stack, id + 1)
+
+  claim @has_only_grips_from(stack, level) and @has_grips_of(stack, id)
+
+  for at, contact in stack[id].contacts {
+    invariant @has_only_grips_from(stack, level) and @has_grips_of(stack, id + 1)
+    invariant every done in stack[id].contacts[..at] {
+      if done.is_grip { @joins(id, done.below) }
+    }
+
+    if not contact.is_grip { continue }
+    spec before = self
+    @join(id, contact.below)
+    proof joins_by_grip(before, self, stack, level, id, contact.below)
+  }
+}
+
+fn TallTowers.join(edit self, upper: Size, lower: Size) {
+  claim @is_after_joining(old self, upper, lower)
+
+  (one, other) = (@sets.find(upper), @sets.find(lower))
+  _ = @sets.union(upper, lower)
+  @firsts.swap_remove(max(one, other))
+  @firsts.add(min(one, other))
 }

@@ -127,11 +127,14 @@ fn grams_before(output: Str, words: Str) -> Int? {
 
 test "the towers of any plan are read back from the screen and both sheets" (draft: Draft) {
   plan = draft.plan()
-  count = model_towers(support.stack_up(plan.layers)).count
+  stack = support.stack_up(plan.layers)
+  count = model_towers(stack).count
   for output in outputs_for(plan) {
     if count > 1 {
       expect number_before(output, " unconnected towers") == count
       expect not output.contains("Tied into one stack")
+    } else if model_tower_warning(stack) is some(warning) {
+      expect output.contains(warning) and output.count("tower") == 1
     } else {
       expect not output.contains("tower")
     }
@@ -147,7 +150,9 @@ test "the other warnings of any plan are read back from the screen and both shee
     (" in loose columns", found.findings.count(each => each.role is :loose)),
   ]
 
-  is_sound = found.tower_count == 1 and counts.all(((_, count)) => count == 0)
+  is_sound = found.tower_count == 1
+    and model_tower_warning(found.stack) is none
+    and counts.all(((_, count)) => count == 0)
   outputs = outputs_for(plan)
   for output in outputs {
     for (words, count) in counts {

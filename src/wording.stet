@@ -56,8 +56,18 @@ pub fn warnings(plan: Plan, found: Analysis) -> List<Text> {
     result.size > 0 and result[0] == decimal_with_commas(found.tower_count) + " unconnected towers"
   }
 
+  claim if found.tower_count <= 1 and found.upper_towers is some(upper) {
+    result.size > 0
+      and result[0]
+        == decimal_with_commas(upper.count)
+          + " towers from layer "
+          + decimal(upper.level + 1)
+          + " up"
+  }
+
   claim result.is_empty()
     == (found.tower_count <= 1
+      and found.upper_towers is none
       and found.splits.is_empty()
       and every finding in found.findings { not finding.is_marked and finding.role is not :loose })
 
@@ -66,6 +76,8 @@ pub fn warnings(plan: Plan, found: Analysis) -> List<Text> {
   var lines = List<Text>()
   if found.tower_count > 1 {
     lines.push("{found.tower_count.with_commas()} unconnected towers")
+  } else if found.upper_towers is some(upper) {
+    lines.push("{upper.count.with_commas()} towers from layer {upper.level + 1} up")
   }
 
   if marked > 0 {
@@ -82,8 +94,8 @@ pub fn warnings(plan: Plan, found: Analysis) -> List<Text> {
 
 // No stack gets the all-clear if its layers from any one upward part into towers.
 pub proof fn warns_of_towers_at_any_height(plan: Plan, level: Size, is_lifted: [Bool]) {
-  claim if comes_in_two_from(analyse(plan).stack, level, is_lifted) {
-    not warnings(plan, analyse(plan)).is_empty()
+  claim if analyse(plan) returns found and warnings(plan, found) returns lines {
+    if comes_in_two_from(found.stack, level, is_lifted) { not lines.is_empty() }
   }
 }
 

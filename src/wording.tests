@@ -72,6 +72,7 @@ test "a tie holds only the cartons that it grips" {
 
 test "a narrow strip doesn't close a split that stops part of the way down" {
   expect problems_for(plan_of([[rect(200, 0)], pair, [rect(3, 0), rect(403, 0)]])) == [
+    "2 towers from layer 2 up",
     "2 under 75% support",
     "1 unbridged split",
     "5 in loose columns",

@@ -37,6 +37,10 @@ assert "4,704 under 75% support" in staggered and staggered.count(", ! ") == 470
 assert "towers" not in staggered and "split" not in staggered
 assert staggered.count("same as layer") == 48
 
+# Only the bottom layer joins these columns.
+joined = sheet([layer(25)] + [layer(0)] * 49)
+assert joined.split("WARNING: ")[1] == "2,500 towers from layer 2 up\n"
+
 # Strips of 10 mm tie nothing. Above the bottom layer, the 99 cartons on each full layer's right and
 # front edges rest on no more than that, so each is a tower too.
 uneven = sheet([layer(0), layer(10)] * 25)

@@ -248,6 +248,32 @@ test "the sheet never replaces the plan, and a failure to write it is shown" wit
   })
 }
 
+const not_a_sheet = "Not written: peas.json isn't a packing sheet."
+
+test "p leaves another plan or a shopping list alone" with scenarios {
+  scenarios.run(main, autostart: false, () => {
+    contents: Text = each(plan_file.encode(plan_of([[rect(0, 0)]])), "eggs\nmilk\n")
+    write_file("peas.json", contents)
+    press(start("beans.json --sheet peas.json"), "fp", not_a_sheet)
+    expect read_file("peas.json") == contents
+  })
+}
+
+// The first version of the program wrote this. Don't bring it up to date.
+const earlier_sheet: Str = embed "earlier_sheet.html"
+
+test "p replaces an empty file, an earlier version's sheet and its own" with scenarios {
+  scenarios.run(main, autostart: false, () => {
+    if each<Str?>(none, "", earlier_sheet) is some(contents) { write_file("peas.json", contents) }
+    app = start("beans.json --sheet peas.json")
+    for (key, totals) in [("f", "10 cartons in 1 layer"), ("n", "20 cartons in 2 layers")] {
+      press(app, key, totals)
+      press(app, "p", "Wrote peas.json")
+      expect read_file("peas.json") is some(page) and page.contains(totals)
+    }
+  })
+}
+
 test "--print needs no terminal, but does need a plan" with scenarios {
   scenarios.run(main, autostart: false, () => {
     missing = run_command("plan.json --print")

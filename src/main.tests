@@ -274,6 +274,44 @@ test "p replaces an empty file, an earlier version's sheet and its own" with sce
   })
 }
 
+type Writing = Text where it.size > 0
+
+test "p destroys nothing that it didn't write, however like a sheet it is" (
+  writing: Writing,
+  cut: u16,
+) with scenarios {
+  scenarios.run(main, autostart: false, () => {
+    (head, _) = earlier_sheet.cut_text("<h1>")
+    contents: Text = each(
+      writing,
+      "{writing}{earlier_sheet}",
+      "{earlier_sheet}{writing}",
+      "{earlier_sheet}{writing}{earlier_sheet}",
+      "{head}<h1>Packing sheet</h1>{writing}</html>\n",
+      "{earlier_sheet.first_bytes(1 + cut % (earlier_sheet.size - 1))}",
+    )
+
+    write_file("peas.json", contents)
+    press(start("beans.json --sheet peas.json"), "fp", not_a_sheet)
+    expect read_file("peas.json") == contents
+  })
+}
+
+test "a plan that another copy saves at the same moment isn't lost to the sheet" with scenarios {
+  scenarios.run(main, autostart: false, () => {
+    (beans, peas) = (start("beans.json --sheet plan.json"), start())
+    press(beans, "f", "10 cartons")
+    _ = tasks.sleep(1s)
+    for (app, keys) in each([(beans, "pq"), (peas, "aq")], [(peas, "aq"), (beans, "pq")]) {
+      app.type_text(keys)
+    }
+
+    expect beans.wait_for_exit(5s) == 0
+    code = peas.wait_for_exit(5s)
+    expect (code == 0 and saved_count() == 1) or (code == 1 and printed_count(peas) == 1)
+  })
+}
+
 test "--print needs no terminal, but does need a plan" with scenarios {
   scenarios.run(main, autostart: false, () => {
     missing = run_command("plan.json --print")

@@ -7,8 +7,9 @@
    sheet, or one layer to a page.
 3. **Should a square carton remember that it was turned?** Going from 400 × 300 to 300 × 200 in two
    steps, by way of 300 × 300, leaves no carton turned. In one step the turns are kept.
-4. **Should `p` refuse to replace a file that isn't a sheet?** `--sheet other.json` overwrites
-   another plan without asking.
+4. **Is a sheet that was edited by hand still a sheet?** `p` knows one by its opening, its heading,
+   its note to the packers and its end, since earlier versions left no checksum. So it keeps one
+   with writing before or after it, but replaces one that was changed in the middle.
 5. **Does a split under cartons in mid-air need reporting?** It can be "from layer 2 up" when layer 2
    is empty. That errs toward a warning, on a stack that's marked anyway.
 6. **Must the screen show every mark?** At 80 × 24 on the usual pallet, 480 marked cartons of 50 × 50
@@ -24,6 +25,7 @@
 5. No split from top to bottom is missed, and none that's reported is bridged by more than 10 mm.
 6. The packers' sheet shows every carton of every layer, with the right count, height and weight.
 7. A plan opens as I left it, and a file that can't be read is never overwritten.
+8. Writing the sheet never destroys anything but an earlier sheet.
 
 ## Other rules
 - A plan has one size and weight of carton, so that every layer is level.
@@ -59,4 +61,6 @@
   printed to standard output, and the exit code is 1.
 - A session that has saved a change looks at the file again on the way out. It makes a missing file
   again, and counts one that holds anything else, even a later plan, as a failed save.
-- `p` replaces an earlier sheet without asking, but never the plan. It refuses an empty pallet.
+- `p` replaces an empty file, or a sheet from this version or an earlier one, without asking. Of
+  anything else, including a sheet that's cut short, a folder, a pipe or a device, it says that it
+  "isn't a packing sheet". The open plan has a refusal of its own, and so has an empty pallet.

@@ -11,6 +11,7 @@ the weight down, finds splits that no carton bridges, and prints each layer for 
 To try it, press `f` to fill a layer and `n` to add another: the stack is ten loose towers. Press
 `m` to mirror the top layer, which ties them, and `n` `n` to carry on alternating. Then `p` writes
 packing-sheet.html, a drawing to scale to print from a browser. `--sheet FILE` gives it another name.
+`p` replaces only an earlier sheet or an empty file.
 
 | Keys | What they do |
 |-|-|
@@ -84,3 +85,4 @@ aren't proved safe are checked at run time, as is that an edited layer is made o
 - That new sizes empty the pallet only after a warning, and which layer a sheet says is repeated.
 - Saving and opening, including a full disk, a power cut, two copies editing one plan, and a file
   that's removed, damaged or replaced while its plan is open.
+- That `p` replaces nothing but an earlier sheet or an empty file.

@@ -41,6 +41,28 @@ fn autosave(edit state: State, path: Path) {
   if not is_settled and ui.every("save", save_interval) { save(edit state, path) }
 }
 
+data NotASheet {}
+
+// Replaces nothing but an empty file or an earlier sheet.
+fn save_sheet(path: Path, page: Str) {
+  // An update reads the whole file, so first rule out a pipe, a device or something like a film.
+  if io.stat(path) is some(stat) {
+    if stat.kind is not :file { fail NotASheet {} }
+    if io.open(path).read_exact(0, sheet.opening.size) is some(start)
+        and start != sheet.opening.bytes {
+      fail NotASheet {}
+    }
+  }
+
+  io.update(path, contents => {
+    if contents is some(earlier) and not earlier.is_empty() and not sheet.is_page(earlier) {
+      fail NotASheet {}
+    }
+
+    copy page.bytes
+  })
+}
+
 // Returns what to tell the user.
 fn write_sheet(edit state: State, path: Path, sheet_path: Path) -> Text {
   if state.app.editor.found.stack.is_empty() { return "There are no cartons to print." }
@@ -50,9 +72,12 @@ fn write_sheet(edit state: State, path: Path, sheet_path: Path) -> Text {
   editor = state.app.editor
   {
     if io.is_same_file(path, sheet_path) { return "Not written: the sheet would replace the plan." }
-    io.save(sheet_path, sheet.page(editor.now.plan.value, editor.found.value).text())
+    save_sheet(sheet_path, sheet.page(editor.now.plan.value, editor.found.value).text())
   } catch e {
-    return "Not written: {e}"
+    return match e {
+      NotASheet(_) => "Not written: {sheet_path.display()} isn't a packing sheet."
+      io.Error(reason) => "Not written: {reason}"
+    }
   }
 
   "Wrote {sheet_path.display()}. Open it in a browser to print it."

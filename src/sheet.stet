@@ -37,6 +37,25 @@ pub fn page(plan: Plan, found: Analysis) -> Html {
     """
 }
 
+// Every version of the program has begun its sheets with this. If `page` changes what `is_page`
+// looks for, `is_page` has to go on knowing the earlier sheets too.
+pub const opening = """
+  <!doctype html>
+  <html lang="en">
+  <meta charset="utf-8">
+  <title>Packing sheet</title>
+  <style>
+  """
+
+// Whether a file holds one whole sheet, from this version or an earlier one, and nothing else.
+pub fn is_page(contents: [u8]) -> Bool {
+  (body, some(rest)) = contents.cut_bytes("</html>") else return false
+  body.starts_with(opening)
+    and body.contains("<h1>Packing sheet</h1>\n<p class=\"totals\">")
+    and body.contains("<p>Layer 1 goes on the pallet.")
+    and rest == "\n"
+}
+
 fn list_item(line: Str) -> Html { "<li>{line}</li>" }
 
 // The picture's units are millimetres.

@@ -69,3 +69,7 @@ test "every carton of any plan is drawn, and labelled with its own role and mark
     expect texts_in(picture) == labels
   }
 }
+
+test "the sheet of any plan is known again" (draft: Draft) {
+  expect is_page(page_for(draft.plan()))
+}

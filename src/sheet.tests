@@ -1,4 +1,7 @@
 import ./analysis { analyse }
+import ./geometry { Extent }
+import ./patterns
+import ./plan { Setup }
 import ./samples { Draft, Pile, plan_of, rect, scattered_plan }
 
 const pair: List<Rect> = [rect(0, 0), rect(400, 0)]
@@ -72,4 +75,134 @@ test "every carton of any plan is drawn, and labelled with its own role and mark
 
 test "the sheet of any plan is known again" (draft: Draft) {
   expect is_page(page_for(draft.plan()))
+}
+
+// The rest of this file reads a sheet as it prints on A4 with 10 mm margins, by its own sizes.
+const paper_width = 190.0
+const mm_per_point = 25.4 / 72.0
+
+fn between(text: Str, before: Str, after: Str) -> Text {
+  "{(text.cut_text(before).1 else panic("there's no {before}")).cut_text(after).0}"
+}
+
+fn numeric(text: Str) -> F64 { text.to_float() else panic("{text} isn't a number") }
+
+// A length in the sheet's style, in mm. A percentage is of `whole`.
+fn style_length(printed: Str, selector: Str, property: Str, whole: F64 = 0.0) -> F64 {
+  value = between(between(printed, "\n  {selector} \{", "}"), " {property}: ", ";")
+  for (unit, mm) in [
+    ("%", whole / 100.0),
+    ("cm", 10.0),
+    ("pt", mm_per_point),
+    ("em", 11.0 * mm_per_point),
+  ] {
+    if value.strip_suffix(unit) is some(number) { return numeric(number) * mm }
+  }
+
+  expect value == "0"
+  0.0
+}
+
+// Some words in a picture. They're centred on x and stand on y, and all three are in its units.
+data Label { x: F64, y: F64, size: F64, words: Text }
+
+// One layer's part of the sheet. Its picture is `scale` mm to the unit, in a figure `width` mm
+// wide.
+data PrintedLayer { width: F64, scale: F64, labels: List<Label>, listed: List<Text> }
+
+fn printed_layers(plan: Plan) -> List<PrintedLayer> {
+  printed = page_for(plan)
+  room = paper_width - 2.0 * style_length(printed, "body", "margin")
+  printed.split_text("<figure").list()[1..].map(part => {
+    selector = if part.starts_with(" class='wide'>") { "figure.wide" } else { "figure" }
+    width = style_length(printed, selector, "width", room)
+    height =
+      style_length(printed, if selector == "figure" { "svg" } else { ".wide svg" }, "max-height")
+    view = between(part, `viewBox="`, `"`).words().map(word => numeric(word))
+    scale = min(style_length(printed, "svg", "width", width) / view[2], height / view[3])
+    labels = part.split_text("<text").list()[1..].map(element => Label {
+      x: numeric(between(element, " x='", "'")),
+      y: numeric(between(element, " y='", "'")),
+      size: numeric(between(element, " font-size='", "'")),
+      words: between(element, ">", "<"),
+    })
+
+    listed = part.split_text("<li>").list()[1..].map(item => "{item.cut('<').0}")
+    if not listed.is_empty() {
+      expect style_length(printed, ".cartons", "font-size") >= 7.0 * mm_per_point
+    }
+
+    // The picture leaves room on its page for the lines above and below it.
+    expect width <= paper_width and view[3] * scale <= 277.0 - 20.0
+    PrintedLayer { width, scale, labels, listed }
+  })
+}
+
+// By the widths of DejaVu Sans, which is wider than most fonts. A mark is bold.
+fn Label.is_inside(self, carton: Rect) -> Bool {
+  ems = @words.bytes.sum(byte => if byte is ' ' | ',' | 'i' | 'l' {
+    32
+  } else if byte is '%' {
+    100
+  } else {
+    64
+  })
+
+  half = F64(ems) / 200.0 * @size * if @words.starts_with("!") { 1.1 } else { 1.0 }
+  F64(carton.x) <= @x - half
+    and @x + half <= F64(carton.right())
+    and F64(carton.y) <= @y - 0.76 * @size
+    and @y <= F64(carton.front())
+}
+
+// Checks that each carton's number, role, place and mark are inside it or listed, at 7 pt or more.
+fn expect_readable(plan: Plan) {
+  found = analyse(plan)
+  layers = printed_layers(plan)
+  expect layers.size == plan.loaded_layers().size
+  for layer in layers {
+    for label in layer.labels { expect label.size * layer.scale / mm_per_point >= 7.0 }
+  }
+
+  for id, carton in found.stack {
+    (layer, place, finding) = (layers[carton.level], carton.rect, found.findings[id])
+    (name, corner) = ("{carton.index + 1} {finding.role.name}", "{place.x}, {place.y}")
+    marks: List<Text> = if finding.is_marked { ["! {carton.supported_percent()}%"] } else { [] }
+    inside = layer.labels.filter(label => label.is_inside(place)).map(label => label.words)
+    if layer.listed.is_empty() {
+      expect inside == [name, corner] + marks
+    } else {
+      expect layer.listed.size == plan.layers[carton.level].cartons.size
+      expect layer.listed[carton.index]
+        == (["{name} at {corner}", "{place.size.width} × {place.size.depth}"] + marks).join(", ")
+      expect inside.has("!") == finding.is_marked
+      expect inside.all(words => words == "!" or words == "{carton.index + 1}")
+    }
+  }
+}
+
+// The usual pallet, with one full layer.
+fn filled_with(carton: Extent) -> Plan {
+  setup = Setup { carton }
+  Plan.of(setup, [patterns.fills(setup.pallet, carton)[0]])
+}
+
+test "small cartons print at 7 pt or more, and are listed only if the page is too narrow" {
+  (carton, count, listed) = each(
+    (Extent { width: 300, depth: 200 }, 20, 0),
+    (Extent { width: 200, depth: 100 }, 60, 0),
+    (Extent { width: 50, depth: 50 }, 480, 480),
+  )
+
+  plan = filled_with(carton)
+  expect_readable(plan)
+  layer = printed_layers(plan)[0]
+  expect plan.carton_count() == count and layer.listed.size == listed and layer.width == paper_width
+}
+
+test "the usual cartons still have two layers side by side, and no list" {
+  plan = filled_with(Setup {}.carton)
+  expect_readable(plan)
+  layer = printed_layers(plan)[0]
+  expect layer.width < 0.48 * paper_width and layer.listed.is_empty()
 }

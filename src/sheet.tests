@@ -206,3 +206,18 @@ test "the usual cartons still have two layers side by side, and no list" {
   layer = printed_layers(plan)[0]
   expect layer.width < 0.48 * paper_width and layer.listed.is_empty()
 }
+
+test "every carton of any plan can be read on the printed sheet" (draft: Draft) {
+  expect_readable(draft.plan())
+}
+
+test "cartons are listed only if the largest picture is too small to label" (draft: Draft) {
+  plan = draft.plan()
+  side = F64(min(plan.setup.carton.width, plan.setup.carton.depth))
+  for layer in printed_layers(plan) {
+    if layer.listed.is_empty() { continue }
+
+    // The longest label is nearly six times as wide as its print is high, which is in whole units.
+    expect layer.width == paper_width and side < 6.0 * (7.0 * mm_per_point / layer.scale).ceil()
+  }
+}

@@ -1,10 +1,6 @@
 # Notes
 
 ## Open questions about the spec
-2. **Is the HTML sheet's print large enough for small cartons?** Labels shrink with the carton. By
-   the sheet's own sizes, on A4 and the usual pallet, they're about 8 pt for 400 × 300 mm, 5.5 pt for
-   300 × 200 and 3 pt for 200 × 100. The alternative is a list under the picture, as on the text
-   sheet, or one layer to a page.
 3. **Should a square carton remember that it was turned?** Going from 400 × 300 to 300 × 200 in two
    steps, by way of 300 × 300, leaves no carton turned. In one step the turns are kept.
 4. **Is a sheet that was edited by hand still a sheet?** `p` knows one by its opening, its heading,
@@ -26,6 +22,8 @@
 6. The packers' sheet shows every carton of every layer, with the right count, height and weight.
 7. A plan opens as I left it, and a file that can't be read is never overwritten.
 8. Writing the sheet never destroys anything but an earlier sheet.
+9. Every carton's number, role, place and mark can be read on the printed sheet: they're 7 pt or more
+   on A4 with 10 mm margins, going by the sheet's own sizes.
 
 ## Other rules
 - A plan has one size and weight of carton, so that every layer is level.
@@ -47,6 +45,10 @@
 - If a layer's picture on the text sheet has no room for some carton's number, all of that layer's
   cartons are listed under it, each with its role, place, size and any mark. On the screen, cartons
   that small may run together and share a **!**, but the counts beside the picture stay exact.
+- The HTML sheet asks for 10 mm margins, and has two layers side by side if labels of 7 pt fit
+  their cartons. Otherwise each picture takes the page's width, up to 25 cm high. If they still don't
+  fit, each layer's cartons are listed under it, and its picture has just a ! for each mark, and the
+  numbers if there's room.
 - On the sheets, a layer is the "same as" the lowest one with cartons in the same places, however
   they're numbered.
 - A new layer repeats the one two below it, and the second layer starts as a copy of the first.

@@ -86,3 +86,5 @@ aren't proved safe are checked at run time, as is that an edited layer is made o
 - Saving and opening, including a full disk, a power cut, two copies editing one plan, and a file
   that's removed, damaged or replaced while its plan is open.
 - That `p` replaces nothing but an earlier sheet or an empty file.
+- That the HTML sheet's labels and lists print at 7 pt or more on A4. That's worked out from the
+  sheet's own sizes, and no test renders it in a browser.

@@ -1,13 +1,50 @@
 // The packers' sheet: the totals, the warnings and a picture of each layer, as a page to print.
 import markup
 import ./analysis { Analysis, Finding }
-import ./geometry { Rect }
-import ./plan { Plan }
+import ./geometry { Extent, Rect }
+import ./plan { Plan, Setup }
 import ./splits { Split }
 import ./support { Stacked }
 import ./wording
 
 const style: Html = embed "sheet_style.html"
+
+// The room that the style gives a picture on A4 with 10 mm margins, in mm.
+table Room | width: Int | height: Int {
+  half     | 89         | 110
+  wide     | 190        | 250
+}
+
+// The longest line of a label, such as "2450, 2450", is less than this many times its font size.
+const label_span = 6
+
+// How every layer of a plan is printed. `least_size` is 7 pt, in the picture's units. Cartons that
+// are too small to hold a label of that size are listed.
+data Layout { room: Room, least_size: Int, is_listed: Bool }
+
+fn Layout.of(setup: Setup) -> Layout {
+  half = Layout.within(:half, setup)
+  if half.is_listed { Layout.within(:wide, setup) } else { half }
+}
+
+fn Layout.within(room: Room, setup: Setup) -> Layout {
+  (width, depth) = view_size(setup.pallet)
+  least_size = max(seven_points(width, room.width), seven_points(depth, room.height))
+  Layout { room, least_size, is_listed: shorter_side(setup.carton) < label_span * least_size }
+}
+
+// 7 pt in the units of a picture, when `units` of them take `mm` on paper. 720 points are 254 mm.
+fn seven_points(units: Int, mm: Int) -> Int { (7 * 254 * units).ceil_div(720 * mm) }
+
+fn shorter_side(size: Extent) -> Int { min(size.width, size.depth) }
+
+fn pen_width(pallet: Extent) -> Int { max(pallet.width, pallet.depth).ceil_div(400) }
+
+fn margin_around(pallet: Extent) -> Int { 3 * pen_width(pallet) }
+
+fn view_size(pallet: Extent) -> (Int, Int) {
+  (pallet.width + 2 * margin_around(pallet), pallet.depth + 2 * margin_around(pallet))
+}
 
 pub fn page(plan: Plan, found: Analysis) -> Html {
   problems = wording.problems(plan, found)
@@ -18,7 +55,13 @@ pub fn page(plan: Plan, found: Analysis) -> Html {
     "<ul class='warnings'>{items}</ul>"
   }
 
-  figures = List.filled_by(plan.loaded_layers().size, level => figure(plan, found, level))
+  layout = Layout.of(plan.setup)
+  var figures = List<Html>()
+  for level, layer in plan.loaded_layers() {
+    figures.push(figure(plan, found, level, layout))
+    if layout.is_listed and not layer.cartons.is_empty() { figures.push(carton_list(found, level)) }
+  }
+
   """
     <!doctype html>
     <html lang="en">
@@ -58,24 +101,41 @@ pub fn is_page(contents: [u8]) -> Bool {
 
 fn list_item(line: Str) -> Html { "<li>{line}</li>" }
 
+// It names its layer, since it may run on to another page.
+fn carton_list(found: Analysis, level: Size) -> Html {
+  items: List<Html> = wording.carton_lines(found, level).map(line => list_item(line))
+  """
+    <p>The cartons of layer {level + 1}, with their places in mm from the left and the back:</p>
+    <ul class='cartons'>{items}</ul>
+
+    """
+}
+
 // The picture's units are millimetres.
-fn figure(plan: Plan, found: Analysis, level: Size) -> Html {
+fn figure(plan: Plan, found: Analysis, level: Size, layout: Layout) -> Html {
   pallet = plan.setup.pallet
-  pen = max(pallet.width, pallet.depth).ceil_div(400)
+  (pen, margin) = (pen_width(pallet), margin_around(pallet))
+  (width, depth) = view_size(pallet)
   var shapes = List<Html>(), labels = List<Html>()
   for id in found.first_id(level)..found.first_id(level + 1) {
-    shapes.push(carton_shape(found.stack[id].rect, found.findings[id]))
-    labels.push(carton_label(found.stack[id], found.findings[id]))
+    (carton, finding) = (found.stack[id], found.findings[id])
+    shapes.push(carton_shape(carton.rect, finding))
+    labels.push(
+      if layout.is_listed {
+        short_label(carton, finding, layout.least_size)
+      } else {
+        carton_label(carton, finding, layout.least_size)
+      }
+    )
   }
 
   below: [Rect] = if level == 0 { [] } else { plan.layers[level - 1].cartons }
   faint = below.map(rect => outline(rect))
   lines = found.splits.filter(split => split.level <= level).map(split => split_line(plan, split))
-  margin = 3 * pen
   """
-    <figure>
+    <figure class='{layout.room.name}'>
     <figcaption>{wording.layer_title(plan, level)}</figcaption>
-    <svg viewBox="{-margin} {-margin} {pallet.width + 2 * margin} {pallet.depth + 2 * margin}">
+    <svg viewBox="{-margin} {-margin} {width} {depth}">
     <rect width="{pallet.width}" height="{pallet.depth}" fill="#ddd" stroke="#888" stroke-width="{pen}"/>
     <g stroke="#000" stroke-width="{2 * pen}">{shapes}</g>
     <g fill="none" stroke="#000" opacity="0.3" stroke-width="{pen}" stroke-dasharray="{4 * pen}">{faint}</g>
@@ -104,15 +164,27 @@ fn carton_shape(rect: Rect, finding: Finding) -> Html {
 }
 
 // The words carry all that the colours do, for a printer that has only black.
-fn carton_label(carton: Stacked, finding: Finding) -> Html {
+fn carton_label(carton: Stacked, finding: Finding, least_size: Int) -> Html {
   rect = carton.rect
-  size = min(rect.size.width, rect.size.depth) / 7
+  size = max(shorter_side(rect.size) / 7, least_size)
   (x, y) = (rect.x + rect.size.width / 2, rect.y + rect.size.depth / 2)
   name = text(x, y - size / 2, size, "{carton.index + 1} {finding.role.name}")
   place = text(x, y + size * 3 / 4, size, "{rect.x}, {rect.y}")
   if not finding.is_marked { return "{name}{place}" }
   mark = text(x, y + size * 9 / 4, size * 5 / 4, "! {carton.supported_percent()}%")
   "{name}{place}<g font-weight='bold'>{mark}</g>"
+}
+
+// A listed carton has just its number, if there's room for four digits, and a ! if it's marked.
+fn short_label(carton: Stacked, finding: Finding, size: Int) -> Html {
+  rect = carton.rect
+  var lines = List<Text>()
+  if shorter_side(rect.size) >= 3 * size { lines.push("{carton.index + 1}") }
+  if finding.is_marked { lines.push("!") }
+  x = rect.x + rect.size.width / 2
+  first_y = rect.y + (rect.size.depth - lines.size * size) / 2 + size * 7 / 8
+  texts = List.filled_by(lines.size, at => text(x, first_y + at * size, size, lines[at]))
+  "{texts}"
 }
 
 fn text(x: Int, y: Int, size: Int, words: Str) -> Html {

@@ -24,7 +24,7 @@ test "the sheet warns of towers and splits, and draws the splits" {
 
 test "each layer's picture has exactly its own cartons and marks" (pile: Pile) {
   plan = scattered_plan(pile)
-  pictures = page_for(plan).split_text("<figure>").list()[1..]
+  pictures = page_for(plan).split_text("<figure").list()[1..]
   expect pictures.size == plan.loaded_layers().size
   for level, picture in pictures {
     cartons = plan.layers[level].cartons
@@ -51,7 +51,7 @@ fn texts_in(markup: Str) -> List<Text> {
 test "every carton of any plan is drawn, and labelled with its own role and mark" (draft: Draft) {
   plan = draft.plan()
   found = analyse(plan)
-  pictures = page_for(plan).split_text("<figure>").list()[1..]
+  pictures = page_for(plan).split_text("<figure").list()[1..]
   expect pictures.size == plan.loaded_layers().size
   for level, picture in pictures {
     shapes = picture.split_text("class='carton'").list()[1..]
@@ -69,7 +69,8 @@ test "every carton of any plan is drawn, and labelled with its own role and mark
       if finding.is_marked { labels.push("! {carton.supported_percent()}%") }
     }
 
-    expect texts_in(picture) == labels
+    // A list takes the place of these labels, and `expect_readable` reads that back.
+    if not picture.contains("class='cartons'") { expect texts_in(picture) == labels }
   }
 }
 

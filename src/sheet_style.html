@@ -1,5 +1,7 @@
 <style>
-  body { font: 11pt/1.4 sans-serif; margin: 1.5em; color: #000; }
+  @page { margin: 10mm; }
+  body { font: 11pt/1.4 sans-serif; margin: 0; color: #000; }
+  @media screen { body { margin: 1.5em; } }
   h1 { margin: 0; font-size: 18pt; }
   p, ul { margin: 0.4em 0; }
   .totals { font-size: 14pt; font-weight: bold; }
@@ -8,4 +10,8 @@
   figcaption { font-weight: bold; }
   svg { width: 100%; max-height: 11cm; }
   figure p { margin: 0; text-align: center; font-size: 9pt; }
+  figure.wide { display: block; width: 100%; margin-right: 0; }
+  .wide svg { max-height: 25cm; }
+  .cartons { columns: 3; padding: 0; list-style: none; font-size: 8pt; }
+  .cartons li { break-inside: avoid; }
 </style>

@@ -50,6 +50,21 @@ pub fn layer_title(plan: Plan, level: Size) -> Text {
   "{title}, same as layer {first + 1}"
 }
 
+// A line for each carton of a layer, for a sheet whose picture has no room to label them.
+pub fn carton_lines(found: Analysis, level: Size) -> List<Text> {
+  var lines = List<Text>()
+  for id in found.first_id(level)..found.first_id(level + 1) {
+    (carton, finding) = (found.stack[id], found.findings[id])
+    (rect, size) = (carton.rect, carton.rect.size)
+    var line =
+      "{carton.index + 1} {finding.role.name} at {rect.x}, {rect.y}, {size.width} × {size.depth}"
+    if finding.is_marked { line.add(", ! {carton.supported_percent()}%") }
+    lines.push(line)
+  }
+
+  lines
+}
+
 // A short line for each kind of trouble, the worst first. A sound stack has none.
 pub fn warnings(plan: Plan, found: Analysis) -> List<Text> {
   claim if found.tower_count > 1 {

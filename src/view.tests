@@ -62,6 +62,12 @@ test "the table of layers follows the current one" {
   expect screen_after(tall + "[".repeat(39)).contains("►     1     -    10     -    -")
 }
 
+test "redo shows the layer that it changes" {
+  typed = "fnmnn[[[x]]u{each("", "]")}U"
+  expect screen_after(typed).starts_with("Layer 1 of 4")
+  expect after_keys(typed).app.editor.now.layer().cartons.size == 9
+}
+
 test "the help fits on the screen, and takes the keys until it's closed" {
   expect screen_after("?").contains("the layer below") and not screen_after("?").contains("…")
   expect screen_after("?f{escape}").contains("The pallet is empty")

@@ -109,3 +109,29 @@ test "any actions keep the selection valid, and can be undone and redone" (actio
   for _ in 0..changes { editor.apply(:redo) }
   expect editor.now.plan.value == last
 }
+
+// The model is a list of what was on the screen before and after each change.
+test "undo and redo show what was shown before and after the change" (actions: List<Action>) {
+  var editor = Editor.new(plan_of([[rect(0, 0), rect(400, 0)], [rect(0, 0), rect(400, 0)]]))
+  var changes = List<(Version, Version)>(), done = 0
+  for action in actions + [:undo, :undo, :layer_up, :redo, :pick_next, :redo, :undo] {
+    before = copy editor.now
+    editor.apply(action) catch _ { continue }
+    match action {
+      :change(_) => {
+        changes.truncate(done)
+        changes.push((before, editor.now))
+        done += 1
+      }
+      :undo => {
+        done -= 1
+        expect editor.now == changes[done].0
+      }
+      :redo => {
+        expect editor.now == changes[done].1
+        done += 1
+      }
+      else => {}
+    }
+  }
+}

@@ -51,13 +51,16 @@ const steps: List<Offset> = [50, 10, 1, 100]
 // A plan, and the place in it. `selected` is an index in that layer, and is 0 if it's empty.
 pub data Version { plan: Frozen<Plan>, level: Size = 0, selected: Size = 0 }
 
+// One change, as it was first shown. Undo shows `before` again, and redo shows `after`.
+data Edit { before: Version, after: Version }
+
 // An Editor is copied at every key, so its plans and its analysis are shared.
 pub type Editor {
   pub readonly now: Version,
   pub readonly found: Frozen<Analysis>,
   step_index: Size = 0,
-  past: List<Version> = [],
-  undone: List<Version> = [],
+  past: List<Edit> = [],
+  undone: List<Edit> = [],
 }
   // What's shown is never out of date.
   claim @found.value == analyse(@now.plan.value)
@@ -79,14 +82,14 @@ pub fn Editor.apply(edit self, action: Action) {
     :layer_down => @select(max(@now.level - 1, 0), 0)
     :next_step => @step_index = (@step_index + 1) % steps.size
     :undo => {
-      earlier = @past.pop() else fail Refusal.nothing_to_undo
-      @undone.push(@now)
-      @show(earlier)
+      last = @past.pop() else fail Refusal.nothing_to_undo
+      @undone.push(last)
+      @show(last.before)
     }
     :redo => {
-      later = @undone.pop() else fail Refusal.nothing_to_redo
-      @past.push(@now)
-      @show(later)
+      next = @undone.pop() else fail Refusal.nothing_to_redo
+      @past.push(next)
+      @show(next.after)
     }
     :change(change) => {
       next = @now.after(change, @step())
@@ -108,7 +111,7 @@ fn Editor.select(edit self, level: Size, selected: Size) {
 }
 
 fn Editor.commit(edit self, take next: Version) {
-  @past.push(@now)
+  @past.push(Edit { before: @now, after: next })
   @undone.clear()
   @show(next)
 }

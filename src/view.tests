@@ -62,6 +62,10 @@ test "the table of layers follows the current one" {
   expect screen_after(tall + "[".repeat(39)).contains("►     1     -    10     -    -")
 }
 
+test "going past the top or the bottom layer keeps the selection" {
+  expect screen_after("f\t\t{each("]", "[")}").contains("Carton 3 is")
+}
+
 test "redo shows the layer that it changes" {
   typed = "fnmnn[[[x]]u{each("", "]")}U"
   expect screen_after(typed).starts_with("Layer 1 of 4")

@@ -135,3 +135,17 @@ test "undo and redo show what was shown before and after the change" (actions: L
     }
   }
 }
+
+test "only picking a carton moves the selection while the plan and the layer stay" (
+  actions: List<Action>,
+) {
+  var editor = Editor.new(plan_of([[rect(0, 0), rect(400, 0)], [rect(0, 0), rect(400, 0)]]))
+  for action in actions {
+    before = copy editor.now
+    editor.apply(action) catch _ {}
+    is_pick = action is :pick_next | :pick_previous | :pick_toward(_)
+    if not is_pick and editor.now.plan == before.plan and editor.now.level == before.level {
+      expect editor.now.selected == before.selected
+    }
+  }
+}

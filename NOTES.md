@@ -54,6 +54,8 @@
 - A new layer repeats the one two below it, and the second layer starts as a copy of the first.
 - A sliding carton stops at the first thing it meets. A turning one shifts to the nearest free place
   that overlaps where it stood, or stays put.
+- Going to another layer picks its first carton. `]` on the top layer and `[` on the bottom one keep
+  the selection.
 - Undo shows the layer and the carton that were shown just before the change, and redo shows those
   that the change first showed.
 - With new sizes, each carton keeps its back left corner, and stays turned unless it was square. If

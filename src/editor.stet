@@ -78,8 +78,8 @@ pub fn Editor.apply(edit self, action: Action) {
     :pick_previous =>
       @select(@now.level, (@now.carton_index() - 1).floor_mod(@now.layer().cartons.size))
     :pick_toward(direction) => @select(@now.level, @now.neighbour(direction))
-    :layer_up => @select(min(@now.level + 1, @now.plan.layers.size - 1), 0)
-    :layer_down => @select(max(@now.level - 1, 0), 0)
+    :layer_up => if @now.level + 1 < @now.plan.layers.size { @select(@now.level + 1, 0) }
+    :layer_down => if @now.level > 0 { @select(@now.level - 1, 0) }
     :next_step => @step_index = (@step_index + 1) % steps.size
     :undo => {
       last = @past.pop() else fail Refusal.nothing_to_undo

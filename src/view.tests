@@ -1,6 +1,7 @@
 // A Session runs the view with no terminal.
-import ./geometry { Extent, Rect }
-import ./plan { Setup }
+import ./geometry { Extent, Rect, Side }
+import ./layer { Layer }
+import ./plan { Grams, Setup }
 import ./samples {
   Draft, branching_plan, largest_tower, layer_of, model_tower_warning, model_towers, plan_of, rect,
 }
@@ -339,4 +340,35 @@ test "towers at any height are the first warning on the screen and both sheets" 
   expect outputs[1].contains("<ul class='warnings'><li>{warning}</li>")
   expect outputs[2].lines().first_where(line => line.starts_with("WARNING")) == "WARNING: {warning}"
   expect outputs.all(output => output.count("tower") == 1 and not output.contains("Tied into"))
+}
+
+// The two rows about the selected carton, run together.
+fn selection_on(screen: Str) -> Text {
+  rows = screen.lines()
+  first = rows.find_where(row => row.starts_with("Carton ")) else panic("no carton is selected")
+  rows[first..first + 2].join(" ").words().list().join(" ")
+}
+
+// Three layers of cartons 50 mm wide, each of which lies across every carton of the layer below.
+fn lattice(length: Side, carton_grams: Grams) -> Plan {
+  setup = Setup {
+    pallet: Extent { width: length, depth: length },
+    carton: Extent { width: length, depth: 50 },
+    carton_grams,
+  }
+
+  along = List.filled_by(length / 50, at => rect(0, at * 50, length, 50))
+  across = List.filled_by(length / 50, at => rect(at * 50, 0, 50, length))
+  Plan.of(
+    setup,
+    [along, across, along].map(cartons => Layer.of(setup.pallet, cartons) else panic("they fit")),
+  )
+}
+
+test "a carton that rests on 24 others still shows its load" {
+  plan = lattice(1200, 8500)
+  narrow = selection_on(after_keys_on(plan, "]", (80, 24)).screen)
+  expect narrow.ends_with("It rests on 24 cartons, is 100% supported, and carries 8.496 kg.")
+  wide = selection_on(after_keys_on(plan, "]", (200, 24)).screen)
+  expect wide.contains("22, 23, 24, is 100% supported, and carries 8.496 kg.")
 }

@@ -372,3 +372,18 @@ test "a carton that rests on 24 others still shows its load" {
   wide = selection_on(after_keys_on(plan, "]", (200, 24)).screen)
   expect wide.contains("22, 23, 24, is 100% supported, and carries 8.496 kg.")
 }
+
+type Beams = Int where 1 <= it <= 50
+
+test "support and load show at 80 columns, however many cartons are underneath" (
+  beams: Beams,
+  grams: Grams,
+) {
+  shown = after_keys_on(lattice(beams * 50, grams), "]{shift_tab}", (80, 24))
+  load = wording.kilograms(shown.app.editor.found.in_layer(1)[beams - 1].carried_grams)
+  list = List.filled_by(beams, at => "{at + 1}").join(", ")
+  bases: List<Text> = if beams <= 10 { [list] } else { [list, "{beams} cartons"] }
+  expect bases.any(base => {
+    selection_on(shown.screen).ends_with("on {base}, is 100% supported, and carries {load} kg.")
+  })
+}

@@ -54,6 +54,8 @@
 - A new layer repeats the one two below it, and the second layer starts as a copy of the first.
 - A sliding carton stops at the first thing it meets. A turning one shifts to the nearest free place
   that overlaps where it stood, or stays put.
+- At 80 columns the selected carton's support and load always show. If the list of cartons under it
+  doesn't fit, it gives way to a count, as in "It rests on 24 cartons".
 - Going to another layer picks its first carton. `]` on the top layer and `[` on the bottom one keep
   the selection.
 - Undo shows the layer and the carton that were shown just before the change, and redo shows those

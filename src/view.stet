@@ -46,7 +46,10 @@ pub fn show(edit app: App) {
     })
   })
 
-  ui.column(height: :fixed(2), () => ui.text(selection_text(app.editor)))
+  ui.with_size(
+    height: :fixed(2),
+    (columns, rows) => ui.text(selection_text(app.editor, columns, rows)),
+  )
   if not app.save_problem.is_empty() { ui.label(app.save_problem, style: alarm) }
   ui.label(app.notice, style: Style { color: :yellow, bold: true })
   ui.label("arrows slide  t turn  Tab pick  n layer  m mirror  p print  ? help  q quit", style: dim)
@@ -137,12 +140,21 @@ fn tally(count: Int, width: Size) -> Text {
   (if count == 0 { "-" } else { "{count}" }).pad_start(width)
 }
 
-fn selection_text(editor: Editor) -> Text {
+fn selection_text(editor: Editor, columns: Size, rows: Size) -> Text {
   index = editor.now.selection()
     else return "This layer is empty. Press f to fill it with a pattern, or a to add one carton. "
       + "Press e to set the sizes and weights."
-  wording.carton_text(editor.found.value, editor.found.first_id(editor.now.level) + index)
+  (found, id) = (editor.found.value, editor.found.first_id(editor.now.level) + index)
+  full = wording.carton_text(found, id)
+  if rows_for(full, columns) <= rows {
+    full
+  } else {
+    wording.carton_text(found, id, is_brief: true)
+  }
 }
+
+// How many rows a paragraph takes once it's wrapped.
+fn rows_for(text: Str, columns: Size) -> Size { tui.wrap([Run { text }], columns).size }
 
 fn help_dialog(edit app: App) {
   ui.dialog("help", "Keys (Esc closes)", width: :fixed(78), () => {

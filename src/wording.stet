@@ -133,9 +133,12 @@ fn split_text(split: Split) -> Text {
 }
 
 // Where a carton is, what it rests on and what it carries. Cartons are numbered from 1 in a layer.
-pub fn carton_text(found: Analysis, id: Size) -> Text {
+// A brief text counts those that it rests on, if that's shorter than listing them.
+pub fn carton_text(found: Analysis, id: Size, is_brief: Bool = false) -> Text {
   (carton, finding) = (found.stack[id], found.findings[id])
-  below = carton.contacts.map(contact => "{found.stack[contact.below].index + 1}").join(", ")
+  listed = carton.contacts.map(contact => "{found.stack[contact.below].index + 1}").join(", ")
+  count = carton.contacts.size.with_noun("carton", "cartons")
+  below = if is_brief and count.size < listed.size { count } else { listed }
   base = if carton.level == 0 { "the pallet" } else if below.is_empty() { "nothing" } else { below }
 
   "Carton {carton.index + 1} is {carton.rect.x} mm from the left and {carton.rect.y} from the back. "

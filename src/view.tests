@@ -260,6 +260,35 @@ test "a warning that another message has replaced is given again" {
   expect corrected.contains("20 cartons") and corrected.contains("wouldn't fit")
 }
 
+// What's written inside the form, without the spaces and line breaks that depend on its width.
+fn form_text(screen: Str) -> Text {
+  rows = screen.lines().map(line => line.char_list())
+  top = rows.first_where(row => row.has('╭')) else return ""
+  (left, right_edge) = (top.find('╭') else 0, top.find('╮') else return "")
+  rows
+    .flat_map(row => copy row[min(left + 1, row.size)..min(right_edge, row.size)])
+    .map(char => "{char}")
+    .join("")
+    .replace(" ", "")
+}
+
+fn shows_whole_warning(screen: Str) -> Bool {
+  warning = "The cartons wouldn't fit where they are. Press Enter again to empty the pallet."
+  form_text(screen).contains(warning.replace(" ", ""))
+}
+
+test "the form's warning is whole at 11 and 12 rows, and the next Enter empties the pallet" {
+  typed = "fnm{entering(:carton_width, "450")}\r"
+  size = (80, each(11, 12))
+  expect shows_whole_warning(after_keys(typed, size).screen)
+  expect after_keys("{typed}\r", size).app.editor.now.plan.carton_count() == 0
+}
+
+test "Enter doesn't empty the pallet on a screen that's too small for the warning" {
+  typed = "fnm{entering(:carton_width, "450")}\r\r\r"
+  expect after_keys(typed, each((80, 3), (12, 11))).app.editor.now.plan.carton_count() == 20
+}
+
 table Length | typed: Str {
   too_long   | "450"
   far_longer | "600"

@@ -289,6 +289,55 @@ test "Enter doesn't empty the pallet on a screen that's too small for the warnin
   expect after_keys(typed, each((80, 3), (12, 11))).app.editor.now.plan.carton_count() == 20
 }
 
+type FormColumns = Int where 0 <= it <= 90
+type FormRows = Int where 0 <= it <= 18
+type FormEvent = enter | tab | page_up | page_down | resize(FormColumns, FormRows)
+type FormEvents = List<FormEvent> where it.size <= 6
+
+table FormEvent.keys(self) -> Str {
+  :enter        => "\r"
+  :tab          => "\t"
+  :page_up      => "\x1b[5~"
+  :page_down    => "\x1b[6~"
+  :resize(_, _) => ""
+}
+
+fn render(edit session: ui.Session, edit app: App) -> Text {
+  session.render((edit provider) => with ui.View = edit provider { show(edit app) }).text()
+}
+
+test "at any size, Enter empties the pallet only under the whole warning" (
+  columns: FormColumns,
+  rows: FormRows,
+  events: FormEvents,
+) {
+  var app = App { editor: Editor.new(Plan.new(Setup {})) }
+  var session = ui.Session.new((columns, rows))
+  session.send_keys("f{entering(:carton_width, "450")}\r", uses_alt: false)
+  var screen = render(edit session, edit app)
+  for event in events + [:enter] {
+    is_warned = shows_whole_warning(screen)
+    if event is :resize(width, height) { session.resize((width, height)) }
+    session.send_keys(event.keys(), uses_alt: false)
+    screen = render(edit session, edit app)
+    is_emptied = event is :enter and is_warned
+    expect app.editor.now.plan.carton_count() == if is_emptied { 0 } else { 10 }
+    if is_emptied { return }
+  }
+}
+
+test "from 11 rows up, the form shows its whole message and the field that has the focus" {
+  field = each(Field.all)
+  size = (80, each(11..=14))
+  mistyped = form_text(after_keys("f{entering(field, "x")}\r", size).screen)
+  expect mistyped.contains("{field.title}x{field.unit}".replace(" ", ""))
+  expect mistyped.contains("awholenumber.") or mistyped.contains("tothegram.")
+
+  tabs = "\t".repeat((Int(field) - Int(Field.carton_width)).floor_mod(Field.all.size))
+  warned = after_keys("f{entering(:carton_width, "450")}{tabs}\r", size).screen
+  expect shows_whole_warning(warned) and warned.contains(field.title)
+}
+
 table Length | typed: Str {
   too_long   | "450"
   far_longer | "600"

@@ -63,6 +63,8 @@
 - With new sizes, each carton keeps its back left corner, and stays turned unless it was square. If
   they no longer fit, the form says so, and Enter under that warning empties the pallet. Undo brings
   it back, until the program ends.
+- On a short screen the form's fields scroll, so that its message stays whole. If the screen is too
+  small even for that (under 5 rows at 80 columns), Enter doesn't empty the pallet.
 - The plan is saved about half a second after a change, and on the way out. No file is made until
   the first change.
 - A plan that something else has changed isn't overwritten. If the last save fails, the plan is

@@ -82,7 +82,8 @@ aren't proved safe are checked at run time, as is that an edited layer is made o
   are read back from the screen and both sheets, and every carton with its number and mark from both
   sheets. The screen's picture and the words that place a split are tested on fewer kinds of plan.
 - Where sliding, turning, mirroring, rotating, filling and new sizes put cartons, and undo and redo.
-- That new sizes empty the pallet only after a warning, and which layer a sheet says is repeated.
+- That new sizes empty the pallet only under the whole warning, at any size of screen, and which
+  layer a sheet says is repeated.
 - Saving and opening, including a full disk, a power cut, two copies editing one plan, and a file
   that's removed, damaged or replaced while its plan is open.
 - That `p` replaces nothing but an earlier sheet or an empty file.

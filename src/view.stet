@@ -21,12 +21,17 @@ pub data App {
 }
 
 const sidebar_width = 30
+const form_width = 56
 const bold = Style { bold: true }
 const dim = Style { dim: true }
 const alarm = Style { color: :red, bold: true }
 
 // This runs again after every key, so change the state only inside a handler.
 pub fn show(edit app: App) {
+  ui.with_size((columns, rows) => show_within(edit app, columns, rows))
+}
+
+fn show_within(edit app: App, columns: Size, rows: Size) {
   heading(app.editor)
   ui.row(height: :fill, gap: 1, () => {
     now = app.editor.now
@@ -48,7 +53,7 @@ pub fn show(edit app: App) {
 
   ui.with_size(
     height: :fixed(2),
-    (columns, rows) => ui.text(selection_text(app.editor, columns, rows)),
+    (_, height) => ui.text(selection_text(app.editor, columns, height)),
   )
   if not app.save_problem.is_empty() { ui.label(app.save_problem, style: alarm) }
   ui.label(app.notice, style: Style { color: :yellow, bold: true })
@@ -57,7 +62,7 @@ pub fn show(edit app: App) {
   match app.dialog {
     none => handle_keys(edit app)
     some(:help) => help_dialog(edit app)
-    some(:setup(_)) => setup_dialog(edit app)
+    some(:setup(_)) => setup_dialog(edit app, columns, rows)
   }
 }
 
@@ -174,20 +179,24 @@ fn explain(name: Str, style: Style, meaning: Str) {
   ui.styled_text([Run { text: name.pad_end(12), style }, Run { text: " {meaning}" }])
 }
 
-fn setup_dialog(edit app: App) {
+// On a short screen the fields scroll, so that the message under them stays whole.
+fn setup_dialog(edit app: App, columns: Size, rows: Size) {
   some(:setup(form)) = edit app.dialog else return
+  room = rows_for_fields(form, columns, rows)
   var is_done = false
-  ui.dialog("setup", "Pallet and carton", width: :fixed(56), () => {
-    for field in Field.all {
-      ui.row(gap: 1, () => {
-        ui.label(field.title, width: :fixed(14))
-        if ui.text_input(field.name, edit form.entries[Int(field)], width: :fixed(10)) {
-          is_done = submit(edit form, edit app.editor)
-        }
+  ui.dialog("setup", "Pallet and carton", width: :fixed(form_width), () => {
+    ui.scroll("fields", takes_focus: false, height: :fixed(room else 1), () => {
+      for field in Field.all {
+        ui.row(gap: 1, () => {
+          ui.label(field.title, width: :fixed(14))
+          if ui.text_input(field.name, edit form.entries[Int(field)], width: :fixed(10)) {
+            is_done = submit(edit form, edit app.editor, is_message_whole: room is not none)
+          }
 
-        ui.label(field.unit, style: dim)
-      })
-    }
+          ui.label(field.unit, style: dim)
+        })
+      }
+    })
 
     ui.text(form.problem?.message() else "", style: alarm)
     ui.label("Tab next  Ctrl-U clear  Enter apply  Esc cancel", style: dim)
@@ -197,15 +206,28 @@ fn setup_dialog(edit app: App) {
   if is_done { app.dialog = none }
 }
 
+// How many fields to show, so that the whole of the form's message fits on this screen. Returns
+// none if it can't. The border takes two rows, and with its padding, four columns.
+fn rows_for_fields(form: Form, columns: Size, rows: Size) -> Size? {
+  problem = form.problem else return Field.all.size
+  width = min(columns, form_width) - 4
+  if width < 1 { return none }
+  spare = rows - 2 - rows_for(problem.message(), width)
+
+  // The line of keys under the message is left out before the last field is.
+  if spare < 1 { none } else { (spare - 1).clamp(1, Field.all.size) }
+}
+
 // Returns true if the plan now has the form's measurements.
-fn submit(edit form: Form, edit editor: Editor) -> Bool {
+fn submit(edit form: Form, edit editor: Editor, is_message_whole: Bool) -> Bool {
   setup = form.read() catch invalid {
     form.problem = :invalid(invalid.message)
     return false
   }
 
   resized = editor.now.plan.with_setup(setup)
-  if resized is none and form.problem != :wont_fit(setup) {
+  is_warned = is_message_whole and form.problem == :wont_fit(setup)
+  if resized is none and not is_warned {
     form.problem = :wont_fit(setup)
     return false
   }

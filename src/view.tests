@@ -326,6 +326,13 @@ test "at any size, Enter empties the pallet only under the whole warning" (
   }
 }
 
+test "the arrows move between the form's fields, even while those scroll" {
+  size = (80, each(8, 11, 24))
+  typed = "e{clear}x\r{clear}1200{"\x1b[B".repeat(8)}{clear}90\x1b[A{clear}9\r"
+  expect after_keys(typed, size).app.editor.now.plan.setup
+    == Setup { carton_grams: 9000, min_support: 90 }
+}
+
 test "from 11 rows up, the form shows its whole message and the field that has the focus" {
   field = each(Field.all)
   size = (80, each(11..=14))

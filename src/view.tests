@@ -472,3 +472,24 @@ test "support and load show at 80 columns, however many cartons are underneath" 
     selection_on(shown.screen).ends_with("on {base}, is 100% supported, and carries {load} kg.")
   })
 }
+
+test "two cartons under one each show their own load" {
+  plan = plan_of([[rect(0, 0), rect(400, 0)], [rect(100, 0)]])
+  for (typed, load) in [("", "6.375"), ("\t", "2.125")] {
+    expect selection_on(after_keys_on(plan, typed, (80, 24)).screen).ends_with("carries {load} kg.")
+  }
+}
+
+test "the place, support and load on the screen are the selected carton's own" (draft: Draft) {
+  plan = draft.plan()
+  found = analysis.analyse(plan)
+  if found.stack.is_empty() { return }
+  id = Int(draft.seed % u64(found.stack.size))
+  carton = found.stack[id]
+  typed = "]".repeat(carton.level) + "\t".repeat(carton.index)
+  shown = selection_on(after_keys_on(plan, typed, (80, 24)).screen)
+  expect shown.starts_with("Carton {carton.index + 1} is {carton.rect.x} mm from the left")
+  expect number_before(shown, " from the back") == carton.rect.y
+  expect number_before(shown, "% supported") == carton.supported_percent()
+  expect grams_before(shown, " kg.") == found.findings[id].carried_grams
+}

@@ -1,15 +1,11 @@
 # Notes
 
 ## Open questions about the spec
-3. **Should a square carton remember that it was turned?** Going from 400 × 300 to 300 × 200 in two
-   steps, by way of 300 × 300, leaves no carton turned. In one step the turns are kept.
-4. **Is a sheet that was edited by hand still a sheet?** `p` knows one by its opening, its heading,
+1. **Is a sheet that was edited by hand still a sheet?** `p` knows one by its opening, its heading,
    its note to the packers and its end, since earlier versions left no checksum. So it keeps one
    with writing before or after it, but replaces one that was changed in the middle.
-5. **Does a split under cartons in mid-air need reporting?** It can be "from layer 2 up" when layer 2
-   is empty. That errs toward a warning, on a stack that's marked anyway.
-6. **Must the screen show every mark?** At 80 × 24 on the usual pallet, 480 marked cartons of 50 × 50
-   mm show 432 **!**, while cartons of 60 × 60 show them all. The alternative is a way to zoom.
+2. **Should applying the form keep the selection?** It picks carton 1, as it always has, even if only
+   a weight changed. `]` and `[` keep it when they stay on the layer.
 
 ## Rules that must always hold
 1. Cartons in a layer never overlap, and never leave the pallet.
@@ -43,8 +39,7 @@
 - The total height and weight include the pallet. Empty layers on top aren't counted or printed, and
   one lower down is.
 - If a layer's picture on the text sheet has no room for some carton's number, all of that layer's
-  cartons are listed under it, each with its role, place, size and any mark. On the screen, cartons
-  that small may run together and share a **!**, but the counts beside the picture stay exact.
+  cartons are listed under it, each with its role, place, size and any mark.
 - The HTML sheet asks for 10 mm margins, and has two layers side by side if labels of 7 pt fit
   their cartons. Otherwise each picture takes the page's width, up to 25 cm high. If they still don't
   fit, each layer's cartons are listed under it, and its picture has just a ! for each mark, and the

@@ -27,7 +27,9 @@ packing-sheet.html, a drawing to scale to print from a browser. `--sheet FILE` g
 | `u` `U` `p` `?` `q` | Undo, redo, write the sheet, help, quit |
 
 Each carton is labelled tie, held or loose, and a **!** marks one with too little support. Dotted
-lines are the layer below, and a red line between arrows is a split.
+lines are the layer below, and a red line between arrows is a split. Very small cartons may run
+together on the screen and share a **!**, as those of 50 × 50 mm do at 80 × 24. The counts beside the
+picture stay exact, and both sheets give every mark.
 
 ## What ties a stack together
 No packer works to the millimetre, so a narrow strip of overlap ties nothing.
@@ -80,7 +82,8 @@ aren't proved safe are checked at run time, as is that an edited layer is made o
 ## What's only tested
 - Showing the results. On generated plans with any pallet and carton, the totals and the warnings
   are read back from the screen and both sheets, and every carton with its number and mark from both
-  sheets. The screen's picture and the words that place a split are tested on fewer kinds of plan.
+  sheets. So are the selected carton's place, support and load from the screen. The screen's picture
+  and the words that place a split are tested on fewer kinds of plan.
 - Where sliding, turning, mirroring, rotating, filling and new sizes put cartons, and undo and redo.
 - That new sizes empty the pallet only under the whole warning, at any size of screen, and which
   layer a sheet says is repeated.

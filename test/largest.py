@@ -1,8 +1,10 @@
 #!/usr/bin/env python3
-# Prints the sheet for the smallest cartons on the largest pallet, stacked 50 layers high.
+# Prints both sheets for the smallest cartons on the largest pallet, stacked 50 layers high.
 import json
 import os
+import pty
 import subprocess
+import termios
 
 
 def layer(offset):
@@ -23,6 +25,22 @@ def sheet(layers):
     return subprocess.run(command, capture_output=True, check=True, timeout=60).stdout.decode()
 
 
+# Opens the last plan, presses p, and returns what was drawn, which has cursor moves for spaces.
+def press_p(sheet_path):
+    ours, theirs = pty.openpty()
+    termios.tcsetwinsize(theirs, (24, 80))
+    command = [os.environ["PROGRAM"], "plan.json", "--sheet", sheet_path]
+    program = subprocess.Popen(["timeout", "--foreground", "60"] + command, stdin=theirs, stdout=theirs)
+    os.close(theirs)
+    shown = b""
+    for key, answers in [(b"", [b"Layer 1"]), (b"p", [b"Wrote", b"written:"]), (b"q", [b"?1049l"])]:
+        os.write(ours, key)
+        while not any(answer in shown for answer in answers):
+            shown += os.read(ours, 65536)
+    assert program.wait() == 0
+    return shown.decode()
+
+
 columns = sheet([layer(0)] * 50)
 assert "2,650 mm high with pallet, 125,001,000 kg with pallet" in columns
 assert "2,500 unconnected towers" in columns and "98 unbridged splits" in columns
@@ -30,6 +48,12 @@ assert "2,500 unconnected towers" in columns and "98 unbridged splits" in column
 # The pictures can't number cartons this small, so every one is listed.
 assert columns.count(" loose at ") == 125_000
 assert columns.count("\n2500 loose at 2450, 2450, 50 × 50\n") == 50
+
+# So they are on the HTML sheet, which p knows again. It doesn't wait for a pipe's writer.
+assert "Wrote" in press_p("sheet.html") and "Wrote" in press_p("sheet.html")
+assert open("sheet.html", encoding="utf-8").read().count(" loose at ") == 125_000
+os.mkfifo("pipe")
+assert "isn't" in press_p("pipe")
 
 # Above the bottom layer, each full layer's outer ring of 196 cartons hangs over the one below.
 staggered = sheet([layer(0), layer(25)] * 25)

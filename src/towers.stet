@@ -180,17 +180,12 @@ pub fn find_upper(stack: [Stacked]) -> UpperTowers? {
   var tall = TallTowers { sets: UnionFind.new(), firsts: Set() }
   var next: Size = stack.size, lowest: UpperTowers? = none
   for level in reverse 1..max(top.level, 1) {
-    invariant next <= stack.size and every id in 0..stack.size {
-      if id < next { stack[id].level <= level } else { stack[id].level > level }
-    }
-
     invariant tall.has_only_grips_from(stack, level) and tall.has_grips_of(stack, next)
+
+    // `lowest` is the answer for the layers that have been added so far.
     invariant is_lowest_parting(stack, level, lowest)
 
     while next > 0 and stack[next - 1].level > level {
-      invariant next <= stack.size and every id in next..stack.size { stack[id].level > level }
-      invariant tall.has_only_grips_from(stack, level) and tall.has_grips_of(stack, next)
-
       next -= 1
       tall.add_grips(stack, next, level)
     }

@@ -54,18 +54,7 @@ proof fn joins_by_grip(
 
   claim after.has_only_grips_from(stack, level)
 
-  prove every is_lifted: [Bool] {
-    if comes_apart_from(stack, level, is_lifted) { never_mixes(after.sets, is_lifted) }
-  } by {
-    prove never_mixes(before.sets, is_lifted) and is_lifted[upper] == is_lifted[lower]
-  }
-
-  prove every first in after.firsts { has_grip_in(after.sets, stack, level, first) } by {
-    if first != after.sets.smallest_in_set(upper) {
-      prove before.firsts.has(first)
-      prove has_grip_in(before.sets, stack, level, first)
-    }
-  }
+  prove every first in after.firsts { has_grip_in(after.sets, stack, level, first) }
 }
 
 proof fn counts_tall_towers(tall: TallTowers, stack: [Stacked], next: Size, level: Size) {

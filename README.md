@@ -60,8 +60,9 @@ For every plan, including one read from an edited file:
 - **Towers.** The count is exact. A stack that can be parted into two groups, with neither gripping
   the other, is more than one tower, and any other stack with a carton is one.
 - **Towers higher up.** One tower is reported exactly when its layers from the second or a higher
-  one upward can be parted into two such groups, each with a carton that grips another. The layer
-  that's named is the lowest of those. The count is two or more, but its exact value is only tested.
+  one upward can be parted into two such groups, each with a carton that grips another of the group.
+  The layer that's named is the lowest of those. The count is two or more, but its exact value is
+  only tested.
 - **Tie, held and loose** follow the rules above. A carton is never a tie or held unless its own
   tower has a tie at its height or higher.
 - **Splits.** The two sides of a split that's found reach past each other by 10 mm at most, and it

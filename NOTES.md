@@ -1,15 +1,12 @@
 # Notes
 
 ## Open questions about the spec
-1. **Is a sheet that was edited by hand still a sheet?** `p` knows one by its opening, its heading,
-   its note to the packers and its end, since earlier versions left no checksum. So it keeps one
-   with writing before or after it, but replaces one that was changed in the middle.
-2. **Should applying the form keep the selection?** It picks carton 1, as it always has, even if only
-   a weight changed. `]` and `[` keep it when they stay on the layer.
+1. **Is `b` a step to undo when it builds the stack that's already there?** It is, so that one `u`
+   after "Built" always brings back just what was there. No other key adds a step that changes nothing.
 
 ## Rules that must always hold
 1. Cartons in a layer never overlap, and never leave the pallet.
-2. Any carton with less than the chosen share of its base supported is marked, and no other is.
+2. Any carton with less than the chosen share of its base supported is marked !, and no other is.
 3. The weight reaching the pallet equals the sum of the cartons.
 4. A stack that separates into unconnected towers is always reported, on the screen and both sheets.
    That includes columns joined only by strips of 10 mm or less. "Tied into one stack" is never shown
@@ -20,6 +17,9 @@
 8. Writing the sheet never destroys anything but an earlier sheet.
 9. Every carton's number, role, place and mark can be read on the printed sheet: they're 7 pt or more
    on A4 with 10 mm margins, going by the sheet's own sizes.
+10. A stack that `b` builds has no warning, so it's tied, supported and within every limit.
+11. Any stack over a limit is reported, on the screen and both sheets, and exactly the overloaded
+    cartons are marked #.
 
 ## Other rules
 - A plan has one size and weight of carton, so that every layer is level.
@@ -29,6 +29,20 @@
   directly below gives support, and percentages are shown rounded down.
 - A carton shares its weight and its load among those under it by area of contact. Tipping and
   crushing aren't modelled.
+- The height limit is 1 to 10,000 mm, and the weight and load limits are 1 g to 100,000 kg. Blank
+  means no limit, as in a new plan or an earlier version's. They're saved, and can be undone.
+- Exactly at a limit is within it. A load is judged as it's shown, in whole grams. An empty pallet
+  that's over a limit by itself gets the warning too.
+- The warnings come in this order: towers, too high, too heavy, overloaded, support, splits, loose.
+- A carton with either mark is red. The screen's table has its # column, and the HTML sheet explains
+  the #, only while there's a load limit. Both sheets give the limits that are set.
+- `f` offers the fullest pattern first, and among equals, rows before pinwheels. It offers each
+  pinwheel whose outline is short of the pallet, both ways, by less than the carton's shorter side,
+  however large its hole is. Square cartons have none.
+- `b` needs a height limit. If it builds nothing, it changes nothing and adds no step to undo.
+  Otherwise it shows carton 1 of layer 1. The same settings always give the same stack.
+- "Untied, 48 would fit." counts 1 to 50 whole layers of `f`'s first pattern, stacked straight within
+  the three limits. It's said only if that's more than `b` built.
 - A carton with nothing under it is always marked, and gives its weight straight to the pallet.
 - The pallet doesn't join towers, so a single layer is as many towers as it has cartons.
 - A split is a straight plane right across the stack, with cartons on both sides. It's reported if it
@@ -42,7 +56,7 @@
   cartons are listed under it, each with its role, place, size and any mark.
 - The HTML sheet asks for 10 mm margins, and has two layers side by side if labels of 7 pt fit
   their cartons. Otherwise each picture takes the page's width, up to 25 cm high. If they still don't
-  fit, each layer's cartons are listed under it, and its picture has just a ! for each mark, and the
+  fit, each layer's cartons are listed under it, and its picture has just each ! and #, and the
   numbers if there's room.
 - On the sheets, a layer is the "same as" the lowest one with cartons in the same places, however
   they're numbered.
@@ -55,6 +69,7 @@
   the selection.
 - Undo shows the layer and the carton that were shown just before the change, and redo shows those
   that the change first showed.
+- Applying the form keeps the layer and the selection, unless it empties the pallet.
 - With new sizes, each carton keeps its back left corner, and stays turned unless it was square. If
   they no longer fit, the form says so, and Enter under that warning empties the pallet. Undo brings
   it back, until the program ends.
@@ -69,3 +84,5 @@
 - `p` replaces an empty file, or a sheet from this version or an earlier one, without asking. Of
   anything else, including a sheet that's cut short, a folder, a pipe or a device, it says that it
   "isn't a packing sheet". The open plan has a refusal of its own, and so has an empty pallet.
+- A sheet that was edited in the middle still counts as a sheet. One with writing before or after it
+  doesn't.

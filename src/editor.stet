@@ -99,11 +99,12 @@ pub fn Editor.apply(edit self, action: Action) {
   }
 }
 
-// Swaps in another plan, as one step that can be undone.
+// Swaps in another plan, as one step that can be undone. The selection stays if its carton does.
 pub fn Editor.replace_plan(edit self, take plan: Plan) {
   if plan == @now.plan.value { return }
   level = min(@now.level, plan.layers.size - 1)
-  @commit(Version { plan: Frozen.of(plan), level })
+  selected = if @now.selected < plan.layers[level].cartons.size { @now.selected } else { 0 }
+  @commit(Version { plan: Frozen.of(plan), level, selected })
 }
 
 fn Editor.select(edit self, level: Size, selected: Size) {

@@ -238,6 +238,16 @@ test "the chosen share decides what's marked" {
   expect screen.contains("1 under 90% support") and screen.contains("! 87%")
 }
 
+test "applying the form keeps the selection, unless it empties the pallet" {
+  picked = "fnmn[\t\t"
+  change = each(entering(:carton_weight, "9"), entering(:carton_width, "390"))
+  kept = screen_after("{picked}{change}\r{each("", "u", "uU")}")
+  expect kept.starts_with("Layer 2 of 3") and kept.contains("Carton 3 is")
+
+  emptied = after_keys("{picked}{entering(:carton_width, "450")}\r\r").app.editor.now
+  expect emptied.plan.carton_count() == 0 and emptied.level == 0 and emptied.selected == 0
+}
+
 test "a bad entry keeps the form open, and Esc leaves the plan alone" {
   typed = "f{entering(:carton_weight, "heavy")}\r"
   expect screen_after(typed).contains("Carton weight must be")

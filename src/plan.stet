@@ -3,10 +3,21 @@ import ./geometry { Extent, Rect, max_side }
 import ./layer { Layer }
 
 pub const max_grams = 1_000_000
+pub const max_height_limit = 10_000
+pub const max_grams_limit = 100_000_000
 
 pub type Height = Int where 1 <= it <= max_side
 pub type Grams = Int where 1 <= it <= max_grams
 pub type Percent = Int where 1 <= it <= 100
+pub type HeightLimit = Int where 1 <= it <= max_height_limit
+pub type GramsLimit = Int where 1 <= it <= max_grams_limit
+
+// Height and weight include the pallet. Load is what one carton carries, without its own weight.
+pub data Limits {
+  height: HeightLimit? = none,
+  weight: GramsLimit? = none,
+  load: GramsLimit? = none,
+}
 
 pub data Setup {
   pallet: Extent = Extent { width: 1200, depth: 1000 },
@@ -17,6 +28,7 @@ pub data Setup {
   carton_grams: Grams = 8500,
   // A carton with less than this share of its base supported is marked.
   min_support: Percent = 75,
+  limits: Limits = Limits {},
 }
 
 // Whether the layer is on this pallet, and made of this carton.

@@ -3,13 +3,16 @@ import io
 import json { Json }
 import ./geometry { Extent, Offset, Rect, Side }
 import ./layer { Layer }
-import ./plan { Grams, Height, Percent, Plan, Setup }
+import ./plan { Grams, GramsLimit, Height, HeightLimit, Limits, Percent, Plan, Setup }
 
 // The file has types of its own, so that the program's can change without changing it.
 data SavedPlan {
   pallet: Measurements,
   carton: Measurements,
   min_support_percent: Percent,
+  height_limit_mm: HeightLimit?,
+  weight_limit_grams: GramsLimit?,
+  load_limit_grams: GramsLimit?,
   layers: List<List<Placement>>,
 } where layers.size >= 1, "a plan needs a layer"
 
@@ -47,6 +50,9 @@ fn SavedPlan.of(plan: Plan) -> SavedPlan {
     pallet: Measurements.of(setup.pallet, setup.pallet_height, setup.pallet_grams),
     carton: Measurements.of(setup.carton, setup.carton_height, setup.carton_grams),
     min_support_percent: setup.min_support,
+    height_limit_mm: setup.limits.height,
+    weight_limit_grams: setup.limits.weight,
+    load_limit_grams: setup.limits.load,
     layers: plan.layers.map(layer => layer.cartons.map(carton => {
       Placement { x: carton.x, y: carton.y, turned: carton.size != setup.carton }
     })),
@@ -87,6 +93,11 @@ fn SavedPlan.setup(self) -> Setup {
     carton_height: @carton.height_mm,
     carton_grams: @carton.grams,
     min_support: @min_support_percent,
+    limits: Limits {
+      height: @height_limit_mm,
+      weight: @weight_limit_grams,
+      load: @load_limit_grams,
+    },
   }
 }
 

@@ -10,6 +10,15 @@ test "the file's format doesn't change" {
   expect encode(plan).trim_end() == written and decode(written) == plan
 }
 
+test "limits are written only if they're set, and one that's out of range is refused" {
+  fields = `"height_limit_mm":1100,"weight_limit_grams":352500,"load_limit_grams":20000,`
+  limited = written.replace(`"layers"`, fields + `"layers"`)
+  expect decode(written).setup.limits == Limits {}
+  expect decode(limited).setup.limits == Limits { height: 1100, weight: 352_500, load: 20_000 }
+  expect encode(decode(limited)).trim_end() == limited
+  expect decode(limited.replace("1100", each("0", "10001"))) fails json.Error { .. }
+}
+
 test "cartons and measurements read back as they were written" (pile: Pile, setup: Setup) {
   for plan in [scattered_plan(pile), Plan.new(setup)] { expect decode(encode(plan)) == plan }
 }

@@ -1,9 +1,9 @@
-// The form in which the pallet, the carton and the share of support are chosen.
+// The form in which the pallet, the carton, the share of support and the limits are chosen.
 import ./geometry { Extent, max_side, min_side }
-import ./plan { Setup, max_grams }
+import ./plan { Limits, Setup, max_grams, max_grams_limit, max_height_limit }
 import ./wording { Kilograms }
 
-// Weights are typed in kilograms, and their limits here are in grams.
+// Weights are typed in kilograms, and their ranges here are in grams.
 pub table Field | title: Str      | unit: Str | low: Int | high: Int {
   pallet_width  | "Pallet length" | "mm"      | min_side | max_side
   pallet_depth  | "Pallet width"  | "mm"      | min_side | max_side
@@ -14,6 +14,9 @@ pub table Field | title: Str      | unit: Str | low: Int | high: Int {
   carton_height | "Carton height" | "mm"      | 1        | max_side
   carton_weight | "Carton weight" | "kg"      | 1        | max_grams
   min_support   | "Least support" | "%"       | 1        | 100
+  height_limit  | "Height limit"  | "mm"      | 1        | max_height_limit
+  weight_limit  | "Weight limit"  | "kg"      | 1        | max_grams_limit
+  load_limit    | "Load limit"    | "kg"      | 1        | max_grams_limit
 }
 
 pub data Invalid { message: Text }
@@ -36,7 +39,7 @@ pub data Form {
 }
 
 pub fn Form.new(setup: Setup) -> Form {
-  Form { entries: Field.all.map(field => field.format(field.value_in(setup))) }
+  Form { entries: Field.all.map(field => field.format(field.value_in(setup) else return "")) }
 }
 
 pub fn Form.read(self) -> Setup {
@@ -48,6 +51,11 @@ pub fn Form.read(self) -> Setup {
     carton_height: @number(:carton_height),
     carton_grams: @number(:carton_weight),
     min_support: @number(:min_support),
+    limits: Limits {
+      height: @limit(:height_limit),
+      weight: @limit(:weight_limit),
+      load: @limit(:load_limit),
+    },
   }
 
   if not setup.carton.fits_on(setup.pallet) and not setup.carton.turned().fits_on(setup.pallet) {
@@ -55,6 +63,10 @@ pub fn Form.read(self) -> Setup {
   }
 
   setup
+}
+
+fn Form.limit(self, field: Field) -> Int? {
+  if @entries[Int(field)].is_blank() { none } else { @number(field) }
 }
 
 fn Form.number(self, field: Field) -> Int {
@@ -67,13 +79,15 @@ fn Form.number(self, field: Field) -> Int {
   fail Invalid { message: "{field.title} must be {range}, {precision}." }
 }
 
-fn Field.is_weight(self) -> Bool { self is :pallet_weight | :carton_weight }
+fn Field.is_weight(self) -> Bool {
+  self is :pallet_weight | :carton_weight | :weight_limit | :load_limit
+}
 
 fn Field.format(self, value: Int) -> Text {
   if @is_weight() { Kilograms.units(value).text().without_trailing_zeros() } else { "{value}" }
 }
 
-fn Field.value_in(self, setup: Setup) -> Int {
+fn Field.value_in(self, setup: Setup) -> Int? {
   match self {
     :pallet_width => setup.pallet.width
     :pallet_depth => setup.pallet.depth
@@ -84,5 +98,8 @@ fn Field.value_in(self, setup: Setup) -> Int {
     :carton_height => setup.carton_height
     :carton_weight => setup.carton_grams
     :min_support => setup.min_support
+    :height_limit => setup.limits.height
+    :weight_limit => setup.limits.weight
+    :load_limit => setup.limits.load
   }
 }

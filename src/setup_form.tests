@@ -28,6 +28,24 @@ test "every field refuses what's just outside its range" {
   expect typing(field, field.format(each(field.low - 1, field.high + 1))) fails Invalid { .. }
 }
 
+test "a limit may be blank, as it is in a new plan" {
+  expect Form.new(Setup {}).entries.last_items(3).all(entry => entry.is_empty())
+  expect typing(each(Field.height_limit, :weight_limit, :load_limit), each("", "  ")) == Setup {}
+}
+
+test "limits go up to 10,000 mm and 100,000 kg" {
+  expect typing(:height_limit, "10000").limits == Limits { height: 10_000 }
+  expect typing(:weight_limit, "100000").limits == Limits { weight: 100_000_000 }
+  expect typing(:load_limit, "0.001").limits == Limits { load: 1 }
+  expect typing(:height_limit, each("0", "10001", "1.5", "none")) fails Invalid {
+    message: "Height limit must be 1 to 10000 mm, a whole number.",
+  }
+
+  expect typing(:load_limit, each("0", "100000.001", "1.0005")) fails Invalid {
+    message: "Load limit must be 0.001 to 100000 kg, to the gram.",
+  }
+}
+
 test "a carton has to fit on the pallet one way or the other" {
   expect typing(:carton_depth, "1200").carton.depth == 1200
   expect typing(:carton_depth, "1201") fails Invalid {

@@ -1,7 +1,7 @@
 // A Session runs the view with no terminal.
 import ./geometry { Extent, Rect, Side }
 import ./layer { Layer }
-import ./plan { Grams, Setup }
+import ./plan { Grams, Limits, Setup }
 import ./samples {
   Draft, branching_plan, largest_tower, layer_of, model_tower_warning, model_towers, plan_of, rect,
 }
@@ -246,6 +246,20 @@ test "applying the form keeps the selection, unless it empties the pallet" {
 
   emptied = after_keys("{picked}{entering(:carton_width, "450")}\r\r").app.editor.now
   expect emptied.plan.carton_count() == 0 and emptied.level == 0 and emptied.selected == 0
+}
+
+// The keys that set all three limits, and apply the form.
+fn limiting(height: Str, weight: Str = "", load: Str = "") -> Text {
+  "{entering(:height_limit, height)}\t{clear}{weight}\t{clear}{load}\r"
+}
+
+test "limits move no carton, and can be undone and redone" {
+  before = after_keys("fnm").app.editor.now.plan.value
+  typed = "fnm{limiting("600", "100.5", "2")}"
+  limited = after_keys("{typed}{each("", "uU")}").app.editor.now.plan.value
+  expect limited.setup.limits == Limits { height: 600, weight: 100_500, load: 2000 }
+  expect limited.layers == before.layers
+  expect after_keys("{typed}{each("u", limiting(""))}").app.editor.now.plan.value == before
 }
 
 test "a bad entry keeps the form open, and Esc leaves the plan alone" {

@@ -150,3 +150,21 @@ pub fn Plan.total_grams(self) -> Int {
 
   @setup.pallet_grams + @carton_grams()
 }
+
+// How far the stack is beyond the height limit. It's 0 within the limit, or if there's none.
+pub fn Plan.excess_height(self) -> Int {
+  claim result == excess(@total_height(), @setup.limits.height)
+
+  max(@total_height() - (@setup.limits.height else return 0), 0)
+}
+
+pub fn Plan.excess_grams(self) -> Int {
+  claim result == excess(@total_grams(), @setup.limits.weight)
+
+  max(@total_grams() - (@setup.limits.weight else return 0), 0)
+}
+
+// Exactly at a limit is within it.
+pub spec fn excess(amount: Int, limit: Int?) -> Int {
+  if limit is some(most) and amount > most { amount - most } else { 0 }
+}

@@ -2,7 +2,7 @@
 import random
 import ./geometry { Extent, Offset, Rect, Side }
 import ./layer { Layer }
-import ./plan { Plan, Setup }
+import ./plan { GramsLimit, HeightLimit, Limits, Plan, Setup }
 import ./support { Stacked, stack_up }
 import ./towers { Towers }
 
@@ -106,7 +106,28 @@ pub fn Draft.plan(self) -> Plan {
     for _ in 0..rng.between(1, 2) { add_block(edit layer, edit rng, carton, left, back) }
   }
 
-  Plan.of(Setup { ..@setup, pallet: deck, carton }, layers)
+  plan = Plan.of(Setup { ..@setup, pallet: deck, carton }, layers)
+  limits = if rng.chance(0.25) { @setup.limits } else { close_limits(plan, edit rng) }
+  Plan.of(Setup { ..plan.setup, limits }, layers)
+}
+
+// Each limit is missing, or else is within one unit of what the plan comes to, or of the weight of
+// one or two cartons.
+fn close_limits(plan: Plan, edit rng: random.Rng) -> Limits {
+  load = rng.between(1, 2) * plan.setup.carton_grams
+  Limits {
+    height: if rng.chance(0.5) {
+      HeightLimit.of(plan.total_height() + rng.between(-1, 1))
+    } else {
+      none
+    },
+    weight: if rng.chance(0.5) {
+      GramsLimit.of(plan.total_grams() + rng.between(-1, 1))
+    } else {
+      none
+    },
+    load: if rng.chance(0.5) { GramsLimit.of(load + rng.between(-1, 1)) } else { none },
+  }
 }
 
 fn extent_up_to(edit rng: random.Rng, width: Int, depth: Int) -> Extent {

@@ -152,6 +152,22 @@ test "the towers of any plan are read back from the screen and both sheets" (dra
   }
 }
 
+fn beyond(limit: Int?, amount: Int) -> Int? {
+  if amount > try limit { amount - try limit } else { none }
+}
+
+test "both sheets give the limits that are set, and no others" (draft: Draft) {
+  plan = draft.plan()
+  limits = plan.setup.limits
+  for printed in outputs_for(plan)[1..] {
+    given =
+      ["Height", "Weight", "Load"].map(name => "{printed.cut_text("{name} limit ").1 else ""}")
+    expect number_before(given[0], " mm") == limits.height
+    expect grams_before(given[1], " kg") == limits.weight
+    expect grams_before(given[2], " kg") == limits.load
+  }
+}
+
 test "the other warnings of any plan are read back from the screen and both sheets" (draft: Draft) {
   plan = draft.plan()
   found = analysis.analyse(plan)
@@ -161,7 +177,12 @@ test "the other warnings of any plan are read back from the screen and both shee
     (" in loose columns", found.findings.count(each => each.role is :loose)),
   ]
 
+  limits = plan.setup.limits
+  too_high = beyond(limits.height, plan.total_height())
+  too_heavy = beyond(limits.weight, plan.total_grams())
   is_sound = found.tower_count == 1
+    and too_high is none
+    and too_heavy is none
     and model_tower_warning(found.stack) is none
     and counts.all(((_, count)) => count == 0)
   outputs = outputs_for(plan)
@@ -170,6 +191,8 @@ test "the other warnings of any plan are read back from the screen and both shee
       expect number_before(output, words) == if count > 0 { count } else { none }
     }
 
+    expect number_before(output, " mm too high") == too_high
+    expect grams_before(output, " kg too heavy") == too_heavy
     expect output.contains("Tied into one stack") == is_sound
   }
 
@@ -435,6 +458,33 @@ test "towers higher up come before a straight split" {
     "2 unbridged splits",
     "10 in loose columns",
   ])
+}
+
+fn plan_after(typed: Str) -> Plan { after_keys(typed).app.editor.now.plan.value }
+
+test "a stack that's exactly at its limits is within them, and beyond them it's warned of" {
+  expect_warnings(plan_after("fnmnn{limiting("1150", "365", "30")}"), [])
+  expect_warnings(plan_after("fnmnn{limiting("1149")}"), ["1 mm too high"])
+  expect_warnings(plan_after("fnmnn{limiting("", "364.999")}"), ["0.001 kg too heavy"])
+  over = "fnmnn{limiting("1100", "352.5", "20")}"
+  expect_warnings(plan_after(over), ["50 mm too high", "12.5 kg too heavy"])
+  expect_warnings(plan_after(over + limiting("")), [])
+}
+
+test "the limits' warnings come after towers, and before the others" {
+  expect_warnings(plan_after("fn{limiting("600", "100", "8")}"), [
+    "10 unconnected towers",
+    "50 mm too high",
+    "95 kg too heavy",
+    "2 unbridged splits",
+    "20 in loose columns",
+  ])
+}
+
+test "the pallet alone can be over a limit, and empty layers on top add no height" {
+  expect_warnings(plan_after(limiting("100", "20")), ["50 mm too high", "5 kg too heavy"])
+  tied = plan_after("fnm{limiting("650")}")
+  expect_warnings(Plan.of(tied.setup, tied.layers + [layer_of([])]), [])
 }
 
 test "towers at any height are the first warning on the screen and both sheets" (draft: Draft) {

@@ -34,12 +34,18 @@ spec fn counted(count: Int, noun: [u8]) -> [u8] {
   decimal_with_commas(count) + " " + if count == 1 { noun } else { noun + "s" }
 }
 
+// The pallet, the carton, and each limit that's set.
 pub fn measurements(setup: Setup) -> List<Text> {
-  (pallet, carton) = (setup.pallet, setup.carton)
-  [
+  (pallet, carton, limits) = (setup.pallet, setup.carton, setup.limits)
+  var lines: List<Text> = [
     "Pallet {pallet.width} × {pallet.depth} × {setup.pallet_height} mm, {kilograms(setup.pallet_grams)} kg",
     "Carton {carton.width} × {carton.depth} × {setup.carton_height} mm, {kilograms(setup.carton_grams)} kg",
   ]
+
+  if limits.height is some(mm) { lines.push("Height limit {mm.with_commas()} mm") }
+  if limits.weight is some(grams) { lines.push("Weight limit {kilograms(grams)} kg") }
+  if limits.load is some(grams) { lines.push("Load limit {kilograms(grams)} kg") }
+  lines
 }
 
 // Names the first layer with the same pattern, so that a packer can tell that it's a repeat.
@@ -83,6 +89,8 @@ pub fn warnings(plan: Plan, found: Analysis) -> List<Text> {
   claim result.is_empty()
     == (found.tower_count <= 1
       and found.upper_towers is none
+      and plan.excess_height() == 0
+      and plan.excess_grams() == 0
       and found.splits.is_empty()
       and every finding in found.findings { not finding.is_marked and finding.role is not :loose })
 
@@ -95,6 +103,11 @@ pub fn warnings(plan: Plan, found: Analysis) -> List<Text> {
     lines.push("{upper.count.with_commas()} towers from layer {upper.level + 1} up")
   }
 
+  if plan.excess_height() > 0 {
+    lines.push("{plan.excess_height().with_commas()} mm too high")
+  }
+
+  if plan.excess_grams() > 0 { lines.push("{kilograms(plan.excess_grams())} kg too heavy") }
   if marked > 0 {
     lines.push("{marked.with_commas()} under {plan.setup.min_support}% support")
   }

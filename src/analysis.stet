@@ -21,6 +21,7 @@ pub data Finding {
   role: Role,
   // It has less than the chosen share of its base supported.
   is_marked: Bool,
+  is_overloaded: Bool,
   carried_grams: Int,
   tower: Size,
 }
@@ -59,6 +60,11 @@ pub fn analyse(plan: Plan) -> Analysis {
     result.findings[id].is_marked
       == (area_held(plan.layers, carton.level, carton.rect) * 100
         < plan.setup.min_support * carton.rect.size.width * carton.rect.size.depth)
+  }
+
+  // A carton is overloaded exactly when the load that's shown for it is beyond the limit.
+  claim every finding in result.findings {
+    finding.is_overloaded == (plan.setup.limits.load is some(most) and finding.carried_grams > most)
   }
 
   claim result.grams_on_pallet
@@ -159,6 +165,7 @@ pub fn analyse(plan: Plan) -> Analysis {
   findings = List.filled_by(stack.size, id => Finding {
     role: roles[id],
     is_marked: stack[id].lacks_support(plan.setup.min_support),
+    is_overloaded: not plan.setup.limits.allows_load(weights.carried[id]),
     carried_grams: weights.carried[id],
     tower: found.of[id],
   })

@@ -19,6 +19,8 @@ pub data Limits {
   load: GramsLimit? = none,
 }
 
+pub fn Limits.allows_load(self, grams: Int) -> Bool { grams <= (@load else return true) }
+
 pub data Setup {
   pallet: Extent = Extent { width: 1200, depth: 1000 },
   pallet_height: Height = 150,

@@ -5,7 +5,7 @@ import ./analysis { Role }
 import ./editor { Editor }
 import ./keys
 import ./picture
-import ./plan { Plan }
+import ./plan { Plan, Setup }
 import ./setup_form { Field, Form }
 import ./wording
 
@@ -107,42 +107,50 @@ fn summary(editor: Editor) {
   })
 }
 
+// The width of each of the table's columns. They close up to make room for # under a load limit.
+fn column_widths(setup: Setup) -> List<Size> {
+  if setup.limits.load is none { [7, 6, 6, 6, 5] } else { [5, 4, 5, 6, 5, 5] }
+}
+
 // A row for each layer, the highest first. Its titles double as the key to the picture's colours.
 fn layer_table(editor: Editor) {
+  widths = column_widths(editor.now.plan.setup)
   ui.with_size((_, rows) => {
-    var titles: List<Run> = [Run { text: "  layer" }]
-    for role in Role.all {
+    names = Role.all.map(role => Run { text: role.name, style: picture.role_style(role) })
+      + ["!", "#"].map(sign => Run { text: sign, style: picture.marked_style })
+    var titles: List<Run> = [Run { text: "layer".pad_start(widths[0]) }]
+    for at, width in widths[1..] {
       titles.extend([
         Run { text: " " },
-        Run { text: role.name.pad_start(5), style: picture.role_style(role) },
+        Run { ..names[at], text: names[at].text.pad_start(width - 1) },
       ])
     }
 
-    titles.extend([Run { text: " " }, Run { text: "   !", style: picture.marked_style }])
     ui.styled_text(titles, wraps: false)
 
     count = editor.now.plan.layers.size
     shown = min(max(rows - 1, 0), count)
     lowest = (editor.now.level - shown / 2).clamp(0, count - shown)
-    for level in reverse lowest..lowest + shown { layer_row(editor, level) }
+    for level in reverse lowest..lowest + shown { layer_row(editor, level, widths) }
   })
 }
 
-fn layer_row(editor: Editor, level: Size) {
+fn layer_row(editor: Editor, level: Size, widths: [Size]) {
   findings = editor.found.in_layer(level)
-  is_current = level == editor.now.level
-  pointer = if is_current { "► " } else { "  " }
-  var row = pointer + "{level + 1}".pad_start(5)
-  for role in Role.all {
-    row.add(tally(findings.count(finding => finding.role == role), 6))
+  counts = Role.all.map(role => findings.count(finding => finding.role == role))
+    + [findings.count(each => each.is_marked), findings.count(each => each.is_overloaded)]
+
+  // A count that's too long for its column takes spare room from the next ones.
+  var row = "{level + 1}".pad_start(widths[0] - 1), end = widths[0] - 1
+  for at, width in widths[1..] {
+    end += width
+    tally = if counts[at] == 0 { " -" } else { " {counts[at]}" }
+    row.add(tally.pad_start(max(end - row.size, 0)))
   }
 
-  row.add(tally(findings.count(finding => finding.is_marked), 5))
-  ui.label(row, style: Style { bold: is_current })
-}
-
-fn tally(count: Int, width: Size) -> Text {
-  (if count == 0 { "-" } else { "{count}" }).pad_start(width)
+  is_current = level == editor.now.level
+  pointer = if is_current { "►" } else { " " }
+  ui.label(pointer + row, style: Style { bold: is_current })
 }
 
 fn selection_text(editor: Editor, columns: Size, rows: Size) -> Text {

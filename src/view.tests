@@ -156,6 +156,10 @@ fn beyond(limit: Int?, amount: Int) -> Int? {
   if amount > try limit { amount - try limit } else { none }
 }
 
+fn is_beyond_load(plan: Plan, finding: analysis.Finding) -> Bool {
+  beyond(plan.setup.limits.load, finding.carried_grams) is not none
+}
+
 test "both sheets give the limits that are set, and no others" (draft: Draft) {
   plan = draft.plan()
   limits = plan.setup.limits
@@ -173,6 +177,7 @@ test "the other warnings of any plan are read back from the screen and both shee
   found = analysis.analyse(plan)
   counts: List<(Text, Int)> = [
     (" under {plan.setup.min_support}% support", found.findings.count(each => each.is_marked)),
+    (" overloaded", found.findings.count(each => is_beyond_load(plan, each))),
     (" unbridged split", found.splits.size),
     (" in loose columns", found.findings.count(each => each.role is :loose)),
   ]
@@ -202,15 +207,47 @@ test "the other warnings of any plan are read back from the screen and both shee
 test "the screen's table gives each layer's roles and marks" (draft: Draft) {
   shown = after_keys_on(draft.plan(), "", (80, 24))
   found = shown.app.editor.found.value
-  rows = shown.screen.lines().map(line => line.words().list().last_items(5).join(" "))
-  for level in 0..shown.app.editor.now.plan.layers.size {
+  plan = shown.app.editor.now.plan.value
+  titles = if plan.setup.limits.load is none {
+    "layer tie held loose !"
+  } else {
+    "layer tie held loose ! #"
+  }
+
+  columns = titles.words().count()
+  rows = shown.screen.lines().map(line => line.words().list().last_items(columns).join(" "))
+  expect rows.has(titles)
+  for level in 0..plan.layers.size {
     ids = List.filled_by(found.stack.size, id => id).filter(id => found.stack[id].level == level)
-    counts = [Role.tie, :held, :loose].map(role => ids.count(id => found.findings[id].role == role))
-      + [ids.count(id => found.findings[id].is_marked)]
+    var counts = [Role.tie, :held, :loose].map(
+      role => ids.count(id => found.findings[id].role == role)
+    ) + [ids.count(id => found.findings[id].is_marked)]
+    if plan.setup.limits.load is not none {
+      counts.push(ids.count(id => is_beyond_load(plan, found.findings[id])))
+    }
+
     expect rows.has(
       "{level + 1} " + counts.map(count => if count == 0 { "-" } else { "{count}" }).join(" ")
     )
   }
+}
+
+test "the table has room for counts of four digits" {
+  setup = Setup {
+    pallet: Extent { width: 1700, depth: 1700 },
+    carton: Extent { width: 50, depth: 50 },
+    limits: Limits { load: 1 },
+  }
+
+  layers = [0, 25, 0].map(start => {
+    cartons =
+      List.filled_by(33 * 33, at => rect(start + at % 33 * 50, start + at / 33 * 50, 50, 50))
+    Layer.of(setup.pallet, cartons) else panic("they fit")
+  })
+
+  screen = after_keys_on(Plan.of(setup, layers), "", (80, 24)).screen
+  expect screen.contains("layer tie held loose    !    #\n")
+  expect screen.contains("    2 1088   1     -   65 1089\n")
 }
 
 test "the totals of any plan are read back from the screen and both sheets" (draft: Draft) {
@@ -467,7 +504,7 @@ test "a stack that's exactly at its limits is within them, and beyond them it's 
   expect_warnings(plan_after("fnmnn{limiting("1149")}"), ["1 mm too high"])
   expect_warnings(plan_after("fnmnn{limiting("", "364.999")}"), ["0.001 kg too heavy"])
   over = "fnmnn{limiting("1100", "352.5", "20")}"
-  expect_warnings(plan_after(over), ["50 mm too high", "12.5 kg too heavy"])
+  expect_warnings(plan_after(over), ["50 mm too high", "12.5 kg too heavy", "10 overloaded"])
   expect_warnings(plan_after(over + limiting("")), [])
 }
 
@@ -476,9 +513,19 @@ test "the limits' warnings come after towers, and before the others" {
     "10 unconnected towers",
     "50 mm too high",
     "95 kg too heavy",
+    "10 overloaded",
     "2 unbridged splits",
     "20 in loose columns",
   ])
+}
+
+test "a carton is overloaded by one gram, and stays selected" {
+  plan = plan_of([[rect(0, 0), rect(400, 0)], [rect(100, 0)]])
+  (load, overloaded) = each(("6.375", [false, false, false]), ("6.374", [true, false, false]))
+  shown = after_keys_on(plan, "\t{limiting("", "", load)}", (80, 24))
+  expect shown.app.editor.found.findings.map(finding => finding.is_overloaded) == overloaded
+  expect shown.screen.contains("1 overloaded") == overloaded[0]
+  expect shown.screen.starts_with("Layer 1 of 2") and shown.screen.contains("Carton 2 is")
 }
 
 test "the pallet alone can be over a limit, and empty layers on top add no height" {

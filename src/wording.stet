@@ -92,8 +92,11 @@ pub fn warnings(plan: Plan, found: Analysis) -> List<Text> {
       and plan.excess_height() == 0
       and plan.excess_grams() == 0
       and found.splits.is_empty()
-      and every finding in found.findings { not finding.is_marked and finding.role is not :loose })
+      and every finding in found.findings {
+        not finding.is_marked and not finding.is_overloaded and finding.role is not :loose
+      })
 
+  overloaded = found.findings.count(finding => finding.is_overloaded)
   marked = found.findings.count(finding => finding.is_marked)
   loose = found.findings.count(finding => finding.role is :loose)
   var lines = List<Text>()
@@ -108,6 +111,7 @@ pub fn warnings(plan: Plan, found: Analysis) -> List<Text> {
   }
 
   if plan.excess_grams() > 0 { lines.push("{kilograms(plan.excess_grams())} kg too heavy") }
+  if overloaded > 0 { lines.push("{overloaded.with_commas()} overloaded") }
   if marked > 0 {
     lines.push("{marked.with_commas()} under {plan.setup.min_support}% support")
   }

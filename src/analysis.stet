@@ -26,6 +26,20 @@ pub data Finding {
   tower: Size,
 }
 
+pub fn Finding.has_signs(self) -> Bool { @is_marked or @is_overloaded }
+
+// What a carton is marked with.
+pub fn Finding.signs(self) -> Str {
+  claim result.has('!') == @is_marked and result.has('#') == @is_overloaded
+
+  match (@is_marked, @is_overloaded) {
+    (false, false) => ""
+    (true, false) => "!"
+    (false, true) => "#"
+    (true, true) => "!#"
+  }
+}
+
 // `stack` and `findings` are both indexed by a carton's id.
 pub data Analysis {
   stack: List<Stacked>,

@@ -49,6 +49,6 @@ pub const help: List<(Str, Str)> = [
   ("n  X", "add the next alternating layer on top, remove this one"),
   ("A", "copy this layer to every second layer"),
   ("u  U", "undo, redo"),
-  ("e", "edit the pallet, the carton and the share of support"),
+  ("e", "edit the pallet, the carton, the support and the limits"),
   ("p  q", "write the packers' sheet, quit"),
 ]

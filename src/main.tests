@@ -354,3 +354,26 @@ test "nine columns that overlap by 1 mm are reported on the screen and both shee
     expect page.count("<line ") == 20
   })
 }
+
+test "limits and their warnings are the same after opening the plan again, and on both sheets"
+    with scenarios {
+  scenarios.run(main, autostart: false, () => {
+    first = start()
+    press(first, "fnmnn[[[e{"\t".repeat(9)}1100\t352.5\t20\r", "10 overloaded")
+    left = screen(first)
+    expect quit(first) == 0
+
+    second = start()
+    expect screen(second) == left
+    press(second, "p", "Wrote packing-sheet.html")
+    page = read_file("packing-sheet.html") else panic("no sheet")
+    for sheet in [page, run_command("plan.json --print").stdout] {
+      expect ["50 mm too high", "12.5 kg too heavy", "10 overloaded"].all(
+        line => sheet.contains(line)
+      )
+      expect ["Height limit 1,100 mm", "Weight limit 352.5 kg", "Load limit 20 kg"].all(
+        line => sheet.contains(line)
+      )
+    }
+  })
+}

@@ -4,6 +4,7 @@ import ./analysis { Analysis, Finding, Role }
 import ./geometry { Extent, Rect }
 import ./plan { Plan }
 import ./splits { Split }
+import ./wording
 
 // A cell's glyph is chosen by the sum of the directions in which lines leave it.
 const up: u8 = 1
@@ -105,7 +106,7 @@ table selected_glyph(directions: u8) -> Str {
 }
 
 // `selected` is a carton's index in the layer. Returns false if some carton is too small to hold
-// its number, and so may not be told from its neighbours.
+// its number and its marks, and so may not be told from its neighbours.
 pub fn draw(
   edit frame: Frame,
   plan: Plan,
@@ -141,9 +142,9 @@ pub fn draw(
   // Marked cartons come last, so that no neighbour hides the mark of one that's too small to see.
   first = found.first_id(level)
   var are_all_numbered = true
-  for is_marked in [false, true] {
+  for has_signs in [false, true] {
     for index, outline in outlines {
-      if findings[index].is_marked != is_marked { continue }
+      if findings[index].has_signs() != has_signs { continue }
       if not label(edit frame, outline, found, first + index) { are_all_numbered = false }
     }
   }
@@ -152,7 +153,7 @@ pub fn draw(
 }
 
 fn style_of(finding: Finding) -> Style {
-  if finding.is_marked { marked_style } else { role_style(finding.role) }
+  if finding.has_signs() { marked_style } else { role_style(finding.role) }
 }
 
 fn draw_lines(edit frame: Frame, lines: Map<(Int, Int), u8>, glyph: fn(u8) -> Str, style: Style) {
@@ -198,16 +199,23 @@ fn draw_split(edit frame: Frame, scale: Scale, split: Split, solid: Map<(Int, In
   }
 }
 
-// Writes as much about a carton as fits inside it. A mark is drawn even if nothing fits.
-// Returns true if its number was written.
+// Writes as much about a carton as fits inside it. Its marks are drawn even if nothing fits.
+// Returns true if its number and its marks are inside it.
 fn label(edit frame: Frame, outline: Outline, found: Analysis, id: Size) -> Bool {
   (carton, finding) = (found.stack[id], found.findings[id])
   (width, height) = (outline.right - outline.left - 1, outline.bottom - outline.top - 1)
   (number, role) = (carton.index + 1, finding.role.name)
 
+  signs = finding.signs()
+  if finding.has_signs() and (width < signs.size or height < 1) {
+    column = (outline.left + outline.right + 1 - signs.size) / 2
+    frame.put(column, (outline.top + outline.bottom) / 2, signs, marked_style)
+    return false
+  }
+
   // Each line has its wordings, the longest first.
   var lines = List<List<Text>>()
-  if finding.is_marked { lines.push(["! {carton.supported_percent()}%", "!"]) }
+  if finding.has_signs() { lines.push([wording.marks(carton, finding), signs]) }
   lines.push(["{number} {role}", "{number}{role[..1]}", "{number}"])
   is_numbered = "{number}".size <= width and lines.size <= height
   if found.tower_count > 1 {
@@ -219,15 +227,6 @@ fn label(edit frame: Frame, outline: Outline, found: Analysis, id: Size) -> Bool
   for offset, text in shown {
     column = outline.left + 1 + (width - text.size) / 2
     frame.put(column, outline.top + 1 + (height - shown.size) / 2 + offset, text, style_of(finding))
-  }
-
-  if shown.is_empty() and finding.is_marked {
-    frame.put(
-      (outline.left + outline.right) / 2,
-      (outline.top + outline.bottom) / 2,
-      "!",
-      marked_style,
-    )
   }
 
   is_numbered

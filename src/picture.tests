@@ -1,5 +1,5 @@
 import ./analysis { analyse }
-import ./plan { Setup }
+import ./plan { GramsLimit, Limits, Setup }
 import ./layer { Layer }
 import ./samples { Pile, plan_of, rect, scattered_plan }
 
@@ -52,6 +52,25 @@ test "the picture has one mark for each marked carton" (pile: Pile) {
   level = plan.layers.size - 1
   expect drawn(plan, level, (49, 19)).text().count("!")
     == analyse(plan).in_layer(level).count(finding => finding.is_marked)
+}
+
+test "a carton that's smaller than a cell has both marks, even at the pallet's edge" {
+  setup = Setup { carton: Extent { width: 50, depth: 50 }, limits: Limits { load: 1 } }
+  place = each(rect(0, 0, 50, 50), rect(500, 500, 50, 50), rect(1150, 950, 50, 50))
+  above = Layer.of(setup.pallet, [place]) else panic("it fits")
+  plan = Plan.of(setup, [Layer.empty(setup.pallet), above, above])
+  expect drawn(plan, 1, (12, 6), selected: 0).text().contains("!#")
+}
+
+test "the picture has one # for each overloaded carton" (pile: Pile, cartons: u8) {
+  unlimited = scattered_plan(pile)
+  load: GramsLimit = max(Int(cartons % 4) * unlimited.setup.carton_grams, 1)
+  plan = Plan.of(Setup { ..unlimited.setup, limits: Limits { load } }, unlimited.layers)
+  for level in 0..plan.layers.size {
+    (text, findings) = (drawn(plan, level, (49, 19)).text(), copy analyse(plan).in_layer(level))
+    expect text.count("#") == findings.count(finding => finding.carried_grams > load)
+    expect text.count("!") == findings.count(finding => finding.is_marked)
+  }
 }
 
 test "the whole pallet is drawn, whatever its shape" (pallet: Extent) {

@@ -1,5 +1,6 @@
 // Values that the tests of several modules use.
 import random
+import ./analysis { Analysis }
 import ./geometry { Extent, Offset, Rect, Side }
 import ./layer { Layer }
 import ./plan { GramsLimit, HeightLimit, Limits, Plan, Setup }
@@ -151,6 +152,23 @@ fn add_block(edit layer: Layer, edit rng: random.Rng, carton: Extent, left: Int,
     }
   }
 }
+
+// The marks that a carton should have, as in ["!", "62%", "#"].
+pub fn model_marks(plan: Plan, found: Analysis, id: Size) -> List<Text> {
+  var marks = List<Text>()
+  if found.findings[id].is_marked {
+    marks.extend(["!", "{found.stack[id].supported_percent()}%"])
+  }
+
+  if plan.setup.limits.load is some(most) and found.findings[id].carried_grams > most {
+    marks.push("#")
+  }
+
+  marks
+}
+
+// The same where there's less room, as in "!#".
+pub fn brief(marks: [Text]) -> Text { marks.filter(mark => not mark.ends_with("%")).join("") }
 
 // The rule for a grip, by counting millimetres. Models use this in place of the program's geometry.
 pub fn model_grips(upper: Stacked, lower: Stacked) -> Bool {

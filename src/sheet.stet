@@ -55,6 +55,7 @@ pub fn page(plan: Plan, found: Analysis) -> Html {
     "<ul class='warnings'>{items}</ul>"
   }
 
+  load_note = if plan.setup.limits.load is none { "" } else { " A # marks one that's overloaded." }
   layout = Layout.of(plan.setup)
   var figures = List<Html>()
   for level, layer in plan.loaded_layers() {
@@ -73,7 +74,7 @@ pub fn page(plan: Plan, found: Analysis) -> Html {
     <p>{wording.measurements(plan.setup).join(". ")}.</p>
     {verdict}
     <p>Layer 1 goes on the pallet. Dashes show the layer below. Each carton gives its distance in mm
-    from the pallet's left and back edges, and a ! gives its support where that's too little.</p>
+    from the pallet's left and back edges, and a ! gives its support where that's too little.{load_note}</p>
     {figures}
     </html>
 
@@ -154,7 +155,7 @@ fn outline(rect: Rect) -> Html {
 
 fn carton_shape(rect: Rect, finding: Finding) -> Html {
   fill = match finding.role {
-    _ if finding.is_marked => "#f4a6a6"
+    _ if finding.has_signs() => "#f4a6a6"
     :tie => "#dff2dc"
     :held => "#e2ecf8"
     :loose => "#fdeec4"
@@ -170,17 +171,17 @@ fn carton_label(carton: Stacked, finding: Finding, least_size: Int) -> Html {
   (x, y) = (rect.x + rect.size.width / 2, rect.y + rect.size.depth / 2)
   name = text(x, y - size / 2, size, "{carton.index + 1} {finding.role.name}")
   place = text(x, y + size * 3 / 4, size, "{rect.x}, {rect.y}")
-  if not finding.is_marked { return "{name}{place}" }
-  mark = text(x, y + size * 9 / 4, size * 5 / 4, "! {carton.supported_percent()}%")
+  if not finding.has_signs() { return "{name}{place}" }
+  mark = text(x, y + size * 9 / 4, size * 5 / 4, wording.marks(carton, finding))
   "{name}{place}<g font-weight='bold'>{mark}</g>"
 }
 
-// A listed carton has just its number, if there's room for four digits, and a ! if it's marked.
+// A listed carton has just its number, if there's room for four digits, and any ! or #.
 fn short_label(carton: Stacked, finding: Finding, size: Int) -> Html {
   rect = carton.rect
   var lines = List<Text>()
   if shorter_side(rect.size) >= 3 * size { lines.push("{carton.index + 1}") }
-  if finding.is_marked { lines.push("!") }
+  if finding.has_signs() { lines.push(finding.signs()) }
   x = rect.x + rect.size.width / 2
   first_y = rect.y + (rect.size.depth - lines.size * size) / 2 + size * 7 / 8
   texts = List.filled_by(lines.size, at => text(x, first_y + at * size, size, lines[at]))

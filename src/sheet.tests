@@ -1,8 +1,9 @@
 import ./analysis { analyse }
 import ./geometry { Extent }
 import ./patterns
-import ./plan { Setup }
-import ./samples { Draft, Pile, plan_of, rect, scattered_plan }
+import ./layer { Layer }
+import ./plan { Limits, Setup }
+import ./samples { Draft, Pile, brief, model_marks, plan_of, rect, scattered_plan }
 
 const pair: List<Rect> = [rect(0, 0), rect(400, 0)]
 
@@ -66,7 +67,8 @@ test "every carton of any plan is drawn, and labelled with its own role and mark
         .ends_with("<rect x='{place.x}' y='{place.y}' width='{size.width}' height='{size.depth}'/>")
 
       labels.extend(["{carton.index + 1} {finding.role.name}", "{place.x}, {place.y}"])
-      if finding.is_marked { labels.push("! {carton.supported_percent()}%") }
+      marks = model_marks(plan, found, id)
+      if not marks.is_empty() { labels.push(marks.join(" ")) }
     }
 
     // A list takes the place of these labels, and `expect_readable` reads that back.
@@ -143,13 +145,17 @@ fn printed_layers(plan: Plan) -> List<PrintedLayer> {
 fn Label.is_inside(self, carton: Rect) -> Bool {
   ems = @words.bytes.sum(byte => if byte is ' ' | ',' | 'i' | 'l' {
     32
+  } else if byte is '!' {
+    42
+  } else if byte is '#' {
+    84
   } else if byte is '%' {
     100
   } else {
     64
   })
 
-  half = F64(ems) / 200.0 * @size * if @words.starts_with("!") { 1.1 } else { 1.0 }
+  half = F64(ems) / 200.0 * @size * if @words[0] is '!' | '#' { 1.1 } else { 1.0 }
   F64(carton.x) <= @x - half
     and @x + half <= F64(carton.right())
     and F64(carton.y) <= @y - 0.76 * @size
@@ -168,7 +174,8 @@ fn expect_readable(plan: Plan) {
   for id, carton in found.stack {
     (layer, place, finding) = (layers[carton.level], carton.rect, found.findings[id])
     (name, corner) = ("{carton.index + 1} {finding.role.name}", "{place.x}, {place.y}")
-    marks: List<Text> = if finding.is_marked { ["! {carton.supported_percent()}%"] } else { [] }
+    words = model_marks(plan, found, id)
+    marks: List<Text> = if words.is_empty() { [] } else { [words.join(" ")] }
     inside = layer.labels.filter(label => label.is_inside(place)).map(label => label.words)
     if layer.listed.is_empty() {
       expect inside == [name, corner] + marks
@@ -176,8 +183,8 @@ fn expect_readable(plan: Plan) {
       expect layer.listed.size == plan.layers[carton.level].cartons.size
       expect layer.listed[carton.index]
         == (["{name} at {corner}", "{place.size.width} × {place.size.depth}"] + marks).join(", ")
-      expect inside.has("!") == finding.is_marked
-      expect inside.all(words => words == "!" or words == "{carton.index + 1}")
+      signs: List<Text> = if words.is_empty() { [] } else { [brief(words)] }
+      expect inside.filter(each => each != "{carton.index + 1}") == signs
     }
   }
 }
@@ -206,6 +213,24 @@ test "the usual cartons still have two layers side by side, and no list" {
   expect_readable(plan)
   layer = printed_layers(plan)[0]
   expect layer.width < 0.48 * paper_width and layer.listed.is_empty()
+}
+
+test "both marks fit in any carton, from the smallest that's listed to the smallest that's not" {
+  side = each(50, 203, 204)
+  setup = Setup {
+    pallet: Extent { width: 2500, depth: 2500 },
+    carton: Extent { width: side, depth: side },
+    min_support: 100,
+    limits: Limits { load: 1 },
+  }
+
+  plan = Plan.of(setup, [0, 1, 1].map(x => {
+    Layer.of(setup.pallet, [rect(x, 0, side, side)]) else panic("it fits")
+  }))
+
+  expect_readable(plan)
+  expect printed_layers(plan)[1].labels.last()?.words == if side == 204 { "! 99% #" } else { "!#" }
+  expect page_for(plan).contains("A # marks one")
 }
 
 test "every carton of any plan can be read on the printed sheet" (draft: Draft) {

@@ -1,8 +1,8 @@
 import ./analysis { Finding, analyse }
 import ./geometry { Extent, Rect }
 import ./layer { Layer }
-import ./plan { Setup }
-import ./samples { Draft, plan_of, rect }
+import ./plan { Limits, Setup }
+import ./samples { Draft, brief, model_marks, plan_of, rect }
 import ./support { Stacked }
 
 test "the text has the totals, the warnings and a picture of each layer" {
@@ -32,6 +32,18 @@ test "cartons that are too small to number are listed, each with its mark" {
     "1 loose at 1000, 1080, 50 × 60, ! 50%",
     "2 loose at 1000, 1140, 60 × 50, ! 0%",
   ]
+}
+
+// From 10 to 60 mm, the picture has one cell inside the carton.
+test "a carton with room for its number but not for both marks is listed" {
+  setup = Setup { carton: Extent { width: 50, depth: 400 }, limits: Limits { load: 1 } }
+  plan = Plan.of(setup, [200, 0, 0].map(y => {
+    Layer.of(setup.pallet, [rect(10, y, 50, 400)]) else panic("it fits")
+  }))
+
+  lines = text(plan, analyse(plan)).lines()
+  expect lines.filter(line => line.contains(" loose at "))
+    == ["1 loose at 10, 0, 50 × 400, ! 50% #"]
 }
 
 test "cartons that the picture numbers aren't listed" {
@@ -73,22 +85,22 @@ fn Drawing.writing_in(self, carton: Rect) -> List<Text>? {
   lines
 }
 
-fn expect_drawn(drawing: Drawing, carton: Stacked, finding: Finding) {
+fn expect_drawn(drawing: Drawing, carton: Stacked, finding: Finding, words: [Text]) {
   writing = drawing.writing_in(carton.rect) else panic("{carton.rect} isn't drawn")
   (number, role) = (carton.index + 1, finding.role.name)
   names: List<Text> = ["{number} {role}", "{number}{role[..1]}", "{number}"]
-  marks: List<Text> = ["! {carton.supported_percent()}%", "!"]
+  marks: List<Text> = [words.join(" "), brief(words)]
   towers: List<Text> = ["tower {finding.tower + 1}", "T{finding.tower + 1}"]
   expect writing.count(line => names.has(line)) == 1
-  expect writing.count(line => marks.has(line)) == if finding.is_marked { 1 } else { 0 }
+  expect writing.count(line => marks.has(line)) == if words.is_empty() { 0 } else { 1 }
   expect writing.all(line => names.has(line) or marks.has(line) or towers.has(line))
 }
 
-fn expect_listed(line: Str, carton: Stacked, finding: Finding) {
+fn expect_listed(line: Str, carton: Stacked, finding: Finding, marks: [Text]) {
   (place, size) = (carton.rect, carton.rect.size)
   var words: List<Text> = ["{carton.index + 1}", finding.role.name, "at", "{place.x}", "{place.y}"]
   words.extend(["{size.width}", "×", "{size.depth}"])
-  if finding.is_marked { words.extend(["!", "{carton.supported_percent()}%"]) }
+  words.extend(marks)
   expect line.replace(",", "") == words.join(" ")
 }
 
@@ -107,7 +119,7 @@ test "every carton of any plan is read back, from its layer's picture or its lis
       listed = lines[heading + 1..]
       expect listed.size == ids.size
       for at, id in ids {
-        expect_listed(listed[at], found.stack[id], found.findings[id])
+        expect_listed(listed[at], found.stack[id], found.findings[id], model_marks(plan, found, id))
       }
     } else {
       drawing = Drawing {
@@ -115,7 +127,9 @@ test "every carton of any plan is read back, from its layer's picture or its lis
         pallet: plan.setup.pallet,
       }
 
-      for id in ids { expect_drawn(drawing, found.stack[id], found.findings[id]) }
+      for id in ids {
+        expect_drawn(drawing, found.stack[id], found.findings[id], model_marks(plan, found, id))
+      }
 
       // Nothing is written anywhere else, as it would be for a carton from another layer.
       inside = ids.flat_map(id => drawing.writing_in(found.stack[id].rect) else [])

@@ -175,6 +175,7 @@ fn help_dialog(edit app: App) {
     ui.separator()
     for role in Role.all { explain(role.name, picture.role_style(role), role.meaning) }
     explain("!", picture.marked_style, "has less than the chosen share of its base supported")
+    explain("#", picture.marked_style, "is overloaded: it carries more than the load limit")
     explain("► ◄", alarm, "a split that no carton bridges by more than 10 mm")
     explain("┈┈┈", dim, "the layer below")
     if ui.is_pressed(:escape) or ui.is_pressed(:char('?')) or ui.is_pressed(:char('q')) {

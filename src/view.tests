@@ -528,6 +528,37 @@ test "a carton is overloaded by one gram, and stays selected" {
   expect shown.screen.starts_with("Layer 1 of 2") and shown.screen.contains("Carton 2 is")
 }
 
+// How many of a sign each layer's picture has, on the screen and then on each sheet.
+fn signs_by_layer(plan: Plan, sign: Str) -> List<List<Int>> {
+  outputs = outputs_for(plan)
+  on_screen = List.filled_by(plan.layers.size, level => {
+    screen = after_keys_on(plan, "]".repeat(level), (80, 24)).screen
+    screen.count(sign) - sidebar_text(screen).count(sign)
+  })
+
+  labels =
+    outputs[1].split_text("text-anchor").list()[1..].map(part => "{part.cut_text("</svg>").0}")
+  [
+    on_screen,
+    labels.map(part => part.count(sign)),
+    outputs[2].split_text("\n\n").list()[1..].map(part => part.count(sign)),
+  ]
+}
+
+test "only the bottom layer's cartons are marked, when only they are overloaded" {
+  plan = plan_after("fnmnn{limiting("1100", "352.5", "20")}")
+  for counts in signs_by_layer(plan, "#") { expect counts == [10, 0, 0, 0] }
+  for counts in signs_by_layer(plan, "!") { expect counts == [0, 0, 0, 0] }
+}
+
+test "a carton may have either mark, both or neither" {
+  unlimited = plan_of([[rect(0, 0)], [rect(200, 0)], [rect(200, 0)]])
+  plan = Plan.of(Setup { limits: Limits { load: 8000 } }, unlimited.layers)
+  expect_warnings(plan, ["2 overloaded", "1 under 75% support", "3 in loose columns"])
+  for counts in signs_by_layer(plan, "#") { expect counts == [1, 1, 0] }
+  for counts in signs_by_layer(plan, "!") { expect counts == [0, 1, 0] }
+}
+
 test "the pallet alone can be over a limit, and empty layers on top add no height" {
   expect_warnings(plan_after(limiting("100", "20")), ["50 mm too high", "5 kg too heavy"])
   tied = plan_after("fnm{limiting("650")}")

@@ -1,7 +1,8 @@
 // The results in words, for both the screen and the packers' sheet.
-import ./analysis { Analysis, analyse }
+import ./analysis { Analysis, Finding, analyse }
 import ./plan { Plan, Setup, loaded_count }
 import ./splits { Split }
+import ./support { Stacked }
 import ./towers { comes_in_two_from }
 
 pub type Kilograms = Decimal(3)
@@ -56,6 +57,13 @@ pub fn layer_title(plan: Plan, level: Size) -> Text {
   "{title}, same as layer {first + 1}"
 }
 
+// A carton's signs in full, as in "! 62% #".
+pub fn marks(carton: Stacked, finding: Finding) -> Text {
+  if not finding.is_marked { return finding.signs() }
+  support = "! {carton.supported_percent()}%"
+  if finding.is_overloaded { "{support} #" } else { support }
+}
+
 // A line for each carton of a layer, for a sheet whose picture has no room to label them.
 pub fn carton_lines(found: Analysis, level: Size) -> List<Text> {
   var lines = List<Text>()
@@ -64,7 +72,7 @@ pub fn carton_lines(found: Analysis, level: Size) -> List<Text> {
     (rect, size) = (carton.rect, carton.rect.size)
     var line =
       "{carton.index + 1} {finding.role.name} at {rect.x}, {rect.y}, {size.width} × {size.depth}"
-    if finding.is_marked { line.add(", ! {carton.supported_percent()}%") }
+    if finding.has_signs() { line.add(", {marks(carton, finding)}") }
     lines.push(line)
   }
 

@@ -44,7 +44,7 @@ test "each layer's findings are its own, even around an empty layer" {
 
 test "a full pallet stands in ten columns, until every second layer is mirrored" {
   setup = Setup {}
-  pattern = patterns.fills(setup.pallet, setup.carton)[0]
+  pattern = patterns.fills(setup.pallet, setup.carton)[0].layer()
   columns = analyse(Plan.of(setup, [pattern, pattern, pattern, pattern]))
   expect columns.tower_count == 10 and columns.findings.all(each => each.role is :loose)
   expect columns.splits.map(split => (split.axis, split.gap.near)) == [(:y, 300), (:y, 600)]

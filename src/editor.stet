@@ -2,7 +2,7 @@
 // nothing about the screen.
 import ./analysis { Analysis, analyse }
 import ./geometry { Axis, Offset, Rect, max_side }
-import ./layer { Layer }
+import ./layer { Layer, in_reading_order }
 import ./moves { Direction }
 import ./patterns
 import ./plan { Plan }
@@ -192,6 +192,7 @@ fn Version.after(self, change: Change, step: Offset) -> Version {
 fn next_fill(plan: Plan, layer: Layer) -> Layer {
   fills = patterns.fills(plan.setup.pallet, plan.setup.carton)
   if fills.is_empty() { fail Refusal.layer_full }
-  at = fills.find_where(fill => fill.has_pattern_of(layer)) else return fills[0]
-  fills[(at + 1) % fills.size]
+  cartons = in_reading_order(layer.cartons)
+  at = fills.find_where(fill => fill.cartons == cartons) else return fills[0].layer()
+  fills[(at + 1) % fills.size].layer()
 }

@@ -50,8 +50,8 @@ test "the next fill doesn't depend on how the cartons are numbered" (draft: Draf
   setup = draft.plan().setup
   fills = patterns.fills(setup.pallet, setup.carton)
   at = choice % fills.size
-  plan = Plan.of(setup, [renumbered(fills[at], draft.seed)])
-  expect next_fill(plan, plan.layers[0]) == fills[(at + 1) % fills.size]
+  plan = Plan.of(setup, [renumbered(fills[at].layer(), draft.seed)])
+  expect next_fill(plan, plan.layers[0]) == fills[(at + 1) % fills.size].layer()
 }
 
 test "a mirrored second layer ties the stack, and further layers alternate" {

@@ -25,10 +25,13 @@ pub fn Layer.of(pallet: Extent, cartons: [Rect]) -> Layer? {
 
 // Whether the two have cartons in the same places, however those are numbered.
 pub fn Layer.has_pattern_of(self, other: Layer) -> Bool {
-  @cartons.size == other.cartons.size and @in_reading_order() == other.in_reading_order()
+  @cartons.size == other.cartons.size
+    and in_reading_order(@cartons) == in_reading_order(other.cartons)
 }
 
-fn Layer.in_reading_order(self) -> List<Rect> { @cartons.sorted_by(carton => (carton.y, carton.x)) }
+pub fn in_reading_order(cartons: [Rect]) -> List<Rect> {
+  cartons.sorted_by(carton => (carton.y, carton.x))
+}
 
 pub fn Layer.has_room_for(self, carton: Rect) -> Bool {
   carton.is_within(@pallet) and not @cartons.any(other => carton.overlaps(other))

@@ -1,6 +1,6 @@
 // Whole patterns: mirroring, rotating and centring a layer, and filling an empty one.
 import ./geometry { Axis, Extent, Rect, Side }
-import ./layer { Layer }
+import ./layer { Layer, in_reading_order }
 
 // Reflects a layer in the pallet's centre line. Along :x, left and right change places.
 pub fn mirrored(layer: Layer, axis: Axis) -> Layer {
@@ -35,14 +35,15 @@ pub fn quarter_turned(layer: Layer) -> Layer? {
 
 // Moves the whole pattern to the middle of the pallet.
 pub fn centred(layer: Layer) -> Layer {
-  outline = bounds(layer.cartons) else return layer
-  x = (layer.pallet.width - outline.size.width) / 2
-  y = (layer.pallet.depth - outline.size.depth) / 2
-  cartons = layer.cartons.map(carton => {
-    Rect { ..carton, x: carton.x - outline.x + x, y: carton.y - outline.y + y }
-  })
-
+  cartons = centred_on(layer.pallet, layer.cartons)
   Layer.of(layer.pallet, cartons) else panic("the centred outline is on the pallet")
+}
+
+fn centred_on(pallet: Extent, cartons: [Rect]) -> List<Rect> {
+  outline = bounds(cartons) else return []
+  x = (pallet.width - outline.size.width) / 2
+  y = (pallet.depth - outline.size.depth) / 2
+  cartons.map(carton => Rect { ..carton, x: carton.x - outline.x + x, y: carton.y - outline.y + y })
 }
 
 // The smallest rectangle around all of the cartons, or none if there aren't any.
@@ -54,27 +55,38 @@ fn bounds(cartons: [Rect]) -> Rect? {
   Rect { x, y, size: Extent { width: right - x, depth: front - y } }
 }
 
-// Patterns to start from, the fullest first. Each is some rows of cartons that lie one way, and
-// then as many rows as fit of cartons that lie the other way.
-pub fn fills(pallet: Extent, carton: Extent) -> List<Layer> {
-  var found = List<List<Rect>>()
+// A centred pattern, with its cartons in reading order. It isn't a Layer yet, since making one
+// compares every two cartons, and most fills are never used.
+pub type Fill { pallet: Extent, pub readonly cartons: List<Rect> }
+
+fn Fill.of(pallet: Extent, cartons: [Rect]) -> Fill {
+  Fill { pallet, cartons: in_reading_order(centred_on(pallet, cartons)) }
+}
+
+pub fn Fill.layer(self) -> Layer {
+  Layer.of(@pallet, @cartons) else panic("the blocks are apart")
+}
+
+// Patterns to start from, the fullest first.
+pub fn fills(pallet: Extent, carton: Extent) -> List<Fill> {
+  var found = row_fills(pallet, carton)
+  found.sort_by(fill => -fill.cartons.size)
+  found
+}
+
+// Some rows of cartons that lie one way, and then as many rows as fit that lie the other way.
+fn row_fills(pallet: Extent, carton: Extent) -> List<Fill> {
+  var found = List<Fill>()
   for axis in [Axis.y, Axis.x] {
     for row_count in 0..=pallet.along(axis) / carton.along(axis) {
       joint = row_count * carton.along(axis)
       cartons = block(pallet, carton, axis, 0, joint)
         + block(pallet, carton.turned(), axis, joint, pallet.along(axis))
-      if not cartons.is_empty() {
-        found.push_unique(cartons.sorted_by(each => (each.y, each.x)))
-      }
+      if not cartons.is_empty() { found.push_unique(Fill.of(pallet, cartons)) }
     }
   }
 
-  var layers = List<Layer>()
-  for cartons in found.sorted_by(cartons => -cartons.size) {
-    layers.push_unique(centred(Layer.of(pallet, cartons) else panic("the blocks are apart")))
-  }
-
-  layers
+  found
 }
 
 // Rows of cartons from `from` to `to` along the axis, each centred across the pallet.

@@ -35,7 +35,7 @@ test "centring keeps the cartons together" {
 }
 
 test "the fullest fill comes first, and none is repeated" {
-  expect fills(pallet, carton).map(layer => layer.cartons.size) == [10, 9, 8, 8, 7, 7]
+  expect fills(pallet, carton).map(fill => fill.layer().cartons.size) == [10, 9, 8, 8, 7, 7]
   expect fills(pallet, Extent { width: 500, depth: 500 }).size == 1
 }
 

@@ -192,7 +192,7 @@ fn expect_readable(plan: Plan) {
 // The usual pallet, with one full layer.
 fn filled_with(carton: Extent) -> Plan {
   setup = Setup { carton }
-  Plan.of(setup, [patterns.fills(setup.pallet, carton)[0]])
+  Plan.of(setup, [patterns.fills(setup.pallet, carton)[0].layer()])
 }
 
 test "small cartons print at 7 pt or more, and are listed only if the page is too narrow" {

@@ -34,11 +34,11 @@ test "the selection goes round the layer, or to a neighbour" {
 }
 
 test "filling again gives the next pattern, and then starts over" {
-  counts = [1, 2, 7].map(times => {
+  counts = [1, 2, 7, 8].map(times => {
     edited(plan_of([[]]), List.filled(times, Action.change(:fill))).now.plan.carton_count()
   })
 
-  expect counts == [10, 9, 10]
+  expect counts == [10, 9, 7, 10]
 }
 
 test "a fill that a mirror leaves as it was is followed by the next" {

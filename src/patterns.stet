@@ -67,9 +67,9 @@ pub fn Fill.layer(self) -> Layer {
   Layer.of(@pallet, @cartons) else panic("the blocks are apart")
 }
 
-// Patterns to start from, the fullest first.
+// Patterns to start from, the fullest first. Among equals, rows come before pinwheels.
 pub fn fills(pallet: Extent, carton: Extent) -> List<Fill> {
-  var found = row_fills(pallet, carton)
+  var found = row_fills(pallet, carton) + pinwheels(pallet, carton)
   found.sort_by(fill => -fill.cartons.size)
   found
 }
@@ -99,6 +99,49 @@ fn block(pallet: Extent, size: Extent, axis: Axis, from: Int, to: Int) -> List<R
     for place in 0..pallet.along(across) / size.along(across) {
       cartons.push(first.starting_at(across, margin + place * size.along(across)))
     }
+  }
+
+  cartons
+}
+
+// Four blocks, one in each corner, with perhaps a hole between them. Opposite blocks are alike, and
+// those at the back right and the front left are turned.
+fn pinwheels(pallet: Extent, carton: Extent) -> List<Fill> {
+  if carton.width == carton.depth { return [] }
+  var found = List<Fill>()
+  for (width, turned_width) in edge_parts(pallet.width, carton.width, carton.depth) {
+    for (depth, turned_depth) in edge_parts(pallet.depth, carton.depth, carton.width) {
+      // If one block is both wider and deeper than its neighbour, it runs into the opposite one.
+      if (width - turned_width) * (depth - turned_depth) > 0 { continue }
+      (plain, turned) =
+        (Extent { width, depth }, Extent { width: turned_width, depth: turned_depth })
+      cartons = tiles(Rect { x: 0, y: 0, size: plain }, carton)
+        + tiles(Rect { x: width, y: 0, size: turned }, carton.turned())
+        + tiles(Rect { x: 0, y: depth, size: turned }, carton.turned())
+        + tiles(Rect { x: turned_width, y: turned_depth, size: plain }, carton)
+      found.push(Fill.of(pallet, cartons))
+    }
+  }
+
+  found
+}
+
+// The lengths of two blocks, one of each of a carton's sides, that together fall short of an edge
+// by less than the shorter side.
+fn edge_parts(edge: Side, side: Side, other_side: Side) -> List<(Side, Side)> {
+  var parts = List<(Side, Side)>()
+  for length in side..=edge - other_side by side {
+    spare = (edge - length) % other_side
+    if spare < side { parts.push((length, edge - length - spare)) }
+  }
+
+  parts
+}
+
+fn tiles(area: Rect, size: Extent) -> List<Rect> {
+  var cartons = List<Rect>()
+  for y in area.y..area.front() by size.depth {
+    for x in area.x..area.right() by size.width { cartons.push(Rect { x, y, size }) }
   }
 
   cartons

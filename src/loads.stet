@@ -33,6 +33,27 @@ pub fn pass_down(stack: [Stacked], carton_grams: Grams) -> Loads {
   Loads { carried, on_pallet }
 }
 
+// The loads that one layer puts on the `count` cartons below it, whose ids start from 0. Each of
+// its cartons has its list of contacts, and the load that it carries.
+pub fn pass_one_layer(
+  layer: [List<Contact>],
+  carried: [Int],
+  carton_grams: Grams,
+  count: Size,
+) -> List<Int> {
+  require carried.size == layer.size and carried.all(grams => grams >= 0)
+  require layer.all(contacts => {
+    contacts.size > 0 and contacts.all(contact => contact.below < count and contact.area > 0)
+  })
+
+  var below = List.filled(count, 0)
+  for index, contacts in layer {
+    share_out(carried[index] + carton_grams, contacts, edit below)
+  }
+
+  below
+}
+
 // The weight and the load of the cartons from `first` upward that rest on no other.
 pub spec fn grams_set_down(stack: [Stacked], carried: [Int], carton_grams: Int, first: Int) -> Int {
   decreases stack.size - first

@@ -4,11 +4,12 @@ import ./layer { Layer, in_reading_order }
 
 // Reflects a layer in the pallet's centre line. Along :x, left and right change places.
 pub fn mirrored(layer: Layer, axis: Axis) -> Layer {
-  cartons = layer.cartons.map(carton => {
-    carton.starting_at(axis, layer.pallet.along(axis) - carton.end(axis))
-  })
-
+  cartons = layer.cartons.map(carton => reflected(carton, layer.pallet, axis))
   Layer.of(layer.pallet, cartons) else panic("a reflection fits wherever its original does")
+}
+
+pub fn reflected(carton: Rect, pallet: Extent, axis: Axis) -> Rect {
+  carton.starting_at(axis, pallet.along(axis) - carton.end(axis))
 }
 
 pub fn half_turned(layer: Layer) -> Layer { mirrored(mirrored(layer, :x), :y) }

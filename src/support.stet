@@ -110,7 +110,7 @@ pub fn stack_up(layers: [Layer]) -> List<Stacked> {
 }
 
 // `first` is the id of the first carton in `below`.
-fn contacts(carton: Rect, below: [Rect], first: Size) -> List<Contact> {
+pub fn contacts(carton: Rect, below: [Rect], first: Size) -> List<Contact> {
   claim result.sum(contact => contact.area) == below.sum(other => carton.shared_area(other))
   claim are_in_order(result)
   claim every contact in result {

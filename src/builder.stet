@@ -1,0 +1,142 @@
+// Searches for the fullest stack that alternates two fills and has no warning. The search judges a
+// pair of fills without stacking them, and the real analysis then checks the one that it chose.
+import graph { UnionFind }
+import ./analysis { analyse }
+import ./geometry { Axis, Rect }
+import ./layer { Layer }
+import ./loads
+import ./patterns { Fill }
+import ./plan { Plan, Setup }
+import ./support { Contact, Stacked }
+import ./wording
+
+const max_layers = 50
+
+// Mirroring a whole stack changes no warning, so only one fill of each pair needs these.
+const mirrorings: List<List<Axis>> = [[], [:y], [:x], [:x, :y]]
+
+// A stack, described from the top down, because more layers underneath change nothing above them.
+// `top` and `under` are indexes of fills, and the top one is mirrored along `axes`.
+data Choice { top: Size, under: Size, axes: List<Axis>, layers: Int }
+
+// The stack with the most cartons, and then the fewest layers.
+pub fn best_stack(setup: Setup, fills: [Fill]) -> Plan? {
+  plan = (try search(setup, fills)).plan(setup, fills)
+  if not wording.warnings(plan, analyse(plan)).is_empty() { panic("the search missed a warning") }
+  plan
+}
+
+fn Choice.plan(self, setup: Setup, fills: [Fill]) -> Plan {
+  var top = fills[@top].layer()
+  for axis in @axes { top = patterns.mirrored(top, axis) }
+  pair = [top, fills[@under].layer()]
+  Plan.of(setup, List<Layer>.filled_by(@layers, level => pair[(@layers - 1 - level) % 2]))
+}
+
+fn search(setup: Setup, fills: [Fill]) -> Choice? {
+  var best: Choice? = none, best_rank = (0, 0)
+  for (top, under) in pairs(fills.size) {
+    (upper, lower) = (fills[top].cartons, fills[under].cartons)
+    most = layers_allowed(setup, upper.size, lower.size)
+    for axes in mirrorings {
+      if most < 2 or rank(upper.size, lower.size, most) <= best_rank { break }
+      down = ties_on(setup, upper, axes, lower) else continue
+      layers = sound_layers(setup, down, lower, most)
+      if layers >= 2 and rank(upper.size, lower.size, layers) > best_rank {
+        best = Choice { top, under, axes, layers }
+        best_rank = rank(upper.size, lower.size, layers)
+      }
+    }
+  }
+
+  best
+}
+
+// Every ordered pair of indexes. All those among the fuller fills come before any with a later one.
+fn pairs(count: Size) -> List<(Size, Size)> {
+  var found = List<(Size, Size)>()
+  for later in 0..count {
+    for earlier in 0..later { found.extend([(later, earlier), (earlier, later)]) }
+    found.push((later, later))
+  }
+
+  found
+}
+
+// A better stack has a higher rank.
+fn rank(top_count: Size, under_count: Size, layers: Int) -> (Int, Int) {
+  (layers.ceil_div(2) * top_count + layers / 2 * under_count, -layers)
+}
+
+// How many alternating layers the height and weight limits allow.
+fn layers_allowed(setup: Setup, top_count: Size, under_count: Size) -> Int {
+  var layers = max_layers
+  if setup.limits.height is some(mm) {
+    layers = min(layers, max(mm - setup.pallet_height, 0) / setup.carton_height)
+  }
+
+  if setup.limits.weight is some(grams) {
+    (cartons, pair) =
+      (max(grams - setup.pallet_grams, 0) / setup.carton_grams, top_count + under_count)
+    layers = min(layers, cartons / pair * 2 + if cartons % pair >= top_count { 1 } else { 0 })
+  }
+
+  layers
+}
+
+// What each carton of the top layer rests on. Returns none unless each is well supported, and is a
+// tie, since nothing above could hold it.
+fn ties_on(setup: Setup, top: [Rect], axes: [Axis], under: [Rect]) -> List<List<Contact>>? {
+  var down = List<List<Contact>>()
+  for carton in top {
+    var rect = carton
+    for axis in axes { rect = patterns.reflected(rect, setup.pallet, axis) }
+    contacts = support.contacts(rect, under, 0)
+    if contacts.count(contact => contact.is_grip) < 2 or lacks_support(setup, rect, contacts) {
+      return none
+    }
+
+    down.push(contacts)
+  }
+
+  down
+}
+
+fn lacks_support(setup: Setup, rect: Rect, contacts: [Contact]) -> Bool {
+  Stacked { level: 1, index: 0, rect, contacts }.lacks_support(setup.min_support)
+}
+
+// How many layers, up to `most`, have no warning, if the top one is all ties with these contacts.
+// Where two layers are one tower, so is any run of them, which leaves no split and no loose carton.
+fn sound_layers(setup: Setup, down: [List<Contact>], under: [Rect], most: Int) -> Int {
+  var sets = UnionFind.new(), towers = down.size + under.size
+  var up = List.filled(under.size, List<Contact>())
+  for index, contacts in down {
+    for contact in contacts {
+      if contact.is_grip and sets.union(under.size + index, contact.below) { towers -= 1 }
+      up[contact.below].push(Contact { ..contact, below: index })
+    }
+  }
+
+  if towers > 1 { return 0 }
+
+  // From three layers on, the second fill stands on the first as well.
+  for index, rect in under {
+    if lacks_support(setup, rect, up[index]) { return layers_borne(setup, down, up, 2) }
+  }
+
+  layers_borne(setup, down, up, most)
+}
+
+// How many layers, up to `most`, can be put under one another before a carton is overloaded.
+fn layers_borne(setup: Setup, down: [List<Contact>], up: [List<Contact>], most: Int) -> Int {
+  if setup.limits.load is none { return most }
+  var carried = List.filled(down.size, 0)
+  for layers in 1..most {
+    (contacts, count_below) = if layers % 2 == 1 { (down, up.size) } else { (up, down.size) }
+    carried = loads.pass_one_layer(contacts, carried, setup.carton_grams, count_below)
+    if not carried.all(grams => setup.limits.allows_load(grams)) { return layers }
+  }
+
+  most
+}

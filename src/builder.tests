@@ -1,0 +1,136 @@
+import random
+import ./geometry { Extent }
+import ./plan { Limits }
+
+fn built(setup: Setup) -> Plan? {
+  best_stack(setup, patterns.fills(setup.pallet, setup.carton))
+}
+
+// The cartons and the layers.
+fn totals(plan: Plan) -> (Int, Int) { (plan.carton_count(), plan.layers.size) }
+
+const euro_pallet = Extent { width: 1200, depth: 800 }
+
+test "each limit can decide the stack" {
+  (limits, expected) = each(
+    (Limits { height: 1650 }, (60, 6)),
+    (Limits { height: 1650, weight: 500_000 }, (51, 6)),
+    (Limits { height: 1650, weight: 400_000 }, (43, 5)),
+    (Limits { height: 1650, load: 30_000 }, (40, 4)),
+  )
+
+  expect built(Setup { limits }).map(plan => totals(plan)) == expected
+}
+
+test "the layer that ties goes on top, whichever that leaves at the bottom" {
+  counts = [1650, 1400].map(height => {
+    plan = built(Setup { pallet: euro_pallet, limits: Limits { height } }) else panic("it ties")
+    plan.layers.map(layer => layer.cartons.size)
+  })
+
+  expect counts == [[8, 7, 8, 7, 8, 7], [7, 8, 7, 8, 7]]
+}
+
+test "a stack has 2 to 50 layers" {
+  (height, layers) = each<(Int, Int?)>((149, none), (151, none), (152, 2), (200, 50), (201, 50))
+  expect built(Setup { carton_height: 1, limits: Limits { height } })?.layers.size == layers
+}
+
+test "nothing is built of cartons that can't tie, or that are larger than the pallet" {
+  carton = each(Extent { width: 400, depth: 400 }, Extent { width: 1300, depth: 400 })
+  expect built(Setup { pallet: euro_pallet, carton, limits: Limits { height: 1650 } }) is none
+}
+
+// Each of `f`'s patterns, as it is and after `m`, `M` or `r`.
+fn model_layers(setup: Setup) -> List<Layer> {
+  var layers = List<Layer>()
+  for fill in patterns.fills(setup.pallet, setup.carton) {
+    layer = fill.layer()
+    layers.extend([
+      layer,
+      patterns.mirrored(layer, :x),
+      patterns.mirrored(layer, :y),
+      patterns.half_turned(layer),
+    ])
+  }
+
+  layers
+}
+
+// The model builds every stack that's low enough, and asks for its warnings.
+fn model_best(setup: Setup) -> (Int, Int)? {
+  choices = model_layers(setup)
+  var best: (Int, Int)? = none
+  for count in 2..=50 {
+    if setup.pallet_height + count * setup.carton_height > (setup.limits.height else 10_000) {
+      break
+    }
+
+    for bottom in choices {
+      for second in choices {
+        plan = Plan.of(setup, List.filled_by(count, level => if level % 2 == 0 {
+          bottom
+        } else {
+          second
+        }))
+
+        if plan.carton_count() > (best?.0 else 0)
+            and wording.warnings(plan, analyse(plan)).is_empty() {
+          best = totals(plan)
+        }
+      }
+    }
+  }
+
+  best
+}
+
+// A few cartons to a layer, and limits that allow a few layers.
+fn small_setup(seed: u64) -> Setup {
+  var rng = random.new(seed)
+  unit = if rng.chance(0.5) { 1 } else { 50 }
+  carton = Extent {
+    width: rng.between(300 / unit, 500 / unit) * unit,
+    depth: rng.between(250 / unit, 400 / unit) * unit,
+  }
+
+  pallet = Extent {
+    width: rng.between(700 / unit, 1200 / unit) * unit,
+    depth: rng.between(700 / unit, 1000 / unit) * unit,
+  }
+
+  limits = Limits {
+    height: rng.between(600, 1500),
+    weight: if rng.chance(0.4) { rng.between(50_000, 250_000) } else { none },
+    load: if rng.chance(0.4) { rng.between(8000, 40_000) } else { none },
+  }
+
+  Setup { pallet, carton, min_support: rng.between(30, 90), limits }
+}
+
+test "the stack is as good as the best of all, and alternates two of the patterns" (seed: u64) {
+  set_time_limit(120s)
+  setup = small_setup(seed)
+  result = built(setup)
+  expect result.map(plan => totals(plan)) == model_best(setup)
+  plan = result else return
+  expect plan.setup == setup and plan.layers[..2].all(layer => model_layers(setup).has(layer))
+  for level, layer in plan.layers { expect layer == plan.layers[level % 2] }
+}
+
+test "a limit that the stack just meets doesn't spoil it, and one gram less is kept to" (
+  seed: u64,
+) {
+  setup = small_setup(seed)
+  plan = built(setup) else return
+  load =
+    analyse(plan).findings.map(finding => finding.carried_grams).max() else panic("it has cartons")
+  exact = Limits { height: plan.total_height(), weight: plan.total_grams(), load }
+  expect built(Setup { ..setup, limits: exact }).map(again => totals(again)) == totals(plan)
+
+  limits =
+    each(Limits { ..exact, load: load - 1 }, Limits { ..exact, weight: plan.total_grams() - 1 })
+  lighter = built(Setup { ..setup, limits }) else return
+  expect lighter.total_grams() <= (limits.weight else 0)
+  expect analyse(lighter).findings.all(finding => finding.carried_grams <= (limits.load else 0))
+}

@@ -26,6 +26,15 @@ pub fn best_stack(setup: Setup, fills: [Fill]) -> Plan? {
   plan
 }
 
+// How many cartons whole layers of the first fill hold within the limits, if they're stacked
+// straight. Each carton then carries just its own column.
+pub fn untied_count(setup: Setup, fills: [Fill]) -> Int {
+  count = (fills.first() else return 0).cartons.size
+  var layers = layers_allowed(setup, count, count)
+  if setup.limits.load is some(grams) { layers = min(layers, grams / setup.carton_grams + 1) }
+  layers * count
+}
+
 fn Choice.plan(self, setup: Setup, fills: [Fill]) -> Plan {
   var top = fills[@top].layer()
   for axis in @axes { top = patterns.mirrored(top, axis) }

@@ -134,3 +134,32 @@ test "a limit that the stack just meets doesn't spoil it, and one gram less is k
   expect lighter.total_grams() <= (limits.weight else 0)
   expect analyse(lighter).findings.all(finding => finding.carried_grams <= (limits.load else 0))
 }
+
+test "the untied count is of the tallest straight stack that's over no limit" (seed: u64) {
+  setup = small_setup(seed)
+  fills = patterns.fills(setup.pallet, setup.carton)
+  var expected = 0
+  for count in 1..=6 {
+    plan = Plan.of(setup, List.filled(count, fills[0].layer()))
+    is_over = wording.warnings(plan, analyse(plan))
+      .any(line => line.contains(" too ") or line.contains("overloaded"))
+    if not is_over { expected = plan.carton_count() }
+  }
+
+  expect untied_count(setup, fills) == expected
+}
+
+test "an untied stack has up to 50 layers, and may be exactly at a limit" {
+  (limits, expected) = each(
+    (Limits { height: 10_000 }, 500),
+    (Limits { height: 149 }, 0),
+    (Limits { weight: 24_999 }, 0),
+    (Limits { weight: 195_000 }, 20),
+    (Limits { weight: 194_999 }, 10),
+    (Limits { load: 17_000 }, 30),
+    (Limits { load: 16_999 }, 20),
+  )
+
+  setup = Setup { carton_height: 10, limits }
+  expect untied_count(setup, patterns.fills(setup.pallet, setup.carton)) == expected
+}

@@ -1,11 +1,13 @@
 // The plan that's being edited, the selection, and what the user can do to them. This module knows
 // nothing about the screen.
 import ./analysis { Analysis, analyse }
+import ./builder
 import ./geometry { Axis, Offset, Rect, max_side }
 import ./layer { Layer, in_reading_order }
 import ./moves { Direction }
 import ./patterns
 import ./plan { Plan }
+import ./wording
 
 pub type Action =
   | pick_next
@@ -105,6 +107,16 @@ pub fn Editor.replace_plan(edit self, take plan: Plan) {
   level = min(@now.level, plan.layers.size - 1)
   selected = if @now.selected < plan.layers[level].cartons.size { @now.selected } else { 0 }
   @commit(Version { plan: Frozen.of(plan), level, selected })
+}
+
+// Replaces all the layers with the best stack, if there is one. Returns what to tell the user.
+pub fn Editor.build(edit self) -> Text {
+  setup = @now.plan.setup
+  if setup.limits.height is none { return "Set a height limit first." }
+  fills = patterns.fills(setup.pallet, setup.carton)
+  built = builder.best_stack(setup, fills)
+  if built is some(plan) { @commit(Version { plan: Frozen.of(plan) }) }
+  wording.build_text(built, builder.untied_count(setup, fills))
 }
 
 fn Editor.select(edit self, level: Size, selected: Size) {

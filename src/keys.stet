@@ -48,6 +48,7 @@ pub const help: List<(Str, Str)> = [
   ("r  R", "rotate the layer a half turn, a quarter turn"),
   ("n  X", "add the next alternating layer on top, remove this one"),
   ("A", "copy this layer to every second layer"),
+  ("b", "build the fullest tied stack within the limits"),
   ("u  U", "undo, redo"),
   ("e", "edit the pallet, the carton, the support and the limits"),
   ("p  q", "write the packers' sheet, quit"),

@@ -75,6 +75,7 @@ fn handle_keys(edit app: App) {
     true
   })
 
+  if ui.is_pressed(:char('b')) { app.notice = app.editor.build() }
   if ui.is_pressed(:char('?')) { app.dialog = :help }
   if ui.is_pressed(:char('e')) { app.dialog = :setup(Form.new(app.editor.now.plan.setup)) }
   if ui.is_pressed(:char('q')) { ui.quit() }

@@ -79,6 +79,12 @@ test "the help fits on the screen, and takes the keys until it's closed" {
   expect not after_keys("?q").has_quit and after_keys("?qq").has_quit
 }
 
+test "the help gives b and #, and all of it fits in 80 by 24" {
+  rows = screen_after("?").lines()
+  expect rows.any(row => row.contains("│ b  ")) and rows.any(row => row.contains("│ #  "))
+  expect rows[0].contains("╭") and rows[22].contains("the layer below") and rows[23].contains("╰")
+}
+
 test "towers are reported even on a small terminal" {
   expect after_keys("fn", (40, 8)).screen.contains("10 unconnected towers")
 }
@@ -450,7 +456,7 @@ test "Enter empties the pallet only while the form warns of it, for those sizes"
 }
 
 const key_choices: List<Text> = [right, shift_right, "\x1b[B", "\t", escape]
-  + "staxhjkl[]fmMrRcnXAuU?".chars.map(char => "{char}")
+  + "staxhjkl[]fmMrRcnXAbuU?".chars.map(char => "{char}")
 
 test "any keys can be pressed on a terminal of any size" (
   choices: List<u8>,
@@ -644,4 +650,56 @@ test "the place, support and load on the screen are the selected carton's own" (
   expect number_before(shown, " from the back") == carton.rect.y
   expect number_before(shown, "% supported") == carton.supported_percent()
   expect grams_before(shown, " kg.") == found.findings[id].carried_grams
+}
+
+// The keys that set the pallet's length and width, and the carton's.
+fn sizing(pallet: (Int, Int), carton: (Int, Int)) -> Text {
+  "{entering(:pallet_width, "{pallet.0}")}\t{clear}{pallet.1}\t\t\t{clear}{carton.0}\t{clear}{carton.1}\r"
+}
+
+fn has_notice(screen: Str, notice: Str) -> Bool {
+  screen.lines().any(line => line.trim() == notice)
+}
+
+test "b says what it built, and what tying costs if that's anything" {
+  euro = sizing((1200, 800), (400, 300))
+  (typed, notice) = each<(Text, Text)>(
+    (limiting("1650"), "Built 60 cartons in 6 layers."),
+    (limiting("1650", "500"), "Built 51 cartons in 6 layers."),
+    (limiting("1650", "400"), "Built 43 cartons in 5 layers."),
+    (limiting("1650", "", "30"), "Built 40 cartons in 4 layers."),
+    (sizing((1000, 1000), (600, 400)) + limiting("1150"), "Built 16 cartons in 4 layers."),
+    (euro + limiting("1650"), "Built 45 cartons in 6 layers. Untied, 48 would fit."),
+    (euro + limiting("1400"), "Built 37 cartons in 5 layers. Untied, 40 would fit."),
+    (
+      sizing((1200, 1000), (200, 150)) + limiting("1650"),
+      "Built 216 cartons in 6 layers. Untied, 240 would fit.",
+    ),
+  )
+
+  screen = screen_after("{typed}b")
+  expect has_notice(screen, notice) and screen.contains("Tied into one stack")
+}
+
+test "b shows layer 1, and is one step to undo and redo" {
+  before = "{sizing((1200, 800), (400, 300))}{limiting("1650")}{each("fnn", "b]")}\t"
+  built = after_keys("{before}b").app.editor.now
+  expect built.plan.carton_count() == 45 and built.level == 0 and built.selected == 0
+  expect screen_after("{before}bu") == screen_after(before)
+  expect after_keys("{before}buU").app.editor.now == built
+}
+
+test "if b builds nothing, it changes nothing and adds no step to undo" {
+  none_found = "Found no tied stack within the limits."
+  (typed, notice) = each<(Text, Text)>(
+    ("fn", "Set a height limit first."),
+    ("fn{limiting("", "500", "30")}", "Set a height limit first."),
+    ("fn{limiting("649")}", "{none_found} Untied, 10 would fit."),
+    ("fn{limiting("399")}", none_found),
+    (sizing((1200, 800), (400, 400)) + limiting("1650"), "{none_found} Untied, 36 would fit."),
+  )
+
+  shown = after_keys("{typed}b")
+  expect has_notice(shown.screen, notice) and shown.app.editor == after_keys(typed).app.editor
+  expect screen_after("{typed}bu") == screen_after("{typed}u")
 }

@@ -23,12 +23,26 @@ pub fn totals(plan: Plan) -> List<Text> {
       + " mm high with pallet"
   claim result[2] == kilograms(plan.total_grams()) + " kg with pallet"
 
-  layer_count = plan.loaded_layers().size
   [
-    "{plan.carton_count().with_noun("carton", "cartons")} in {layer_count.with_noun("layer", "layers")}",
+    cartons_in_layers(plan),
     "{plan.total_height().with_commas()} mm high with pallet",
     "{kilograms(plan.total_grams())} kg with pallet",
   ]
+}
+
+fn cartons_in_layers(plan: Plan) -> Text {
+  layer_count = plan.loaded_layers().size
+  "{plan.carton_count().with_noun("carton", "cartons")} in {layer_count.with_noun("layer", "layers")}"
+}
+
+// What was built, if anything, and what tying it costs.
+pub fn build_text(built: Plan?, untied_count: Int) -> Text {
+  (text, count) = match built {
+    some(plan) => ("Built {cartons_in_layers(plan)}.", plan.carton_count())
+    none => ("Found no tied stack within the limits.", 0)
+  }
+
+  if untied_count > count { "{text} Untied, {untied_count.with_commas()} would fit." } else { text }
 }
 
 spec fn counted(count: Int, noun: [u8]) -> [u8] {

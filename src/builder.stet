@@ -12,6 +12,15 @@ import ./wording
 
 const max_layers = 50
 
+// If the first fill has more cartons than this, the search stops when it has done `max_work`.
+// That's counted and not timed, so that the same settings always give the same stack.
+const max_cartons_searched_in_full = 60
+
+// A unit of work is about the time that it takes to compare two cartons.
+const max_work = 250_000_000
+const carton_work = 50
+const contact_work = 10
+
 // Mirroring a whole stack changes no warning, so only one fill of each pair needs these.
 const mirrorings: List<List<Axis>> = [[], [:y], [:x], [:x, :y]]
 
@@ -21,7 +30,7 @@ data Choice { top: Size, under: Size, axes: List<Axis>, layers: Int }
 
 // The stack with the most cartons, and then the fewest layers.
 pub fn best_stack(setup: Setup, fills: [Fill]) -> Plan? {
-  plan = (try search(setup, fills)).plan(setup, fills)
+  plan = (try search(setup, fills, max_work)).plan(setup, fills)
   if not wording.warnings(plan, analyse(plan)).is_empty() { panic("the search missed a warning") }
   plan
 }
@@ -42,15 +51,17 @@ fn Choice.plan(self, setup: Setup, fills: [Fill]) -> Plan {
   Plan.of(setup, List<Layer>.filled_by(@layers, level => pair[(@layers - 1 - level) % 2]))
 }
 
-fn search(setup: Setup, fills: [Fill]) -> Choice? {
-  var best: Choice? = none, best_rank = (0, 0)
+fn search(setup: Setup, fills: [Fill], work_limit: Int) -> Choice? {
+  var best: Choice? = none, best_rank = (0, 0), work = 0
   for (top, under) in pairs(fills.size) {
+    if work >= work_limit and fills[0].cartons.size > max_cartons_searched_in_full { break }
     (upper, lower) = (fills[top].cartons, fills[under].cartons)
     most = layers_allowed(setup, upper.size, lower.size)
     for axes in mirrorings {
       if most < 2 or rank(upper.size, lower.size, most) <= best_rank { break }
-      down = ties_on(setup, upper, axes, lower) else continue
+      down = ties_on(setup, upper, axes, lower, edit work) else continue
       layers = sound_layers(setup, down, lower, most)
+      work += (layers + 1) * contact_work * down.sum(contacts => contacts.size)
       if layers >= 2 and rank(upper.size, lower.size, layers) > best_rank {
         best = Choice { top, under, axes, layers }
         best_rank = rank(upper.size, lower.size, layers)
@@ -95,20 +106,42 @@ fn layers_allowed(setup: Setup, top_count: Size, under_count: Size) -> Int {
 
 // What each carton of the top layer rests on. Returns none unless each is well supported, and is a
 // tie, since nothing above could hold it.
-fn ties_on(setup: Setup, top: [Rect], axes: [Axis], under: [Rect]) -> List<List<Contact>>? {
-  var down = List<List<Contact>>()
-  for carton in top {
-    var rect = carton
-    for axis in axes { rect = patterns.reflected(rect, setup.pallet, axis) }
-    contacts = support.contacts(rect, under, 0)
-    if contacts.count(contact => contact.is_grip) < 2 or lacks_support(setup, rect, contacts) {
-      return none
-    }
-
-    down.push(contacts)
+fn ties_on(
+  setup: Setup,
+  top: [Rect],
+  axes: [Axis],
+  under: [Rect],
+  edit work: Int,
+) -> List<List<Contact>>? {
+  // Most pairs fail over a whole region, which a few cartons that are far apart will show.
+  for index in 0..top.size by top.size.isqrt() + 1 {
+    _ = try tie_on(setup, top[index], axes, under, edit work)
   }
 
+  var down = List<List<Contact>>()
+  for carton in top { down.push(try tie_on(setup, carton, axes, under, edit work)) }
   down
+}
+
+fn tie_on(
+  setup: Setup,
+  carton: Rect,
+  axes: [Axis],
+  under: [Rect],
+  edit work: Int,
+) -> List<Contact>? {
+  var rect = carton
+  for axis in axes { rect = patterns.reflected(rect, setup.pallet, axis) }
+
+  // A fill is in reading order, so the rows that could reach this carton are together.
+  longer_side = max(rect.size.width, rect.size.depth)
+  first = under.partition_point(other => other.y + longer_side <= rect.y)
+  end = under.partition_point(other => other.y < rect.front())
+  contacts = support.contacts(rect, under[first..end], first)
+  work += carton_work + end - first + contact_work * contacts.size
+
+  is_tie = contacts.count(contact => contact.is_grip) >= 2
+  if is_tie and not lacks_support(setup, rect, contacts) { contacts } else { none }
 }
 
 fn lacks_support(setup: Setup, rect: Rect, contacts: [Contact]) -> Bool {

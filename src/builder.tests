@@ -163,3 +163,41 @@ test "an untied stack has up to 50 layers, and may be exactly at a limit" {
   setup = Setup { carton_height: 10, limits }
   expect untied_count(setup, patterns.fills(setup.pallet, setup.carton)) == expected
 }
+
+test "the search is cut short only if the first fill has over 60 cartons" {
+  (pallet, count) =
+    each((Extent { width: 1500, depth: 600 }, 60), (Extent { width: 1150, depth: 800 }, 61))
+  setup = Setup {
+    pallet,
+    carton: Extent { width: 150, depth: 100 },
+    limits: Limits { height: 1650 },
+  }
+
+  fills = patterns.fills(setup.pallet, setup.carton)
+  expect fills[0].cartons.size == count
+  expect (search(setup, fills, work_limit: 0) == search(setup, fills, max_work)) == (count == 60)
+}
+
+// Long, thin cartons leave strips that support but don't grip, and pinwheels with wide holes.
+test "the search and the analysis agree on any two fills, of any carton" (seed: u64) {
+  var rng = random.new(seed)
+  carton = Extent { width: rng.between(50, 250), depth: rng.between(50, 120) }
+  setup = Setup {
+    pallet: Extent { width: rng.between(250, 500), depth: rng.between(250, 500) },
+    carton,
+    min_support: rng.between(1, 90),
+    limits: Limits { load: if rng.chance(0.5) { rng.between(8000, 50_000) } else { none } },
+  }
+
+  fills = patterns.fills(setup.pallet, carton)
+  (top, under) = (rng.below(fills.size), rng.below(fills.size))
+  for axes in mirrorings {
+    var work = 0
+    down = ties_on(setup, fills[top].cartons, axes, fills[under].cartons, edit work)
+    most = down.map(contacts => sound_layers(setup, contacts, fills[under].cartons, 5)) else 0
+    for layers in 2..=5 {
+      plan = Choice { top, under, axes, layers }.plan(setup, fills)
+      expect wording.warnings(plan, analyse(plan)).is_empty() == (layers <= most)
+    }
+  }
+}

@@ -6,11 +6,13 @@ import ./geometry { Axis, Rect }
 import ./layer { Layer }
 import ./loads
 import ./patterns { Fill }
-import ./plan { Plan, Setup }
+import ./plan { Plan, Setup, excess }
 import ./support { Contact, Stacked }
 import ./wording
 
 const max_layers = 50
+
+type LayerCount = Int where 2 <= it <= max_layers
 
 // If the first fill has more cartons than this, the search stops when it has done `max_work`.
 // That's counted and not timed, so that the same settings always give the same stack.
@@ -26,13 +28,37 @@ const mirrorings: List<List<Axis>> = [[], [:y], [:x], [:x, :y]]
 
 // A stack, described from the top down, because more layers underneath change nothing above them.
 // `top` and `under` are indexes of fills, and the top one is mirrored along `axes`.
-data Choice { top: Size, under: Size, axes: List<Axis>, layers: Int }
+data Choice { top: Size, under: Size, axes: List<Axis>, layers: LayerCount }
 
 // The stack with the most cartons, and then the fewest layers.
 pub fn best_stack(setup: Setup, fills: [Fill]) -> Plan? {
+  claim if result is some(plan) { plan.setup == setup and 2 <= plan.layers.size <= 50 }
+
+  claim if result is some(plan)
+      and analyse(plan) returns found
+      and wording.warnings(plan, found) returns lines {
+    lines.is_empty()
+  }
+
   plan = (try search(setup, fills, max_work)).plan(setup, fills)
   if not wording.warnings(plan, analyse(plan)).is_empty() { panic("the search missed a warning") }
   plan
+}
+
+// What's built never falls apart, and is never refused by the carrier or crushed.
+pub proof fn builds_nothing_unsafe(setup: Setup, fills: [Fill]) {
+  claim if best_stack(setup, fills) returns some(plan) and analyse(plan) returns found {
+    found.tower_count <= 1
+      and found.upper_towers is none
+      and found.splits.is_empty()
+      and excess(plan.total_height(), setup.limits.height) == 0
+      and excess(plan.total_grams(), setup.limits.weight) == 0
+      and every finding in found.findings {
+        not finding.is_marked
+          and finding.role is not :loose
+          and excess(finding.carried_grams, setup.limits.load) == 0
+      }
+  }
 }
 
 // How many cartons whole layers of the first fill hold within the limits, if they're stacked
@@ -45,6 +71,8 @@ pub fn untied_count(setup: Setup, fills: [Fill]) -> Int {
 }
 
 fn Choice.plan(self, setup: Setup, fills: [Fill]) -> Plan {
+  claim result.setup == setup and result.layers.size == @layers
+
   var top = fills[@top].layer()
   for axis in @axes { top = patterns.mirrored(top, axis) }
   pair = [top, fills[@under].layer()]

@@ -111,6 +111,12 @@ pub fn Editor.replace_plan(edit self, take plan: Plan) {
 
 // Replaces all the layers with the best stack, if there is one. Returns what to tell the user.
 pub fn Editor.build(edit self) -> Text {
+  // It leaves the plan alone, or else leaves one with the same settings and no warning.
+  claim @now.plan.setup == old @now.plan.setup
+  claim if wording.warnings(@now.plan.value, @found.value) returns lines {
+    @now.plan == old @now.plan or lines.is_empty()
+  }
+
   setup = @now.plan.setup
   if setup.limits.height is none { return "Set a height limit first." }
   fills = patterns.fills(setup.pallet, setup.carton)

@@ -1,6 +1,6 @@
 // The results in words, for both the screen and the packers' sheet.
 import ./analysis { Analysis, Finding, analyse }
-import ./plan { Plan, Setup, loaded_count }
+import ./plan { Plan, Setup, excess, loaded_count }
 import ./splits { Split }
 import ./support { Stacked }
 import ./towers { comes_in_two_from }
@@ -106,6 +106,25 @@ pub fn warnings(plan: Plan, found: Analysis) -> List<Text> {
           + " towers from layer "
           + decimal(upper.level + 1)
           + " up"
+  }
+
+  // Each limit that's passed has its line next, in this order.
+  spec too_high = excess(plan.total_height(), plan.setup.limits.height)
+  spec too_heavy = excess(plan.total_grams(), plan.setup.limits.weight)
+  spec crushed = found.findings.count(finding => finding.is_overloaded)
+  spec first = if found.tower_count > 1 or found.upper_towers is not none { 1 } else { 0 }
+  spec second = first + min(too_high, 1)
+  spec third = second + min(too_heavy, 1)
+  claim if too_high > 0 {
+    first < result.size and result[first] == decimal_with_commas(too_high) + " mm too high"
+  }
+
+  claim if too_heavy > 0 {
+    second < result.size and result[second] == kilograms(plan.excess_grams()) + " kg too heavy"
+  }
+
+  claim if crushed > 0 {
+    third < result.size and result[third] == decimal_with_commas(crushed) + " overloaded"
   }
 
   claim result.is_empty()

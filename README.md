@@ -23,13 +23,30 @@ packing-sheet.html, a drawing to scale to print from a browser. `--sheet FILE` g
 | `m` `M` | Mirror the layer back to front, or left to right |
 | `r` `R` | Rotate the layer a half turn, or a quarter turn |
 | `n` `X` `A` | Add a layer on top, remove this one, copy this one to every second layer |
-| `e` | Set the sizes, the weights and the least share of support |
+| `b` | Build the fullest tied stack within the limits |
+| `e` | Set the sizes, the weights, the least share of support and the limits |
 | `u` `U` `p` `?` `q` | Undo, redo, write the sheet, help, quit |
 
-Each carton is labelled tie, held or loose, and a **!** marks one with too little support. Dotted
-lines are the layer below, and a red line between arrows is a split. Very small cartons may run
-together on the screen and share a **!**, as those of 50 × 50 mm do at 80 × 24. The counts beside the
-picture stay exact, and both sheets give every mark.
+Each carton is labelled tie, held or loose. A **!** marks one with too little support, and a **#**
+one that's overloaded. Dotted lines are the layer below, and a red line between arrows is a split.
+Very small cartons may run together on the screen and share or hide a mark, as those of 50 × 50 mm do
+at 80 × 24. The counts beside the picture stay exact, and both sheets give every mark.
+
+## Limits, and building a stack
+`e` sets limits on the height and the weight, which both include the pallet, and on the load that one
+carton carries, without its own weight. Blank means no limit. Beyond one, the screen and both sheets
+warn "50 mm too high", "12.5 kg too heavy" or "10 overloaded".
+
+`f` offers rows that lie one way and then the other, and pinwheels, which have a block of cartons in
+each corner. Once there's a height limit, `b` replaces all the layers with 2 to 50 that alternate two
+of those patterns, or one with itself, each perhaps mirrored or given a half turn. Of the stacks with
+no warning, it takes one with the most cartons, and then the fewest layers. "Untied, 48 would fit."
+says that `f`'s first pattern, stacked straight within the limits, would hold more.
+- `b` answers within five seconds. **If `f`'s first pattern has over 60 cartons, it may not try every
+  stack,** and so may build a smaller one than it could, or none. It tries the fullest patterns
+  first, and stops after a fixed amount of work, so the same settings always give the same stack.
+- **A stack made by hand may tie where `b` finds none,** as with many cartons that are exactly twice
+  as long as wide.
 
 ## What ties a stack together
 No packer works to the millimetre, so a narrow strip of overlap ties nothing.
@@ -50,13 +67,16 @@ No packer works to the millimetre, so a narrow strip of overlap ties nothing.
 For every plan, including one read from an edited file:
 - **Cartons.** No two in a layer overlap, and none leaves the pallet. A layer refuses a carton or a
   move for no other reason. Choosing the place to try is only tested.
-- **Support.** A carton is marked exactly when less than the chosen share of its base lies on the
+- **Support.** A carton is marked **!** exactly when less than the chosen share of its base lies on the
   layer below.
 - **Weight.** What reaches the pallet is the sum of the cartons, to the gram. It's also the weight
   and the loads of the cartons that rest on no other. How a load is shared out is only tested.
 - **Totals.** The count is of every carton. The height is the pallet and the layers up to the
   highest carton, and the weight is the pallet and every carton. The three lines of totals give
   those numbers, though writing grams as kilograms is only tested.
+- **Limits.** The height and the weight that are reported as too much are exactly what's beyond each
+  limit. A carton is overloaded, and has a **#** among its marks, exactly when the load that's worked
+  out for it is beyond the load limit.
 - **Towers.** The count is exact. A stack that can be parted into two groups, with neither gripping
   the other, is more than one tower, and any other stack with a carton is one.
 - **Towers higher up.** One tower is reported exactly when its layers from the second or a higher
@@ -71,8 +91,12 @@ For every plan, including one read from an edited file:
   sides above its lowest layer. That none is listed twice is only tested. Crooked splits aren't
   looked for, and show only as towers.
 - **Warnings.** The list starts with the number of towers whenever there's more than one, and
-  otherwise with any towers higher up. It's empty only if there are neither, and no split, mark or
-  loose carton. The numbers in its other lines are only tested.
+  otherwise with any towers higher up. Next is a line for each limit that's passed, with its number.
+  It's empty exactly when there are none of those, and no split, mark or loose carton. The numbers in
+  its other lines are only tested.
+- **Building.** `b` keeps the settings, and either leaves the plan alone or builds 2 to 50 layers
+  with no warning. That's checked on every call: the stack that the search chose is analysed, and a
+  warning would be a panic. That it finds a stack at all, and the best one, is only tested.
 - **The file.** The text that's written for a plan is accepted again, and gives the same plan.
   Getting that text to the disk and back is only tested.
 - The editor's results are always those of the plan that it holds.
@@ -86,6 +110,10 @@ aren't proved safe are checked at run time, as is that an edited layer is made o
   sheets. So are the selected carton's place, support and load from the screen. The screen's picture
   and the words that place a split are tested on fewer kinds of plan.
 - Where sliding, turning, mirroring, rotating, filling and new sizes put cartons, and undo and redo.
+- That `f` offers every pinwheel, that `b`'s stack is the best, and the "Untied" count. Each is
+  compared with a model that tries everything, on small generated settings.
+- The five seconds. `stet build && slow/build_time.py tmp/main` times the slowest sizes that were
+  found, which took under two seconds. The gate doesn't run it, since its build isn't optimized.
 - That new sizes empty the pallet only under the whole warning, at any size of screen, and which
   layer a sheet says is repeated.
 - Saving and opening, including a full disk, a power cut, two copies editing one plan, and a file

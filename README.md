@@ -113,7 +113,7 @@ aren't proved safe are checked at run time, as is that an edited layer is made o
 - That `f` offers every pinwheel, that `b`'s stack is the best, and the "Untied" count. Each is
   compared with a model that tries everything, on small generated settings.
 - The five seconds. `stet build && slow/build_time.py tmp/main` times the slowest sizes that were
-  found, which took under two seconds. The gate doesn't run it, since its build isn't optimized.
+  found, which took under two seconds. It needs an optimized build, and is run by hand.
 - That new sizes empty the pallet only under the whole warning, at any size of screen, and which
   layer a sheet says is repeated.
 - Saving and opening, including a full disk, a power cut, two copies editing one plan, and a file

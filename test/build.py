@@ -1,6 +1,6 @@
 #!/usr/bin/env python3
-# Presses b on the largest pallet, and reads back what it built. Scripts get a build that isn't
-# optimized, so slow/build_time.py checks the five seconds.
+# Presses b on the largest pallet, and reads back what it built. Without --thorough, scripts get a
+# build that isn't optimized, so slow/build_time.py checks the five seconds.
 import json
 import os
 import pty

@@ -95,6 +95,7 @@ pub const opening = """
 pub fn is_page(contents: [u8]) -> Bool {
   (body, some(rest)) = contents.cut_bytes("</html>") else return false
   body.starts_with(opening)
+    and not body[opening.size..].contains(opening)
     and body.contains("<h1>Packing sheet</h1>\n<p class=\"totals\">")
     and body.contains("<p>Layer 1 goes on the pallet.")
     and rest == "\n"

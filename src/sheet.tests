@@ -80,6 +80,12 @@ test "the sheet of any plan is known again" (draft: Draft) {
   expect is_page(page_for(draft.plan()))
 }
 
+test "a sheet that's edited in the middle is still one, but not with another's start before it" {
+  printed = page_for(plan_of([pair]))
+  expect is_page(printed.replace("<figure", "<p>Keep upright.</p><figure"))
+  expect not is_page("{opening}{each("", "my notes")}{printed}")
+}
+
 // The rest of this file reads a sheet as it prints on A4 with 10 mm margins, by its own sizes.
 const paper_width = 190.0
 const mm_per_point = 25.4 / 72.0

@@ -703,3 +703,72 @@ test "if b builds nothing, it changes nothing and adds no step to undo" {
   expect has_notice(shown.screen, notice) and shown.app.editor == after_keys(typed).app.editor
   expect screen_after("{typed}bu") == screen_after("{typed}u")
 }
+
+// The keys that set the carton's height in mm, and its weight in kg.
+fn weighing(height: Int, weight: Str) -> Text {
+  "{entering(:carton_height, "{height}")}\t{clear}{weight}\r"
+}
+
+// The load that the screen shows for each carton of a layer, in grams.
+fn loads_shown(plan: Plan, level: Size) -> List<Int?> {
+  List.filled_by(plan.layers[level].cartons.size, index => {
+    screen = after_keys_on(plan, "]".repeat(level) + "\t".repeat(index), (80, 24)).screen
+    grams_before(selection_on(screen), " kg.")
+  })
+}
+
+test "every carton of five full layers carries just the cartons' weight above it" {
+  (weight, grams) = each(("8.5", 8500), ("0.001", 1), ("1000", 1_000_000))
+  plan = plan_after("{weighing(250, weight)}fnmnnn")
+  expect loads_shown(plan, 0) == List<Int?>.filled(10, 4 * grams)
+  expect loads_shown(plan, 1) == List<Int?>.filled(10, 3 * grams)
+}
+
+test "five full layers are within a load limit of four cartons, and not of a gram less" {
+  (load, warnings, marked) =
+    each<(Text, List<Text>, Int)>(("34", [], 0), ("33.999", ["10 overloaded"], 10))
+  plan = plan_after("fnmnnn{limiting("", "", load)}")
+  expect_warnings(plan, warnings)
+  for counts in signs_by_layer(plan, "#") { expect counts == [marked, 0, 0, 0, 0] }
+}
+
+test "b builds right up to the load limit" {
+  square = sizing((1000, 1000), (600, 400))
+  euro = sizing((1200, 800), (300, 200)) + weighing(250, "10")
+  flat = weighing(20, "8.5")
+  (typed, notice, grams) = each<(Text, Text, Int)>(
+    (limiting("2000", "", "34"), "Built 50 cartons in 5 layers.", 34_000),
+    (limiting("2000", "", "33.999"), "Built 40 cartons in 4 layers.", 25_500),
+    (square + limiting("1150", "", "25.5"), "Built 16 cartons in 4 layers.", 25_500),
+    (
+      euro + limiting("2000", "", "40"),
+      "Built 60 cartons in 5 layers. Untied, 80 would fit.",
+      40_000,
+    ),
+    (flat + limiting("1150", "", "416.5"), "Built 500 cartons in 50 layers.", 416_500),
+  )
+
+  shown = after_keys("{typed}b")
+  expect has_notice(shown.screen, notice) and shown.screen.contains("Tied into one stack")
+  expect loads_shown(shown.app.editor.now.plan.value, 0).all(load => load == grams)
+}
+
+test "three cartons under one each carry a third of it, to the nearest gram" {
+  (carton_grams, load, warnings, total) = each<(Grams, Int, List<Text>, Text)>(
+    (8500, 2833, [], "34"),
+    (8501, 2834, ["3 overloaded"], "34.004"),
+  )
+
+  plan = Plan.of(
+    Setup {
+      carton: Extent { width: 600, depth: 200 },
+      carton_grams,
+      limits: Limits { load: 2833 },
+    },
+    [layer_of([0, 200, 400].map(x => rect(x, 0, 200, 600))), layer_of([rect(0, 0, 600, 200)])],
+  )
+
+  expect loads_shown(plan, 0) == List<Int?>.filled(3, load)
+  expect_warnings(plan, warnings)
+  expect outputs_for(plan)[0].contains(" {total} kg reaches the pallet")
+}

@@ -1,6 +1,7 @@
 import random
 import ./geometry { Extent }
 import ./plan { Limits }
+import ./samples { model_loads }
 
 fn built(setup: Setup) -> Plan? {
   best_stack(setup, patterns.fills(setup.pallet, setup.carton))
@@ -133,6 +134,17 @@ test "a limit that the stack just meets doesn't spoil it, and one gram less is k
   lighter = built(Setup { ..setup, limits }) else return
   expect lighter.total_grams() <= (limits.weight else 0)
   expect analyse(lighter).findings.all(finding => finding.carried_grams <= (limits.load else 0))
+}
+
+test "a load limit that the true loads are within costs no carton" (seed: u64) {
+  setup = small_setup(seed)
+  plan = built(setup) else return
+  heaviest = model_loads(plan).max_by(grams => grams) else panic("it has cartons")
+
+  // This is the tightest limit that the heaviest load is sure to be judged within.
+  load = (heaviest + 0.6).floor().to_int() else panic("it's finite")
+  limits = Limits { height: plan.total_height(), weight: plan.total_grams(), load }
+  expect built(Setup { ..setup, limits }).map(again => totals(again)) == totals(plan)
 }
 
 test "the untied count is of the tallest straight stack that's over no limit" (seed: u64) {

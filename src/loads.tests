@@ -1,5 +1,6 @@
 import ./geometry { Rect }
-import ./samples { Pile, plan_of, rect, scattered_plan }
+import ./plan { Plan, Setup }
+import ./samples { Draft, Pile, model_loads, plan_of, rect, scattered_plan }
 import ./support { stack_up }
 
 fn loads_of(layers: [List<Rect>], grams: Grams) -> Loads {
@@ -30,20 +31,25 @@ test "a carton in mid-air still weighs on the pallet" {
     == Loads { carried: [0, 1000, 0], on_pallet: 3000 }
 }
 
-fn exact_load(stack: [Stacked], id: Int, grams: F64) -> F64 {
-  var load = 0.0
-  for above, carton in stack {
-    contact = carton.contacts.first_where(each => each.below == id) else continue
-    load += (grams + exact_load(stack, above, grams)) * F64(contact.area)
-      / F64(carton.supported_area())
-  }
-
-  load
+// A load within a tenth of a gram of halfway may go either way.
+fn expect_nearest_grams(plan: Plan) {
+  found = pass_down(stack_up(plan.layers), plan.setup.carton_grams)
+  for id, load in model_loads(plan) { expect (F64(found.carried[id]) - load).abs() <= 0.6 }
+  expect found.on_pallet == plan.carton_count() * plan.setup.carton_grams
 }
 
-test "loads are within a gram for each carton of exact shares" (pile: Pile) {
-  stack = stack_up(scattered_plan(pile).layers)
-  for id, grams in pass_down(stack, 7919).carried {
-    expect (F64(grams) - exact_load(stack, id, 7919.0)).abs() <= F64(stack.size)
-  }
+fn repeated(plan: Plan, times: Size) -> Plan {
+  Plan.of(plan.setup, List.filled(times, plan.layers).flat_map(layers => layers))
+}
+
+type Repeats = Int where 1 <= it <= 40
+
+test "every load is the true share to the nearest gram" (draft: Draft, pile: Pile, times: Repeats) {
+  expect_nearest_grams(repeated(each(draft.plan(), scattered_plan(pile)), times))
+}
+
+test "loads don't drift under 20,000 layers" {
+  setup = Setup { carton_grams: each(1, 7919, 1_000_000) }
+  uneven = plan_of([[rect(0, 0), rect(401, 7), rect(13, 311)], [rect(97, 53), rect(503, 101)]])
+  expect_nearest_grams(repeated(Plan.of(setup, uneven.layers), 10_000))
 }

@@ -170,6 +170,25 @@ pub fn model_marks(plan: Plan, found: Analysis, id: Size) -> List<Text> {
 // The same where there's less room, as in "!#".
 pub fn brief(marks: [Text]) -> Text { marks.filter(mark => not mark.ends_with("%")).join("") }
 
+// Each carton's true load in grams, by id. Floats are good to far less than a thousandth of a gram
+// at the sizes that are tested.
+pub fn model_loads(plan: Plan) -> List<F64> {
+  var loads = plan.layers.map(layer => List.filled(layer.cartons.size, 0.0))
+  for level in reverse 1..plan.layers.size {
+    for index, upper in plan.layers[level].cartons {
+      grams = loads[level][index] + F64(plan.setup.carton_grams)
+      areas = plan.layers[level - 1].cartons.map(lower => upper.shared_area(lower))
+      for below, area in areas {
+        if area > 0 {
+          loads[level - 1][below] += grams * F64(area) / F64(areas.sum())
+        }
+      }
+    }
+  }
+
+  loads.flat_map(layer => layer)
+}
+
 // The rule for a grip, by counting millimetres. Models use this in place of the program's geometry.
 pub fn model_grips(upper: Stacked, lower: Stacked) -> Bool {
   (a, b) = (upper.rect, lower.rect)

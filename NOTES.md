@@ -1,8 +1,7 @@
 # Notes
 
 ## Open questions about the spec
-1. **Is `b` a step to undo when it builds the stack that's already there?** It is, so that one `u`
-   after "Built" always brings back just what was there. No other key adds a step that changes nothing.
+None.
 
 ## Rules that must always hold
 1. Cartons in a layer never overlap, and never leave the pallet.
@@ -20,6 +19,8 @@
 10. A stack that `b` builds has no warning, so it's tied, supported and within every limit.
 11. Any stack over a limit is reported, on the screen and both sheets, and exactly the overloaded
     cartons are marked #.
+12. A carton whose true load is at or under the limit is never overloaded, and one that's a gram or
+    more beyond it always is.
 
 ## Other rules
 - A plan has one size and weight of carton, so that every layer is level.
@@ -31,8 +32,7 @@
   crushing aren't modelled.
 - The height limit is 1 to 10,000 mm, and the weight and load limits are 1 g to 100,000 kg. Blank
   means no limit, as in a new plan or an earlier version's. They're saved, and can be undone.
-- Exactly at a limit is within it. A load is judged as it's shown, in whole grams. An empty pallet
-  that's over a limit by itself gets the warning too.
+- Exactly at a limit is within it. An empty pallet that's over a limit by itself gets the warning too.
 - The warnings come in this order: towers, too high, too heavy, overloaded, support, splits, loose.
 - A carton with either mark is red. The screen's table has its # column, and the HTML sheet explains
   the #, only while there's a load limit. Both sheets give the limits that are set.
@@ -40,7 +40,8 @@
   pinwheel whose outline is short of the pallet, both ways, by less than the carton's shorter side,
   however large its hole is. Square cartons have none.
 - `b` needs a height limit. If it builds nothing, it changes nothing and adds no step to undo.
-  Otherwise it shows carton 1 of layer 1. The same settings always give the same stack.
+  Otherwise it shows carton 1 of layer 1, and is a step to undo even if it built the stack that was
+  already there. The same settings always give the same stack.
 - "Untied, 48 would fit." counts 1 to 50 whole layers of `f`'s first pattern, stacked straight within
   the three limits. It's said only if that's more than `b` built.
 - A carton with nothing under it is always marked, and gives its weight straight to the pallet.

@@ -37,6 +37,11 @@ at 80 × 24. The counts beside the picture stay exact, and both sheets give ever
 carton carries, without its own weight. Blank means no limit. Beyond one, the screen and both sheets
 warn "50 mm too high", "12.5 kg too heavy" or "10 overloaded".
 
+Loads are judged to the nearest gram. A carton's load is its true share of the weight above it, by
+area of contact, and is rounded just once, however many layers there are. Within a tenth of a gram of
+halfway, it may go either way. That one number is shown, and decides the **#** and what `b` may build.
+The loads that are shown needn't add up to the gram, though no weight is lost on the way down.
+
 `f` offers rows that lie one way and then the other, and pinwheels, which have a block of cartons in
 each corner. Once there's a height limit, `b` replaces all the layers with 2 to 50 that alternate two
 of those patterns, or one with itself, each perhaps mirrored or given a half turn. Of the stacks with
@@ -70,7 +75,8 @@ For every plan, including one read from an edited file:
 - **Support.** A carton is marked **!** exactly when less than the chosen share of its base lies on the
   layer below.
 - **Weight.** What reaches the pallet is the sum of the cartons, to the gram. It's also the weight
-  and the loads of the cartons that rest on no other. How a load is shared out is only tested.
+  and the loads of the cartons that rest on no other, give or take half a gram for each load that's
+  rounded. How a load is shared out is only tested.
 - **Totals.** The count is of every carton. The height is the pallet and the layers up to the
   highest carton, and the weight is the pallet and every carton. The three lines of totals give
   those numbers, though writing grams as kilograms is only tested.

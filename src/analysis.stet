@@ -2,7 +2,7 @@
 part proofs/roles
 
 import ./geometry { Axis, Offset }
-import ./loads { grams_set_down }
+import ./loads { add_up_but_for_rounding }
 import ./plan { Plan }
 import ./splits { Split, cuts_through, is_split }
 import ./support {
@@ -84,12 +84,12 @@ pub fn analyse(plan: Plan) -> Analysis {
   claim result.grams_on_pallet
     == plan.layers.sum(layer => layer.cartons.size) * plan.setup.carton_grams
 
-  // The loads that are shown for the lowest cartons add up to the same.
-  claim result.grams_on_pallet == grams_set_down(
+  // The loads that are shown for the lowest cartons add up to the same, but for their rounding.
+  claim add_up_but_for_rounding(
     result.stack,
     result.findings.map(finding => finding.carried_grams),
     plan.setup.carton_grams,
-    0,
+    result.grams_on_pallet,
   )
 
   // The total that's printed is the pallet and what reaches it.

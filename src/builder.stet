@@ -201,11 +201,13 @@ fn sound_layers(setup: Setup, down: [List<Contact>], under: [Rect], most: Int) -
 // How many layers, up to `most`, can be put under one another before a carton is overloaded.
 fn layers_borne(setup: Setup, down: [List<Contact>], up: [List<Contact>], most: Int) -> Int {
   if setup.limits.load is none { return most }
-  var carried = List.filled(down.size, 0)
+  var carried = List<loads.Parts>.filled(down.size, 0)
   for layers in 1..most {
     (contacts, count_below) = if layers % 2 == 1 { (down, up.size) } else { (up, down.size) }
     carried = loads.pass_one_layer(contacts, carried, setup.carton_grams, count_below)
-    if not carried.all(grams => setup.limits.allows_load(grams)) { return layers }
+    if not carried.all(parts => setup.limits.allows_load(loads.nearest_gram(parts))) {
+      return layers
+    }
   }
 
   most

@@ -1,86 +1,125 @@
-// Passes the cartons' weight down the stack, in whole grams.
+// Passes the cartons' weight down the stack. It's shared out in tiny parts of a gram, and a load is
+// rounded only to be shown or judged, so that rounding doesn't build up from layer to layer.
+part proofs/loads
+
 import ./plan { Grams }
 import ./support { Contact, Stacked, has_only_real_contacts }
 
-// `carried[id]` is the weight on top of that carton, without its own.
+// A weight, in parts of a gram.
+pub type Parts = i128
+
+const parts_per_gram = 1_000_000_000_000_000_000
+
+// `carried[id]` is the weight on top of that carton, without its own, to the nearest gram.
 pub data Loads { carried: List<Int>, on_pallet: Int }
 
-// A carton that rests on no other, whether it's in the bottom layer or in mid-air, gives its weight
-// straight to the pallet.
 pub fn pass_down(stack: [Stacked], carton_grams: Grams) -> Loads {
   proved require has_only_real_contacts(stack)
 
   claim result.on_pallet == stack.size * carton_grams
   claim result.carried.size == stack.size and every grams in result.carried { grams >= 0 }
+  claim add_up_but_for_rounding(stack, result.carried, carton_grams, result.on_pallet)
 
-  // What reaches the pallet is what the lowest cartons are said to carry, and their own weight.
-  claim result.on_pallet == grams_set_down(stack, result.carried, carton_grams, 0)
+  (carried, on_pallet) = pass_parts_down(stack, in_parts(carton_grams))
+  rounded = carried.map(parts => nearest_gram(parts))
+  proof rounding_adds_little(stack, carried, rounded, carton_grams, 0)
+  Loads { carried: rounded, on_pallet: nearest_gram(on_pallet) }
+}
 
-  var carried = List.filled(stack.size, 0), on_pallet = 0
+// Returns each carton's load, and what reaches the pallet. A carton that rests on no other, whether
+// it's in the bottom layer or in mid-air, gives its weight straight to the pallet.
+fn pass_parts_down(stack: [Stacked], weight: Parts) -> (List<Parts>, Parts) {
+  proved require has_only_real_contacts(stack) and weight >= 0
+
+  claim result.1 == stack.size * weight
+  claim result.0.size == stack.size and every parts in result.0 { parts >= 0 }
+
+  // What reaches the pallet is what the lowest cartons carry, and their own weight.
+  claim result.1 == set_down(stack, result.0, weight, 0)
+
+  var carried = List<Parts>.filled(stack.size, 0), on_pallet: Parts = 0
   for id in reverse 0..stack.size {
-    invariant carried.size == stack.size and every grams in carried { grams >= 0 }
-    invariant on_pallet + carried[..id].sum() == (stack.size - id) * carton_grams
-    invariant on_pallet == grams_set_down(stack, carried, carton_grams, id)
+    invariant carried.size == stack.size and every parts in carried { parts >= 0 }
+    invariant on_pallet + carried[..id].sum() == (stack.size - id) * weight
+    invariant on_pallet == set_down(stack, carried, weight, id)
 
-    grams = carried[id] + carton_grams
+    parts = carried[id] + weight
     if stack[id].contacts.is_empty() {
-      on_pallet += grams
+      on_pallet += parts
     } else {
-      share_out(grams, stack[id].contacts, edit carried[..id])
+      share_out(parts, stack[id].contacts, edit carried[..id])
     }
   }
 
-  Loads { carried, on_pallet }
+  (carried, on_pallet)
 }
 
 // The loads that one layer puts on the `count` cartons below it, whose ids start from 0. Each of
 // its cartons has its list of contacts, and the load that it carries.
 pub fn pass_one_layer(
   layer: [List<Contact>],
-  carried: [Int],
+  carried: [Parts],
   carton_grams: Grams,
   count: Size,
-) -> List<Int> {
-  require carried.size == layer.size and carried.all(grams => grams >= 0)
+) -> List<Parts> {
+  require carried.size == layer.size and carried.all(parts => parts >= 0)
   require layer.all(contacts => {
     contacts.size > 0 and contacts.all(contact => contact.below < count and contact.area > 0)
   })
 
-  var below = List.filled(count, 0)
+  var below = List<Parts>.filled(count, 0)
   for index, contacts in layer {
-    share_out(carried[index] + carton_grams, contacts, edit below)
+    share_out(carried[index] + in_parts(carton_grams), contacts, edit below)
   }
 
   below
 }
 
+fn in_parts(grams: Grams) -> Parts { i128(grams) * parts_per_gram }
+
+pub fn nearest_gram(parts: Parts) -> Int { Int((parts + parts_per_gram / 2) / parts_per_gram) }
+
+// The weight and the load of the cartons that rest on no other come to `on_pallet`, give or take
+// half a gram for each of them.
+pub spec fn add_up_but_for_rounding(
+  stack: [Stacked],
+  carried: [Int],
+  carton_grams: Int,
+  on_pallet: Int,
+) -> Bool {
+  lowest = stack.count(carton => carton.contacts.is_empty())
+  -lowest <= 2 * (set_down(stack, carried, carton_grams, 0) - on_pallet) <= lowest
+}
+
 // The weight and the load of the cartons from `first` upward that rest on no other.
-pub spec fn grams_set_down(stack: [Stacked], carried: [Int], carton_grams: Int, first: Int) -> Int {
+spec fn set_down(stack: [Stacked], carried: [Int], weight: Int, first: Int) -> Int {
   decreases stack.size - first
 
   if not (0 <= first < min(stack.size, carried.size)) { return 0 }
-  own = if stack[first].contacts.is_empty() { carried[first] + carton_grams } else { 0 }
-  own + grams_set_down(stack, carried, carton_grams, first + 1)
+  own = if stack[first].contacts.is_empty() { carried[first] + weight } else { 0 }
+  own + set_down(stack, carried, weight, first + 1)
 }
 
-// Shares a weight by area of contact. Each share is taken from what's left, so rounding loses none.
-fn share_out(grams: Int, contacts: [Contact], edit carried: [Int]) {
-  proved require grams >= 0 and contacts.size > 0
+// Shares a weight by area of contact. Each square millimetre takes the same number of parts, and
+// the first ones take one more until none is left over.
+fn share_out(parts: Parts, contacts: [Contact], edit carried: [Parts]) {
+  proved require parts >= 0 and contacts.size > 0
   proved require every contact in contacts { contact.below < carried.size and contact.area > 0 }
   proved require every load in carried { load >= 0 }
 
-  claim carried.sum() == (old carried).sum() + grams
+  claim carried.sum() == (old carried).sum() + parts
   claim every load in carried { load >= 0 }
 
-  var grams_left = grams, area_left: Int = contacts.sum(contact => contact.area)
+  area: Int = contacts.sum(contact => contact.area)
+  pressure = parts / area
+  var left_over = parts - pressure * area
   for at, contact in contacts {
-    invariant area_left == contacts[at..].sum(each => each.area)
-    invariant grams_left >= 0 and (at < contacts.size or grams_left == 0)
-    invariant carried.sum() + grams_left == (old carried).sum() + grams
+    invariant 0 <= left_over <= contacts[at..].sum(each => each.area)
+    invariant carried.sum() + pressure * contacts[at..].sum(each => each.area) + left_over
+      == (old carried).sum() + parts
 
-    share = grams_left * contact.area / area_left
-    carried[contact.below] += share
-    grams_left -= share
-    area_left -= contact.area
+    extra = min(left_over, contact.area)
+    carried[contact.below] += pressure * contact.area + extra
+    left_over -= extra
   }
 }

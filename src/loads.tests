@@ -22,8 +22,13 @@ test "an overhanging carton puts all of its weight on what it does rest on" {
 }
 
 test "a gram that can't be shared isn't lost" {
-  expect loads_of([[rect(0, 0), rect(400, 0)], [rect(200, 0)]], 1)
-    == Loads { carried: [0, 1, 0], on_pallet: 3 }
+  halves = loads_of([[rect(0, 0), rect(400, 0)], [rect(200, 0)]], 1)
+  expect halves.on_pallet == 3 and halves.carried[2] == 0
+  expect halves.carried[..2].all(grams => grams is 0 | 1)
+
+  // The shares are rounded to 1 and 0, but the carton under both gets the whole gram.
+  expect loads_of([[rect(200, 0)], [rect(0, 0), rect(400, 0)], [rect(100, 0)]], 1)
+    == Loads { carried: [3, 1, 0, 0], on_pallet: 4 }
 }
 
 test "a carton in mid-air still weighs on the pallet" {

@@ -611,9 +611,9 @@ fn lattice(length: Side, carton_grams: Grams) -> Plan {
 test "a carton that rests on 24 others still shows its load" {
   plan = lattice(1200, 8500)
   narrow = selection_on(after_keys_on(plan, "]", (80, 24)).screen)
-  expect narrow.ends_with("It rests on 24 cartons, is 100% supported, and carries 8.496 kg.")
+  expect narrow.ends_with("It rests on 24 cartons, is 100% supported, and carries 8.5 kg.")
   wide = selection_on(after_keys_on(plan, "]", (200, 24)).screen)
-  expect wide.contains("22, 23, 24, is 100% supported, and carries 8.496 kg.")
+  expect wide.contains("22, 23, 24, is 100% supported, and carries 8.5 kg.")
 }
 
 type Beams = Int where 1 <= it <= 50

@@ -16,6 +16,9 @@ cartons = [(51, 50), (60, 50), (62, 50), (70, 50), (75, 50), (125, 50), (1250, 8
 # With a load limit and little support, many pairs tie but few can be ruled out by their size.
 choices = [{}, {"min_support_percent": 1}, {"min_support_percent": 1, "load_limit_grams": 400_000}]
 
+# The heaviest cartons have the largest loads to pass down.
+choices.append({"grams": 1_000_000, "load_limit_grams": 49_000_000})
+
 with tempfile.TemporaryDirectory() as folder:
     os.chdir(folder)
     for length, width in cartons:

@@ -4,16 +4,33 @@
 import json
 import os
 import pty
+import re
 import subprocess
 import termios
 import time
 
 
+# Opens the plan, presses each key and waits for one of its answers, and quits. Returns what was drawn.
+def drive(*steps):
+    ours, theirs = pty.openpty()
+    termios.tcsetwinsize(theirs, (24, 80))
+    command = ["timeout", "--foreground", "60", os.environ["PROGRAM"], "built.json"]
+    program = subprocess.Popen(command, stdin=theirs, stdout=theirs)
+    os.close(theirs)
+    shown = b""
+    for key, answers in [(b"", [b"Layer 1"]), *steps, (b"q", [b"?1049l"])]:
+        os.write(ours, key)
+        while not any(answer in shown for answer in answers):
+            shown += os.read(ours, 65536)
+    assert program.wait() == 0
+    return shown
+
+
 # Returns the plan's layers, and how many seconds the program ran.
-def build(length, width, **settings):
+def build(length, width, grams=8500, **settings):
     plan = {
         "pallet": {"length_mm": 2500, "width_mm": 2500, "height_mm": 150, "grams": 25_000},
-        "carton": {"length_mm": length, "width_mm": width, "height_mm": 20, "grams": 8500},
+        "carton": {"length_mm": length, "width_mm": width, "height_mm": 20, "grams": grams},
         "min_support_percent": 75,
         "height_limit_mm": 10_000,
         "layers": [[]],
@@ -22,24 +39,15 @@ def build(length, width, **settings):
     with open("built.json", "w") as file:
         json.dump(plan, file)
 
-    ours, theirs = pty.openpty()
-    termios.tcsetwinsize(theirs, (24, 80))
-    command = [os.environ["PROGRAM"], "built.json"]
     start = time.monotonic()
-    program = subprocess.Popen(["timeout", "--foreground", "60"] + command, stdin=theirs, stdout=theirs)
-    os.close(theirs)
-    shown = b""
-    for key, answers in [(b"", [b"Layer 1"]), (b"b", [b"Built", b"Found"]), (b"q", [b"?1049l"])]:
-        os.write(ours, key)
-        while not any(answer in shown for answer in answers):
-            shown += os.read(ours, 65536)
-    assert program.wait() == 0
+    shown = drive((b"b", [b"Built", b"Found"]))
     seconds = time.monotonic() - start
 
     with open("built.json") as file:
         layers = json.load(file)["layers"]
     if b"Built" in shown:
-        sheet = subprocess.run(command + ["--print"], capture_output=True, check=True, timeout=60).stdout
+        command = [os.environ["PROGRAM"], "built.json", "--print"]
+        sheet = subprocess.run(command, capture_output=True, check=True, timeout=60).stdout
         assert b"Tied into one stack" in sheet and b"WARNING" not in sheet and 2 <= len(layers) <= 50
     else:
         assert layers == [[]]
@@ -52,3 +60,8 @@ if __name__ == "__main__":
 
     # These are searched in full, and each carton rests on 50 others.
     assert len(build(2500, 50, load_limit_grams=300_000)[0]) == 36
+
+    # The heaviest cartons, with loads close to the limit. Cursor moves may stand for spaces.
+    count = sum(map(len, build(75, 50, grams=1_000_000, load_limit_grams=49_000_000)[0]))
+    screen = re.sub(rb"\x1b\[[0-9;?]*[A-Za-z]| ", b"", drive())
+    assert count > 0 and f"{count * 1000:,}kgreaches".encode() in screen

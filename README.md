@@ -76,7 +76,10 @@ For every plan, including one read from an edited file:
   layer below.
 - **Weight.** What reaches the pallet is the sum of the cartons, to the gram. It's also the weight
   and the loads of the cartons that rest on no other, give or take half a gram for each load that's
-  rounded. How a load is shared out is only tested.
+  rounded.
+- **Loads.** Each is within 0.6 g of the carton's true share, worked out in exact fractions. So a
+  carton whose true load is at or under the limit is never overloaded, and one that's a gram or more
+  beyond it always is. That's proved for up to ten billion cartons, in any number of layers.
 - **Totals.** The count is of every carton. The height is the pallet and the layers up to the
   highest carton, and the weight is the pallet and every carton. The three lines of totals give
   those numbers, though writing grams as kilograms is only tested.
@@ -108,7 +111,8 @@ For every plan, including one read from an edited file:
 - The editor's results are always those of the plan that it holds.
 
 The proofs stop before anything is drawn, and they don't rule out a panic. Indexes and sums that
-aren't proved safe are checked at run time, as is that an edited layer is made of the plan's carton.
+aren't proved safe are checked at run time, as is that an edited layer is made of the plan's carton,
+and that a carton's contacts cover no more than the largest base could.
 
 ## What's only tested
 - Showing the results. On generated plans with any pallet and carton, the totals and the warnings

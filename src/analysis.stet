@@ -2,7 +2,9 @@
 part proofs/roles
 
 import ./geometry { Axis, Offset }
-import ./loads { add_up_but_for_rounding }
+import ./loads {
+  add_up_but_for_rounding, denominator, is_true_load_rounded, max_cartons_proved, numerator,
+}
 import ./plan { Plan }
 import ./splits { Split, cuts_through, is_split }
 import ./support {
@@ -74,6 +76,28 @@ pub fn analyse(plan: Plan) -> Analysis {
     result.findings[id].is_marked
       == (area_held(plan.layers, carton.level, carton.rect) * 100
         < plan.setup.min_support * carton.rect.size.width * carton.rect.size.depth)
+  }
+
+  // Its load is its true share of the weight above it, by area of contact, to the nearest gram.
+  claim has_only_real_contacts(result.stack) and has_all_contacts(result.stack)
+  claim every carton in result.stack { are_in_order(carton.contacts) }
+  claim if result.stack.size <= max_cartons_proved {
+    every id, finding in result.findings {
+      is_true_load_rounded(result.stack, plan.setup.carton_grams, id, finding.carried_grams)
+    }
+  }
+
+  // One that's truly within the limit is never overloaded, and one a gram beyond it always is.
+  claim if result.stack.size <= max_cartons_proved and plan.setup.limits.load is some(most) {
+    every id, finding in result.findings {
+      if finding.is_overloaded {
+        numerator(result.stack, plan.setup.carton_grams, id + 1, id)
+          > most * denominator(result.stack, id + 1)
+      } else {
+        numerator(result.stack, plan.setup.carton_grams, id + 1, id)
+          < (most + 1) * denominator(result.stack, id + 1)
+      }
+    }
   }
 
   // A carton is overloaded exactly when the load that's shown for it is beyond the limit.

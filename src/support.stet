@@ -19,12 +19,14 @@ pub spec fn grips(upper: Stacked, lower: Stacked) -> Bool {
   upper.level == lower.level + 1 and upper.rect.overlaps_by_more_than(10, lower.rect)
 }
 
-// Every contact is with a carton that this one really rests on, and says whether it grips it.
+// Every contact is with a carton that this one really rests on, and gives their overlap's area and
+// whether it grips it.
 pub spec fn has_only_real_contacts(stack: [Stacked]) -> Bool {
   every id in 0..stack.size {
     every contact in stack[id].contacts {
       contact.below < id
         and contact.area > 0
+        and contact.area == stack[id].rect.shared_area(stack[contact.below].rect)
         and rests_on(stack[id], stack[contact.below])
         and contact.is_grip == grips(stack[id], stack[contact.below])
     }
@@ -116,6 +118,7 @@ pub fn contacts(carton: Rect, below: [Rect], first: Size) -> List<Contact> {
   claim every contact in result {
     first <= contact.below < first + below.size
       and contact.area > 0
+      and contact.area == carton.shared_area(below[contact.below - first])
       and carton.overlaps(below[contact.below - first])
       and contact.is_grip == carton.overlaps_by_more_than(10, below[contact.below - first])
   }

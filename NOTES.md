@@ -41,7 +41,8 @@ None.
   however large its hole is. Square cartons have none.
 - `b` needs a height limit. If it builds nothing, it changes nothing and adds no step to undo.
   Otherwise it shows carton 1 of layer 1, and is a step to undo even if it built the stack that was
-  already there. The same settings always give the same stack.
+  already there, which no other key is when it changes nothing. The same settings always give the
+  same stack.
 - "Untied, 48 would fit." counts 1 to 50 whole layers of `f`'s first pattern, stacked straight within
   the three limits. It's said only if that's more than `b` built.
 - A carton with nothing under it is always marked, and gives its weight straight to the pallet.

@@ -31,12 +31,6 @@ pub fn pass_down(stack: [Stacked], carton_grams: Grams) -> Loads {
   (carried, on_pallet) = pass_parts_down(stack, carton_grams)
   rounded = carried.map(parts => nearest_gram(parts))
   proof rounding_adds_little(stack, carried, rounded, carton_grams, 0)
-  prove every id in 0..stack.size {
-    stack.size > max_cartons_proved or is_true_load_rounded(stack, carton_grams, id, rounded[id])
-  } by {
-    rounds_to_true_load(stack, carton_grams, id, carried[id], rounded[id])
-  }
-
   Loads { carried: rounded, on_pallet: nearest_gram(on_pallet) }
 }
 

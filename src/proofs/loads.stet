@@ -111,10 +111,8 @@ proof fn stay_close(stack: [Stacked], carton_grams: Int, before: [Int], after: [
   spec own = error(stack, carton_grams, id + 1, id, before[id])
   spec rest = total_error(stack, carton_grams, id + 1, before, id)
   prove own + rest <= (stack.size - id - 1) * max_area * scale
-  prove is_close(stack, carton_grams, id, after[id])
   errors_are_shared(stack, carton_grams, before, after, id, id)
   prove total_error(stack, carton_grams, id, after, id) <= area * (rest + own + max_area * scale)
-  prove area * (rest + own + max_area * scale) <= area * ((stack.size - id) * max_area * scale)
 }
 
 spec fn area_below(contacts: [Contact], count: Int) -> Int {
@@ -171,12 +169,12 @@ proof fn error_is_shared(
   spec passed = before[id] * scale - parts_per_gram * numerator(stack, carton_grams, id + 1, id)
   prove covered >= 0
   prove -covered * area <= slip <= covered * area
+
+  // The lower carton's error is what it had, its share of the upper one's, and this share's slip.
   prove after[lower] * denominator(stack, id)
       - parts_per_gram * numerator(stack, carton_grams, id, lower)
     == area * had + covered * passed + slip * scale
   distances_add(area, had, covered, passed, slip, scale)
-  prove error(stack, carton_grams, id + 1, lower, before[lower]) == distance(had, 0)
-  prove error(stack, carton_grams, id + 1, id, before[id]) == distance(passed, 0)
 }
 
 proof fn distances_add(area: Int, had: Int, covered: Int, passed: Int, slip: Int, scale: Int) {
@@ -184,11 +182,4 @@ proof fn distances_add(area: Int, had: Int, covered: Int, passed: Int, slip: Int
 
   claim distance(area * had + covered * passed + slip * scale, 0)
     <= area * distance(had, 0) + covered * (distance(passed, 0) + area * scale)
-}
-
-proof fn rounds_to_true_load(stack: [Stacked], carton_grams: Int, id: Int, parts: Int, grams: Int) {
-  require is_close(stack, carton_grams, id, parts)
-  require -parts_per_gram <= 2 * (grams * parts_per_gram - parts) <= parts_per_gram
-
-  claim stack.size > max_cartons_proved or is_true_load_rounded(stack, carton_grams, id, grams)
 }

@@ -1,7 +1,9 @@
 # Notes
 
 ## Open questions about the spec
-None.
+- The ticket on repeats doesn't say what becomes of a repeat's ! and #, which needn't be those of the
+  layer that's drawn. Rules 2 and 11 still hold, so they're given in words under its heading. Is that
+  worth the paper? A stack with no marks gets no such lines.
 
 ## Rules that must always hold
 1. Cartons in a layer never overlap, and never leave the pallet.
@@ -11,11 +13,14 @@ None.
    That includes columns joined only by strips of 10 mm or less. "Tied into one stack" is never shown
    if the layers from any one upward part into two or more towers, each at least two layers high.
 5. No split from top to bottom is missed, and none that's reported is bridged by more than 10 mm.
-6. The packers' sheet shows every carton of every layer, with the right count, height and weight.
+6. From either sheet alone, a packer can put every carton of every layer in its right place: a layer
+   is drawn, or names a drawn one with cartons in the same places. The count, height and weight are
+   those of the whole stack.
 7. A plan opens as I left it, and a file that can't be read is never overwritten.
 8. Writing the sheet never destroys anything but an earlier sheet.
 9. Every carton's number, role, place and mark can be read on the printed sheet: they're 7 pt or more
-   on A4 with 10 mm margins, going by the sheet's own sizes.
+   on A4 with 10 mm margins, going by the sheet's own sizes. A repeat does without its own numbers
+   and roles, but not its marks.
 10. A stack that `b` builds has no warning, so it's tied, supported and within every limit.
 11. Any stack over a limit is reported, on the screen and both sheets, and exactly the overloaded
     cartons are marked #.
@@ -58,10 +63,15 @@ None.
   cartons are listed under it, each with its role, place, size and any mark.
 - The HTML sheet asks for 10 mm margins, and has two layers side by side if labels of 7 pt fit
   their cartons. Otherwise each picture takes the page's width, up to 25 cm high. If they still don't
-  fit, each layer's cartons are listed under it, and its picture has just each ! and #, and the
+  fit, each drawn layer's cartons are listed under it, and its picture has just each ! and #, and the
   numbers if there's room.
-- On the sheets, a layer is the "same as" the lowest one with cartons in the same places, however
-  they're numbered.
+- On the sheets, a repeat is the "same as" the lowest layer with cartons in the same places, however
+  they're numbered, even if it's empty. It has its heading, but no picture or whole list. On the text
+  sheet, no blank line parts repeats that follow one another, even if they have marks.
+- If every carton of a repeat is marked, the commonest mark is said once, and only the cartons with
+  another are listed.
+- A split is drawn only in the pictures of layers that it parts. If those are all repeats, only the
+  warnings give it.
 - A new layer repeats the one two below it, and the second layer starts as a copy of the first.
 - A sliding carton stops at the first thing it meets. A turning one shifts to the nearest free place
   that overlaps where it stood, or stays put.

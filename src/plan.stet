@@ -120,6 +120,13 @@ pub spec fn loaded_count(layers: [Layer]) -> Int {
   if top.cartons.is_empty() { loaded_count(layers[..layers.size - 1]) } else { layers.size }
 }
 
+// The lowest layer with cartons in the same places as this one. Returns none unless it's a repeat.
+pub fn Plan.original_of(self, level: Size) -> Size? {
+  require level < @layers.size
+
+  @layers[..level].find_where(lower => lower.has_pattern_of(@layers[level]))
+}
+
 pub fn Plan.carton_count(self) -> Int {
   // It's the number in the layers that are printed, and there are no others.
   claim result == @layers[..loaded_count(@layers)].sum(layer => layer.cartons.size)

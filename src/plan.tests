@@ -44,3 +44,9 @@ test "new measurements are refused if cartons would overlap or hang over" {
   expect plan_of([a]).with_setup(Setup { carton: Extent { width: 401, depth: 300 } }) is none
   expect plan_of([a]).with_setup(Setup { pallet: Extent { width: 799, depth: 1000 } }) is none
 }
+
+test "a layer that's a millimetre out, or turned, is no repeat, but an empty one can be" {
+  (plain, slid, turned) = (rect(0, 0), rect(1, 0), rect(0, 0, 300, 400))
+  plan = plan_of([[plain], [slid], [turned], [], [plain], [], [plain], [slid]])
+  expect List.filled_by(8, level => plan.original_of(level)) == [none, none, none, none, 0, 3, 0, 1]
+}

@@ -153,6 +153,12 @@ fn add_block(edit layer: Layer, edit rng: random.Rng, carton: Extent, left: Int,
   }
 }
 
+// The lowest layer that a layer repeats, by comparing their cartons as sets.
+pub fn model_original(plan: Plan, level: Size) -> Size? {
+  places = Set.of(plan.layers[level].cartons)
+  plan.layers[..level].find_where(lower => Set.of(lower.cartons) == places)
+}
+
 // The marks that a carton should have, as in ["!", "62%", "#"].
 pub fn model_marks(plan: Plan, found: Analysis, id: Size) -> List<Text> {
   var marks = List<Text>()

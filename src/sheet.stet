@@ -136,7 +136,7 @@ fn figure(plan: Plan, found: Analysis, level: Size, layout: Layout) -> Html {
   lines = found.splits.filter(split => split.level <= level).map(split => split_line(plan, split))
   """
     <figure class='{layout.room.name}'>
-    <figcaption>{wording.layer_title(plan, level)}</figcaption>
+    <figcaption>{wording.layer_title(plan, level, plan.original_of(level))}</figcaption>
     <svg viewBox="{-margin} {-margin} {width} {depth}">
     <rect width="{pallet.width}" height="{pallet.depth}" fill="#ddd" stroke="#888" stroke-width="{pen}"/>
     <g stroke="#000" stroke-width="{2 * pen}">{shapes}</g>

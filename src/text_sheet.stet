@@ -19,7 +19,11 @@ pub fn text(plan: Plan, found: Analysis) -> Text {
   for level in 0..plan.loaded_layers().size {
     var frame = Frame.new(picture_size)
     are_all_numbered = picture.draw(edit frame, plan, found, level)
-    lines.extend(["", wording.layer_title(plan, level), frame.text().trim_end()])
+    lines.extend([
+      "",
+      wording.layer_title(plan, level, plan.original_of(level)),
+      frame.text().trim_end(),
+    ])
     if not are_all_numbered {
       lines.push("Some are too small to number. Places are in mm from the left and the back:")
       lines.append(wording.carton_lines(found, level))

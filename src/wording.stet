@@ -63,12 +63,11 @@ pub fn measurements(setup: Setup) -> List<Text> {
   lines
 }
 
-// Names the first layer with the same pattern, so that a packer can tell that it's a repeat.
-pub fn layer_title(plan: Plan, level: Size) -> Text {
+// A repeat's title names its original, which is the layer that's drawn for it.
+pub fn layer_title(plan: Plan, level: Size, original: Size?) -> Text {
   layer = plan.layers[level]
   title = "Layer {level + 1}: {layer.cartons.size.with_noun("carton", "cartons")}"
-  first = plan.layers[..level].find_where(lower => lower.has_pattern_of(layer)) else return title
-  "{title}, same as layer {first + 1}"
+  if original is some(lower) { "{title}, same as layer {lower + 1}" } else { title }
 }
 
 // A carton's signs in full, as in "! 62% #".

@@ -1,6 +1,6 @@
 import ./analysis { Role, analyse }
 import ./geometry { Rect }
-import ./samples { Pile, plan_of, rect, renumbered, scattered_plan }
+import ./samples { Pile, model_original, plan_of, rect, renumbered, scattered_plan }
 
 const pair: List<Rect> = [rect(0, 0), rect(400, 0)]
 
@@ -114,23 +114,24 @@ test "a carton says what it rests on" {
   expect carton_text(found, 3).contains("rests on nothing, is 0% supported")
 }
 
+fn title_of(plan: Plan, level: Size) -> Text { layer_title(plan, level, plan.original_of(level)) }
+
 test "a layer's title says which layer it repeats" {
   plan = plan_of([pair, [rect(200, 0)], pair])
-  expect [0, 1, 2].map(level => layer_title(plan, level))
+  expect [0, 1, 2].map(level => title_of(plan, level))
     == ["Layer 1: 2 cartons", "Layer 2: 1 carton", "Layer 3: 2 cartons, same as layer 1"]
 }
 
 test "a layer that a mirror leaves as it was is still a repeat" {
   plan = plan_of([[rect(0, 0), rect(800, 0)], [rect(800, 0), rect(0, 0)]])
-  expect layer_title(plan, 1) == "Layer 2: 2 cartons, same as layer 1"
+  expect title_of(plan, 1) == "Layer 2: 2 cartons, same as layer 1"
 }
 
 test "a title names the first layer with cartons in the same places" (pile: Pile, seed: u64) {
   lower = scattered_plan(pile)
   plan = Plan.of(lower.setup, lower.layers + lower.layers.map(layer => renumbered(layer, seed)))
-  for level, layer in plan.layers {
-    first = plan.layers[..level].find_where(other => Set.of(other.cartons) == Set.of(layer.cartons))
-    named = layer_title(plan, level).cut_text(", same as layer ").1?.to_int()
-    expect named == first.map(at => at + 1)
+  for level in 0..plan.layers.size {
+    named = title_of(plan, level).cut_text(", same as layer ").1?.to_int()
+    expect named == model_original(plan, level).map(at => at + 1)
   }
 }

@@ -112,6 +112,17 @@ pub fn Draft.plan(self) -> Plan {
   Plan.of(Setup { ..plan.setup, limits }, layers)
 }
 
+// That plan with more layers on top, each of which is one of its own, numbered afresh.
+pub fn Draft.repeating_plan(self) -> Plan {
+  plan = @plan()
+  var rng = random.new(@seed)
+  repeats = List.filled_by(rng.between(1, 4), _ => {
+    renumbered(plan.layers[rng.below(plan.layers.size)], @seed)
+  })
+
+  Plan.of(plan.setup, plan.layers + repeats)
+}
+
 // Each limit is missing, or else is within one unit of what the plan comes to, or of the weight of
 // one or two cartons.
 fn close_limits(plan: Plan, edit rng: random.Rng) -> Limits {
@@ -175,6 +186,41 @@ pub fn model_marks(plan: Plan, found: Analysis, id: Size) -> List<Text> {
 
 // The same where there's less room, as in "!#".
 pub fn brief(marks: [Text]) -> Text { marks.filter(mark => not mark.ends_with("%")).join("") }
+
+// Reads what a sheet says under a repeat's heading as a packer would, with its original's picture
+// at hand, and checks that this gives each carton just its own marks.
+pub fn expect_repeat_marks(plan: Plan, found: Analysis, level: Size, said: Str, listed: [Text]) {
+  original = model_original(plan, level) else panic("it's no repeat")
+  places = plan.layers[original].cartons
+  if said.is_empty() {
+    expect listed.is_empty() and marks_in(plan, found, original).all(marks => marks.is_empty())
+  }
+
+  for_all = said.cut_text("Every carton of layer {level + 1} is marked ").1 else ""
+  var read_back = List.filled(places.size, "{for_all.cut('.').0.cut(',').0}")
+  for line in listed {
+    expect said.contains("Numbers are layer {original + 1}'s.")
+    (number, some(rest)) = line.cut_text(" at ") else panic("{line} has no place")
+    index = (number.to_int() else panic("{line} has no number")) - 1
+    (place, size) = (places[index], places[index].size)
+    read_back[index] = rest.strip_prefix("{place.x}, {place.y}, {size.width} × {size.depth}, ")
+      else panic("{line} isn't at {place}")
+  }
+
+  own = marks_in(plan, found, level)
+  for index, place in plan.layers[level].cartons {
+    expect read_back[places.find(place) else panic("it's a repeat")] == own[index]
+  }
+
+  // It's never the whole list, and names no carton that has no mark.
+  expect listed.is_empty() or listed.size < places.size
+  expect listed.size <= own.count(marks => not marks.is_empty())
+}
+
+fn marks_in(plan: Plan, found: Analysis, level: Size) -> List<Text> {
+  ids = List.filled_by(found.stack.size, id => id).filter(id => found.stack[id].level == level)
+  ids.map(id => model_marks(plan, found, id).join(" "))
+}
 
 // Each carton's true load in grams, by id. Floats are good to far less than a thousandth of a gram
 // at the sizes that are tested.

@@ -1,5 +1,6 @@
 // The results in words, for both the screen and the packers' sheet.
 import ./analysis { Analysis, Finding, analyse }
+import ./geometry { Rect }
 import ./plan { Plan, Setup, excess, loaded_count }
 import ./splits { Split }
 import ./support { Stacked }
@@ -77,14 +78,16 @@ pub fn marks(carton: Stacked, finding: Finding) -> Text {
   if finding.is_overloaded { "{support} #" } else { support }
 }
 
+pub fn place_text(rect: Rect) -> Text {
+  "{rect.x}, {rect.y}, {rect.size.width} × {rect.size.depth}"
+}
+
 // A line for each carton of a layer, for a sheet whose picture has no room to label them.
 pub fn carton_lines(found: Analysis, level: Size) -> List<Text> {
   var lines = List<Text>()
   for id in found.first_id(level)..found.first_id(level + 1) {
     (carton, finding) = (found.stack[id], found.findings[id])
-    (rect, size) = (carton.rect, carton.rect.size)
-    var line =
-      "{carton.index + 1} {finding.role.name} at {rect.x}, {rect.y}, {size.width} × {size.depth}"
+    var line = "{carton.index + 1} {finding.role.name} at {place_text(carton.rect)}"
     if finding.has_signs() { line.add(", {marks(carton, finding)}") }
     lines.push(line)
   }

@@ -1,5 +1,4 @@
 import ./analysis { Role, analyse }
-import ./geometry { Rect }
 import ./samples { Pile, model_original, plan_of, rect, renumbered, scattered_plan }
 
 const pair: List<Rect> = [rect(0, 0), rect(400, 0)]

@@ -348,9 +348,9 @@ test "nine columns that overlap by 1 mm are reported on the screen and both shee
       expect sheet.contains("Split 662 to 663 mm from the back, top to bottom")
     }
 
-    // Each split is drawn: in one layer on the screen, and in all five on the sheets.
+    // Each split is drawn: in one layer on the screen, and in each picture on the sheets.
     expect shown.count("▲") == 2 and shown.count("◄") == 2
-    expect printed.count("▲") == 10 and printed.count("◄") == 10
+    expect printed.count("▲") == 4 and printed.count("◄") == 4
     expect page.count("<line ") == 20
   })
 }

@@ -187,6 +187,11 @@ pub fn model_marks(plan: Plan, found: Analysis, id: Size) -> List<Text> {
 // The same where there's less room, as in "!#".
 pub fn brief(marks: [Text]) -> Text { marks.filter(mark => not mark.ends_with("%")).join("") }
 
+// Each layer's part of the text sheet, from its heading on.
+pub fn text_sections(sheet: Str) -> List<Text> {
+  sheet.split_text("\nLayer ").list()[2..].map(part => "Layer {part.trim_end()}")
+}
+
 // Reads what a sheet says under a repeat's heading as a packer would, with its original's picture
 // at hand, and checks that this gives each carton just its own marks.
 pub fn expect_repeat_marks(plan: Plan, found: Analysis, level: Size, said: Str, listed: [Text]) {

@@ -3,6 +3,7 @@ import extra/tui { Frame }
 import ./analysis { Analysis }
 import ./picture
 import ./plan { Plan }
+import ./repeats
 import ./wording
 
 // Two of these fit on a page.
@@ -16,19 +17,35 @@ pub fn text(plan: Plan, found: Analysis) -> Text {
   for problem in problems { lines.push("WARNING: {problem}") }
   lines.push("Layer 1 goes on the pallet, front at the bottom. Dots show the layer below.")
 
+  var follows_repeat = false
   for level in 0..plan.loaded_layers().size {
-    var frame = Frame.new(picture_size)
-    are_all_numbered = picture.draw(edit frame, plan, found, level)
-    lines.extend([
-      "",
-      wording.layer_title(plan, level, plan.original_of(level)),
-      frame.text().trim_end(),
-    ])
-    if not are_all_numbered {
-      lines.push("Some are too small to number. Places are in mm from the left and the back:")
-      lines.append(wording.carton_lines(found, level))
-    }
+    original = plan.original_of(level)
+    if original is none or not follows_repeat { lines.push("") }
+    lines.push(wording.layer_title(plan, level, original))
+    lines.append(match original {
+      none => drawn_lines(plan, found, level)
+      some(lower) => repeat_lines(repeats.marks(plan, found, level, lower))
+    })
+
+    follows_repeat = original is not none
   }
 
   lines.join("\n") + "\n"
+}
+
+fn drawn_lines(plan: Plan, found: Analysis, level: Size) -> List<Text> {
+  var frame = Frame.new(picture_size)
+  are_all_numbered = picture.draw(edit frame, plan, found, level)
+  var lines: List<Text> = [frame.text().trim_end()]
+  if not are_all_numbered {
+    lines.push("Some are too small to number. Places are in mm from the left and the back:")
+    lines.append(wording.carton_lines(found, level))
+  }
+
+  lines
+}
+
+// They're indented, since no blank line sets off the next repeat's heading.
+fn repeat_lines(marks: repeats.Marks) -> List<Text> {
+  (marks.sentences + marks.cartons).map(line => "  {line}")
 }

@@ -2,7 +2,9 @@ import ./analysis { Finding, analyse }
 import ./geometry { Extent, Rect }
 import ./layer { Layer }
 import ./plan { Limits, Setup }
-import ./samples { Draft, brief, model_marks, plan_of, rect }
+import ./samples {
+  Draft, brief, expect_repeat_marks, model_marks, model_original, plan_of, rect, text_sections,
+}
 import ./support { Stacked }
 
 test "the text has the totals, the warnings and a picture of each layer" {
@@ -105,9 +107,9 @@ fn expect_listed(line: Str, carton: Stacked, finding: Finding, marks: [Text]) {
 }
 
 test "every carton of any plan is read back, from its layer's picture or its list" (draft: Draft) {
-  plan = draft.plan()
+  plan = each(draft.plan(), draft.repeating_plan())
   found = analyse(plan)
-  sections = text(plan, found).split_text("\n\n").list()[1..]
+  sections = text_sections(text(plan, found))
   expect sections.size == plan.loaded_layers().size
   for level, section in sections {
     lines = section.lines()
@@ -115,7 +117,14 @@ test "every carton of any plan is read back, from its layer's picture or its lis
     expect lines[0].starts_with("Layer {level + 1}: {ids.size} carton")
     expect lines.all(line => line.char_count() <= 80)
 
-    if lines.find_where(line => line.starts_with("Some are too small")) is some(heading) {
+    if model_original(plan, level) is some(original) {
+      expect lines[0].ends_with(", same as layer {original + 1}")
+      expect model_original(plan, original) is none
+      under = lines[1..].map(line => line.strip_prefix("  ") else panic("{line} isn't indented"))
+      said = under.filter(line => not line[0].is_digit()).join(" ")
+      listed: List<Text> = under.filter(line => line[0].is_digit()).map(line => "{line}")
+      expect_repeat_marks(plan, found, level, said, listed)
+    } else if lines.find_where(line => line.starts_with("Some are too small")) is some(heading) {
       listed = lines[heading + 1..]
       expect listed.size == ids.size
       for at, id in ids {
@@ -136,6 +145,32 @@ test "every carton of any plan is read back, from its layer's picture or its lis
       expect writing_size(inside.join("")) == writing_size(lines[1..].join(""))
     }
   }
+}
+
+test "a blank line comes before each heading, but for a repeat that follows one" (draft: Draft) {
+  plan = draft.repeating_plan()
+  lines = text(plan, analyse(plan)).lines()
+  var blanks = 0
+  for level in 0..plan.loaded_layers().size {
+    at = lines.find_where(line => line.starts_with("Layer {level + 1}: ")) else panic("no heading")
+    is_run = model_original(plan, level) is not none and model_original(plan, level - 1) is not none
+    expect lines[at - 1].is_empty() == not is_run
+    if not is_run { blanks += 1 }
+  }
+
+  expect lines.count(line => line.is_blank()) == blanks
+}
+
+test "a repeat has its marks under its heading, and no picture" {
+  plan = plan_of([[rect(0, 0)], [rect(200, 0)], [rect(0, 0)], [rect(0, 0)], [rect(200, 0)]])
+  expect text(plan, analyse(plan)).cut_text("┘\n\nLayer 3").1 == """
+    : 1 carton, same as layer 1
+      Every carton of layer 3 is marked ! 50%.
+    Layer 4: 1 carton, same as layer 1
+    Layer 5: 1 carton, same as layer 2
+      Every carton of layer 5 is marked ! 50%.
+
+    """
 }
 
 fn writing_size(text: Str) -> Int { text.bytes.count(byte => byte is '!'..='~') }

@@ -4,6 +4,7 @@ import ./layer { Layer }
 import ./plan { Grams, Limits, Setup }
 import ./samples {
   Draft, branching_plan, largest_tower, layer_of, model_tower_warning, model_towers, plan_of, rect,
+  text_sections,
 }
 import ./sheet
 import ./support
@@ -547,7 +548,7 @@ fn signs_by_layer(plan: Plan, sign: Str) -> List<List<Int>> {
   [
     on_screen,
     labels.map(part => part.count(sign)),
-    outputs[2].split_text("\n\n").list()[1..].map(part => part.count(sign)),
+    text_sections(outputs[2]).map(part => part.count(sign)),
   ]
 }
 

@@ -12,12 +12,13 @@ def layer(offset):
     return [{"x": x, "y": y, "turned": False} for y in places for x in places]
 
 
-def sheet(layers):
+def sheet(layers, **settings):
     plan = {
         "pallet": {"length_mm": 2500, "width_mm": 2500, "height_mm": 150, "grams": 1_000_000},
         "carton": {"length_mm": 50, "width_mm": 50, "height_mm": 50, "grams": 1_000_000},
         "min_support_percent": 75,
         "layers": layers,
+        **settings,
     }
     with open("plan.json", "w") as file:
         json.dump(plan, file)
@@ -45,13 +46,24 @@ columns = sheet([layer(0)] * 50)
 assert "2,650 mm high with pallet, 125,001,000 kg with pallet" in columns
 assert "2,500 unconnected towers" in columns and "98 unbridged splits" in columns
 
-# The pictures can't number cartons this small, so every one is listed.
-assert columns.count(" loose at ") == 125_000
-assert columns.count("\n2500 loose at 2450, 2450, 50 × 50\n") == 50
+# The pictures can't number cartons this small, so every one is listed, but not again for a repeat.
+repeats = [f"Layer {number}: 2,500 cartons, same as layer 1" for number in range(2, 51)]
+assert columns.count(" loose at ") == 2500
+assert columns.splitlines()[-51:] == ["2500 loose at 2450, 2450, 50 × 50", "", *repeats]
+
+# Nor is it listed again to say that all of it is overloaded.
+crushed = sheet([layer(0)] * 50, load_limit_grams=1)
+assert crushed.count(" at 2450, 2450, ") == 1 and crushed.count(" is marked #.") == 48
+assert crushed.endswith("  No carton of layer 50 is marked.\n")
+
+# Each layer lacks one more carton than the one below, so none is a repeat.
+tapering = sheet([layer(0)[level:] for level in range(50)])
+assert tapering.count(" loose at ") == 123_775
+assert tapering.count(" loose at 2450, 2450, 50 × 50\n") == 50
 
 # So they are on the HTML sheet, which p knows again. It doesn't wait for a pipe's writer.
 assert "Wrote" in press_p("sheet.html") and "Wrote" in press_p("sheet.html")
-assert open("sheet.html", encoding="utf-8").read().count(" loose at ") == 125_000
+assert open("sheet.html", encoding="utf-8").read().count(" loose at ") == 123_775
 os.mkfifo("pipe")
 assert "isn't" in press_p("pipe")
 

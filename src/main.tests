@@ -351,7 +351,7 @@ test "nine columns that overlap by 1 mm are reported on the screen and both shee
     // Each split is drawn: in one layer on the screen, and in each picture on the sheets.
     expect shown.count("▲") == 2 and shown.count("◄") == 2
     expect printed.count("▲") == 4 and printed.count("◄") == 4
-    expect page.count("<line ") == 20
+    expect page.count("<line ") == 8
   })
 }
 

@@ -192,6 +192,12 @@ pub fn text_sections(sheet: Str) -> List<Text> {
   sheet.split_text("\nLayer ").list()[2..].map(part => "Layer {part.trim_end()}")
 }
 
+// The same for the HTML sheet, where a layer starts with its picture, or a repeat with its heading.
+pub fn html_sections(sheet: Str) -> List<Text> {
+  marked = sheet.replace("<figure", "\x00<figure").replace("<h2>", "\x00<h2>")
+  marked.split('\x00').list()[1..].map(part => "{part.trim_suffix("</html>\n").trim_end()}")
+}
+
 // Reads what a sheet says under a repeat's heading as a packer would, with its original's picture
 // at hand, and checks that this gives each carton just its own marks.
 pub fn expect_repeat_marks(plan: Plan, found: Analysis, level: Size, said: Str, listed: [Text]) {

@@ -1,8 +1,9 @@
-// The packers' sheet: the totals, the warnings and a picture of each layer, as a page to print.
+// The packers' sheet: the totals, the warnings and a picture of each pattern, as a page to print.
 import markup
 import ./analysis { Analysis, Finding }
 import ./geometry { Extent, Rect }
 import ./plan { Plan, Setup }
+import ./repeats
 import ./splits { Split }
 import ./support { Stacked }
 import ./wording
@@ -57,10 +58,15 @@ pub fn page(plan: Plan, found: Analysis) -> Html {
 
   load_note = if plan.setup.limits.load is none { "" } else { " A # marks one that's overloaded." }
   layout = Layout.of(plan.setup)
-  var figures = List<Html>()
+  var layers = List<Html>()
   for level, layer in plan.loaded_layers() {
-    figures.push(figure(plan, found, level, layout))
-    if layout.is_listed and not layer.cartons.is_empty() { figures.push(carton_list(found, level)) }
+    if plan.original_of(level) is some(original) {
+      layers.push(repeat(plan, found, level, original))
+      continue
+    }
+
+    layers.push(figure(plan, found, level, layout))
+    if layout.is_listed and not layer.cartons.is_empty() { layers.push(carton_list(found, level)) }
   }
 
   """
@@ -75,7 +81,7 @@ pub fn page(plan: Plan, found: Analysis) -> Html {
     {verdict}
     <p>Layer 1 goes on the pallet. Dashes show the layer below. Each carton gives its distance in mm
     from the pallet's left and back edges, and a ! gives its support where that's too little.{load_note}</p>
-    {figures}
+    {layers}
     </html>
 
     """
@@ -113,6 +119,15 @@ fn carton_list(found: Analysis, level: Size) -> Html {
     """
 }
 
+fn repeat(plan: Plan, found: Analysis, level: Size, original: Size) -> Html {
+  marks = repeats.marks(plan, found, level, original)
+  items: List<Html> = marks.cartons.map(line => list_item(line))
+  var parts: List<Html> = ["<h2>{wording.layer_title(plan, level, original)}</h2>\n"]
+  if not marks.sentences.is_empty() { parts.push("<p>{marks.sentences.join(" ")}</p>\n") }
+  if not items.is_empty() { parts.push("<ul class='cartons'>{items}</ul>\n") }
+  "{parts}"
+}
+
 // The picture's units are millimetres.
 fn figure(plan: Plan, found: Analysis, level: Size, layout: Layout) -> Html {
   pallet = plan.setup.pallet
@@ -136,7 +151,7 @@ fn figure(plan: Plan, found: Analysis, level: Size, layout: Layout) -> Html {
   lines = found.splits.filter(split => split.level <= level).map(split => split_line(plan, split))
   """
     <figure class='{layout.room.name}'>
-    <figcaption>{wording.layer_title(plan, level, plan.original_of(level))}</figcaption>
+    <figcaption>{wording.layer_title(plan, level, none)}</figcaption>
     <svg viewBox="{-margin} {-margin} {width} {depth}">
     <rect width="{pallet.width}" height="{pallet.depth}" fill="#ddd" stroke="#888" stroke-width="{pen}"/>
     <g stroke="#000" stroke-width="{2 * pen}">{shapes}</g>

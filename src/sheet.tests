@@ -3,7 +3,10 @@ import ./geometry { Extent }
 import ./patterns
 import ./layer { Layer }
 import ./plan { Limits, Setup }
-import ./samples { Draft, Pile, brief, model_marks, plan_of, rect, scattered_plan }
+import ./samples {
+  Draft, Pile, brief, expect_repeat_marks, html_sections, model_marks, model_original, plan_of,
+  rect, scattered_plan,
+}
 
 const pair: List<Rect> = [rect(0, 0), rect(400, 0)]
 
@@ -17,17 +20,43 @@ test "the sheet gives the totals and the measurements" {
 }
 
 test "the sheet warns of towers and splits, and draws the splits" {
-  printed = page_for(plan_of([pair, pair]))
+  printed = page_for(plan_of([pair, [rect(0, 1), rect(400, 1)]]))
   expect printed.contains("<li>2 unconnected towers</li>")
   expect printed.contains("<li>Split 400 mm from the left, top to bottom</li>")
   expect printed.count("<line x1='400' y1='0' x2='400' y2='1000'/>") == 2
 }
 
+// Checks that a repeat's part of the sheet has its heading and its marks, and nothing else.
+fn expect_repeat(plan: Plan, level: Size, part: Str) {
+  original = model_original(plan, level) else panic("it's no repeat")
+  expect model_original(plan, original) is none
+  count = plan.layers[level].cartons.size.with_noun("carton", "cartons")
+  var expected = "<h2>Layer {level + 1}: {count}, same as layer {original + 1}</h2>"
+  said = if part.contains("<p>") { between(part, "<p>", "</p>") } else { "" }
+  listed = items_in(part)
+  if not said.is_empty() { expected.add("\n<p>{said}</p>") }
+  if not listed.is_empty() {
+    expected.add("\n<ul class='cartons'><li>{listed.join("</li><li>")}</li></ul>")
+  }
+
+  expect part == expected
+  expect_repeat_marks(plan, analyse(plan), level, said.replace("&#39;", "'"), listed)
+}
+
+fn items_in(markup: Str) -> List<Text> {
+  markup.split_text("<li>").list()[1..].map(item => "{item.cut('<').0}")
+}
+
 test "each layer's picture has exactly its own cartons and marks" (pile: Pile) {
   plan = scattered_plan(pile)
-  pictures = page_for(plan).split_text("<figure").list()[1..]
+  pictures = html_sections(page_for(plan))
   expect pictures.size == plan.loaded_layers().size
   for level, picture in pictures {
+    if model_original(plan, level) is not none {
+      expect_repeat(plan, level, picture)
+      continue
+    }
+
     cartons = plan.layers[level].cartons
     expect picture.count("class='carton'") == cartons.size
     for carton in cartons {
@@ -50,11 +79,16 @@ fn texts_in(markup: Str) -> List<Text> {
 }
 
 test "every carton of any plan is drawn, and labelled with its own role and mark" (draft: Draft) {
-  plan = draft.plan()
+  plan = each(draft.plan(), draft.repeating_plan())
   found = analyse(plan)
-  pictures = page_for(plan).split_text("<figure").list()[1..]
+  pictures = html_sections(page_for(plan))
   expect pictures.size == plan.loaded_layers().size
   for level, picture in pictures {
+    if model_original(plan, level) is not none {
+      expect_repeat(plan, level, picture)
+      continue
+    }
+
     shapes = picture.split_text("class='carton'").list()[1..]
     expect shapes.size == plan.layers[level].cartons.size
     expect picture.contains("<figcaption>Layer {level + 1}: {shapes.size} carton")
@@ -77,7 +111,7 @@ test "every carton of any plan is drawn, and labelled with its own role and mark
 }
 
 test "the sheet of any plan is known again" (draft: Draft) {
-  expect is_page(page_for(draft.plan()))
+  expect is_page(page_for(each(draft.plan(), draft.repeating_plan())))
 }
 
 test "a sheet that's edited in the middle is still one, but not with another's start before it" {
@@ -115,15 +149,15 @@ fn style_length(printed: Str, selector: Str, property: Str, whole: F64 = 0.0) ->
 // Some words in a picture. They're centred on x and stand on y, and all three are in its units.
 data Label { x: F64, y: F64, size: F64, words: Text }
 
-// One layer's part of the sheet. Its picture is `scale` mm to the unit, in a figure `width` mm
-// wide.
+// One drawn layer's part of the sheet. Its picture is `scale` mm to the unit, in a figure `width`
+// mm wide.
 data PrintedLayer { width: F64, scale: F64, labels: List<Label>, listed: List<Text> }
 
 fn printed_layers(plan: Plan) -> List<PrintedLayer> {
   printed = page_for(plan)
   room = paper_width - 2.0 * style_length(printed, "body", "margin")
-  printed.split_text("<figure").list()[1..].map(part => {
-    selector = if part.starts_with(" class='wide'>") { "figure.wide" } else { "figure" }
+  html_sections(printed).filter(part => part.starts_with("<figure")).map(part => {
+    selector = if part.starts_with("<figure class='wide'>") { "figure.wide" } else { "figure" }
     width = style_length(printed, selector, "width", room)
     height =
       style_length(printed, if selector == "figure" { "svg" } else { ".wide svg" }, "max-height")
@@ -136,10 +170,7 @@ fn printed_layers(plan: Plan) -> List<PrintedLayer> {
       words: between(element, ">", "<"),
     })
 
-    listed = part.split_text("<li>").list()[1..].map(item => "{item.cut('<').0}")
-    if not listed.is_empty() {
-      expect style_length(printed, ".cartons", "font-size") >= 7.0 * mm_per_point
-    }
+    listed = items_in(part)
 
     // The picture leaves room on its page for the lines above and below it.
     expect width <= paper_width and view[3] * scale <= 277.0 - 20.0
@@ -169,16 +200,32 @@ fn Label.is_inside(self, carton: Rect) -> Bool {
 }
 
 // Checks that each carton's number, role, place and mark are inside it or listed, at 7 pt or more.
+// A repeat has just its heading and its marks.
 fn expect_readable(plan: Plan) {
   found = analyse(plan)
+  printed = page_for(plan)
+  var drawn = List<Size>()
+  for level, part in html_sections(printed) {
+    if model_original(plan, level) is none {
+      drawn.push(level)
+    } else {
+      expect_repeat(plan, level, part)
+    }
+  }
+
+  for selector in ["h2", ".cartons"] {
+    expect style_length(printed, selector, "font-size") >= 7.0 * mm_per_point
+  }
+
   layers = printed_layers(plan)
-  expect layers.size == plan.loaded_layers().size
+  expect html_sections(printed).size == plan.loaded_layers().size and layers.size == drawn.size
   for layer in layers {
     for label in layer.labels { expect label.size * layer.scale / mm_per_point >= 7.0 }
   }
 
   for id, carton in found.stack {
-    (layer, place, finding) = (layers[carton.level], carton.rect, found.findings[id])
+    layer = layers[drawn.find(carton.level) else continue]
+    (place, finding) = (carton.rect, found.findings[id])
     (name, corner) = ("{carton.index + 1} {finding.role.name}", "{place.x}, {place.y}")
     words = model_marks(plan, found, id)
     marks: List<Text> = if words.is_empty() { [] } else { [words.join(" ")] }
@@ -240,7 +287,7 @@ test "both marks fit in any carton, from the smallest that's listed to the small
 }
 
 test "every carton of any plan can be read on the printed sheet" (draft: Draft) {
-  expect_readable(draft.plan())
+  expect_readable(each(draft.plan(), draft.repeating_plan()))
 }
 
 test "cartons are listed only if the largest picture is too small to label" (draft: Draft) {

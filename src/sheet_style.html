@@ -3,6 +3,7 @@
   body { font: 11pt/1.4 sans-serif; margin: 0; color: #000; }
   @media screen { body { margin: 1.5em; } }
   h1 { margin: 0; font-size: 18pt; }
+  h2 { margin: 0.4em 0; font-size: 11pt; }
   p, ul { margin: 0.4em 0; }
   .totals { font-size: 14pt; font-weight: bold; }
   .warnings { border: 2px solid #b00; padding: 0.4em 2em; font-weight: bold; }

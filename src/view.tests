@@ -3,8 +3,8 @@ import ./geometry { Extent, Rect, Side }
 import ./layer { Layer }
 import ./plan { Grams, Limits, Setup }
 import ./samples {
-  Draft, branching_plan, largest_tower, layer_of, model_tower_warning, model_towers, plan_of, rect,
-  text_sections,
+  Draft, branching_plan, html_sections, largest_tower, layer_of, model_tower_warning, model_towers,
+  plan_of, rect, text_sections,
 }
 import ./sheet
 import ./support
@@ -535,7 +535,7 @@ test "a carton is overloaded by one gram, and stays selected" {
   expect shown.screen.starts_with("Layer 1 of 2") and shown.screen.contains("Carton 2 is")
 }
 
-// How many of a sign each layer's picture has, on the screen and then on each sheet.
+// How many of a sign each layer has, on the screen and then on each sheet.
 fn signs_by_layer(plan: Plan, sign: Str) -> List<List<Int>> {
   outputs = outputs_for(plan)
   on_screen = List.filled_by(plan.layers.size, level => {
@@ -543,8 +543,8 @@ fn signs_by_layer(plan: Plan, sign: Str) -> List<List<Int>> {
     screen.count(sign) - sidebar_text(screen).count(sign)
   })
 
-  labels =
-    outputs[1].split_text("text-anchor").list()[1..].map(part => "{part.cut_text("</svg>").0}")
+  // A picture's colours are written with # too, and come before its labels.
+  labels = html_sections(outputs[1]).map(part => "{part.cut_text("text-anchor").1 else part}")
   [
     on_screen,
     labels.map(part => part.count(sign)),

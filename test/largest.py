@@ -72,6 +72,9 @@ staggered = sheet([layer(0), layer(25)] * 25)
 assert "4,704 under 75% support" in staggered and staggered.count(", ! ") == 4704
 assert "towers" not in staggered and "split" not in staggered
 assert staggered.count("same as layer") == 48
+assert "Wrote" in press_p("sheet.html")
+page = open("sheet.html", encoding="utf-8").read()
+assert page.count("<svg ") == 2 and page.count("<h2>") == 48 and page.count(", ! ") == 4704
 
 # Only the bottom layer joins these columns.
 joined = sheet([layer(25)] + [layer(0)] * 49)

@@ -773,3 +773,123 @@ test "three cartons under one each carry a third of it, to the nearest gram" {
   expect_warnings(plan, warnings)
   expect outputs_for(plan)[0].contains(" {total} kg reaches the pallet")
 }
+
+// Checks that both sheets draw just these layers, and have only a heading for each of the others.
+// Returns the HTML and the text.
+fn expect_sheets(plan: Plan, drawn: [Int], headings: [Text]) -> List<Text> {
+  sheets = outputs_for(plan)[1..]
+  (html, text) = (html_sections(sheets[0]), text_sections(sheets[1]))
+  expect html.size == headings.size and text.size == headings.size
+  expect sheets[0].count("<svg ") == drawn.size
+  for level, heading in headings {
+    if drawn.has(level + 1) {
+      expect html[level].contains("<figcaption>{heading}</figcaption>\n<svg ")
+      expect text[level].starts_with("{heading}\n┌")
+    } else {
+      expect html[level] == "<h2>{heading}</h2>" and text[level] == heading
+    }
+  }
+
+  copy sheets
+}
+
+const first_two: List<Text> = ["Layer 1: 10 cartons", "Layer 2: 10 cartons"]
+
+test "six layers of two patterns get two pictures, and the totals of all six" {
+  rest: List<Text> = [
+    "Layer 3: 10 cartons, same as layer 1",
+    "Layer 4: 10 cartons, same as layer 2",
+    "Layer 5: 10 cartons, same as layer 1",
+    "Layer 6: 10 cartons, same as layer 2",
+  ]
+
+  sheets = expect_sheets(plan_after("{limiting("1650")}b"), [1, 2], first_two + rest)
+  for total in ["60 cartons in 6 layers", "1,650 mm high with pallet", "535 kg with pallet"] {
+    expect sheets.all(printed => printed.contains(total))
+  }
+
+  expect sheets[1].ends_with("\n\n{rest.join("\n")}\n")
+}
+
+test "fifty layers of two patterns take at most 115 lines" {
+  rest = List.filled_by(48, at => "Layer {at + 3}: 10 cartons, same as layer {at % 2 + 1}")
+  plan = plan_after("{weighing(20, "8.5")}{limiting("1150")}b")
+  sheets = expect_sheets(plan, [1, 2], first_two + rest)
+  expect sheets.all(printed => printed.contains("500 cartons in 50 layers"))
+  expect sheets[1].ends_with("\nLayer 50: 10 cartons, same as layer 2\n")
+  expect sheets[1].lines().size <= 115
+}
+
+test "a layer that's only numbered differently isn't drawn again" {
+  plan = plan_after("fnM")
+  expect plan.layers[0] != plan.layers[1]
+  _ = expect_sheets(plan, [1], ["Layer 1: 10 cartons", "Layer 2: 10 cartons, same as layer 1"])
+  expect_warnings(plan, ["10 unconnected towers", "2 unbridged splits", "20 in loose columns"])
+}
+
+test "a layer on a repeat is drawn with the repeat's outline under it" {
+  plan = plan_after("fnmnnx")
+  rest: List<Text> = ["Layer 3: 10 cartons, same as layer 1", "Layer 4: 9 cartons"]
+  sheets = expect_sheets(plan, [1, 2, 4], first_two + rest)
+  expect sheets.all(printed => printed.contains("39 cartons in 4 layers"))
+  expect text_sections(sheets[1])[3].contains("┊")
+  faint = html_sections(sheets[0])[3].cut_text("stroke-dasharray").1 else panic("no outline")
+  expect faint.count("<rect ") == 10
+  for carton in plan.layers[2].cartons {
+    expect faint.contains("<rect x='{carton.x}' y='{carton.y}' width='{carton.size.width}'")
+  }
+}
+
+test "patterns that are a millimetre apart are both drawn" {
+  _ = expect_sheets(
+    plan_of([0, 1, 0, 1].map(x => [rect(x, 0)])),
+    [1, 2],
+    [
+      "Layer 1: 1 carton",
+      "Layer 2: 1 carton",
+      "Layer 3: 1 carton, same as layer 1",
+      "Layer 4: 1 carton, same as layer 2",
+    ],
+  )
+}
+
+test "small cartons are listed only for the layer that's drawn" {
+  sheets = expect_sheets(
+    plan_after("{sizing((1200, 1000), (50, 50))}fnn"),
+    [1],
+    [
+      "Layer 1: 480 cartons",
+      "Layer 2: 480 cartons, same as layer 1",
+      "Layer 3: 480 cartons, same as layer 1",
+    ],
+  )
+
+  for printed in sheets {
+    expect printed.contains("1,440 cartons in 3 layers") and printed.count(" loose at ") == 480
+  }
+}
+
+test "an empty layer is drawn only once" {
+  _ = expect_sheets(
+    plan_of([[], [], [rect(0, 0)]]),
+    [1, 3],
+    ["Layer 1: 0 cartons", "Layer 2: 0 cartons, same as layer 1", "Layer 3: 1 carton"],
+  )
+}
+
+// It was printed by the last version that drew every layer.
+const sheet_without_repeats: Str = embed "fnm_sheet.txt"
+
+test "a stack with no repeat has the sheet that it always had" {
+  sheets = expect_sheets(plan_after("fnm"), [1, 2], first_two)
+  expect sheets[1] == sheet_without_repeats
+  expect sheets[0].count(" held</text>") == 10 and sheets[0].count(" tie</text>") == 10
+}
+
+test "both sheets say which repeats are overloaded, though their original's picture can't" {
+  for printed in outputs_for(plan_after("fnmnnn{limiting("", "", "16")}"))[1..] {
+    expect printed.contains("30 overloaded")
+    expect printed.contains("Every carton of layer 3 is marked #.")
+    expect [4, 5].all(number => printed.contains("No carton of layer {number} is marked."))
+  }
+}

@@ -124,6 +124,22 @@ pub spec fn loaded_count(layers: [Layer]) -> Int {
 pub fn Plan.original_of(self, level: Size) -> Size? {
   require level < @layers.size
 
+  // A packer who builds the original puts each carton of this layer in its place, and no other.
+  claim if result is some(lower) {
+    lower < level
+      and @layers[lower].cartons.size == @layers[level].cartons.size
+      and (every carton in @layers[level].cartons { @layers[lower].cartons.has(carton) })
+      and every carton in @layers[lower].cartons { @layers[level].cartons.has(carton) }
+  }
+
+  // The original isn't itself a repeat, so it has a picture.
+  claim if result is some(lower) {
+    every layer in @layers[..lower] { not layer.has_pattern_of(@layers[lower]) }
+  }
+
+  // An exact copy of a lower layer is always a repeat.
+  claim if @layers[..level].has(@layers[level]) { result is not none }
+
   @layers[..level].find_where(lower => lower.has_pattern_of(@layers[level]))
 }
 

@@ -2,7 +2,7 @@
 
 Arrange cartons in alternating pallet layers, in a full-screen terminal, and see which ones tie the
 stack together and which stand in loose columns. The program works out what rests on what, passes
-the weight down, finds splits that no carton bridges, and prints each layer for the packers.
+the weight down, finds splits that no carton bridges, and prints a sheet for the packers.
 
     stet release -o out/pallet       # builds it
     out/pallet beans.json            # opens that plan, or starts it. It's saved as you go
@@ -31,6 +31,25 @@ Each carton is labelled tie, held or loose. A **!** marks one with too little su
 one that's overloaded. Dotted lines are the layer below, and a red line between arrows is a split.
 Very small cartons may run together on the screen and share or hide a mark, as those of 50 × 50 mm do
 at 80 × 24. The counts beside the picture stay exact, and both sheets give every mark.
+
+## Repeats on the sheets
+Both sheets draw each pattern only once. A **repeat** is a layer whose cartons are in the same places
+as a lower layer's, however they're numbered. It has no picture and no list of all its cartons, and its
+heading names the lowest layer with that pattern, which is drawn. The totals and the warnings are
+those of the whole stack.
+
+A picture's marks are only for its own layer, since a repeat stands on another layer and carries
+another load. So if a repeat or the layer that it names has a **!** or a **#**, the repeat's own marks
+are given under its heading, with the numbers from that picture. Otherwise the heading stands alone.
+
+    Layer 3: 10 cartons, same as layer 1
+      Every carton of layer 3 is marked #.
+    Layer 4: 9 cartons, same as layer 2
+      Only these cartons of layer 4 are marked.
+      Numbers are layer 2's. Places are in mm from the left and the back:
+      3 at 800, 0, 400 × 300, ! 50%
+    Layer 5: 10 cartons, same as layer 1
+      No carton of layer 5 is marked.
 
 ## Limits, and building a stack
 `e` sets limits on the height and the weight, which both include the pallet, and on the load that one
@@ -106,6 +125,9 @@ For every plan, including one read from an edited file:
 - **Building.** `b` keeps the settings, and either leaves the plan alone or builds 2 to 50 layers
   with no warning. That's checked on every call: the stack that the search chose is analysed, and a
   warning would be a panic. That it finds a stack at all, and the best one, is only tested.
+- **Repeats.** The layer that's found for a repeat is lower, has cartons in exactly the same places,
+  and isn't a repeat itself. An exact copy of a lower layer is always a repeat. That a renumbered one
+  is too, and what the sheets then print, are only tested.
 - **The file.** The text that's written for a plan is accepted again, and gives the same plan.
   Getting that text to the disk and back is only tested.
 - The editor's results are always those of the plan that it holds.
@@ -116,16 +138,16 @@ and that a carton's contacts cover no more than the largest base could.
 
 ## What's only tested
 - Showing the results. On generated plans with any pallet and carton, the totals and the warnings
-  are read back from the screen and both sheets, and every carton with its number and mark from both
-  sheets. So are the selected carton's place, support and load from the screen. The screen's picture
-  and the words that place a split are tested on fewer kinds of plan.
+  are read back from the screen and both sheets, and from both sheets, every drawn carton with its
+  number and mark, and each repeat's heading and marks. So are the selected carton's place, support
+  and load from the screen. The screen's picture and the words that place a split are tested on fewer
+  kinds of plan.
 - Where sliding, turning, mirroring, rotating, filling and new sizes put cartons, and undo and redo.
 - That `f` offers every pinwheel, that `b`'s stack is the best, and the "Untied" count. Each is
   compared with a model that tries everything, on small generated settings.
 - The five seconds. `stet build && slow/build_time.py tmp/main` times the slowest sizes that were
   found, which took under two seconds. It needs an optimized build, and is run by hand.
-- That new sizes empty the pallet only under the whole warning, at any size of screen, and which
-  layer a sheet says is repeated.
+- That new sizes empty the pallet only under the whole warning, at any size of screen.
 - Saving and opening, including a full disk, a power cut, two copies editing one plan, and a file
   that's removed, damaged or replaced while its plan is open.
 - That `p` replaces nothing but an earlier sheet or an empty file.

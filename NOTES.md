@@ -4,6 +4,9 @@
 - The ticket on repeats doesn't say what becomes of a repeat's ! and #, which needn't be those of the
   layer that's drawn. Rules 2 and 11 still hold, so they're given in words under its heading. Is that
   worth the paper? A stack with no marks gets no such lines.
+- Rule 6 holds on the text sheet only to the nearest character, about 20 × 40 mm on the usual pallet,
+  unless the cartons are listed. The ticket keeps drawn layers as they were. Should that sheet give
+  each place in millimetres, as the HTML one does?
 
 ## Rules that must always hold
 1. Cartons in a layer never overlap, and never leave the pallet.

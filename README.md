@@ -93,48 +93,49 @@ For every plan, including one read from an edited file:
   move for no other reason. Choosing the place to try is only tested.
 - **Support.** A carton is marked **!** exactly when less than the chosen share of its base lies on the
   layer below.
-- **Weight.** What reaches the pallet is the sum of the cartons, to the gram. It's also the weight
-  and the loads of the cartons that rest on no other, give or take half a gram for each load that's
-  rounded.
+- **Weight.** What reaches the pallet is the sum of the cartons, to the gram. The cartons that rest
+  on no other weigh that much together with their loads, give or take half a gram each for rounding.
 - **Loads.** Each is within 0.6 g of the carton's true share, worked out in exact fractions. So a
   carton whose true load is at or under the limit is never overloaded, and one that's a gram or more
   beyond it always is. That's proved for up to ten billion cartons, in any number of layers.
 - **Totals.** The count is of every carton. The height is the pallet and the layers up to the
   highest carton, and the weight is the pallet and every carton. The three lines of totals give
-  those numbers, though writing grams as kilograms is only tested.
+  those numbers.
 - **Limits.** The height and the weight that are reported as too much are exactly what's beyond each
   limit. A carton is overloaded, and has a **#** among its marks, exactly when the load that's worked
   out for it is beyond the load limit.
 - **Towers.** The count is exact. A stack that can be parted into two groups, with neither gripping
   the other, is more than one tower, and any other stack with a carton is one.
-- **Towers higher up.** One tower is reported exactly when its layers from the second or a higher
-  one upward can be parted into two such groups, each with a carton that grips another of the group.
-  The layer that's named is the lowest of those. The count is two or more, but its exact value is
-  only tested.
+- **Towers higher up.** A stack that's one tower gets "2 towers from layer 3 up" exactly when, from
+  some layer upward, it has separate towers that are each two or more layers high. The warning names
+  the lowest such layer. Its count is at least two, but the exact number is only tested.
 - **Tie, held and loose** follow the rules above. A carton is never a tie or held unless its own
   tower has a tie at its height or higher.
 - **Splits.** The two sides of a split that's found reach past each other by 10 mm at most, and it
   lies between their furthest edges. Every straight split from top to bottom is found. One that
-  stops part of the way down is found, to its full depth, exactly when it still has cartons on both
-  sides above its lowest layer. That none is listed twice is only tested. Crooked splits aren't
-  looked for, and show only as towers.
-- **Warnings.** The list starts with the number of towers whenever there's more than one, and
-  otherwise with any towers higher up. Next is a line for each limit that's passed, with its number.
-  It's empty exactly when there are none of those, and no split, mark or loose carton. The numbers in
-  its other lines are only tested.
+  runs from the top and stops part of the way down is found, to its full depth, exactly when it has
+  cartons on both sides even without its lowest layer. That none is listed twice is only tested.
+  Crooked splits aren't looked for, and show only as towers.
+- **Warnings.** A stack has none exactly when it has no separate towers at any height, no split, no
+  marked or loose carton, and is within every limit. Any warning of towers comes first, and then one
+  for each limit that's passed, each with its number. The rest of the list is only tested: that poor
+  support, splits and loose cartons each get a line with the right count, and that there's no other.
 - **Building.** `b` keeps the settings, and either leaves the plan alone or builds 2 to 50 layers
-  with no warning. That's checked on every call: the stack that the search chose is analysed, and a
-  warning would be a panic. That it finds a stack at all, and the best one, is only tested.
-- **Repeats.** The layer that's found for a repeat is lower, has cartons in exactly the same places,
+  with no warning. That's checked on every call: `b` looks over the stack that it chose, and panics
+  if there's a warning. That it finds a stack at all, and the best one, is only tested.
+- **Repeats.** A repeat is matched with a lower layer that has cartons in exactly the same places,
   and isn't a repeat itself. An exact copy of a lower layer is always a repeat. That a renumbered one
   is too, and what the sheets then print, are only tested.
 - **The file.** The text that's written for a plan is accepted again, and gives the same plan.
   Getting that text to the disk and back is only tested.
-- The editor's results are always those of the plan that it holds.
+- **Editing.** The results are always those of the plan as it is now, and never of an earlier one.
 
-The proofs stop before anything is drawn, and they don't rule out a panic. Indexes and sums that
-aren't proved safe are checked at run time, as is that an edited layer is made of the plan's carton,
-and that a carton's contacts cover no more than the largest base could.
+The proofs start from the plan's own numbers, and stop before anything is drawn. Reading what you type
+in the form is only tested, and so is writing any weight in kilograms, whether it's a total, a load or
+a warning. Tipping isn't worked out at all, so a stack that leans too far may have no warning.
+
+Nor do the proofs rule out a panic. Indexes and sums that aren't proved safe are checked as the
+program runs, as are the sizes of an edited layer's cartons and the area that a carton rests on.
 
 ## What's only tested
 - Showing the results. On generated plans with any pallet and carton, the totals and the warnings

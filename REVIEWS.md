@@ -44,3 +44,41 @@ Settings are a new plan's unless they're given.
    pallet, 70 × 50 × 100 mm cartons and a height limit of 1,650 mm, it says "Found no tied stack" after
    0.4 s. A copy with a higher limit on its work built 4,080 cartons in 15 layers, in 21 s. No such
    case turned up on an ordinary pallet.
+
+## 2027-01-08, at 600dca9: a second look, and no bug found
+
+### What was tried
+All of it was in the built program, and chosen because the review above left it out.
+- 400 random sessions of 70 keys, on odd sizes. After each key, a separate model was compared with the
+  saved plan, the selection, the screen's warnings, height, weight and table, the selected carton's
+  support and load, and the HTML sheet's words for each split. It covered sliding, turning, adding,
+  mirroring, rotating, centring, the layer keys, undo and redo. The one difference was a load of exactly
+  11,284.5 g shown as 11.284 kg, which README.md allows.
+- `b` on 300 everyday settings with limits, against a search of every pair of the patterns that `f`
+  offered. Its cartons, layers and "Untied" count always matched, and `f` always came round again.
+- Ctrl-Z just after a change, and then `fg`, `kill`, `exit` or closing the terminal. The change wasn't
+  on the disk while the program was stopped, but it was saved when the program ended.
+- 180 changes of screen size, also under each dialog, a paste, and saving under a dialog or a held key.
+- Fourteen forms of the command line, a plan with a byte order mark or CRLF, and a carton larger than
+  its pallet. A plan keeps its file mode.
+- Long sessions. Keys were still quick after 6,000 changes. Undo's memory isn't limited, and reached
+  200 MB after 1,200 changes to a stack of 4,724 cartons.
+- Neither review has seen the HTML sheet in a browser, or run the program as a user other than root.
+
+### More gaps, for the owner to decide
+Each keeps to the rules in README.md and NOTES.md, but could hurt a user. The six above are still open.
+
+7. **`b` replaces a better stack made by hand, without asking.** With 200 × 190 mm cartons and a height
+   limit of 1,150 mm, put 5 × 5 unturned cartons close together from (0, 0) in layers 1 and 3, and from
+   (20, 20) in layers 2 and 4. Remove layer 4's front right carton. That's 99 cartons, "Tied into one
+   stack". `b`, which is next to `n` on the keyboard, replaces them with 58, and doesn't say that there
+   were more. `u` brings them back, but after `q` they're gone. Should `b` ask first?
+8. **Tall columns get "Tied into one stack" if only the top layer ties them.** With cartons 150 mm
+   high, press `f`, and `n` nine times, which gives "10 unconnected towers" and two splits. Then `m` on
+   layer 10 clears every warning, though layers 1 to 9 are still ten columns 1,350 mm tall, with both
+   splits running through them. The screen's table and the labels call them "held", but splits are
+   looked for only from the top down. Should a long run of untied layers lower down be warned of?
+9. **The HTML sheet doesn't say which way a nearly square carton lies,** so gap 1 applies to it in
+   part. For gap 1's stack it has no list, and a label gives a carton's corner but not its size. The
+   packer has to subtract neighbours' places, or see that one side is 31.2 mm on paper and the other
+   29.6 mm. Should both sheets say which cartons are turned?

@@ -893,3 +893,48 @@ test "both sheets say which repeats are overloaded, though their original's pict
     expect [4, 5].all(number => printed.contains("No carton of layer {number} is marked."))
   }
 }
+
+// The cartons that one layer's part of either sheet gives in words, in the order of their numbers.
+// The shapes in a picture don't count, since no packer can measure those to the millimetre.
+fn cartons_read(section: Str) -> List<Rect> {
+  writing = section.split('<').map(part => "{part.cut('>').1 else part}").join(" ").replace(",", "")
+  words = writing.words().filter(word => word != "at")
+  var cartons = List<Rect>()
+  for at in 0..words.size {
+    [number, role, x, y, width, "×", depth, ..] = words[at..] else continue
+    expect number.to_int() == cartons.size + 1 and Role.from_name(role) is not none
+    mm = [x, y, width, depth].map(word => word.to_int() else panic("{word} isn't a length"))
+    cartons.push(rect(mm[0], mm[1], mm[2], mm[3]))
+  }
+
+  cartons
+}
+
+// Each layer's part of the HTML sheet, and then of the text sheet.
+fn sections_for(plan: Plan) -> List<List<Text>> {
+  outputs = outputs_for(plan)
+  [html_sections(outputs[1]), text_sections(outputs[2])]
+}
+
+test "both sheets say which way a nearly square carton lies" {
+  plan = plan_after("{sizing((1200, 1000), (200, 190))}{limiting("1150")}b")
+  expect plan.carton_count() == 58 and plan.layers.size == 2
+  layers = each(sections_for(plan)).map(section => cartons_read(section))
+  expect layers == plan.layers.map(layer => layer.cartons)
+  expect [0, 2, 3].map(index => layers[1][index])
+    == [rect(20, 795, 200, 190), rect(420, 785, 190, 200), rect(610, 785, 190, 200)]
+}
+
+test "cartons that the picture numbers get their places and sizes too, but repeats don't" {
+  plan = plan_after("fnmnn")
+  expect each(sections_for(plan)).map(section => cartons_read(section).size) == [10, 10, 0, 0]
+  rest: List<Text> = [
+    "Layer 3: 10 cartons, same as layer 1",
+    "Layer 4: 10 cartons, same as layer 2",
+  ]
+
+  text = expect_sheets(plan, [1, 2], first_two + rest)[1]
+  expect text_sections(text)[0].cut_text("┘\n").1?.lines().has("7 held at 0, 600, 300 × 400")
+    == true
+  expect not text.contains("too small")
+}

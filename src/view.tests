@@ -938,3 +938,19 @@ test "cartons that the picture numbers get their places and sizes too, but repea
     == true
   expect not text.contains("too small")
 }
+
+test "from the words of either sheet alone, a packer builds any plan exactly" (draft: Draft) {
+  plan = each(draft.plan(), draft.repeating_plan())
+  for sections in sections_for(plan) {
+    var built = List<Set<Rect>>()
+    for section in sections {
+      heading = section.lines()[0].trim_suffix("</h2>")
+      original = heading.cut_text(", same as layer ").1?.to_int()
+      built.push(
+        if original is some(number) { built[number - 1] } else { Set.of(cartons_read(section)) }
+      )
+    }
+
+    expect built == plan.loaded_layers().map(layer => Set.of(layer.cartons))
+  }
+}

@@ -4,9 +4,6 @@
 - The ticket on repeats doesn't say what becomes of a repeat's ! and #, which needn't be those of the
   layer that's drawn. Rules 2 and 11 still hold, so they're given in words under its heading. Is that
   worth the paper? A stack with no marks gets no such lines.
-- Rule 6 holds on the text sheet only to the nearest character, about 20 × 40 mm on the usual pallet,
-  unless the cartons are listed. The ticket keeps drawn layers as they were. Should that sheet give
-  each place in millimetres, as the HTML one does?
 
 ## Rules that must always hold
 1. Cartons in a layer never overlap, and never leave the pallet.
@@ -16,14 +13,14 @@
    That includes columns joined only by strips of 10 mm or less. "Tied into one stack" is never shown
    if the layers from any one upward part into two or more towers, each at least two layers high.
 5. No split from top to bottom is missed, and none that's reported is bridged by more than 10 mm.
-6. From either sheet alone, a packer can put every carton of every layer in its right place: a layer
-   is drawn, or names a drawn one with cartons in the same places. The count, height and weight are
-   those of the whole stack.
+6. From either sheet alone, a packer can put every carton of every layer in its place to the
+   millimetre, the right way round: a layer gives each carton's place and size, or names one that
+   does, with cartons in the same places. The count, height and weight are those of the whole stack.
 7. A plan opens as I left it, and a file that can't be read is never overwritten.
 8. Writing the sheet never destroys anything but an earlier sheet.
-9. Every carton's number, role, place and mark can be read on the printed sheet: they're 7 pt or more
-   on A4 with 10 mm margins, going by the sheet's own sizes. A repeat does without its own numbers
-   and roles, but not its marks.
+9. Every carton's number, role, place, size and mark can be read on the printed sheet: they're 7 pt
+   or more on A4 with 10 mm margins, going by the sheet's own sizes. A repeat does without its own
+   numbers and roles, but not its marks.
 10. A stack that `b` builds has no warning, so it's tied, supported and within every limit.
 11. Any stack over a limit is reported, on the screen and both sheets, and exactly the overloaded
     cartons are marked #.
@@ -62,8 +59,9 @@
   cartons in mid-air, that lowest layer may be empty, or have cartons on one side only.
 - The total height and weight include the pallet. Empty layers on top aren't counted or printed, and
   one lower down is.
-- If a layer's picture on the text sheet has no room for some carton's number, all of that layer's
-  cartons are listed under it, each with its role, place, size and any mark.
+- The text sheet lists a drawn layer's cartons under its picture, each with its role, place, size and
+  any mark. It says "Some are too small to number" only if the picture has no room for one's number
+  and marks.
 - The HTML sheet asks for 10 mm margins, and has two layers side by side if labels of 7 pt fit
   their cartons. Otherwise each picture takes the page's width, up to 25 cm high. If they still don't
   fit, each drawn layer's cartons are listed under it, and its picture has just each ! and #, and the

@@ -32,7 +32,12 @@ one that's overloaded. Dotted lines are the layer below, and a red line between 
 Very small cartons may run together on the screen and share or hide a mark, as those of 50 × 50 mm do
 at 80 × 24. The counts beside the picture stay exact, and both sheets give every mark.
 
-## Repeats on the sheets
+## The sheets
+Both sheets give every carton of a drawn layer its place, and its size as it lies, in millimetres.
+"7 held at 0, 600, 300 × 400" has its back left corner 0 mm from the pallet's left and 600 from its
+back, and measures 300 from left to right and 400 from back to front. The text sheet lists them under
+each picture. The HTML one writes them on the cartons, or lists them if those are too small.
+
 Both sheets draw each pattern only once. A **repeat** is a layer whose cartons are in the same places
 as a lower layer's, however they're numbered. It has no picture and no list of all its cartons, and its
 heading names the lowest layer with that pattern, which is drawn. The totals and the warnings are
@@ -140,9 +145,10 @@ program runs, as are the sizes of an edited layer's cartons and the area that a 
 ## What's only tested
 - Showing the results. On generated plans with any pallet and carton, the totals and the warnings
   are read back from the screen and both sheets, and from both sheets, every drawn carton with its
-  number and mark, and each repeat's heading and marks. So are the selected carton's place, support
-  and load from the screen. The screen's picture and the words that place a split are tested on fewer
-  kinds of plan.
+  number, place, size and mark, and each repeat's heading and marks. So are the selected carton's
+  place, support and load from the screen. The screen's picture and the words that place a split are
+  tested on fewer kinds of plan.
+- That the words of either sheet alone are enough to build the whole stack, to the millimetre.
 - Where sliding, turning, mirroring, rotating, filling and new sizes put cartons, and undo and redo.
 - That `f` offers every pinwheel, that `b`'s stack is the best, and the "Untied" count. Each is
   compared with a model that tries everything, on small generated settings.

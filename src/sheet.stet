@@ -16,7 +16,8 @@ table Room | width: Int | height: Int {
   wide     | 190        | 250
 }
 
-// The longest line of a label, such as "2450, 2450", is less than this many times its font size.
+// The longest line of a label, such as "2450 × 450", is less than this many times its font size.
+// Only a carton that's a metre or more both ways has a longer one, and its label has room to spare.
 const label_span = 6
 
 // How every layer of a plan is printed. `least_size` is 7 pt, in the picture's units. Cartons that
@@ -81,6 +82,7 @@ pub fn page(plan: Plan, found: Analysis) -> Html {
     {verdict}
     <p>Layer 1 goes on the pallet. Dashes show the layer below. Each carton gives its distance in mm
     from the pallet's left and back edges, and a ! gives its support where that's too little.{load_note}</p>
+    <p>{wording.place_key}</p>
     {layers}
     </html>
 
@@ -185,11 +187,12 @@ fn carton_label(carton: Stacked, finding: Finding, least_size: Int) -> Html {
   rect = carton.rect
   size = max(shorter_side(rect.size) / 7, least_size)
   (x, y) = (rect.x + rect.size.width / 2, rect.y + rect.size.depth / 2)
-  name = text(x, y - size / 2, size, "{carton.index + 1} {finding.role.name}")
-  place = text(x, y + size * 3 / 4, size, "{rect.x}, {rect.y}")
-  if not finding.has_signs() { return "{name}{place}" }
-  mark = text(x, y + size * 9 / 4, size * 5 / 4, wording.marks(carton, finding))
-  "{name}{place}<g font-weight='bold'>{mark}</g>"
+  name = text(x, y - size, size, "{carton.index + 1} {finding.role.name}")
+  place = text(x, y + size / 4, size, "{rect.x}, {rect.y}")
+  sides = text(x, y + size * 3 / 2, size, wording.size_text(rect))
+  if not finding.has_signs() { return "{name}{place}{sides}" }
+  mark = text(x, y + size * 11 / 4, size * 5 / 4, wording.marks(carton, finding))
+  "{name}{place}{sides}<g font-weight='bold'>{mark}</g>"
 }
 
 // A listed carton has just its number, if there's room for four digits, and any ! or #.

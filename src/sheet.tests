@@ -101,6 +101,7 @@ test "every carton of any plan is drawn, and labelled with its own role and mark
         .ends_with("<rect x='{place.x}' y='{place.y}' width='{size.width}' height='{size.depth}'/>")
 
       labels.extend(["{carton.index + 1} {finding.role.name}", "{place.x}, {place.y}"])
+      labels.push("{size.width} × {size.depth}")
       marks = model_marks(plan, found, id)
       if not marks.is_empty() { labels.push(marks.join(" ")) }
     }
@@ -180,13 +181,13 @@ fn printed_layers(plan: Plan) -> List<PrintedLayer> {
 
 // By the widths of DejaVu Sans, which is wider than most fonts. A mark is bold.
 fn Label.is_inside(self, carton: Rect) -> Bool {
-  ems = @words.bytes.sum(byte => if byte is ' ' | ',' | 'i' | 'l' {
+  ems = @words.char_list().sum(char => if char is ' ' | ',' | 'i' | 'l' {
     32
-  } else if byte is '!' {
+  } else if char is '!' {
     42
-  } else if byte is '#' {
+  } else if char is '#' | '×' {
     84
-  } else if byte is '%' {
+  } else if char is '%' {
     100
   } else {
     64
@@ -199,8 +200,8 @@ fn Label.is_inside(self, carton: Rect) -> Bool {
     and @y <= F64(carton.front())
 }
 
-// Checks that each carton's number, role, place and mark are inside it or listed, at 7 pt or more.
-// A repeat has just its heading and its marks.
+// Checks that each carton's number, role, place, size and mark are inside it or listed, at 7 pt or
+// more. A repeat has just its heading and its marks.
 fn expect_readable(plan: Plan) {
   found = analyse(plan)
   printed = page_for(plan)
@@ -227,15 +228,15 @@ fn expect_readable(plan: Plan) {
     layer = layers[drawn.find(carton.level) else continue]
     (place, finding) = (carton.rect, found.findings[id])
     (name, corner) = ("{carton.index + 1} {finding.role.name}", "{place.x}, {place.y}")
+    sides = "{place.size.width} × {place.size.depth}"
     words = model_marks(plan, found, id)
     marks: List<Text> = if words.is_empty() { [] } else { [words.join(" ")] }
     inside = layer.labels.filter(label => label.is_inside(place)).map(label => label.words)
     if layer.listed.is_empty() {
-      expect inside == [name, corner] + marks
+      expect inside == [name, corner, sides] + marks
     } else {
       expect layer.listed.size == plan.layers[carton.level].cartons.size
-      expect layer.listed[carton.index]
-        == (["{name} at {corner}", "{place.size.width} × {place.size.depth}"] + marks).join(", ")
+      expect layer.listed[carton.index] == (["{name} at {corner}", sides] + marks).join(", ")
       signs: List<Text> = if words.is_empty() { [] } else { [brief(words)] }
       expect inside.filter(each => each != "{carton.index + 1}") == signs
     }
@@ -284,6 +285,14 @@ test "both marks fit in any carton, from the smallest that's listed to the small
   expect_readable(plan)
   expect printed_layers(plan)[1].labels.last()?.words == if side == 204 { "! 99% #" } else { "!#" }
   expect page_for(plan).contains("A # marks one")
+}
+
+test "the longest sizes fit across a carton, whichever way it lies" {
+  carton = Extent { width: each(204, 435, 436, 999, 1000), depth: 2500 }
+  setup = Setup { pallet: Extent { width: 2500, depth: 2500 }, carton }
+  expect_readable(Plan.of(setup, [carton, carton.turned()].map(size => {
+    Layer.of(setup.pallet, [Rect { x: 0, y: 0, size }]) else panic("it fits")
+  })))
 }
 
 test "every carton of any plan can be read on the printed sheet" (draft: Draft) {

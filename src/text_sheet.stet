@@ -6,7 +6,6 @@ import ./plan { Plan }
 import ./repeats
 import ./wording
 
-// Two of these fit on a page.
 const picture_size = (79, 26)
 
 pub fn text(plan: Plan, found: Analysis) -> Text {
@@ -16,6 +15,7 @@ pub fn text(plan: Plan, found: Analysis) -> Text {
   if problems.is_empty() { lines.push(wording.all_clear(found)) }
   for problem in problems { lines.push("WARNING: {problem}") }
   lines.push("Layer 1 goes on the pallet, front at the bottom. Dots show the layer below.")
+  lines.push(wording.place_key)
 
   var follows_repeat = false
   for level in 0..plan.loaded_layers().size {
@@ -37,8 +37,9 @@ fn drawn_lines(plan: Plan, found: Analysis, level: Size) -> List<Text> {
   var frame = Frame.new(picture_size)
   are_all_numbered = picture.draw(edit frame, plan, found, level)
   var lines: List<Text> = [frame.text().trim_end()]
-  if not are_all_numbered {
-    lines.push("Some are too small to number. Places are in mm from the left and the back:")
+  if not plan.layers[level].cartons.is_empty() {
+    key = "Places are in mm from the left and the back:"
+    lines.push(if are_all_numbered { key } else { "Some are too small to number. {key}" })
     lines.append(wording.carton_lines(found, level))
   }
 

@@ -12,7 +12,7 @@ test "the text has the totals, the warnings and a picture of each layer" {
   lines = text(plan, analyse(plan)).lines()
   expect lines[1] == "3 cartons in 2 layers, 650 mm high with pallet, 50.5 kg with pallet"
   expect lines.has("WARNING: 2 unconnected towers")
-    and lines.count(line => line.contains("! 66%")) == 1
+    and lines.count(line => line.contains("! 66%")) == 2
   expect lines.filter(line => line.ends_with(" cartons") or line.ends_with(" carton"))
     == ["Layer 1: 2 cartons", "Layer 2: 1 carton"]
   expect lines.all(line => line.char_count() <= 80)
@@ -37,20 +37,21 @@ test "cartons that are too small to number are listed, each with its mark" {
 }
 
 // From 10 to 60 mm, the picture has one cell inside the carton.
-test "a carton with room for its number but not for both marks is listed" {
+test "a carton with room for its number but not for both marks is too small" {
   setup = Setup { carton: Extent { width: 50, depth: 400 }, limits: Limits { load: 1 } }
   plan = Plan.of(setup, [200, 0, 0].map(y => {
     Layer.of(setup.pallet, [rect(10, y, 50, 400)]) else panic("it fits")
   }))
 
-  lines = text(plan, analyse(plan)).lines()
-  expect lines.filter(line => line.contains(" loose at "))
-    == ["1 loose at 10, 0, 50 × 400, ! 50% #"]
+  sections = text_sections(text(plan, analyse(plan)))
+  expect sections.map(section => section.contains("too small")) == [false, true, false]
+  expect sections[1].ends_with("back:\n1 loose at 10, 0, 50 × 400, ! 50% #")
 }
 
-test "cartons that the picture numbers aren't listed" {
-  plan = plan_of([[rect(0, 0), rect(400, 0)], [rect(0, 100)]])
-  expect text(plan, analyse(plan)).ends_with("┘\n")
+test "cartons that the picture numbers are listed too, and an empty layer has no list" {
+  plan = plan_of([[], [rect(0, 100)]])
+  under = text_sections(text(plan, analyse(plan))).map(part => "{part.cut_last('\n').1 else ""}")
+  expect under[0].ends_with("┘") and under[1] == "1 loose at 0, 100, 400 × 300, ! 0%"
 }
 
 // A picture as it's read from the sheet, a row of characters for each line.
@@ -106,7 +107,7 @@ fn expect_listed(line: Str, carton: Stacked, finding: Finding, marks: [Text]) {
   expect line.replace(",", "") == words.join(" ")
 }
 
-test "every carton of any plan is read back, from its layer's picture or its list" (draft: Draft) {
+test "every carton of any plan is read back, from its layer's list and its picture" (draft: Draft) {
   plan = each(draft.plan(), draft.repeating_plan())
   found = analyse(plan)
   sections = text_sections(text(plan, found))
@@ -124,26 +125,30 @@ test "every carton of any plan is read back, from its layer's picture or its lis
       said = under.filter(line => not line[0].is_digit()).join(" ")
       listed: List<Text> = under.filter(line => line[0].is_digit()).map(line => "{line}")
       expect_repeat_marks(plan, found, level, said, listed)
-    } else if lines.find_where(line => line.starts_with("Some are too small")) is some(heading) {
-      listed = lines[heading + 1..]
-      expect listed.size == ids.size
-      for at, id in ids {
-        expect_listed(listed[at], found.stack[id], found.findings[id], model_marks(plan, found, id))
-      }
-    } else {
-      drawing = Drawing {
-        cells: lines[1..].map(line => line.char_list()),
-        pallet: plan.setup.pallet,
-      }
-
-      for id in ids {
-        expect_drawn(drawing, found.stack[id], found.findings[id], model_marks(plan, found, id))
-      }
-
-      // Nothing is written anywhere else, as it would be for a carton from another layer.
-      inside = ids.flat_map(id => drawing.writing_in(found.stack[id].rect) else [])
-      expect writing_size(inside.join("")) == writing_size(lines[1..].join(""))
+      continue
     }
+
+    var drawn = lines[1..]
+    if not ids.is_empty() {
+      key = lines.size - ids.size - 1
+      expect lines[key].ends_with("Places are in mm from the left and the back:")
+      for at, id in ids {
+        marks = model_marks(plan, found, id)
+        expect_listed(lines[key + 1 + at], found.stack[id], found.findings[id], marks)
+      }
+
+      if lines[key].starts_with("Some are too small") { continue }
+      drawn = lines[1..key]
+    }
+
+    drawing = Drawing { cells: drawn.map(line => line.char_list()), pallet: plan.setup.pallet }
+    for id in ids {
+      expect_drawn(drawing, found.stack[id], found.findings[id], model_marks(plan, found, id))
+    }
+
+    // Nothing is written anywhere else, as it would be for a carton from another layer.
+    inside = ids.flat_map(id => drawing.writing_in(found.stack[id].rect) else [])
+    expect writing_size(inside.join("")) == writing_size(drawn.join(""))
   }
 }
 
@@ -163,7 +168,7 @@ test "a blank line comes before each heading, but for a repeat that follows one"
 
 test "a repeat has its marks under its heading, and no picture" {
   plan = plan_of([[rect(0, 0)], [rect(200, 0)], [rect(0, 0)], [rect(0, 0)], [rect(200, 0)]])
-  expect text(plan, analyse(plan)).cut_text("┘\n\nLayer 3").1 == """
+  expect text(plan, analyse(plan)).cut_text("400 × 300, ! 50%\n\nLayer 3").1 == """
     : 1 carton, same as layer 1
       Every carton of layer 3 is marked ! 50%.
     Layer 4: 1 carton, same as layer 1

@@ -535,7 +535,8 @@ test "a carton is overloaded by one gram, and stays selected" {
   expect shown.screen.starts_with("Layer 1 of 2") and shown.screen.contains("Carton 2 is")
 }
 
-// How many of a sign each layer has, on the screen and then on each sheet.
+// How many of a sign each layer has: on the screen, on the HTML sheet, and in the text sheet's
+// picture and its list.
 fn signs_by_layer(plan: Plan, sign: Str) -> List<List<Int>> {
   outputs = outputs_for(plan)
   on_screen = List.filled_by(plan.layers.size, level => {
@@ -548,7 +549,8 @@ fn signs_by_layer(plan: Plan, sign: Str) -> List<List<Int>> {
   [
     on_screen,
     labels.map(part => part.count(sign)),
-    text_sections(outputs[2]).map(part => part.count(sign)),
+    text_sections(outputs[2]).map(part => part.cut_text("\nPlaces are").0.count(sign)),
+    text_sections(outputs[2]).map(part => (part.cut_text("\nPlaces are").1 else part).count(sign)),
   ]
 }
 
@@ -795,6 +797,14 @@ fn expect_sheets(plan: Plan, drawn: [Int], headings: [Text]) -> List<Text> {
 
 const first_two: List<Text> = ["Layer 1: 10 cartons", "Layer 2: 10 cartons"]
 
+// The lines of a text sheet, less its lists of cartons and the words that explain them.
+fn without_lists(printed: Str) -> List<Text> {
+  printed.lines().map(line => "{line}").filter(line => {
+    is_listed = [" tie at ", " held at "].any(words => line.contains(words))
+    not is_listed and not line.starts_with("Places are in mm") and line != wording.place_key
+  })
+}
+
 test "six layers of two patterns get two pictures, and the totals of all six" {
   rest: List<Text> = [
     "Layer 3: 10 cartons, same as layer 1",
@@ -811,13 +821,14 @@ test "six layers of two patterns get two pictures, and the totals of all six" {
   expect sheets[1].ends_with("\n\n{rest.join("\n")}\n")
 }
 
-test "fifty layers of two patterns take at most 115 lines" {
+test "fifty layers of two patterns take at most 115 lines, beside the lists of their cartons" {
   rest = List.filled_by(48, at => "Layer {at + 3}: 10 cartons, same as layer {at % 2 + 1}")
   plan = plan_after("{weighing(20, "8.5")}{limiting("1150")}b")
   sheets = expect_sheets(plan, [1, 2], first_two + rest)
   expect sheets.all(printed => printed.contains("500 cartons in 50 layers"))
   expect sheets[1].ends_with("\nLayer 50: 10 cartons, same as layer 2\n")
-  expect sheets[1].lines().size <= 115
+  expect without_lists(sheets[1]).size <= 115
+    and sheets[1].count(" tie at ") + sheets[1].count(" held at ") == 20
 }
 
 test "a layer that's only numbered differently isn't drawn again" {
@@ -880,9 +891,9 @@ test "an empty layer is drawn only once" {
 // It was printed by the last version that drew every layer.
 const sheet_without_repeats: Str = embed "fnm_sheet.txt"
 
-test "a stack with no repeat has the sheet that it always had" {
+test "a stack with no repeat has the sheet that it always had, and its lists" {
   sheets = expect_sheets(plan_after("fnm"), [1, 2], first_two)
-  expect sheets[1] == sheet_without_repeats
+  expect without_lists(sheets[1]).join("\n") + "\n" == sheet_without_repeats
   expect sheets[0].count(" held</text>") == 10 and sheets[0].count(" tie</text>") == 10
 }
 
@@ -937,6 +948,9 @@ test "cartons that the picture numbers get their places and sizes too, but repea
   expect text_sections(text)[0].cut_text("┘\n").1?.lines().has("7 held at 0, 600, 300 × 400")
     == true
   expect not text.contains("too small")
+  for printed in outputs_for(plan)[1..] {
+    expect printed.count("a size is left to right first") == 1
+  }
 }
 
 test "from the words of either sheet alone, a packer builds any plan exactly" (draft: Draft) {

@@ -78,11 +78,14 @@ pub fn marks(carton: Stacked, finding: Finding) -> Text {
   if finding.is_overloaded { "{support} #" } else { support }
 }
 
-pub fn place_text(rect: Rect) -> Text {
-  "{rect.x}, {rect.y}, {rect.size.width} × {rect.size.depth}"
-}
+pub const place_key =
+  "A place is the back left corner of a carton, and a size is left to right first."
 
-// A line for each carton of a layer, for a sheet whose picture has no room to label them.
+pub fn place_text(rect: Rect) -> Text { "{rect.x}, {rect.y}, {size_text(rect)}" }
+
+pub fn size_text(rect: Rect) -> Text { "{rect.size.width} × {rect.size.depth}" }
+
+// A line for each carton of a layer, for a sheet whose picture doesn't give their places and sizes.
 pub fn carton_lines(found: Analysis, level: Size) -> List<Text> {
   var lines = List<Text>()
   for id in found.first_id(level)..found.first_id(level + 1) {

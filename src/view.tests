@@ -968,3 +968,34 @@ test "from the words of either sheet alone, a packer builds any plan exactly" (d
     expect built == plan.loaded_layers().map(layer => Set.of(layer.cartons))
   }
 }
+
+// Two patterns that tie each other, with each layer 50 mm to the right of the one below.
+fn leaning(layer_count: Size) -> Plan {
+  setup = Setup { carton: Extent { width: 300, depth: 200 }, carton_height: 100 }
+  Plan.of(setup, List.filled_by(layer_count, level => {
+    (plain_y, turned_y) = if level % 2 == 0 { (0, 200) } else { (300, 0) }
+    layer_of(
+      [0, 300].map(x => rect(x + 50 * level, plain_y, 300, 200))
+        + [0, 200, 400].map(x => rect(x + 50 * level, turned_y, 200, 300))
+    )
+  }))
+}
+
+test "a tied stack tips over once its weight is centred on the edge of its base" {
+  expect_warnings(leaning(each(13, 12)), ["Tips over above layer 1"])
+  expect_warnings(leaning(11), [])
+}
+
+test "a stack may tip over higher up, which comes after the limits and before support" {
+  others: List<Text> = ["1 under 75% support", "3 in loose columns"]
+  expect_warnings(plan_of([0, 0, 149].map(y => [rect(0, y)])), others)
+
+  plan = plan_of([0, 0, 150].map(y => [rect(0, y)]))
+  expect_warnings(plan, ["Tips over above layer 2"] + others)
+  limited =
+    Plan.of(Setup { limits: Limits { height: 899, weight: 50_000, load: 8500 } }, plan.layers)
+  expect_warnings(
+    limited,
+    ["1 mm too high", "0.5 kg too heavy", "1 overloaded", "Tips over above layer 2"] + others,
+  )
+}

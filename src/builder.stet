@@ -8,6 +8,7 @@ import ./loads
 import ./patterns { Fill }
 import ./plan { Plan, Setup, excess }
 import ./support { Contact, Stacked }
+import ./tipping { tips_above }
 import ./wording
 
 const max_layers = 50
@@ -45,12 +46,13 @@ pub fn best_stack(setup: Setup, fills: [Fill]) -> Plan? {
   plan
 }
 
-// What's built never falls apart, and is never refused by the carrier or crushed.
+// What's built never falls apart or topples, and is never refused by the carrier or crushed.
 pub proof fn builds_nothing_unsafe(setup: Setup, fills: [Fill]) {
   claim if best_stack(setup, fills) returns some(plan) and analyse(plan) returns found {
     found.tower_count <= 1
       and found.upper_towers is none
       and found.splits.is_empty()
+      and (every level: Size { not tips_above(plan.layers, level) })
       and excess(plan.total_height(), setup.limits.height) == 0
       and excess(plan.total_grams(), setup.limits.weight) == 0
       and every finding in found.findings {

@@ -327,3 +327,20 @@ pub fn branching_plan(seed: u64) -> Plan {
 
   largest_tower(scattered_plan(copy pile[rng.below(2)..]))
 }
+
+// The warning that a stack should get about tipping, by finding each centre of weight afresh.
+pub fn model_tipping_warning(plan: Plan) -> Text? {
+  for level, layer in plan.layers {
+    above = plan.layers[level + 1..].flat_map(upper => upper.cartons)
+    if layer.cartons.is_empty() or above.is_empty() { continue }
+    x = above.sum(each => F64(each.x) + F64(each.size.width) / 2.0) / F64(above.size)
+    y = above.sum(each => F64(each.y) + F64(each.size.depth) / 2.0) / F64(above.size)
+    is_inside = layer.cartons.any(each => F64(each.x) < x)
+      and layer.cartons.any(each => x < F64(each.right()))
+      and layer.cartons.any(each => F64(each.y) < y)
+      and layer.cartons.any(each => y < F64(each.front()))
+    if not is_inside { return "Tips over above layer {level + 1}" }
+  }
+
+  none
+}

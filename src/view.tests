@@ -3,8 +3,8 @@ import ./geometry { Extent, Rect, Side }
 import ./layer { Layer }
 import ./plan { Grams, Limits, Setup }
 import ./samples {
-  Draft, branching_plan, html_sections, largest_tower, layer_of, model_tower_warning, model_towers,
-  plan_of, rect, text_sections,
+  Draft, Pile, scattered_plan, model_tipping_warning, branching_plan, html_sections, largest_tower,
+  layer_of, model_tower_warning, model_towers, plan_of, rect, text_sections,
 }
 import ./sheet
 import ./support
@@ -196,6 +196,7 @@ test "the other warnings of any plan are read back from the screen and both shee
     and too_high is none
     and too_heavy is none
     and model_tower_warning(found.stack) is none
+    and model_tipping_warning(plan) is none
     and counts.all(((_, count)) => count == 0)
   outputs = outputs_for(plan)
   for output in outputs {
@@ -998,4 +999,19 @@ test "a stack may tip over higher up, which comes after the limits and before su
     limited,
     ["1 mm too high", "0.5 kg too heavy", "1 overloaded", "Tips over above layer 2"] + others,
   )
+}
+
+// Scattered cartons lie on a grid, so their centre is often exactly on an edge.
+test "the lowest layer that any plan tips over is named on the screen and both sheets" (
+  draft: Draft,
+  pile: Pile,
+) {
+  plan = each(draft.plan(), scattered_plan(pile))
+  warning = model_tipping_warning(plan)
+  for output in outputs_for(plan) {
+    expect output.count("Tips over") == if warning is none { 0 } else { 1 }
+    if warning is some(line) {
+      expect output.contains(line) and not output.contains("Tied into")
+    }
+  }
 }

@@ -4,6 +4,7 @@ import ./geometry { Rect }
 import ./plan { Plan, Setup, excess, loaded_count }
 import ./splits { Split }
 import ./support { Stacked }
+import ./tipping { tips_above }
 import ./towers { comes_in_two_from }
 
 pub type Kilograms = Decimal(3)
@@ -174,6 +175,13 @@ pub fn warnings(plan: Plan, found: Analysis) -> List<Text> {
 pub proof fn warns_of_towers_at_any_height(plan: Plan, level: Size, is_lifted: [Bool]) {
   claim if analyse(plan) returns found and warnings(plan, found) returns lines {
     if comes_in_two_from(found.stack, level, is_lifted) { not lines.is_empty() }
+  }
+}
+
+// Nor does one that would topple.
+pub proof fn warns_of_tipping(plan: Plan, level: Size) {
+  claim if analyse(plan) returns found and warnings(plan, found) returns lines {
+    if tips_above(plan.layers, level) { not lines.is_empty() }
   }
 }
 

@@ -21,11 +21,12 @@
 9. Every carton's number, role, place, size and mark can be read on the printed sheet: they're 7 pt
    or more on A4 with 10 mm margins, going by the sheet's own sizes. A repeat does without its own
    numbers and roles, but not its marks.
-10. A stack that `b` builds has no warning, so it's tied, supported and within every limit.
+10. A stack that `b` builds has no warning, so it's tied, supported, within every limit, and doesn't tip.
 11. Any stack over a limit is reported, on the screen and both sheets, and exactly the overloaded
     cartons are marked #.
 12. A carton whose true load is at or under the limit is never overloaded, and one that's a gram or
     more beyond it always is.
+13. A stack that tips by README.md's rule is always reported, on the screen and both sheets.
 
 ## Other rules
 - A plan has one size and weight of carton, so that every layer is level.
@@ -33,12 +34,13 @@
   2,500 mm, its height is 1 to 2,500 mm, and its weight is 1 g to 1,000 kg. Layers aren't limited.
 - The share of support is 1 to 100%, and starts at 75%. Exactly that share is enough. Only the layer
   directly below gives support, and percentages are shown rounded down.
-- A carton shares its weight and its load among those under it by area of contact. Tipping and
-  crushing aren't modelled.
+- A carton shares its weight and its load among those under it by area of contact, even if the
+  stack tips. Crushing isn't modelled.
 - The height limit is 1 to 10,000 mm, and the weight and load limits are 1 g to 100,000 kg. Blank
   means no limit, as in a new plan or an earlier version's. They're saved, and can be undone.
 - Exactly at a limit is within it. An empty pallet that's over a limit by itself gets the warning too.
-- The warnings come in this order: towers, too high, too heavy, overloaded, support, splits, loose.
+- The warnings come in this order: towers, too high, too heavy, overloaded, tipping, support, splits,
+  loose.
 - A carton with either mark is red. The screen's table has its # column, and the HTML sheet explains
   the #, only while there's a load limit. Both sheets give the limits that are set.
 - `f` offers the fullest pattern first, and among equals, rows before pinwheels. It offers each

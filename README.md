@@ -92,6 +92,19 @@ No packer works to the millimetre, so a narrow strip of overlap ties nothing.
 - What a carton rests on, its share of support and the weight passed down count all contact, however
   narrow.
 
+## Tipping
+For each layer that has cartons, take the smallest rectangle, square to the pallet, that holds them. If
+the centre of weight of all the cartons above is on its edge or outside it, the screen and both sheets
+warn "Tips over above layer 1". Only the lowest such layer is named. It changes no mark, role or load.
+
+This simple rule misses some stacks that would fall:
+- The rectangle includes gaps and empty corners, so a centre over the notch of an L-shaped layer passes.
+- All the cartons above count as one rigid block. One carton or one tower may fall by itself while the
+  others balance it, as two that lean opposite ways do.
+- The pallet is taken to be level and still, and a centre just inside the edge passes. Braking, a
+  slope or a tilted fork can topple a tall or leaning stack that has no warning.
+- Each carton's weight is taken to be at its middle, and no carton slides or gives way.
+
 ## What's proved
 For every plan, including one read from an edited file:
 - **Cartons.** No two in a layer overlap, and none leaves the pallet. A layer refuses a carton or a
@@ -121,10 +134,13 @@ For every plan, including one read from an edited file:
   runs from the top and stops part of the way down is found, to its full depth, exactly when it has
   cartons on both sides even without its lowest layer. That none is listed twice is only tested.
   Crooked splits aren't looked for, and show only as towers.
+- **Tipping.** A stack is found to tip exactly when it does by the rule above, and then its warning
+  names the lowest such layer.
 - **Warnings.** A stack has none exactly when it has no separate towers at any height, no split, no
-  marked or loose carton, and is within every limit. Any warning of towers comes first, and then one
-  for each limit that's passed, each with its number. The rest of the list is only tested: that poor
-  support, splits and loose cartons each get a line with the right count, and that there's no other.
+  marked or loose carton, doesn't tip, and is within every limit. Any warning of towers comes first,
+  then one for each limit that's passed, and then any of tipping, each with its number. The rest of
+  the list is only tested: that poor support, splits and loose cartons each get a line with the right
+  count, and that there's no other.
 - **Building.** `b` keeps the settings, and either leaves the plan alone or builds 2 to 50 layers
   with no warning. That's checked on every call: `b` looks over the stack that it chose, and panics
   if there's a warning. That it finds a stack at all, and the best one, is only tested.
@@ -137,7 +153,7 @@ For every plan, including one read from an edited file:
 
 The proofs start from the plan's own numbers, and stop before anything is drawn. Reading what you type
 in the form is only tested, and so is writing any weight in kilograms, whether it's a total, a load or
-a warning. Tipping isn't worked out at all, so a stack that leans too far may have no warning.
+a warning.
 
 Nor do the proofs rule out a panic. Indexes and sums that aren't proved safe are checked as the
 program runs, as are the sizes of an edited layer's cartons and the area that a carton rests on.

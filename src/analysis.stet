@@ -10,6 +10,7 @@ import ./splits { Split, cuts_through, is_split }
 import ./support {
   Stacked, are_in_order, area_held, grips, has_all_contacts, has_only_real_contacts, is_from,
 }
+import ./tipping { is_lowest_tipping }
 import ./towers { UpperTowers, comes_apart, comes_in_two, is_lowest_parting }
 
 pub table Role | meaning: Str {
@@ -50,6 +51,8 @@ pub data Analysis {
   tower_count: Size,
   // These are looked for only if the whole stack is one tower.
   upper_towers: UpperTowers?,
+  // The lowest layer that the cartons above it would tip over.
+  tipping_level: Size?,
   splits: List<Split>,
 }
 
@@ -157,6 +160,8 @@ pub fn analyse(plan: Plan) -> Analysis {
     result.upper_towers is none
   }
 
+  claim is_lowest_tipping(plan.layers, result.tipping_level)
+
   // A tie grips two or more cartons. Any other is held if a tie or a held carton grips it, and
   // otherwise loose.
   claim every id, carton in result.stack {
@@ -220,6 +225,7 @@ pub fn analyse(plan: Plan) -> Analysis {
     grams_on_pallet: weights.on_pallet,
     tower_count: found.count,
     upper_towers: if found.count == 1 { towers.find_upper(stack) } else { none },
+    tipping_level: tipping.find(plan.layers),
     splits: splits.along(plan.layers, :x) + splits.along(plan.layers, :y),
   }
 }

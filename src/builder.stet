@@ -180,6 +180,7 @@ fn lacks_support(setup: Setup, rect: Rect, contacts: [Contact]) -> Bool {
 
 // How many layers, up to `most`, have no warning, if the top one is all ties with these contacts.
 // Where two layers are one tower, so is any run of them, which leaves no split and no loose carton.
+// Nothing tips, since each fill's centre of weight is inside every other's outline.
 fn sound_layers(setup: Setup, down: [List<Contact>], under: [Rect], most: Int) -> Int {
   var sets = UnionFind.new(), towers = down.size + under.size
   var up = List.filled(under.size, List<Contact>())

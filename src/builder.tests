@@ -2,6 +2,7 @@ import random
 import ./geometry { Extent }
 import ./plan { Limits }
 import ./samples { model_loads }
+import ./tipping
 
 fn built(setup: Setup) -> Plan? {
   best_stack(setup, patterns.fills(setup.pallet, setup.carton))
@@ -211,5 +212,16 @@ test "the search and the analysis agree on any two fills, of any carton" (seed: 
       plan = Choice { top, under, axes, layers }.plan(setup, fills)
       expect wording.warnings(plan, analyse(plan)).is_empty() == (layers <= most)
     }
+  }
+}
+
+// The search relies on this. A long, thin carton gives the narrowest fills and the most lopsided.
+test "no fill tips over any other" (seed: u64) {
+  var rng = random.new(seed)
+  pallet = Extent { width: rng.between(100, 700), depth: rng.between(100, 700) }
+  carton = Extent { width: rng.between(100, 700), depth: rng.between(50, each(100, 400)) }
+  layers = model_layers(Setup { pallet, carton })
+  for under in layers {
+    for top in layers { expect tipping.find([under, top]) is none }
   }
 }

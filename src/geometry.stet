@@ -120,6 +120,26 @@ pub spec fn Rect.overlaps_by_more_than(self, length: Int, other: Rect) -> Bool {
     and shared_length(@y, @size.depth, other.y, other.size.depth) > length
 }
 
+// The smallest rectangle around all of the cartons, or none if there aren't any.
+pub fn bounds(cartons: [Rect]) -> Rect? {
+  claim (result is none) == cartons.is_empty()
+  claim if result is some(outline) {
+    every axis: Axis {
+      (every each in cartons {
+        outline.start(axis) <= each.start(axis) and each.end(axis) <= outline.end(axis)
+      })
+        and (any each in cartons { each.start(axis) == outline.start(axis) })
+        and any each in cartons { each.end(axis) == outline.end(axis) }
+    }
+  }
+
+  x = try cartons.map(carton => carton.x).min()
+  y = try cartons.map(carton => carton.y).min()
+  right = try cartons.map(carton => carton.right()).max()
+  front = try cartons.map(carton => carton.front()).max()
+  Rect { x, y, size: Extent { width: right - x, depth: front - y } }
+}
+
 // The length that two intervals have in common: the first, less what lies before and after the
 // other.
 spec fn shared_length(start: Int, length: Int, other_start: Int, other_length: Int) -> Int {

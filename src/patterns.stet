@@ -1,5 +1,5 @@
 // Whole patterns: mirroring, rotating and centring a layer, and filling an empty one.
-import ./geometry { Axis, Extent, Rect, Side }
+import ./geometry { Axis, Extent, Rect, Side, bounds }
 import ./layer { Layer, in_reading_order }
 
 // Reflects a layer in the pallet's centre line. Along :x, left and right change places.
@@ -45,15 +45,6 @@ fn centred_on(pallet: Extent, cartons: [Rect]) -> List<Rect> {
   x = (pallet.width - outline.size.width) / 2
   y = (pallet.depth - outline.size.depth) / 2
   cartons.map(carton => Rect { ..carton, x: carton.x - outline.x + x, y: carton.y - outline.y + y })
-}
-
-// The smallest rectangle around all of the cartons, or none if there aren't any.
-fn bounds(cartons: [Rect]) -> Rect? {
-  x = try cartons.map(carton => carton.x).min()
-  y = try cartons.map(carton => carton.y).min()
-  right = try cartons.map(carton => carton.right()).max()
-  front = try cartons.map(carton => carton.front()).max()
-  Rect { x, y, size: Extent { width: right - x, depth: front - y } }
 }
 
 // A centred pattern, with its cartons in reading order. It isn't a Layer yet, since making one

@@ -564,7 +564,12 @@ test "only the bottom layer's cartons are marked, when only they are overloaded"
 test "a carton may have either mark, both or neither" {
   unlimited = plan_of([[rect(0, 0)], [rect(200, 0)], [rect(200, 0)]])
   plan = Plan.of(Setup { limits: Limits { load: 8000 } }, unlimited.layers)
-  expect_warnings(plan, ["2 overloaded", "1 under 75% support", "3 in loose columns"])
+  expect_warnings(plan, [
+    "2 overloaded",
+    "Tips over above layer 1",
+    "1 under 75% support",
+    "3 in loose columns",
+  ])
   for counts in signs_by_layer(plan, "#") { expect counts == [1, 1, 0] }
   for counts in signs_by_layer(plan, "!") { expect counts == [0, 1, 0] }
 }

@@ -133,11 +133,17 @@ pub fn warnings(plan: Plan, found: Analysis) -> List<Text> {
     third < result.size and result[third] == decimal_with_commas(crushed) + " overloaded"
   }
 
+  spec fourth = third + min(crushed, 1)
+  claim if found.tipping_level is some(level) {
+    fourth < result.size and result[fourth] == "Tips over above layer " + decimal(level + 1)
+  }
+
   claim result.is_empty()
     == (found.tower_count <= 1
       and found.upper_towers is none
       and plan.excess_height() == 0
       and plan.excess_grams() == 0
+      and found.tipping_level is none
       and found.splits.is_empty()
       and every finding in found.findings {
         not finding.is_marked and not finding.is_overloaded and finding.role is not :loose
@@ -159,6 +165,7 @@ pub fn warnings(plan: Plan, found: Analysis) -> List<Text> {
 
   if plan.excess_grams() > 0 { lines.push("{kilograms(plan.excess_grams())} kg too heavy") }
   if overloaded > 0 { lines.push("{overloaded.with_commas()} overloaded") }
+  if found.tipping_level is some(level) { lines.push("Tips over above layer {level + 1}") }
   if marked > 0 {
     lines.push("{marked.with_commas()} under {plan.setup.min_support}% support")
   }

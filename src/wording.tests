@@ -19,8 +19,13 @@ test "the totals give the count, the height and the weight" {
 }
 
 test "each kind of trouble has a line, and a sound stack has none" {
-  expect warnings_for(plan_of([pair, [rect(0, 200)]]))
-    == ["2 unconnected towers", "1 under 75% support", "1 unbridged split", "3 in loose columns"]
+  expect warnings_for(plan_of([pair, [rect(0, 200)]])) == [
+    "2 unconnected towers",
+    "Tips over above layer 1",
+    "1 under 75% support",
+    "1 unbridged split",
+    "3 in loose columns",
+  ]
   expect warnings_for(plan_of([pair, [rect(200, 0)]])).is_empty()
 }
 
@@ -93,6 +98,7 @@ test "a carton that grips nothing still weighs on what it rests on" {
   plan = plan_of([[rect(0, 0)], [rect(395, 0)]])
   expect problems_for(plan) == [
     "2 unconnected towers",
+    "Tips over above layer 1",
     "1 under 75% support",
     "1 unbridged split",
     "2 in loose columns",

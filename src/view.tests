@@ -1020,3 +1020,30 @@ test "the lowest layer that any plan tips over is named on the screen and both s
     }
   }
 }
+
+test "b ties cartons that are about twice as long as wide, along a closed path" {
+  (pallet, carton, count) = each(
+    ((1200, 1000), (400, 200), 90),
+    ((1200, 1000), (396, 196), 90),
+    ((1200, 1000), (380, 200), 90),
+    ((1200, 1000), (300, 150), 144),
+    ((1200, 1000), (600, 300), 36),
+    ((1000, 1000), (395, 200), 72),
+  )
+
+  screen = screen_after("{sizing(pallet, carton)}{limiting("1650")}b")
+  expect has_notice(screen, "Built {count} cartons in 6 layers.")
+  expect screen.contains("Tied into one stack")
+}
+
+test "b passes over a closed path that holds fewer cartons" {
+  expect plan_after("{sizing((1200, 800), (490, 240))}{limiting("1650")}b").carton_count() == 42
+}
+
+test "b builds along a closed path right up to the load limit" {
+  shown = after_keys("{sizing((1200, 1000), (400, 200))}{limiting("1650", "", "25.5")}b")
+  expect has_notice(shown.screen, "Built 60 cartons in 4 layers.")
+  plan = shown.app.editor.now.plan.value
+  expect loads_shown(plan, 0) == List<Int?>.filled(15, 25_500)
+  for counts in signs_by_layer(plan, "#") { expect counts == [0, 0, 0, 0] }
+}

@@ -225,3 +225,66 @@ test "no fill tips over any other" (seed: u64) {
     for top in layers { expect tipping.find([under, top]) is none }
   }
 }
+
+// Cartons that are within 22 mm of twice as long as wide, entered either way round. The limits are
+// ones that every closed path meets alike: a carton has at least 75% support on any, and the loads
+// are even if the cartons fill their squares.
+fn domino_setup(seed: u64) -> Setup {
+  var rng = random.new(seed)
+  width = rng.between(50, 300)
+  extra = if rng.chance(0.5) {
+    rng.between(-22, 22)
+  } else {
+    [-21, -20, 0, 0, 20, 21][rng.below(6)]
+  }
+
+  carton = Extent { width: 2 * width + extra, depth: width }
+  Setup {
+    pallet: Extent { width: rng.between(width, 8 * width), depth: rng.between(width, 8 * width) },
+    carton: if rng.chance(0.25) { carton.turned() } else { carton },
+    min_support: rng.between(1, 75),
+    limits: Limits {
+      height: rng.between(600, 2000),
+      weight: if rng.chance(0.3) { rng.between(50_000, 800_000) } else { none },
+      load: if extra == 0 and rng.chance(0.5) {
+        8500 * rng.between(1, 4) - rng.below(2)
+      } else {
+        none
+      },
+    },
+  }
+}
+
+// How many cartons can be tied by hand along a closed path, by counting its squares.
+fn model_path_count(setup: Setup) -> Int {
+  (pallet, carton, limits) = (setup.pallet, setup.carton, setup.limits)
+  (length, width) = (max(carton.width, carton.depth), min(carton.width, carton.depth))
+  side = max(width, (length + 1) / 2)
+  (columns, rows) = (pallet.width / side, pallet.depth / side)
+  if length < 2 * width - 20 or length > 2 * width + 20 or columns < 2 or rows < 2 { return 0 }
+  for layers in reverse 2..=50 {
+    count = columns * rows / 2 * layers
+    amounts: List<(Int, Int?)> = [
+      (setup.pallet_height + layers * setup.carton_height, limits.height),
+      (setup.pallet_grams + count * setup.carton_grams, limits.weight),
+      ((layers - 1) * setup.carton_grams, limits.load),
+    ]
+
+    if amounts.all(((amount, limit)) => amount <= (limit else amount)) { return count }
+  }
+
+  0
+}
+
+test "a closed path is built whenever it holds more than the patterns do, and only then" (
+  seed: u64,
+) {
+  setup = domino_setup(seed)
+  fills = patterns.fills(setup.pallet, setup.carton)
+  of_patterns = search(setup, fills, max_work).map(choice => choice.plan(setup, fills))
+  if model_path_count(setup) > (of_patterns?.carton_count() else 0) {
+    expect built(setup)?.carton_count() == model_path_count(setup)
+  } else {
+    expect built(setup) == of_patterns
+  }
+}

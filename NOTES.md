@@ -50,6 +50,11 @@
   Otherwise it shows carton 1 of layer 1, and is a step to undo even if it built the stack that was
   already there, which no other key is when it changes nothing. The same settings always give the
   same stack.
+- For a closed path, a carton's length is its longer side, whichever way round it's entered. The path
+  winds from the back to the front and returns along the left, and the square that's left out is the
+  front left one. Where centring leaves an odd millimetre, the spare one is at the right or the front.
+- A carton that doesn't fill its two squares exactly has a little less support where the path turns,
+  and the loads are slightly uneven. So under a tight limit, another path might allow more layers.
 - "Untied, 48 would fit." counts 1 to 50 whole layers of `f`'s first pattern, stacked straight within
   the three limits. It's said only if that's more than `b` built.
 - A carton with nothing under it is always marked, and gives its weight straight to the pallet.

@@ -71,11 +71,18 @@ each corner. Once there's a height limit, `b` replaces all the layers with 2 to 
 of those patterns, or one with itself, each perhaps mirrored or given a half turn. Of the stacks with
 no warning, it takes one with the most cartons, and then the fewest layers. "Untied, 48 would fit."
 says that `f`'s first pattern, stacked straight within the limits, would hold more.
+
+If a carton's length is within 20 mm of twice its width, `b` also tries a stack along a **closed
+path**. It divides the pallet into squares, follows a closed path through them, and pairs them off
+along it, one carton to a pair, starting one square later on every second layer. A square's side is the
+carton's width or half its length rounded up, whichever is more. There are as many as fit, centred on
+the pallet, and at least two each way. If both counts are odd, one is left out. That stack is tried
+however many cartons it has, and is built if it has no warning, and more cartons than the other.
 - `b` answers within five seconds. **If `f`'s first pattern has over 60 cartons, it may not try every
-  stack,** and so may build a smaller one than it could, or none. It tries the fullest patterns
+  pair,** and so may build a smaller one than it could, or none. It tries the fullest patterns
   first, and stops after a fixed amount of work, so the same settings always give the same stack.
-- **A stack made by hand may tie where `b` finds none,** as with many cartons that are exactly twice
-  as long as wide.
+- **A stack made by hand may tie where `b` finds none,** or hold more, since `b` tries only these
+  patterns, and only one closed path.
 
 ## What ties a stack together
 No packer works to the millimetre, so a narrow strip of overlap ties nothing.
@@ -168,6 +175,8 @@ program runs, as are the sizes of an edited layer's cartons and the area that a 
 - Where sliding, turning, mirroring, rotating, filling and new sizes put cartons, and undo and redo.
 - That `f` offers every pinwheel, that `b`'s stack is the best, and the "Untied" count. Each is
   compared with a model that tries everything, on small generated settings.
+- That the closed path is whole, for every number of squares, and that `b` builds it just when it
+  holds more.
 - The five seconds. `stet build && slow/build_time.py tmp/main` times the slowest sizes that were
   found, which took under two seconds. It needs an optimized build, and is run by hand.
 - That new sizes empty the pallet only under the whole warning, at any size of screen.

@@ -13,6 +13,9 @@ os.environ["PROGRAM"] = os.path.abspath(sys.argv[1])
 # The first have the most fills and the largest stacks, and the last are searched in full.
 cartons = [(51, 50), (60, 50), (62, 50), (70, 50), (75, 50), (125, 50), (1250, 83), (2100, 50)]
 
+# These have the longest closed paths.
+cartons += [(80, 50), (99, 50), (100, 50), (120, 50)]
+
 # With a load limit and little support, many pairs tie but few can be ruled out by their size.
 choices = [{}, {"min_support_percent": 1}, {"min_support_percent": 1, "load_limit_grams": 400_000}]
 

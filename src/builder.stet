@@ -31,7 +31,8 @@ const mirrorings: List<List<Axis>> = [[], [:y], [:x], [:x, :y]]
 // `top` and `under` are indexes of fills, and the top one is mirrored along `axes`.
 data Choice { top: Size, under: Size, axes: List<Axis>, layers: LayerCount }
 
-// The stack with the most cartons, and then the fewest layers.
+// Of the stacks of two fills, the one with the most cartons, and then the fewest layers. A stack
+// along a closed path takes its place only if it has more cartons.
 pub fn best_stack(setup: Setup, fills: [Fill]) -> Plan? {
   claim if result is some(plan) { plan.setup == setup and 2 <= plan.layers.size <= 50 }
 
@@ -41,7 +42,10 @@ pub fn best_stack(setup: Setup, fills: [Fill]) -> Plan? {
     lines.is_empty()
   }
 
-  plan = (try search(setup, fills, max_work)).plan(setup, fills)
+  searched = search(setup, fills, max_work).map(choice => choice.plan(setup, fills))
+  along_path = path_stack(setup)
+  is_path_fuller = (along_path?.carton_count() else 0) > (searched?.carton_count() else 0)
+  plan = try (if is_path_fuller { along_path } else { searched })
   if not wording.warnings(plan, analyse(plan)).is_empty() { panic("the search missed a warning") }
   plan
 }
@@ -100,6 +104,20 @@ fn search(setup: Setup, fills: [Fill], work_limit: Int) -> Choice? {
   }
 
   best
+}
+
+// The tallest stack along a closed path that has no warning. It's judged whatever work that takes.
+fn path_stack(setup: Setup) -> Plan? {
+  claim if result is some(plan) { plan.setup == setup and 2 <= plan.layers.size <= 50 }
+
+  fills = patterns.path_fills(setup.pallet, setup.carton)
+  [under, top] = fills else return none
+  most = layers_allowed(setup, top.cartons.size, under.cartons.size)
+  if most < 2 { return none }
+  var work = 0
+  down = try ties_on(setup, top.cartons, [], under.cartons, edit work)
+  layers = try LayerCount.of(sound_layers(setup, down, under.cartons, most))
+  Choice { top: 1, under: 0, axes: [], layers }.plan(setup, fills)
 }
 
 // Every ordered pair of indexes. All those among the fuller fills come before any with a later one.

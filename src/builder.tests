@@ -84,7 +84,20 @@ fn model_best(setup: Setup) -> (Int, Int)? {
     }
   }
 
-  best
+  along_path = model_path_stack(setup).map(plan => totals(plan))
+  if (along_path?.0 else 0) > (best?.0 else 0) { along_path } else { best }
+}
+
+// The tallest stack of the closed path's two patterns, with the second on top, that has no warning.
+fn model_path_stack(setup: Setup) -> Plan? {
+  pair = patterns.path_fills(setup.pallet, setup.carton).map(fill => fill.layer())
+  if pair.is_empty() { return none }
+  for count in reverse 2..=(setup.limits.height else 10_000) / setup.carton_height {
+    plan = Plan.of(setup, List.filled_by(count, level => pair[(count - level) % 2]))
+    if wording.warnings(plan, analyse(plan)).is_empty() { return plan }
+  }
+
+  none
 }
 
 // A few cartons to a layer, and limits that allow a few layers.
@@ -110,13 +123,15 @@ fn small_setup(seed: u64) -> Setup {
   Setup { pallet, carton, min_support: rng.between(30, 90), limits }
 }
 
-test "the stack is as good as the best of all, and alternates two of the patterns" (seed: u64) {
+test "the stack is as good as the best of all, and alternates two patterns" (seed: u64) {
   set_time_limit(120s)
   setup = small_setup(seed)
   result = built(setup)
   expect result.map(plan => totals(plan)) == model_best(setup)
   plan = result else return
-  expect plan.setup == setup and plan.layers[..2].all(layer => model_layers(setup).has(layer))
+  expect plan.setup == setup
+  expect plan.layers[..2].all(layer => model_layers(setup).has(layer))
+    or model_path_stack(setup) == plan
   for level, layer in plan.layers { expect layer == plan.layers[level % 2] }
 }
 
@@ -287,4 +302,17 @@ test "a closed path is built whenever it holds more than the patterns do, and on
   } else {
     expect built(setup) == of_patterns
   }
+}
+
+test "a closed path is as tall as its support and its loads allow" (seed: u64) {
+  var rng = random.new(seed)
+  even = domino_setup(seed)
+  load = 8500 * rng.between(1, 4) + rng.between(-500, 500)
+  setup = Setup {
+    ..even,
+    min_support: rng.between(75, 100),
+    limits: Limits { ..even.limits, load },
+  }
+
+  expect path_stack(setup) == model_path_stack(setup)
 }

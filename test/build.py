@@ -58,6 +58,9 @@ if __name__ == "__main__":
     build(70, 50)
     assert len(build(90, 60)[0]) == 50
 
+    # The longest closed path, through 2,500 squares.
+    assert [len(layer) for layer in build(100, 50)[0]] == [1250] * 50
+
     # These are searched in full, and each carton rests on 50 others.
     assert len(build(2500, 50, load_limit_grams=300_000)[0]) == 36
 

@@ -1,7 +1,7 @@
 // A Session runs the view with no terminal.
 import ./geometry { Extent, Rect, Side }
 import ./layer { Layer }
-import ./plan { Grams, Limits, Setup }
+import ./plan { Grams, HeightLimit, Limits, Setup }
 import ./samples {
   Draft, Pile, scattered_plan, model_tipping_warning, branching_plan, html_sections, largest_tower,
   layer_of, model_tower_warning, model_towers, plan_of, rect, text_sections,
@@ -1046,4 +1046,30 @@ test "b builds along a closed path right up to the load limit" {
   plan = shown.app.editor.now.plan.value
   expect loads_shown(plan, 0) == List<Int?>.filled(15, 25_500)
   for counts in signs_by_layer(plan, "#") { expect counts == [0, 0, 0, 0] }
+}
+
+// 99 cartons that are tied by hand, where `b` finds only 58.
+fn hand_tied(height: HeightLimit) -> Plan {
+  setup = Setup { carton: Extent { width: 200, depth: 190 }, limits: Limits { height } }
+  Plan.of(setup, [(0, 25), (20, 25), (0, 25), (20, 24)].map(((start, count)) => {
+    layer_of(
+      List.filled_by(count, at => rect(start + at % 5 * 200, start + at / 5 * 190, 200, 190))
+    )
+  }))
+}
+
+test "b keeps a fuller stack that has no warning, with its selection and its history" {
+  typed = "{each("", "xu")}]]\t"
+  before = after_keys_on(hand_tied(1150), typed, (80, 24))
+  shown = after_keys_on(hand_tied(1150), "{typed}b", (80, 24))
+  expect has_notice(shown.screen, "Kept your 99 cartons. The fullest stack found has 58.")
+  expect shown.app.editor == before.app.editor
+}
+
+test "b replaces a fuller stack that has a warning, and undo brings it back" {
+  plan = hand_tied(900)
+  expect_warnings(plan, ["250 mm too high"])
+  screen = after_keys_on(plan, "b", (80, 24)).screen
+  expect has_notice(screen, "Built 58 cartons in 2 layers. Untied, 90 would fit.")
+  expect after_keys_on(plan, "bu", (80, 24)).app.editor.now.plan.value == plan
 }

@@ -117,6 +117,13 @@ pub fn Editor.build(edit self) -> Text {
     @now.plan == old @now.plan or lines.is_empty()
   }
 
+  // A stack with no warning never gives way to one with fewer cartons.
+  spec before = old @now.plan.value
+  claim if wording.warnings(before, old @found.value) returns lines and lines.is_empty() {
+    @now.plan.layers.sum(layer => layer.cartons.size)
+      >= before.layers.sum(layer => layer.cartons.size)
+  }
+
   setup = @now.plan.setup
   if setup.limits.height is none { return "Set a height limit first." }
   fills = patterns.fills(setup.pallet, setup.carton)

@@ -4,6 +4,9 @@
 - The ticket on repeats doesn't say what becomes of a repeat's ! and #, which needn't be those of the
   layer that's drawn. Rules 2 and 11 still hold, so they're given in words under its heading. Is that
   worth the paper? A stack with no marks gets no such lines.
+- If `b` finds no stack at all, and the present one has no warning, it changes nothing and still says
+  "Found no tied stack within the limits.", since there's no fullest stack to name. Should it say
+  "Kept your 99 cartons." then too?
 
 ## Rules that must always hold
 1. Cartons in a layer never overlap, and never leave the pallet.
@@ -27,6 +30,7 @@
 12. A carton whose true load is at or under the limit is never overloaded, and one that's a gram or
     more beyond it always is.
 13. A stack that tips by README.md's rule is always reported, on the screen and both sheets.
+14. `b` never replaces a stack that has no warning with one that has fewer cartons.
 
 ## Other rules
 - A plan has one size and weight of carton, so that every layer is level.
@@ -46,10 +50,10 @@
 - `f` offers the fullest pattern first, and among equals, rows before pinwheels. It offers each
   pinwheel whose outline is short of the pallet, both ways, by less than the carton's shorter side,
   however large its hole is. Square cartons have none.
-- `b` needs a height limit. If it builds nothing, it changes nothing and adds no step to undo.
-  Otherwise it shows carton 1 of layer 1, and is a step to undo even if it built the stack that was
-  already there, which no other key is when it changes nothing. The same settings always give the
-  same stack.
+- `b` needs a height limit. If it finds nothing, or keeps a fuller stack, it changes nothing and adds
+  no step to undo. Otherwise it shows carton 1 of layer 1, and is a step to undo even if it built the
+  stack that was already there, which no other key is when it changes nothing. The same settings
+  always give the same stack.
 - For a closed path, a carton's length is its longer side, whichever way round it's entered. The path
   winds from the back to the front and returns along the left, and the square that's left out is the
   front left one. Where centring leaves an odd millimetre, the spare one is at the right or the front.

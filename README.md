@@ -78,6 +78,10 @@ along it, one carton to a pair, starting one square later on every second layer.
 carton's width or half its length rounded up, whichever is more. There are as many as fit, centred on
 the pallet, and at least two each way. If both counts are odd, one is left out. That stack is tried
 however many cartons it has, and is built if it has no warning, and more cartons than the other.
+
+If your own stack has no warning, and more cartons than `b` would build, `b` changes nothing, and says
+"Kept your 99 cartons. The fullest stack found has 58."
+
 - `b` answers within five seconds. **If `f`'s first pattern has over 60 cartons, it may not try every
   pair,** and so may build a smaller one than it could, or none. It tries the fullest patterns
   first, and stops after a fixed amount of work, so the same settings always give the same stack.
@@ -150,7 +154,8 @@ For every plan, including one read from an edited file:
   count, and that there's no other.
 - **Building.** `b` keeps the settings, and either leaves the plan alone or builds 2 to 50 layers
   with no warning. That's checked on every call: `b` looks over the stack that it chose, and panics
-  if there's a warning. That it finds a stack at all, and the best one, is only tested.
+  if there's a warning. It never replaces a stack that has no warning with one of fewer cartons. That
+  it finds a stack at all, and the best one, is only tested.
 - **Repeats.** A repeat is matched with a lower layer that has cartons in exactly the same places,
   and isn't a repeat itself. An exact copy of a lower layer is always a repeat. That a renumbered one
   is too, and what the sheets then print, are only tested.

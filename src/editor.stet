@@ -109,7 +109,8 @@ pub fn Editor.replace_plan(edit self, take plan: Plan) {
   @commit(Version { plan: Frozen.of(plan), level, selected })
 }
 
-// Replaces all the layers with the best stack, if there is one. Returns what to tell the user.
+// Replaces all the layers with the best stack, if there is one, unless they're fuller and have no
+// warning. Returns what to tell the user.
 pub fn Editor.build(edit self) -> Text {
   // It leaves the plan alone, or else leaves one with the same settings and no warning.
   claim @now.plan.setup == old @now.plan.setup
@@ -128,7 +129,15 @@ pub fn Editor.build(edit self) -> Text {
   if setup.limits.height is none { return "Set a height limit first." }
   fills = patterns.fills(setup.pallet, setup.carton)
   built = builder.best_stack(setup, fills)
-  if built is some(plan) { @commit(Version { plan: Frozen.of(plan) }) }
+  if built is some(plan) {
+    (present, fullest) = (@now.plan.carton_count(), plan.carton_count())
+    if present > fullest and wording.warnings(@now.plan.value, @found.value).is_empty() {
+      return wording.kept_text(present, fullest)
+    }
+
+    @commit(Version { plan: Frozen.of(plan) })
+  }
+
   wording.build_text(built, builder.untied_count(setup, fills))
 }
 

@@ -1073,3 +1073,23 @@ test "b replaces a fuller stack that has a warning, and undo brings it back" {
   expect has_notice(screen, "Built 58 cartons in 2 layers. Untied, 90 would fit.")
   expect after_keys_on(plan, "bu", (80, 24)).app.editor.now.plan.value == plan
 }
+
+test "b replaces a stack with no warning unless that has more cartons" {
+  before = "{limiting("1650")}{each("fnmnnn", "fnmnnnn")}"
+  expect_warnings(plan_after(before), [])
+  expect has_notice(screen_after("{before}b"), "Built 60 cartons in 6 layers.")
+  expect screen_after("{before}bu") == screen_after(before)
+}
+
+test "if b finds nothing, it says so even of a stack that has no warning" {
+  square = Extent { width: 400, depth: 400 }
+  plan = Plan.of(Setup { carton: square, limits: Limits { height: 650 } }, [
+    layer_of([rect(0, 0, 400, 400), rect(400, 0, 400, 400)]),
+    layer_of([rect(200, 0, 400, 400)]),
+  ])
+
+  expect_warnings(plan, [])
+  shown = after_keys_on(plan, "b", (80, 24))
+  expect has_notice(shown.screen, "Found no tied stack within the limits. Untied, 12 would fit.")
+  expect shown.app.editor == Editor.new(plan)
+}

@@ -47,6 +47,10 @@ pub fn build_text(built: Plan?, untied_count: Int) -> Text {
   if untied_count > count { "{text} Untied, {untied_count.with_commas()} would fit." } else { text }
 }
 
+pub fn kept_text(kept_count: Int, found_count: Int) -> Text {
+  "Kept your {kept_count.with_commas()} cartons. The fullest stack found has {found_count.with_commas()}."
+}
+
 spec fn counted(count: Int, noun: [u8]) -> [u8] {
   decimal_with_commas(count) + " " + if count == 1 { noun } else { noun + "s" }
 }

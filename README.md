@@ -78,15 +78,14 @@ along it, one carton to a pair, starting one square later on every second layer.
 carton's width or half its length rounded up, whichever is more. There are as many as fit, centred on
 the pallet, and at least two each way. If both counts are odd, one is left out. That stack is tried
 however many cartons it has, and is built if it has no warning, and more cartons than the other.
-
-If your own stack has no warning, and more cartons than `b` would build, `b` changes nothing, and says
-"Kept your 99 cartons. The fullest stack found has 58."
-
 - `b` answers within five seconds. **If `f`'s first pattern has over 60 cartons, it may not try every
   pair,** and so may build a smaller one than it could, or none. It tries the fullest patterns
   first, and stops after a fixed amount of work, so the same settings always give the same stack.
 - **A stack made by hand may tie where `b` finds none,** or hold more, since `b` tries only these
   patterns, and only one closed path.
+
+If your own stack has no warning, and more cartons than `b` would build, `b` changes nothing, and says
+"Kept your 99 cartons. The fullest stack found has 58."
 
 ## What ties a stack together
 No packer works to the millimetre, so a narrow strip of overlap ties nothing.

@@ -1,5 +1,8 @@
 # Reviews
 
+Gaps 1, 2, 3, 7 and 9 below have since been mended. The owner has chosen to leave the others as they
+are, and really does stack as in gap 8.
+
 ## 2027-01-08, at a848b90: no bug found
 
 ### What was tried

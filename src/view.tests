@@ -213,9 +213,33 @@ test "the other warnings of any plan are read back from the screen and both shee
 }
 
 test "the screen's table gives each layer's roles and marks" (draft: Draft) {
-  shown = after_keys_on(draft.plan(), "", (80, 24))
-  found = shown.app.editor.found.value
-  plan = shown.app.editor.now.plan.value
+  expect_table(draft.plan())
+}
+
+test "with every warning at once, the table still reaches each layer" {
+  plan = Draft {
+    setup: Setup {
+      pallet: Extent { width: 50, depth: 50 },
+      pallet_height: 1,
+      pallet_grams: 1,
+      carton_height: 1,
+      carton_grams: 55_581,
+      min_support: 1,
+    },
+    seed: 10297089898049847281,
+  }.plan()
+
+  expect wording.warnings(plan, analysis.analyse(plan)).size == 8 and plan.layers.size == 5
+  expect_table(plan)
+}
+
+fn expect_table(plan: Plan) {
+  found = analysis.analyse(plan)
+
+  // All eight warnings may leave room for only four layers, so the table has to scroll to the
+  // fifth.
+  views: List<Text> = if wording.warnings(plan, found).size == 8 { ["", "]]]]"] } else { [""] }
+  screen = views.map(typed => after_keys_on(plan, typed, (80, 24)).screen).join("\n")
   titles = if plan.setup.limits.load is none {
     "layer tie held loose !"
   } else {
@@ -223,7 +247,7 @@ test "the screen's table gives each layer's roles and marks" (draft: Draft) {
   }
 
   columns = titles.words().count()
-  rows = shown.screen.lines().map(line => line.words().list().last_items(columns).join(" "))
+  rows = screen.lines().map(line => line.words().list().last_items(columns).join(" "))
   expect rows.has(titles)
   for level in 0..plan.layers.size {
     ids = List.filled_by(found.stack.size, id => id).filter(id => found.stack[id].level == level)

@@ -80,7 +80,8 @@ the pallet, and at least two each way. If both counts are odd, one is left out. 
 however many cartons it has, and is built if it has no warning, and more cartons than the other.
 - `b` answers within five seconds. **If `f`'s first pattern has over 60 cartons, it may not try every
   pair,** and so may build a smaller one than it could, or none. It tries the fullest patterns
-  first, and stops after a fixed amount of work, so the same settings always give the same stack.
+  first, and stops after a fixed amount of work, so the same settings always give the same stack. It
+  doesn't say when it has stopped early.
 - **A stack made by hand may tie where `b` finds none,** or hold more, since `b` tries only these
   patterns, and only one closed path.
 
@@ -99,6 +100,8 @@ No packer works to the millimetre, so a narrow strip of overlap ties nothing.
 - A **split** stays open while the cartons on its two sides reach past each other by 10 mm or less,
   measured between each side's furthest edge over all the layers that it parts. Its place is given
   by those two edges, the smaller first, or as one number if they're equal.
+- Splits and loose cartons are looked for from the top down. So tall columns that only the top layer
+  ties get "Tied into one stack", and their cartons are held.
 - What a carton rests on, its share of support and the weight passed down count all contact, however
   narrow.
 

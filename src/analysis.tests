@@ -1,7 +1,9 @@
 import ./geometry { Rect }
 import ./patterns
 import ./plan { Setup }
-import ./samples { RoughPile, model_grips, plan_of, rect, rough_plan }
+import ./testing/generators { RoughPile, rough_plan }
+import ./testing/models { model_grips }
+import ./testing/samples { plan_of, rect }
 
 const pair: List<Rect> = [rect(0, 0), rect(400, 0)]
 const bridge: List<Rect> = [rect(200, 0)]

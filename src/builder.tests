@@ -1,7 +1,7 @@
 import random
 import ./geometry { Extent }
 import ./plan { Limits }
-import ./samples { model_loads }
+import ./testing/models { model_loads }
 import ./tipping
 
 fn built(setup: Setup) -> Plan? {

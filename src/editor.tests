@@ -1,4 +1,5 @@
-import ./samples { Draft, plan_of, rect, renumbered }
+import ./testing/generators { Draft, renumbered }
+import ./testing/samples { plan_of, rect }
 
 fn edited(plan: Plan, actions: [Action]) -> Editor {
   var editor = Editor.new(plan)

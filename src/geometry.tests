@@ -1,4 +1,4 @@
-import ./samples { pallet, rect }
+import ./testing/samples { pallet, rect }
 
 test "rectangles that touch along an edge or at a corner share nothing" {
   other = each(rect(400, 0), rect(0, 300), rect(400, 300))

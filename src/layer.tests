@@ -1,4 +1,4 @@
-import ./samples { pallet, rect }
+import ./testing/samples { pallet, rect }
 
 fn side_by_side() -> Layer {
   Layer.of(pallet, [rect(0, 0), rect(400, 0)]) else panic("they fit")

@@ -1,7 +1,9 @@
 import ./geometry { Rect }
 import ./plan { Plan, Setup }
-import ./samples { Draft, Pile, model_loads, plan_of, rect, scattered_plan }
 import ./support { stack_up }
+import ./testing/generators { Draft, Pile, scattered_plan }
+import ./testing/models { model_loads }
+import ./testing/samples { plan_of, rect }
 
 fn loads_of(layers: [List<Rect>], grams: Grams) -> Loads {
   pass_down(stack_up(plan_of(layers).layers), grams)

@@ -6,7 +6,7 @@ import server/scenarios {
   HostProcess, becomes_true, main_host, read_file, remove_file, run_command, start_command,
   write_file,
 }
-import ./samples { plan_of, rect }
+import ./testing/samples { plan_of, rect }
 
 const leave_full_screen = "\x1b[?1049l"
 

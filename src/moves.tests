@@ -1,4 +1,5 @@
-import ./samples { Spot, grid, layer_of, rect, scattered }
+import ./testing/generators { Spot, grid, scattered }
+import ./testing/samples { layer_of, rect }
 
 test "a carton slides by the distance, and stops at a neighbour" {
   var layer = layer_of([rect(0, 0), rect(470, 299)])

@@ -1,5 +1,6 @@
 import random
-import ./samples { Spot, layer_of, pallet, rect, scattered }
+import ./testing/generators { Spot, scattered }
+import ./testing/samples { layer_of, pallet, rect }
 
 const carton = Extent { width: 400, depth: 300 }
 

@@ -1,7 +1,8 @@
 import ./analysis { analyse }
 import ./plan { GramsLimit, Limits, Setup }
 import ./layer { Layer }
-import ./samples { Pile, plan_of, rect, scattered_plan }
+import ./testing/generators { Pile, scattered_plan }
+import ./testing/samples { plan_of, rect }
 
 const pair: List<Rect> = [rect(0, 0), rect(400, 0)]
 

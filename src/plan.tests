@@ -1,4 +1,4 @@
-import ./samples { layer_of, plan_of, rect }
+import ./testing/samples { layer_of, plan_of, rect }
 
 const a: List<Rect> = [rect(0, 0), rect(400, 0)]
 const b: List<Rect> = [rect(200, 0, 300, 400)]

@@ -1,5 +1,6 @@
 import system { FakeDisk }
-import ./samples { Pile, plan_of, rect, scattered_plan }
+import ./testing/generators { Pile, scattered_plan }
+import ./testing/samples { plan_of, rect }
 
 const written = `{"pallet":{"length_mm":1200,"width_mm":1000,"height_mm":150,"grams":25000},`
   + `"carton":{"length_mm":400,"width_mm":300,"height_mm":250,"grams":8500},`

@@ -1,6 +1,9 @@
 import ./analysis { analyse }
 import ./plan { GramsLimit, Limits, Setup }
-import ./samples { Draft, expect_repeat_marks, model_original, plan_of, rect }
+import ./testing/generators { Draft }
+import ./testing/models { model_original }
+import ./testing/readers { expect_repeat_marks }
+import ./testing/samples { plan_of, rect }
 
 const row: List<Rect> = [rect(0, 0), rect(400, 0), rect(800, 0)]
 

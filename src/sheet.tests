@@ -3,10 +3,10 @@ import ./geometry { Extent }
 import ./patterns
 import ./layer { Layer }
 import ./plan { Limits, Setup }
-import ./samples {
-  Draft, Pile, brief, expect_repeat_marks, html_sections, model_marks, model_original, plan_of,
-  rect, scattered_plan,
-}
+import ./testing/generators { Draft, Pile, scattered_plan }
+import ./testing/models { brief, model_marks, model_original }
+import ./testing/readers { expect_repeat_marks, html_sections }
+import ./testing/samples { plan_of, rect }
 
 const pair: List<Rect> = [rect(0, 0), rect(400, 0)]
 

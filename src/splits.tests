@@ -1,5 +1,6 @@
 import ./geometry { Rect }
-import ./samples { Pile, RoughPile, grid, plan_of, rect, rough_plan, scattered_plan }
+import ./testing/generators { Pile, RoughPile, grid, rough_plan, scattered_plan }
+import ./testing/samples { plan_of, rect }
 
 const pair: List<Rect> = [rect(0, 0), rect(400, 0)]
 const bridge: List<Rect> = [rect(200, 0)]

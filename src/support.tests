@@ -1,4 +1,6 @@
-import ./samples { Pile, plan_of, rect, scattered_plan, squares }
+import ./testing/generators { Pile, scattered_plan }
+import ./testing/models { squares }
+import ./testing/samples { plan_of, rect }
 
 fn stack_of(layers: [List<Rect>]) -> List<Stacked> { stack_up(plan_of(layers).layers) }
 

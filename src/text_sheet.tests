@@ -2,10 +2,11 @@ import ./analysis { Finding, analyse }
 import ./geometry { Extent, Rect }
 import ./layer { Layer }
 import ./plan { Limits, Setup }
-import ./samples {
-  Draft, brief, expect_repeat_marks, model_marks, model_original, plan_of, rect, text_sections,
-}
 import ./support { Stacked }
+import ./testing/generators { Draft }
+import ./testing/models { brief, model_marks, model_original }
+import ./testing/readers { expect_repeat_marks, text_sections }
+import ./testing/samples { plan_of, rect }
 
 test "the text has the totals, the warnings and a picture of each layer" {
   plan = plan_of([[rect(0, 0), rect(400, 0)], [rect(0, 100)], []])

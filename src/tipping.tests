@@ -1,4 +1,4 @@
-import ./samples { layer_of, rect }
+import ./testing/samples { layer_of, rect }
 
 fn found_in(layers: [List<Rect>]) -> Size? { find(layers.map(cartons => layer_of(cartons))) }
 

@@ -1,6 +1,8 @@
 import ./geometry { Rect }
-import ./samples { Pile, RoughPile, model_towers, plan_of, rect, rough_plan, scattered_plan }
 import ./support { stack_up }
+import ./testing/generators { Pile, RoughPile, rough_plan, scattered_plan }
+import ./testing/models { model_towers }
+import ./testing/samples { plan_of, rect }
 
 const pair: List<Rect> = [rect(0, 0), rect(400, 0)]
 

@@ -2,12 +2,12 @@
 import ./geometry { Extent, Rect, Side }
 import ./layer { Layer }
 import ./plan { Grams, HeightLimit, Limits, Setup }
-import ./samples {
-  Draft, Pile, scattered_plan, model_tipping_warning, branching_plan, html_sections, largest_tower,
-  layer_of, model_tower_warning, model_towers, plan_of, rect, text_sections,
-}
 import ./sheet
 import ./support
+import ./testing/generators { Draft, Pile, branching_plan, largest_tower, scattered_plan }
+import ./testing/models { model_tipping_warning, model_tower_warning, model_towers }
+import ./testing/readers { html_sections, text_sections }
+import ./testing/samples { layer_of, plan_of, rect }
 import ./text_sheet
 
 const right = "\x1b[C"

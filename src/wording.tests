@@ -1,5 +1,7 @@
 import ./analysis { Role, analyse }
-import ./samples { Pile, model_original, plan_of, rect, renumbered, scattered_plan }
+import ./testing/generators { Pile, renumbered, scattered_plan }
+import ./testing/models { model_original }
+import ./testing/samples { plan_of, rect }
 
 const pair: List<Rect> = [rect(0, 0), rect(400, 0)]
 

@@ -3,10 +3,7 @@ import ./patterns
 import ./plan { Setup }
 import ./testing/generators { RoughPile, rough_plan }
 import ./testing/models { model_grips }
-import ./testing/samples { plan_of, rect }
-
-const pair: List<Rect> = [rect(0, 0), rect(400, 0)]
-const bridge: List<Rect> = [rect(200, 0)]
+import ./testing/samples { bridge, pair, plan_of, rect }
 
 fn roles(layers: [List<Rect>]) -> List<Role> {
   analyse(plan_of(layers)).findings.map(finding => finding.role)

@@ -1,5 +1,5 @@
 import ./testing/generators { Draft, renumbered }
-import ./testing/samples { plan_of, rect }
+import ./testing/samples { pair, plan_of, rect }
 
 fn edited(plan: Plan, actions: [Action]) -> Editor {
   var editor = Editor.new(plan)
@@ -113,7 +113,7 @@ test "any actions keep the selection valid, and can be undone and redone" (actio
 
 // The model is a list of what was on the screen before and after each change.
 test "undo and redo show what was shown before and after the change" (actions: List<Action>) {
-  var editor = Editor.new(plan_of([[rect(0, 0), rect(400, 0)], [rect(0, 0), rect(400, 0)]]))
+  var editor = Editor.new(plan_of([pair, pair]))
   var changes = List<(Version, Version)>(), done = 0
   for action in actions + [:undo, :undo, :layer_up, :redo, :pick_next, :redo, :undo] {
     before = copy editor.now
@@ -140,7 +140,7 @@ test "undo and redo show what was shown before and after the change" (actions: L
 test "only picking a carton moves the selection while the plan and the layer stay" (
   actions: List<Action>,
 ) {
-  var editor = Editor.new(plan_of([[rect(0, 0), rect(400, 0)], [rect(0, 0), rect(400, 0)]]))
+  var editor = Editor.new(plan_of([pair, pair]))
   for action in actions {
     before = copy editor.now
     editor.apply(action) catch _ {}

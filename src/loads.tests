@@ -3,7 +3,7 @@ import ./plan { Plan, Setup }
 import ./support { stack_up }
 import ./testing/generators { Draft, Pile, scattered_plan }
 import ./testing/models { model_loads }
-import ./testing/samples { plan_of, rect }
+import ./testing/samples { pair, plan_of, rect }
 
 fn loads_of(layers: [List<Rect>], grams: Grams) -> Loads {
   pass_down(stack_up(plan_of(layers).layers), grams)
@@ -15,8 +15,7 @@ test "each carton in a column carries all of those above it" {
 }
 
 test "a bridging carton shares its weight and its load by area" {
-  expect loads_of([[rect(0, 0), rect(400, 0)], [rect(100, 0)], [rect(100, 0)]], 1000).carried
-    == [1500, 500, 1000, 0]
+  expect loads_of([pair, [rect(100, 0)], [rect(100, 0)]], 1000).carried == [1500, 500, 1000, 0]
 }
 
 test "an overhanging carton puts all of its weight on what it does rest on" {
@@ -24,12 +23,12 @@ test "an overhanging carton puts all of its weight on what it does rest on" {
 }
 
 test "a gram that can't be shared isn't lost" {
-  halves = loads_of([[rect(0, 0), rect(400, 0)], [rect(200, 0)]], 1)
+  halves = loads_of([pair, [rect(200, 0)]], 1)
   expect halves.on_pallet == 3 and halves.carried[2] == 0
   expect halves.carried[..2].all(grams => grams is 0 | 1)
 
   // The shares are rounded to 1 and 0, but the carton under both gets the whole gram.
-  expect loads_of([[rect(200, 0)], [rect(0, 0), rect(400, 0)], [rect(100, 0)]], 1)
+  expect loads_of([[rect(200, 0)], pair, [rect(100, 0)]], 1)
     == Loads { carried: [3, 1, 0, 0], on_pallet: 4 }
 }
 
@@ -57,6 +56,7 @@ test "every load is the true share to the nearest gram" (draft: Draft, pile: Pil
 
 test "loads don't drift under 20,000 layers" {
   setup = Setup { carton_grams: each(1, 7919, 1_000_000) }
-  uneven = plan_of([[rect(0, 0), rect(401, 7), rect(13, 311)], [rect(97, 53), rect(503, 101)]])
-  expect_nearest_grams(repeated(Plan.of(setup, uneven.layers), 10_000))
+  uneven =
+    plan_of([[rect(0, 0), rect(401, 7), rect(13, 311)], [rect(97, 53), rect(503, 101)]], setup)
+  expect_nearest_grams(repeated(uneven, 10_000))
 }

@@ -6,7 +6,7 @@ import server/scenarios {
   HostProcess, becomes_true, main_host, read_file, remove_file, run_command, start_command,
   write_file,
 }
-import ./testing/samples { plan_of, rect }
+import ./testing/samples { pair, plan_of, rect }
 
 const leave_full_screen = "\x1b[?1049l"
 
@@ -180,7 +180,7 @@ test "whatever happens to the file, the work ends up in it or printed" (events: 
 
 test "a plan whose cartons overlap is refused by layer, and left alone" with scenarios {
   scenarios.run(main, autostart: false, () => {
-    plan = plan_of([[rect(0, 0)], [rect(0, 0), rect(400, 0)]])
+    plan = plan_of([[rect(0, 0)], pair])
     edited = plan_file.encode(plan).replace(`"x":400`, `"x":399`)
     write_file("plan.json", edited)
     result = run_command(each("plan.json", "plan.json --print"))

@@ -27,7 +27,7 @@ test "a quarter turn is shifted on to the pallet, or refused if it's too long" {
 
 test "on a square pallet, two quarter turns make a half turn" (spots: List<Spot>) {
   square = Extent { width: 1200, depth: 1200 }
-  layer = Layer.of(square, scattered(spots).cartons) else panic("the pallet is larger")
+  layer = layer_of(scattered(spots).cartons, square)
   once = quarter_turned(layer) else panic("a square has room")
   expect quarter_turned(once) == half_turned(layer)
 }

@@ -1,10 +1,7 @@
 import ./analysis { analyse }
 import ./plan { GramsLimit, Limits, Setup }
-import ./layer { Layer }
 import ./testing/generators { Pile, scattered_plan }
-import ./testing/samples { plan_of, rect }
-
-const pair: List<Rect> = [rect(0, 0), rect(400, 0)]
+import ./testing/samples { pair, plan_of, rect }
 
 fn drawn(plan: Plan, level: Size, size: (Int, Int) = (37, 16), selected: Size? = none) -> Frame {
   var frame = Frame.new(size)
@@ -41,10 +38,7 @@ test "a split is drawn only in the layers that it parts" {
 }
 
 test "a carton that's smaller than a cell is still marked" {
-  tiny = Extent { width: 50, depth: 50 }
-  setup = Setup { carton: tiny }
-  above = Layer.of(setup.pallet, [rect(500, 500, 50, 50)]) else panic("it fits")
-  plan = Plan.of(setup, [Layer.empty(setup.pallet), above])
+  plan = plan_of([[], [rect(500, 500, 50, 50)]], Setup { carton: Extent { width: 50, depth: 50 } })
   expect drawn(plan, 1, (12, 6), selected: 0).text().contains("!")
 }
 
@@ -58,8 +52,7 @@ test "the picture has one mark for each marked carton" (pile: Pile) {
 test "a carton that's smaller than a cell has both marks, even at the pallet's edge" {
   setup = Setup { carton: Extent { width: 50, depth: 50 }, limits: Limits { load: 1 } }
   place = each(rect(0, 0, 50, 50), rect(500, 500, 50, 50), rect(1150, 950, 50, 50))
-  above = Layer.of(setup.pallet, [place]) else panic("it fits")
-  plan = Plan.of(setup, [Layer.empty(setup.pallet), above, above])
+  plan = plan_of([[], [place], [place]], setup)
   expect drawn(plan, 1, (12, 6), selected: 0).text().contains("!#")
 }
 

@@ -1,6 +1,6 @@
-import ./testing/samples { layer_of, plan_of, rect }
+import ./testing/samples { layer_of, pair, plan_of, rect }
 
-const a: List<Rect> = [rect(0, 0), rect(400, 0)]
+const a: List<Rect> = pair
 const b: List<Rect> = [rect(200, 0, 300, 400)]
 
 test "new layers alternate the two below them" {

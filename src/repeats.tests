@@ -9,7 +9,7 @@ const row: List<Rect> = [rect(0, 0), rect(400, 0), rect(800, 0)]
 
 // What's said of the third layer, which repeats the first.
 fn said_of(layers: [List<Rect>], load: GramsLimit? = none) -> List<Text> {
-  plan = Plan.of(Setup { limits: Limits { load } }, plan_of(layers).layers)
+  plan = plan_of(layers, Setup { limits: Limits { load } })
   said = marks(plan, analyse(plan), 2, 0)
   said.sentences + said.cartons
 }

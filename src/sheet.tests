@@ -1,14 +1,11 @@
 import ./analysis { analyse }
 import ./geometry { Extent }
 import ./patterns
-import ./layer { Layer }
 import ./plan { Limits, Setup }
 import ./testing/generators { Draft, Pile, scattered_plan }
 import ./testing/models { brief, model_marks, model_original }
 import ./testing/readers { expect_repeat_marks, html_sections }
-import ./testing/samples { plan_of, rect }
-
-const pair: List<Rect> = [rect(0, 0), rect(400, 0)]
+import ./testing/samples { pair, plan_of, rect }
 
 fn page_for(plan: Plan) -> Text { page(plan, analyse(plan)).text() }
 
@@ -278,10 +275,7 @@ test "both marks fit in any carton, from the smallest that's listed to the small
     limits: Limits { load: 1 },
   }
 
-  plan = Plan.of(setup, [0, 1, 1].map(x => {
-    Layer.of(setup.pallet, [rect(x, 0, side, side)]) else panic("it fits")
-  }))
-
+  plan = plan_of([0, 1, 1].map(x => [rect(x, 0, side, side)]), setup)
   expect_readable(plan)
   expect printed_layers(plan)[1].labels.last()?.words == if side == 204 { "! 99% #" } else { "!#" }
   expect page_for(plan).contains("A # marks one")
@@ -290,9 +284,9 @@ test "both marks fit in any carton, from the smallest that's listed to the small
 test "the longest sizes fit across a carton, whichever way it lies" {
   carton = Extent { width: each(204, 435, 436, 999, 1000), depth: 2500 }
   setup = Setup { pallet: Extent { width: 2500, depth: 2500 }, carton }
-  expect_readable(Plan.of(setup, [carton, carton.turned()].map(size => {
-    Layer.of(setup.pallet, [Rect { x: 0, y: 0, size }]) else panic("it fits")
-  })))
+  expect_readable(
+    plan_of([carton, carton.turned()].map(size => [Rect { x: 0, y: 0, size }]), setup)
+  )
 }
 
 test "every carton of any plan can be read on the printed sheet" (draft: Draft) {

@@ -1,9 +1,6 @@
 import ./geometry { Rect }
 import ./testing/generators { Pile, RoughPile, grid, rough_plan, scattered_plan }
-import ./testing/samples { plan_of, rect }
-
-const pair: List<Rect> = [rect(0, 0), rect(400, 0)]
-const bridge: List<Rect> = [rect(200, 0)]
+import ./testing/samples { bridge, pair, plan_of, rect }
 
 fn splits_of(layers: [List<Rect>], axis: Axis = :x) -> List<Split> {
   along(plan_of(layers).layers, axis)

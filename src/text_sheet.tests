@@ -1,15 +1,14 @@
 import ./analysis { Finding, analyse }
 import ./geometry { Extent, Rect }
-import ./layer { Layer }
 import ./plan { Limits, Setup }
 import ./support { Stacked }
 import ./testing/generators { Draft }
-import ./testing/models { brief, model_marks, model_original }
+import ./testing/models { brief, model_ids, model_marks, model_original }
 import ./testing/readers { expect_repeat_marks, text_sections }
-import ./testing/samples { plan_of, rect }
+import ./testing/samples { pair, plan_of, rect }
 
 test "the text has the totals, the warnings and a picture of each layer" {
-  plan = plan_of([[rect(0, 0), rect(400, 0)], [rect(0, 100)], []])
+  plan = plan_of([pair, [rect(0, 100)], []])
   lines = text(plan, analyse(plan)).lines()
   expect lines[1] == "3 cartons in 2 layers, 650 mm high with pallet, 50.5 kg with pallet"
   expect lines.has("WARNING: 2 unconnected towers")
@@ -29,7 +28,7 @@ test "cartons that are too small to number are listed, each with its mark" {
     [rect(1000, 1050, 50, 60)],
     [rect(1000, 1080, 50, 60), rect(1000, 1140, 60, 50)],
   ]
-  plan = Plan.of(setup, layers.map(each => Layer.of(setup.pallet, each) else panic("they fit")))
+  plan = plan_of(layers, setup)
   expect text(plan, analyse(plan)).lines().last_items(3) == [
     "Some are too small to number. Places are in mm from the left and the back:",
     "1 loose at 1000, 1080, 50 × 60, ! 50%",
@@ -40,10 +39,7 @@ test "cartons that are too small to number are listed, each with its mark" {
 // From 10 to 60 mm, the picture has one cell inside the carton.
 test "a carton with room for its number but not for both marks is too small" {
   setup = Setup { carton: Extent { width: 50, depth: 400 }, limits: Limits { load: 1 } }
-  plan = Plan.of(setup, [200, 0, 0].map(y => {
-    Layer.of(setup.pallet, [rect(10, y, 50, 400)]) else panic("it fits")
-  }))
-
+  plan = plan_of([200, 0, 0].map(y => [rect(10, y, 50, 400)]), setup)
   sections = text_sections(text(plan, analyse(plan)))
   expect sections.map(section => section.contains("too small")) == [false, true, false]
   expect sections[1].ends_with("back:\n1 loose at 10, 0, 50 × 400, ! 50% #")
@@ -115,7 +111,7 @@ test "every carton of any plan is read back, from its layer's list and its pictu
   expect sections.size == plan.loaded_layers().size
   for level, section in sections {
     lines = section.lines()
-    ids = List.filled_by(found.stack.size, id => id).filter(id => found.stack[id].level == level)
+    ids = model_ids(found, level)
     expect lines[0].starts_with("Layer {level + 1}: {ids.size} carton")
     expect lines.all(line => line.char_count() <= 80)
 

@@ -2,9 +2,7 @@ import ./geometry { Rect }
 import ./support { stack_up }
 import ./testing/generators { Pile, RoughPile, rough_plan, scattered_plan }
 import ./testing/models { model_towers }
-import ./testing/samples { plan_of, rect }
-
-const pair: List<Rect> = [rect(0, 0), rect(400, 0)]
+import ./testing/samples { bridge, pair, plan_of, rect }
 
 fn towers_of(layers: [List<Rect>]) -> Towers { find(stack_up(plan_of(layers).layers)) }
 
@@ -15,7 +13,6 @@ test "columns that touch are still separate towers" {
 }
 
 test "one carton across the joint ties them, at any height" {
-  bridge: List<Rect> = [rect(200, 0)]
   expect towers_of(each([bridge, pair, pair], [pair, bridge, pair], [pair, pair, bridge])).count
     == 1
 }

@@ -1,13 +1,12 @@
 // A Session runs the view with no terminal.
 import ./geometry { Extent, Rect, Side }
-import ./layer { Layer }
 import ./plan { Grams, HeightLimit, Limits, Setup }
 import ./sheet
 import ./support
 import ./testing/generators { Draft, Pile, branching_plan, largest_tower, scattered_plan }
-import ./testing/models { model_tipping_warning, model_tower_warning, model_towers }
+import ./testing/models { model_ids, model_tipping_warning, model_tower_warning, model_towers }
 import ./testing/readers { html_sections, text_sections }
-import ./testing/samples { layer_of, plan_of, rect }
+import ./testing/samples { layer_of, pair, plan_of, rect }
 import ./text_sheet
 
 const right = "\x1b[C"
@@ -108,10 +107,10 @@ test "columns up to 10 mm out of line are towers on the screen and both sheets" 
   slips: LayerSlips,
 ) {
   layers = slips.map(((x, y)) => {
-    layer_of(List.filled_by(9, at => rect(x + at % 3 * width, y + at / 3 * depth, width, depth)))
+    List.filled_by(9, at => rect(x + at % 3 * width, y + at / 3 * depth, width, depth))
   })
 
-  plan = Plan.of(Setup { carton: Extent { width, depth } }, layers)
+  plan = plan_of(layers, Setup { carton: Extent { width, depth } })
   shown = after_keys_on(plan, "", (80, 24))
   found = shown.app.editor.found.value
   outputs: List<Text> = [shown.screen, sheet.page(plan, found).text(), text_sheet.text(plan, found)]
@@ -250,7 +249,7 @@ fn expect_table(plan: Plan) {
   rows = screen.lines().map(line => line.words().list().last_items(columns).join(" "))
   expect rows.has(titles)
   for level in 0..plan.layers.size {
-    ids = List.filled_by(found.stack.size, id => id).filter(id => found.stack[id].level == level)
+    ids = model_ids(found, level)
     var counts = [Role.tie, :held, :loose].map(
       role => ids.count(id => found.findings[id].role == role)
     ) + [ids.count(id => found.findings[id].is_marked)]
@@ -272,12 +271,10 @@ test "the table has room for counts of four digits" {
   }
 
   layers = [0, 25, 0].map(start => {
-    cartons =
-      List.filled_by(33 * 33, at => rect(start + at % 33 * 50, start + at / 33 * 50, 50, 50))
-    Layer.of(setup.pallet, cartons) else panic("they fit")
+    List.filled_by(33 * 33, at => rect(start + at % 33 * 50, start + at / 33 * 50, 50, 50))
   })
 
-  screen = after_keys_on(Plan.of(setup, layers), "", (80, 24)).screen
+  screen = after_keys_on(plan_of(layers, setup), "", (80, 24)).screen
   expect screen.contains("layer tie held loose    !    #\n")
   expect screen.contains("    2 1088   1     -   65 1089\n")
 }
@@ -552,7 +549,7 @@ test "the limits' warnings come after towers, and before the others" {
 }
 
 test "a carton is overloaded by one gram, and stays selected" {
-  plan = plan_of([[rect(0, 0), rect(400, 0)], [rect(100, 0)]])
+  plan = plan_of([pair, [rect(100, 0)]])
   (load, overloaded) = each(("6.375", [false, false, false]), ("6.374", [true, false, false]))
   shown = after_keys_on(plan, "\t{limiting("", "", load)}", (80, 24))
   expect shown.app.editor.found.findings.map(finding => finding.is_overloaded) == overloaded
@@ -586,8 +583,8 @@ test "only the bottom layer's cartons are marked, when only they are overloaded"
 }
 
 test "a carton may have either mark, both or neither" {
-  unlimited = plan_of([[rect(0, 0)], [rect(200, 0)], [rect(200, 0)]])
-  plan = Plan.of(Setup { limits: Limits { load: 8000 } }, unlimited.layers)
+  plan =
+    plan_of([[rect(0, 0)], [rect(200, 0)], [rect(200, 0)]], Setup { limits: Limits { load: 8000 } })
   expect_warnings(plan, [
     "2 overloaded",
     "Tips over above layer 1",
@@ -635,10 +632,7 @@ fn lattice(length: Side, carton_grams: Grams) -> Plan {
 
   along = List.filled_by(length / 50, at => rect(0, at * 50, length, 50))
   across = List.filled_by(length / 50, at => rect(at * 50, 0, 50, length))
-  Plan.of(
-    setup,
-    [along, across, along].map(cartons => Layer.of(setup.pallet, cartons) else panic("they fit")),
-  )
+  plan_of([along, across, along], setup)
 }
 
 test "a carton that rests on 24 others still shows its load" {
@@ -665,7 +659,7 @@ test "support and load show at 80 columns, however many cartons are underneath" 
 }
 
 test "two cartons under one each show their own load" {
-  plan = plan_of([[rect(0, 0), rect(400, 0)], [rect(100, 0)]])
+  plan = plan_of([pair, [rect(100, 0)]])
   for (typed, load) in [("", "6.375"), ("\t", "2.125")] {
     expect selection_on(after_keys_on(plan, typed, (80, 24)).screen).ends_with("carries {load} kg.")
   }
@@ -792,15 +786,13 @@ test "three cartons under one each carry a third of it, to the nearest gram" {
     (8501, 2834, ["3 overloaded"], "34.004"),
   )
 
-  plan = Plan.of(
-    Setup {
-      carton: Extent { width: 600, depth: 200 },
-      carton_grams,
-      limits: Limits { load: 2833 },
-    },
-    [layer_of([0, 200, 400].map(x => rect(x, 0, 200, 600))), layer_of([rect(0, 0, 600, 200)])],
-  )
+  setup = Setup {
+    carton: Extent { width: 600, depth: 200 },
+    carton_grams,
+    limits: Limits { load: 2833 },
+  }
 
+  plan = plan_of([[0, 200, 400].map(x => rect(x, 0, 200, 600)), [rect(0, 0, 600, 200)]], setup)
   expect loads_shown(plan, 0) == List<Int?>.filled(3, load)
   expect_warnings(plan, warnings)
   expect outputs_for(plan)[0].contains(" {total} kg reaches the pallet")
@@ -1001,14 +993,13 @@ test "from the words of either sheet alone, a packer builds any plan exactly" (d
 
 // Two patterns that tie each other, with each layer 50 mm to the right of the one below.
 fn leaning(layer_count: Size) -> Plan {
-  setup = Setup { carton: Extent { width: 300, depth: 200 }, carton_height: 100 }
-  Plan.of(setup, List.filled_by(layer_count, level => {
+  layers = List.filled_by(layer_count, level => {
     (plain_y, turned_y) = if level % 2 == 0 { (0, 200) } else { (300, 0) }
-    layer_of(
-      [0, 300].map(x => rect(x + 50 * level, plain_y, 300, 200))
-        + [0, 200, 400].map(x => rect(x + 50 * level, turned_y, 200, 300))
-    )
-  }))
+    [0, 300].map(x => rect(x + 50 * level, plain_y, 300, 200))
+      + [0, 200, 400].map(x => rect(x + 50 * level, turned_y, 200, 300))
+  })
+
+  plan_of(layers, Setup { carton: Extent { width: 300, depth: 200 }, carton_height: 100 })
 }
 
 test "a tied stack tips over once its weight is centred on the edge of its base" {
@@ -1074,12 +1065,11 @@ test "b builds along a closed path right up to the load limit" {
 
 // 99 cartons that are tied by hand, where `b` finds only 58.
 fn hand_tied(height: HeightLimit) -> Plan {
-  setup = Setup { carton: Extent { width: 200, depth: 190 }, limits: Limits { height } }
-  Plan.of(setup, [(0, 25), (20, 25), (0, 25), (20, 24)].map(((start, count)) => {
-    layer_of(
-      List.filled_by(count, at => rect(start + at % 5 * 200, start + at / 5 * 190, 200, 190))
-    )
-  }))
+  layers = [(0, 25), (20, 25), (0, 25), (20, 24)].map(((start, count)) => {
+    List.filled_by(count, at => rect(start + at % 5 * 200, start + at / 5 * 190, 200, 190))
+  })
+
+  plan_of(layers, Setup { carton: Extent { width: 200, depth: 190 }, limits: Limits { height } })
 }
 
 test "b keeps a fuller stack that has no warning, with its selection and its history" {
@@ -1106,12 +1096,8 @@ test "b replaces a stack with no warning unless that has more cartons" {
 }
 
 test "if b finds nothing, it says so even of a stack that has no warning" {
-  square = Extent { width: 400, depth: 400 }
-  plan = Plan.of(Setup { carton: square, limits: Limits { height: 650 } }, [
-    layer_of([rect(0, 0, 400, 400), rect(400, 0, 400, 400)]),
-    layer_of([rect(200, 0, 400, 400)]),
-  ])
-
+  setup = Setup { carton: Extent { width: 400, depth: 400 }, limits: Limits { height: 650 } }
+  plan = plan_of([[rect(0, 0, 400, 400), rect(400, 0, 400, 400)], [rect(200, 0, 400, 400)]], setup)
   expect_warnings(plan, [])
   shown = after_keys_on(plan, "b", (80, 24))
   expect has_notice(shown.screen, "Found no tied stack within the limits. Untied, 12 would fit.")

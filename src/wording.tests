@@ -1,9 +1,7 @@
 import ./analysis { Role, analyse }
 import ./testing/generators { Pile, renumbered, scattered_plan }
 import ./testing/models { model_original }
-import ./testing/samples { plan_of, rect }
-
-const pair: List<Rect> = [rect(0, 0), rect(400, 0)]
+import ./testing/samples { pair, plan_of, rect }
 
 fn warnings_for(plan: Plan) -> List<Text> { warnings(plan, analyse(plan)) }
 

@@ -5,13 +5,13 @@ import ../layer { Layer }
 import ../plan { GramsLimit, HeightLimit, Limits, Plan, Setup }
 import ../support { stack_up }
 import ./models { model_towers }
-import ./samples { pallet, rect }
+import ./samples { layer_of, pallet, rect }
 
 // The same pattern, with its cartons numbered in another order.
 pub fn renumbered(layer: Layer, seed: u64) -> Layer {
   var rng = random.new(seed), cartons = copy layer.cartons
   rng.shuffle(edit cartons)
-  Layer.of(layer.pallet, cartons) else panic("they haven't moved")
+  layer_of(cartons, layer.pallet)
 }
 
 // Generated cartons lie on a grid of this many millimetres, so that they often touch exactly.

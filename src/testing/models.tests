@@ -24,6 +24,11 @@ pub fn model_original(plan: Plan, level: Size) -> Size? {
   plan.layers[..level].find_where(lower => Set.of(lower.cartons) == places)
 }
 
+// The ids of one layer's cartons, by looking at every carton of the stack.
+pub fn model_ids(found: Analysis, level: Size) -> List<Int> {
+  List.filled_by(found.stack.size, id => id).filter(id => found.stack[id].level == level)
+}
+
 // The marks that a carton should have, as in ["!", "62%", "#"].
 pub fn model_marks(plan: Plan, found: Analysis, id: Size) -> List<Text> {
   var marks = List<Text>()

@@ -1,7 +1,7 @@
 // Reads back what the screen and the sheets say.
 import ../analysis { Analysis }
 import ../plan { Plan }
-import ./models { model_marks, model_original }
+import ./models { model_ids, model_marks, model_original }
 
 // Each layer's part of the text sheet, from its heading on.
 pub fn text_sections(sheet: Str) -> List<Text> {
@@ -45,6 +45,5 @@ pub fn expect_repeat_marks(plan: Plan, found: Analysis, level: Size, said: Str, 
 }
 
 fn marks_in(plan: Plan, found: Analysis, level: Size) -> List<Text> {
-  ids = List.filled_by(found.stack.size, id => id).filter(id => found.stack[id].level == level)
-  ids.map(id => model_marks(plan, found, id).join(" "))
+  model_ids(found, level).map(id => model_marks(plan, found, id).join(" "))
 }

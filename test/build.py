@@ -3,27 +3,11 @@
 # build that isn't optimized, so slow/build_time.py checks the five seconds.
 import json
 import os
-import pty
 import re
 import subprocess
-import termios
 import time
 
-
-# Opens the plan, presses each key and waits for one of its answers, and quits. Returns what was drawn.
-def drive(*steps):
-    ours, theirs = pty.openpty()
-    termios.tcsetwinsize(theirs, (24, 80))
-    command = ["timeout", "--foreground", "60", os.environ["PROGRAM"], "built.json"]
-    program = subprocess.Popen(command, stdin=theirs, stdout=theirs)
-    os.close(theirs)
-    shown = b""
-    for key, answers in [(b"", [b"Layer 1"]), *steps, (b"q", [b"?1049l"])]:
-        os.write(ours, key)
-        while not any(answer in shown for answer in answers):
-            shown += os.read(ours, 65536)
-    assert program.wait() == 0
-    return shown
+from terminal import drive
 
 
 # Returns the plan's layers, and how many seconds the program ran.
@@ -40,12 +24,12 @@ def build(length, width, grams=8500, **settings):
         json.dump(plan, file)
 
     start = time.monotonic()
-    shown = drive((b"b", [b"Built", b"Found"]))
+    shown = drive(["built.json"], ("b", ["Built", "Found"]))
     seconds = time.monotonic() - start
 
     with open("built.json") as file:
         layers = json.load(file)["layers"]
-    if b"Built" in shown:
+    if "Built" in shown:
         command = [os.environ["PROGRAM"], "built.json", "--print"]
         sheet = subprocess.run(command, capture_output=True, check=True, timeout=60).stdout
         assert b"Tied into one stack" in sheet and b"WARNING" not in sheet and 2 <= len(layers) <= 50
@@ -66,5 +50,5 @@ if __name__ == "__main__":
 
     # The heaviest cartons, with loads close to the limit. Cursor moves may stand for spaces.
     count = sum(map(len, build(75, 50, grams=1_000_000, load_limit_grams=49_000_000)[0]))
-    screen = re.sub(rb"\x1b\[[0-9;?]*[A-Za-z]| ", b"", drive())
-    assert count > 0 and f"{count * 1000:,}kgreaches".encode() in screen
+    screen = re.sub(r"\x1b\[[0-9;?]*[A-Za-z]| ", "", drive(["built.json"]))
+    assert count > 0 and f"{count * 1000:,}kgreaches" in screen

@@ -2,9 +2,9 @@
 # Prints both sheets for the smallest cartons on the largest pallet, stacked 50 layers high.
 import json
 import os
-import pty
 import subprocess
-import termios
+
+from terminal import drive
 
 
 def layer(offset):
@@ -26,20 +26,9 @@ def sheet(layers, **settings):
     return subprocess.run(command, capture_output=True, check=True, timeout=60).stdout.decode()
 
 
-# Opens the last plan, presses p, and returns what was drawn, which has cursor moves for spaces.
+# Opens the last plan, presses p, and returns what was drawn.
 def press_p(sheet_path):
-    ours, theirs = pty.openpty()
-    termios.tcsetwinsize(theirs, (24, 80))
-    command = [os.environ["PROGRAM"], "plan.json", "--sheet", sheet_path]
-    program = subprocess.Popen(["timeout", "--foreground", "60"] + command, stdin=theirs, stdout=theirs)
-    os.close(theirs)
-    shown = b""
-    for key, answers in [(b"", [b"Layer 1"]), (b"p", [b"Wrote", b"written:"]), (b"q", [b"?1049l"])]:
-        os.write(ours, key)
-        while not any(answer in shown for answer in answers):
-            shown += os.read(ours, 65536)
-    assert program.wait() == 0
-    return shown.decode()
+    return drive(["plan.json", "--sheet", sheet_path], ("p", ["Wrote", "written:"]))
 
 
 columns = sheet([layer(0)] * 50)

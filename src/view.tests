@@ -1,34 +1,14 @@
-// A Session runs the view with no terminal.
 import ./geometry { Extent, Rect, Side }
 import ./plan { Grams, HeightLimit, Limits, Setup }
-import ./sheet
 import ./support
+import ./testing/driver {
+  Outputs, after_keys, after_keys_on, clear, entering, escape, limiting, outputs_for, page_down,
+  page_up, plan_after, render, right, screen_after, shift_right, shift_tab, sizing, weighing,
+}
 import ./testing/generators { Draft, Pile, branching_plan, largest_tower, scattered_plan }
 import ./testing/models { model_ids, model_tipping_warning, model_tower_warning, model_towers }
 import ./testing/readers { html_sections, text_sections }
 import ./testing/samples { layer_of, pair, plan_of, rect }
-import ./text_sheet
-
-const right = "\x1b[C"
-const shift_right = "\x1b[1;2C"
-const shift_tab = "\x1b[Z"
-const clear = "\x15"
-const escape = "\x1b"
-
-type Outcome { app: App, screen: Text, has_quit: Bool }
-
-fn after_keys(typed: Str, size: (Int, Int) = (80, 24)) -> Outcome {
-  after_keys_on(Plan.new(Setup {}), typed, size)
-}
-
-fn after_keys_on(plan: Plan, typed: Str, size: (Int, Int)) -> Outcome {
-  var app = App { editor: Editor.new(plan) }, session = ui.Session.new(size)
-  session.send_keys(typed, uses_alt: false)
-  frame = session.render((edit provider) => with ui.View = edit provider { show(edit app) })
-  Outcome { app, screen: frame.text(), has_quit: session.has_quit() }
-}
-
-fn screen_after(typed: Str) -> Text { after_keys(typed).screen }
 
 test "an empty pallet says how to start" { expect screen_after("").contains("Press f to fill") }
 
@@ -111,20 +91,10 @@ test "columns up to 10 mm out of line are towers on the screen and both sheets" 
   })
 
   plan = plan_of(layers, Setup { carton: Extent { width, depth } })
-  shown = after_keys_on(plan, "", (80, 24))
-  found = shown.app.editor.found.value
-  outputs: List<Text> = [shown.screen, sheet.page(plan, found).text(), text_sheet.text(plan, found)]
-  for output in outputs {
+  for output in outputs_for(plan).all() {
     expect output.contains("9 unconnected towers") and output.contains("4 unbridged splits")
     expect output.contains("{9 * slips.size} in loose columns")
   }
-}
-
-// The screen and both sheets.
-fn outputs_for(plan: Plan) -> List<Text> {
-  shown = after_keys_on(plan, "", (80, 24))
-  found = shown.app.editor.found.value
-  [shown.screen, sheet.page(plan, found).text(), text_sheet.text(plan, found)]
 }
 
 // The number that stands just before these words, without its commas or its decimal point.
@@ -146,7 +116,7 @@ test "the towers of any plan are read back from the screen and both sheets" (dra
   plan = draft.plan()
   stack = support.stack_up(plan.layers)
   count = model_towers(stack).count
-  for output in outputs_for(plan) {
+  for output in outputs_for(plan).all() {
     if count > 1 {
       expect number_before(output, " unconnected towers") == count
       expect not output.contains("Tied into one stack")
@@ -169,7 +139,7 @@ fn is_beyond_load(plan: Plan, finding: analysis.Finding) -> Bool {
 test "both sheets give the limits that are set, and no others" (draft: Draft) {
   plan = draft.plan()
   limits = plan.setup.limits
-  for printed in outputs_for(plan)[1..] {
+  for printed in outputs_for(plan).sheets() {
     given =
       ["Height", "Weight", "Load"].map(name => "{printed.cut_text("{name} limit ").1 else ""}")
     expect number_before(given[0], " mm") == limits.height
@@ -198,7 +168,7 @@ test "the other warnings of any plan are read back from the screen and both shee
     and model_tipping_warning(plan) is none
     and counts.all(((_, count)) => count == 0)
   outputs = outputs_for(plan)
-  for output in outputs {
+  for output in outputs.all() {
     for (words, count) in counts {
       expect number_before(output, words) == if count > 0 { count } else { none }
     }
@@ -208,7 +178,7 @@ test "the other warnings of any plan are read back from the screen and both shee
     expect output.contains("Tied into one stack") == is_sound
   }
 
-  for printed in outputs[1..] { expect printed.count("Split ") == found.splits.size }
+  for printed in outputs.sheets() { expect printed.count("Split ") == found.splits.size }
 }
 
 test "the screen's table gives each layer's roles and marks" (draft: Draft) {
@@ -238,7 +208,7 @@ fn expect_table(plan: Plan) {
   // All eight warnings may leave room for only four layers, so the table has to scroll to the
   // fifth.
   views: List<Text> = if wording.warnings(plan, found).size == 8 { ["", "]]]]"] } else { [""] }
-  screen = views.map(typed => after_keys_on(plan, typed, (80, 24)).screen).join("\n")
+  screen = views.map(typed => after_keys_on(plan, typed).screen).join("\n")
   titles = if plan.setup.limits.load is none {
     "layer tie held loose !"
   } else {
@@ -274,7 +244,7 @@ test "the table has room for counts of four digits" {
     List.filled_by(33 * 33, at => rect(start + at % 33 * 50, start + at / 33 * 50, 50, 50))
   })
 
-  screen = after_keys_on(plan_of(layers, setup), "", (80, 24)).screen
+  screen = after_keys_on(plan_of(layers, setup), "").screen
   expect screen.contains("layer tie held loose    !    #\n")
   expect screen.contains("    2 1088   1     -   65 1089\n")
 }
@@ -289,8 +259,8 @@ test "the totals of any plan are read back from the screen and both sheets" (dra
   }
 
   outputs = outputs_for(plan)
-  expect grams_before(sidebar_text(outputs[0]), " kg reaches the pallet") == grams
-  for output in outputs {
+  expect grams_before(sidebar_text(outputs.screen), " kg reaches the pallet") == grams
+  for output in outputs.all() {
     expect number_before(output, if cartons == 1 { " carton in " } else { " cartons in " })
       == cartons
     expect output.contains(" in {layers} layer")
@@ -317,9 +287,6 @@ test "a long weight doesn't cut its line short" {
   expect sidebar_text(screen).contains("1,085.875 kg reaches the pallet")
 }
 
-// The keys that open the form, and replace what one field holds.
-fn entering(field: Field, text: Str) -> Text { "e{"\t".repeat(Int(field))}{clear}{text}" }
-
 test "the chosen share decides what's marked" {
   overhanging = "an{right}"
   expect not screen_after(overhanging).contains("! 87%")
@@ -335,11 +302,6 @@ test "applying the form keeps the selection, unless it empties the pallet" {
 
   emptied = after_keys("{picked}{entering(:carton_width, "450")}\r\r").app.editor.now
   expect emptied.plan.carton_count() == 0 and emptied.level == 0 and emptied.selected == 0
-}
-
-// The keys that set all three limits, and apply the form.
-fn limiting(height: Str, weight: Str = "", load: Str = "") -> Text {
-  "{entering(:height_limit, height)}\t{clear}{weight}\t{clear}{load}\r"
 }
 
 test "limits move no carton, and can be undone and redone" {
@@ -410,13 +372,9 @@ type FormEvents = List<FormEvent> where it.size <= 6
 table FormEvent.keys(self) -> Str {
   :enter        => "\r"
   :tab          => "\t"
-  :page_up      => "\x1b[5~"
-  :page_down    => "\x1b[6~"
+  :page_up      => page_up
+  :page_down    => page_down
   :resize(_, _) => ""
-}
-
-fn render(edit session: ui.Session, edit app: App) -> Text {
-  session.render((edit provider) => with ui.View = edit provider { show(edit app) }).text()
 }
 
 test "at any size, Enter empties the pallet only under the whole warning" (
@@ -499,7 +457,7 @@ const block_tops: List<Rect> = [rect(200, 0), rect(800, 150)]
 // Checks that the screen and both sheets give just these warnings, in this order.
 fn expect_warnings(plan: Plan, expected: [Text]) {
   expect wording.warnings(plan, analysis.analyse(plan)) == expected
-  for output in outputs_for(plan) {
+  for output in outputs_for(plan).all() {
     places = expected.filter_map(line => output.find_bytes(line))
     expect places.size == expected.size and places.is_sorted()
     expect output.contains("Tied into one stack") == expected.is_empty()
@@ -526,8 +484,6 @@ test "towers higher up come before a straight split" {
   ])
 }
 
-fn plan_after(typed: Str) -> Plan { after_keys(typed).app.editor.now.plan.value }
-
 test "a stack that's exactly at its limits is within them, and beyond them it's warned of" {
   expect_warnings(plan_after("fnmnn{limiting("1150", "365", "30")}"), [])
   expect_warnings(plan_after("fnmnn{limiting("1149")}"), ["1 mm too high"])
@@ -551,7 +507,7 @@ test "the limits' warnings come after towers, and before the others" {
 test "a carton is overloaded by one gram, and stays selected" {
   plan = plan_of([pair, [rect(100, 0)]])
   (load, overloaded) = each(("6.375", [false, false, false]), ("6.374", [true, false, false]))
-  shown = after_keys_on(plan, "\t{limiting("", "", load)}", (80, 24))
+  shown = after_keys_on(plan, "\t{limiting("", "", load)}")
   expect shown.app.editor.found.findings.map(finding => finding.is_overloaded) == overloaded
   expect shown.screen.contains("1 overloaded") == overloaded[0]
   expect shown.screen.starts_with("Layer 1 of 2") and shown.screen.contains("Carton 2 is")
@@ -562,17 +518,18 @@ test "a carton is overloaded by one gram, and stays selected" {
 fn signs_by_layer(plan: Plan, sign: Str) -> List<List<Int>> {
   outputs = outputs_for(plan)
   on_screen = List.filled_by(plan.layers.size, level => {
-    screen = after_keys_on(plan, "]".repeat(level), (80, 24)).screen
+    screen = after_keys_on(plan, "]".repeat(level)).screen
     screen.count(sign) - sidebar_text(screen).count(sign)
   })
 
   // A picture's colours are written with # too, and come before its labels.
-  labels = html_sections(outputs[1]).map(part => "{part.cut_text("text-anchor").1 else part}")
+  labels = html_sections(outputs.html).map(part => "{part.cut_text("text-anchor").1 else part}")
   [
     on_screen,
     labels.map(part => part.count(sign)),
-    text_sections(outputs[2]).map(part => part.cut_text("\nPlaces are").0.count(sign)),
-    text_sections(outputs[2]).map(part => (part.cut_text("\nPlaces are").1 else part).count(sign)),
+    text_sections(outputs.text).map(part => part.cut_text("\nPlaces are").0.count(sign)),
+    text_sections(outputs.text)
+      .map(part => (part.cut_text("\nPlaces are").1 else part).count(sign)),
   ]
 }
 
@@ -605,14 +562,17 @@ test "towers at any height are the first warning on the screen and both sheets" 
   plan = each(largest_tower(draft.plan()), branching_plan(draft.seed))
   outputs = outputs_for(plan)
   warning = model_tower_warning(support.stack_up(plan.layers)) else {
-    expect not outputs.any(output => output.contains("tower"))
+    expect not outputs.all().any(output => output.contains("tower"))
     return
   }
 
-  expect outputs[0].lines()[1].trim_end().ends_with(" {warning}")
-  expect outputs[1].contains("<ul class='warnings'><li>{warning}</li>")
-  expect outputs[2].lines().first_where(line => line.starts_with("WARNING")) == "WARNING: {warning}"
-  expect outputs.all(output => output.count("tower") == 1 and not output.contains("Tied into"))
+  expect outputs.screen.lines()[1].trim_end().ends_with(" {warning}")
+  expect outputs.html.contains("<ul class='warnings'><li>{warning}</li>")
+  expect outputs.text.lines().first_where(line => line.starts_with("WARNING"))
+    == "WARNING: {warning}"
+  expect outputs
+    .all()
+    .all(output => output.count("tower") == 1 and not output.contains("Tied into"))
 }
 
 // The two rows about the selected carton, run together.
@@ -637,7 +597,7 @@ fn lattice(length: Side, carton_grams: Grams) -> Plan {
 
 test "a carton that rests on 24 others still shows its load" {
   plan = lattice(1200, 8500)
-  narrow = selection_on(after_keys_on(plan, "]", (80, 24)).screen)
+  narrow = selection_on(after_keys_on(plan, "]").screen)
   expect narrow.ends_with("It rests on 24 cartons, is 100% supported, and carries 8.5 kg.")
   wide = selection_on(after_keys_on(plan, "]", (200, 24)).screen)
   expect wide.contains("22, 23, 24, is 100% supported, and carries 8.5 kg.")
@@ -649,7 +609,7 @@ test "support and load show at 80 columns, however many cartons are underneath" 
   beams: Beams,
   grams: Grams,
 ) {
-  shown = after_keys_on(lattice(beams * 50, grams), "]{shift_tab}", (80, 24))
+  shown = after_keys_on(lattice(beams * 50, grams), "]{shift_tab}")
   load = wording.kilograms(shown.app.editor.found.in_layer(1)[beams - 1].carried_grams)
   list = List.filled_by(beams, at => "{at + 1}").join(", ")
   bases: List<Text> = if beams <= 10 { [list] } else { [list, "{beams} cartons"] }
@@ -661,7 +621,7 @@ test "support and load show at 80 columns, however many cartons are underneath" 
 test "two cartons under one each show their own load" {
   plan = plan_of([pair, [rect(100, 0)]])
   for (typed, load) in [("", "6.375"), ("\t", "2.125")] {
-    expect selection_on(after_keys_on(plan, typed, (80, 24)).screen).ends_with("carries {load} kg.")
+    expect selection_on(after_keys_on(plan, typed).screen).ends_with("carries {load} kg.")
   }
 }
 
@@ -672,16 +632,11 @@ test "the place, support and load on the screen are the selected carton's own" (
   id = Int(draft.seed % u64(found.stack.size))
   carton = found.stack[id]
   typed = "]".repeat(carton.level) + "\t".repeat(carton.index)
-  shown = selection_on(after_keys_on(plan, typed, (80, 24)).screen)
+  shown = selection_on(after_keys_on(plan, typed).screen)
   expect shown.starts_with("Carton {carton.index + 1} is {carton.rect.x} mm from the left")
   expect number_before(shown, " from the back") == carton.rect.y
   expect number_before(shown, "% supported") == carton.supported_percent()
   expect grams_before(shown, " kg.") == found.findings[id].carried_grams
-}
-
-// The keys that set the pallet's length and width, and the carton's.
-fn sizing(pallet: (Int, Int), carton: (Int, Int)) -> Text {
-  "{entering(:pallet_width, "{pallet.0}")}\t{clear}{pallet.1}\t\t\t{clear}{carton.0}\t{clear}{carton.1}\r"
 }
 
 fn has_notice(screen: Str, notice: Str) -> Bool {
@@ -731,15 +686,10 @@ test "if b builds nothing, it changes nothing and adds no step to undo" {
   expect screen_after("{typed}bu") == screen_after("{typed}u")
 }
 
-// The keys that set the carton's height in mm, and its weight in kg.
-fn weighing(height: Int, weight: Str) -> Text {
-  "{entering(:carton_height, "{height}")}\t{clear}{weight}\r"
-}
-
 // The load that the screen shows for each carton of a layer, in grams.
 fn loads_shown(plan: Plan, level: Size) -> List<Int?> {
   List.filled_by(plan.layers[level].cartons.size, index => {
-    screen = after_keys_on(plan, "]".repeat(level) + "\t".repeat(index), (80, 24)).screen
+    screen = after_keys_on(plan, "]".repeat(level) + "\t".repeat(index)).screen
     grams_before(selection_on(screen), " kg.")
   })
 }
@@ -795,16 +745,15 @@ test "three cartons under one each carry a third of it, to the nearest gram" {
   plan = plan_of([[0, 200, 400].map(x => rect(x, 0, 200, 600)), [rect(0, 0, 600, 200)]], setup)
   expect loads_shown(plan, 0) == List<Int?>.filled(3, load)
   expect_warnings(plan, warnings)
-  expect outputs_for(plan)[0].contains(" {total} kg reaches the pallet")
+  expect outputs_for(plan).screen.contains(" {total} kg reaches the pallet")
 }
 
 // Checks that both sheets draw just these layers, and have only a heading for each of the others.
-// Returns the HTML and the text.
-fn expect_sheets(plan: Plan, drawn: [Int], headings: [Text]) -> List<Text> {
-  sheets = outputs_for(plan)[1..]
-  (html, text) = (html_sections(sheets[0]), text_sections(sheets[1]))
+fn expect_sheets(plan: Plan, drawn: [Int], headings: [Text]) -> Outputs {
+  outputs = outputs_for(plan)
+  (html, text) = (html_sections(outputs.html), text_sections(outputs.text))
   expect html.size == headings.size and text.size == headings.size
-  expect sheets[0].count("<svg ") == drawn.size
+  expect outputs.html.count("<svg ") == drawn.size
   for level, heading in headings {
     if drawn.has(level + 1) {
       expect html[level].contains("<figcaption>{heading}</figcaption>\n<svg ")
@@ -814,7 +763,7 @@ fn expect_sheets(plan: Plan, drawn: [Int], headings: [Text]) -> List<Text> {
     }
   }
 
-  copy sheets
+  outputs
 }
 
 const first_two: List<Text> = ["Layer 1: 10 cartons", "Layer 2: 10 cartons"]
@@ -835,22 +784,22 @@ test "six layers of two patterns get two pictures, and the totals of all six" {
     "Layer 6: 10 cartons, same as layer 2",
   ]
 
-  sheets = expect_sheets(plan_after("{limiting("1650")}b"), [1, 2], first_two + rest)
+  outputs = expect_sheets(plan_after("{limiting("1650")}b"), [1, 2], first_two + rest)
   for total in ["60 cartons in 6 layers", "1,650 mm high with pallet", "535 kg with pallet"] {
-    expect sheets.all(printed => printed.contains(total))
+    expect outputs.sheets().all(printed => printed.contains(total))
   }
 
-  expect sheets[1].ends_with("\n\n{rest.join("\n")}\n")
+  expect outputs.text.ends_with("\n\n{rest.join("\n")}\n")
 }
 
 test "fifty layers of two patterns take at most 115 lines, beside the lists of their cartons" {
   rest = List.filled_by(48, at => "Layer {at + 3}: 10 cartons, same as layer {at % 2 + 1}")
   plan = plan_after("{weighing(20, "8.5")}{limiting("1150")}b")
-  sheets = expect_sheets(plan, [1, 2], first_two + rest)
-  expect sheets.all(printed => printed.contains("500 cartons in 50 layers"))
-  expect sheets[1].ends_with("\nLayer 50: 10 cartons, same as layer 2\n")
-  expect without_lists(sheets[1]).size <= 115
-    and sheets[1].count(" tie at ") + sheets[1].count(" held at ") == 20
+  outputs = expect_sheets(plan, [1, 2], first_two + rest)
+  expect outputs.sheets().all(printed => printed.contains("500 cartons in 50 layers"))
+  expect outputs.text.ends_with("\nLayer 50: 10 cartons, same as layer 2\n")
+  expect without_lists(outputs.text).size <= 115
+    and outputs.text.count(" tie at ") + outputs.text.count(" held at ") == 20
 }
 
 test "a layer that's only numbered differently isn't drawn again" {
@@ -863,10 +812,10 @@ test "a layer that's only numbered differently isn't drawn again" {
 test "a layer on a repeat is drawn with the repeat's outline under it" {
   plan = plan_after("fnmnnx")
   rest: List<Text> = ["Layer 3: 10 cartons, same as layer 1", "Layer 4: 9 cartons"]
-  sheets = expect_sheets(plan, [1, 2, 4], first_two + rest)
-  expect sheets.all(printed => printed.contains("39 cartons in 4 layers"))
-  expect text_sections(sheets[1])[3].contains("┊")
-  faint = html_sections(sheets[0])[3].cut_text("stroke-dasharray").1 else panic("no outline")
+  outputs = expect_sheets(plan, [1, 2, 4], first_two + rest)
+  expect outputs.sheets().all(printed => printed.contains("39 cartons in 4 layers"))
+  expect text_sections(outputs.text)[3].contains("┊")
+  faint = html_sections(outputs.html)[3].cut_text("stroke-dasharray").1 else panic("no outline")
   expect faint.count("<rect ") == 10
   for carton in plan.layers[2].cartons {
     expect faint.contains("<rect x='{carton.x}' y='{carton.y}' width='{carton.size.width}'")
@@ -887,7 +836,7 @@ test "patterns that are a millimetre apart are both drawn" {
 }
 
 test "small cartons are listed only for the layer that's drawn" {
-  sheets = expect_sheets(
+  outputs = expect_sheets(
     plan_after("{sizing((1200, 1000), (50, 50))}fnn"),
     [1],
     [
@@ -897,7 +846,7 @@ test "small cartons are listed only for the layer that's drawn" {
     ],
   )
 
-  for printed in sheets {
+  for printed in outputs.sheets() {
     expect printed.contains("1,440 cartons in 3 layers") and printed.count(" loose at ") == 480
   }
 }
@@ -914,13 +863,13 @@ test "an empty layer is drawn only once" {
 const sheet_without_repeats: Str = embed "fnm_sheet.txt"
 
 test "a stack with no repeat has the sheet that it always had, and its lists" {
-  sheets = expect_sheets(plan_after("fnm"), [1, 2], first_two)
-  expect without_lists(sheets[1]).join("\n") + "\n" == sheet_without_repeats
-  expect sheets[0].count(" held</text>") == 10 and sheets[0].count(" tie</text>") == 10
+  outputs = expect_sheets(plan_after("fnm"), [1, 2], first_two)
+  expect without_lists(outputs.text).join("\n") + "\n" == sheet_without_repeats
+  expect outputs.html.count(" held</text>") == 10 and outputs.html.count(" tie</text>") == 10
 }
 
 test "both sheets say which repeats are overloaded, though their original's picture can't" {
-  for printed in outputs_for(plan_after("fnmnnn{limiting("", "", "16")}"))[1..] {
+  for printed in outputs_for(plan_after("fnmnnn{limiting("", "", "16")}")).sheets() {
     expect printed.contains("30 overloaded")
     expect printed.contains("Every carton of layer 3 is marked #.")
     expect [4, 5].all(number => printed.contains("No carton of layer {number} is marked."))
@@ -946,7 +895,7 @@ fn cartons_read(section: Str) -> List<Rect> {
 // Each layer's part of the HTML sheet, and then of the text sheet.
 fn sections_for(plan: Plan) -> List<List<Text>> {
   outputs = outputs_for(plan)
-  [html_sections(outputs[1]), text_sections(outputs[2])]
+  [html_sections(outputs.html), text_sections(outputs.text)]
 }
 
 test "both sheets say which way a nearly square carton lies" {
@@ -966,11 +915,11 @@ test "cartons that the picture numbers get their places and sizes too, but repea
     "Layer 4: 10 cartons, same as layer 2",
   ]
 
-  text = expect_sheets(plan, [1, 2], first_two + rest)[1]
+  text = expect_sheets(plan, [1, 2], first_two + rest).text
   expect text_sections(text)[0].cut_text("┘\n").1?.lines().has("7 held at 0, 600, 300 × 400")
     == true
   expect not text.contains("too small")
-  for printed in outputs_for(plan)[1..] {
+  for printed in outputs_for(plan).sheets() {
     expect printed.count("a size is left to right first") == 1
   }
 }
@@ -1028,7 +977,7 @@ test "the lowest layer that any plan tips over is named on the screen and both s
 ) {
   plan = each(draft.plan(), scattered_plan(pile))
   warning = model_tipping_warning(plan)
-  for output in outputs_for(plan) {
+  for output in outputs_for(plan).all() {
     expect output.count("Tips over") == if warning is none { 0 } else { 1 }
     if warning is some(line) {
       expect output.contains(line) and not output.contains("Tied into")
@@ -1074,8 +1023,8 @@ fn hand_tied(height: HeightLimit) -> Plan {
 
 test "b keeps a fuller stack that has no warning, with its selection and its history" {
   typed = "{each("", "xu")}]]\t"
-  before = after_keys_on(hand_tied(1150), typed, (80, 24))
-  shown = after_keys_on(hand_tied(1150), "{typed}b", (80, 24))
+  before = after_keys_on(hand_tied(1150), typed)
+  shown = after_keys_on(hand_tied(1150), "{typed}b")
   expect has_notice(shown.screen, "Kept your 99 cartons. The fullest stack found has 58.")
   expect shown.app.editor == before.app.editor
 }
@@ -1083,9 +1032,9 @@ test "b keeps a fuller stack that has no warning, with its selection and its his
 test "b replaces a fuller stack that has a warning, and undo brings it back" {
   plan = hand_tied(900)
   expect_warnings(plan, ["250 mm too high"])
-  screen = after_keys_on(plan, "b", (80, 24)).screen
+  screen = after_keys_on(plan, "b").screen
   expect has_notice(screen, "Built 58 cartons in 2 layers. Untied, 90 would fit.")
-  expect after_keys_on(plan, "bu", (80, 24)).app.editor.now.plan.value == plan
+  expect after_keys_on(plan, "bu").app.editor.now.plan.value == plan
 }
 
 test "b replaces a stack with no warning unless that has more cartons" {
@@ -1099,7 +1048,7 @@ test "if b finds nothing, it says so even of a stack that has no warning" {
   setup = Setup { carton: Extent { width: 400, depth: 400 }, limits: Limits { height: 650 } }
   plan = plan_of([[rect(0, 0, 400, 400), rect(400, 0, 400, 400)], [rect(200, 0, 400, 400)]], setup)
   expect_warnings(plan, [])
-  shown = after_keys_on(plan, "b", (80, 24))
+  shown = after_keys_on(plan, "b")
   expect has_notice(shown.screen, "Found no tied stack within the limits. Untied, 12 would fit.")
   expect shown.app.editor == Editor.new(plan)
 }

@@ -6,8 +6,14 @@ import ./testing/driver {
   page_up, plan_after, render, right, screen_after, shift_right, shift_tab, sizing, weighing,
 }
 import ./testing/generators { Draft, Pile, branching_plan, largest_tower, scattered_plan }
-import ./testing/models { model_ids, model_tipping_warning, model_tower_warning, model_towers }
-import ./testing/readers { html_sections, text_sections }
+import ./testing/models {
+  model_excess, model_ids, model_is_overloaded, model_tipping_warning, model_tower_warning,
+  model_towers,
+}
+import ./testing/readers {
+  expect_warnings, grams_before, has_notice, html_sections, loads_shown, number_before,
+  selection_on, sidebar_text, signs_by_layer, text_sections,
+}
 import ./testing/samples { layer_of, pair, plan_of, rect }
 
 test "an empty pallet says how to start" { expect screen_after("").contains("Press f to fill") }
@@ -97,21 +103,6 @@ test "columns up to 10 mm out of line are towers on the screen and both sheets" 
   }
 }
 
-// The number that stands just before these words, without its commas or its decimal point.
-fn digits_before(output: Str, words: Str) -> Text? {
-  (before, some(_)) = output.cut_text(words) else return none
-  start = before.bytes.find_last_where(byte => byte is not '0'..='9' | ',' | '.') else -1
-  before[start + 1..].replace(",", "")
-}
-
-fn number_before(output: Str, words: Str) -> Int? { (try digits_before(output, words)).to_int() }
-
-fn grams_before(output: Str, words: Str) -> Int? {
-  digits = try digits_before(output, words)
-  (whole, places) = digits.cut('.')
-  "{whole}{(places else "").pad_end(3, '0')}".to_int()
-}
-
 test "the towers of any plan are read back from the screen and both sheets" (draft: Draft) {
   plan = draft.plan()
   stack = support.stack_up(plan.layers)
@@ -126,14 +117,6 @@ test "the towers of any plan are read back from the screen and both sheets" (dra
       expect not output.contains("tower")
     }
   }
-}
-
-fn beyond(limit: Int?, amount: Int) -> Int? {
-  if amount > try limit { amount - try limit } else { none }
-}
-
-fn is_beyond_load(plan: Plan, finding: analysis.Finding) -> Bool {
-  beyond(plan.setup.limits.load, finding.carried_grams) is not none
 }
 
 test "both sheets give the limits that are set, and no others" (draft: Draft) {
@@ -153,14 +136,14 @@ test "the other warnings of any plan are read back from the screen and both shee
   found = analysis.analyse(plan)
   counts: List<(Text, Int)> = [
     (" under {plan.setup.min_support}% support", found.findings.count(each => each.is_marked)),
-    (" overloaded", found.findings.count(each => is_beyond_load(plan, each))),
+    (" overloaded", found.findings.count(each => model_is_overloaded(plan, each))),
     (" unbridged split", found.splits.size),
     (" in loose columns", found.findings.count(each => each.role is :loose)),
   ]
 
   limits = plan.setup.limits
-  too_high = beyond(limits.height, plan.total_height())
-  too_heavy = beyond(limits.weight, plan.total_grams())
+  too_high = model_excess(limits.height, plan.total_height())
+  too_heavy = model_excess(limits.weight, plan.total_grams())
   is_sound = found.tower_count == 1
     and too_high is none
     and too_heavy is none
@@ -224,7 +207,7 @@ fn expect_table(plan: Plan) {
       role => ids.count(id => found.findings[id].role == role)
     ) + [ids.count(id => found.findings[id].is_marked)]
     if plan.setup.limits.load is not none {
-      counts.push(ids.count(id => is_beyond_load(plan, found.findings[id])))
+      counts.push(ids.count(id => model_is_overloaded(plan, found.findings[id])))
     }
 
     expect rows.has(
@@ -268,18 +251,6 @@ test "the totals of any plan are read back from the screen and both sheets" (dra
       == plan.setup.pallet_height + layers * plan.setup.carton_height
     expect grams_before(output, " kg with pallet") == plan.setup.pallet_grams + grams
   }
-}
-
-// What the sidebar of a screen with 80 columns says, with its lines run together.
-fn sidebar_text(screen: Str) -> Text {
-  rows = screen.lines().map(line => line.char_list())
-  rows
-    .flat_map(row => row[min(row.size, 80 - sidebar_width)..] + [' '])
-    .map(char => "{char}")
-    .join("")
-    .words()
-    .list()
-    .join(" ")
 }
 
 test "a long weight doesn't cut its line short" {
@@ -454,16 +425,6 @@ const joining: List<Rect> = [rect(100, 0), rect(500, 0), rect(900, 0, 300, 400),
 const blocks: List<Rect> = [rect(0, 0), rect(400, 0), rect(800, 0), rect(600, 300)]
 const block_tops: List<Rect> = [rect(200, 0), rect(800, 150)]
 
-// Checks that the screen and both sheets give just these warnings, in this order.
-fn expect_warnings(plan: Plan, expected: [Text]) {
-  expect wording.warnings(plan, analysis.analyse(plan)) == expected
-  for output in outputs_for(plan).all() {
-    places = expected.filter_map(line => output.find_bytes(line))
-    expect places.size == expected.size and places.is_sorted()
-    expect output.contains("Tied into one stack") == expected.is_empty()
-  }
-}
-
 test "blocks that only a lower layer joins are towers from the layer above it" {
   expect_warnings(plan_of([joining, blocks, block_tops]), ["2 towers from layer 2 up"])
   expect_warnings(plan_of([joining, joining, blocks, block_tops]), ["2 towers from layer 3 up"])
@@ -513,26 +474,6 @@ test "a carton is overloaded by one gram, and stays selected" {
   expect shown.screen.starts_with("Layer 1 of 2") and shown.screen.contains("Carton 2 is")
 }
 
-// How many of a sign each layer has: on the screen, on the HTML sheet, and in the text sheet's
-// picture and its list.
-fn signs_by_layer(plan: Plan, sign: Str) -> List<List<Int>> {
-  outputs = outputs_for(plan)
-  on_screen = List.filled_by(plan.layers.size, level => {
-    screen = after_keys_on(plan, "]".repeat(level)).screen
-    screen.count(sign) - sidebar_text(screen).count(sign)
-  })
-
-  // A picture's colours are written with # too, and come before its labels.
-  labels = html_sections(outputs.html).map(part => "{part.cut_text("text-anchor").1 else part}")
-  [
-    on_screen,
-    labels.map(part => part.count(sign)),
-    text_sections(outputs.text).map(part => part.cut_text("\nPlaces are").0.count(sign)),
-    text_sections(outputs.text)
-      .map(part => (part.cut_text("\nPlaces are").1 else part).count(sign)),
-  ]
-}
-
 test "only the bottom layer's cartons are marked, when only they are overloaded" {
   plan = plan_after("fnmnn{limiting("1100", "352.5", "20")}")
   for counts in signs_by_layer(plan, "#") { expect counts == [10, 0, 0, 0] }
@@ -573,13 +514,6 @@ test "towers at any height are the first warning on the screen and both sheets" 
   expect outputs
     .all()
     .all(output => output.count("tower") == 1 and not output.contains("Tied into"))
-}
-
-// The two rows about the selected carton, run together.
-fn selection_on(screen: Str) -> Text {
-  rows = screen.lines()
-  first = rows.find_where(row => row.starts_with("Carton ")) else panic("no carton is selected")
-  rows[first..first + 2].join(" ").words().list().join(" ")
 }
 
 // Three layers of cartons 50 mm wide, each of which lies across every carton of the layer below.
@@ -639,10 +573,6 @@ test "the place, support and load on the screen are the selected carton's own" (
   expect grams_before(shown, " kg.") == found.findings[id].carried_grams
 }
 
-fn has_notice(screen: Str, notice: Str) -> Bool {
-  screen.lines().any(line => line.trim() == notice)
-}
-
 test "b says what it built, and what tying costs if that's anything" {
   euro = sizing((1200, 800), (400, 300))
   (typed, notice) = each<(Text, Text)>(
@@ -684,14 +614,6 @@ test "if b builds nothing, it changes nothing and adds no step to undo" {
   shown = after_keys("{typed}b")
   expect has_notice(shown.screen, notice) and shown.app.editor == after_keys(typed).app.editor
   expect screen_after("{typed}bu") == screen_after("{typed}u")
-}
-
-// The load that the screen shows for each carton of a layer, in grams.
-fn loads_shown(plan: Plan, level: Size) -> List<Int?> {
-  List.filled_by(plan.layers[level].cartons.size, index => {
-    screen = after_keys_on(plan, "]".repeat(level) + "\t".repeat(index)).screen
-    grams_before(selection_on(screen), " kg.")
-  })
 }
 
 test "every carton of five full layers carries just the cartons' weight above it" {

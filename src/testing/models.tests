@@ -1,6 +1,6 @@
 // Slow, plain versions of the program's rules. Keep them apart from the code that they check,
 // however alike they look, or one slip would change both.
-import ../analysis { Analysis }
+import ../analysis { Analysis, Finding }
 import ../geometry { Rect }
 import ../plan { Plan }
 import ../support { Stacked }
@@ -36,10 +36,7 @@ pub fn model_marks(plan: Plan, found: Analysis, id: Size) -> List<Text> {
     marks.extend(["!", "{found.stack[id].supported_percent()}%"])
   }
 
-  if plan.setup.limits.load is some(most) and found.findings[id].carried_grams > most {
-    marks.push("#")
-  }
-
+  if model_is_overloaded(plan, found.findings[id]) { marks.push("#") }
   marks
 }
 
@@ -128,4 +125,13 @@ pub fn model_tipping_warning(plan: Plan) -> Text? {
   }
 
   none
+}
+
+// How far an amount is beyond a limit. Returns none if it's within it, or if there's no limit.
+pub fn model_excess(limit: Int?, amount: Int) -> Int? {
+  if amount > try limit { amount - try limit } else { none }
+}
+
+pub fn model_is_overloaded(plan: Plan, finding: Finding) -> Bool {
+  model_excess(plan.setup.limits.load, finding.carried_grams) is not none
 }

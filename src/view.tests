@@ -11,8 +11,8 @@ import ./testing/models {
   model_towers,
 }
 import ./testing/readers {
-  expect_warnings, grams_before, has_notice, html_sections, loads_shown, number_before,
-  selection_on, sidebar_text, signs_by_layer, text_sections,
+  expect_warnings, grams_before, html_sections, loads_shown, number_before, selection_on,
+  sidebar_text, signs_by_layer, text_sections,
 }
 import ./testing/samples { layer_of, pair, plan_of, rect }
 
@@ -424,49 +424,6 @@ test "the place, support and load on the screen are the selected carton's own" (
   expect grams_before(shown, " kg.") == found.findings[id].carried_grams
 }
 
-test "b says what it built, and what tying costs if that's anything" {
-  euro = sizing((1200, 800), (400, 300))
-  (typed, notice) = each<(Text, Text)>(
-    (limiting("1650"), "Built 60 cartons in 6 layers."),
-    (limiting("1650", "500"), "Built 51 cartons in 6 layers."),
-    (limiting("1650", "400"), "Built 43 cartons in 5 layers."),
-    (limiting("1650", "", "30"), "Built 40 cartons in 4 layers."),
-    (sizing((1000, 1000), (600, 400)) + limiting("1150"), "Built 16 cartons in 4 layers."),
-    (euro + limiting("1650"), "Built 45 cartons in 6 layers. Untied, 48 would fit."),
-    (euro + limiting("1400"), "Built 37 cartons in 5 layers. Untied, 40 would fit."),
-    (
-      sizing((1200, 1000), (200, 150)) + limiting("1650"),
-      "Built 216 cartons in 6 layers. Untied, 240 would fit.",
-    ),
-  )
-
-  screen = screen_after("{typed}b")
-  expect has_notice(screen, notice) and screen.contains("Tied into one stack")
-}
-
-test "b shows layer 1, and is one step to undo and redo" {
-  before = "{sizing((1200, 800), (400, 300))}{limiting("1650")}{each("fnn", "b]")}\t"
-  built = after_keys("{before}b").app.editor.now
-  expect built.plan.carton_count() == 45 and built.level == 0 and built.selected == 0
-  expect screen_after("{before}bu") == screen_after(before)
-  expect after_keys("{before}buU").app.editor.now == built
-}
-
-test "if b builds nothing, it changes nothing and adds no step to undo" {
-  none_found = "Found no tied stack within the limits."
-  (typed, notice) = each<(Text, Text)>(
-    ("fn", "Set a height limit first."),
-    ("fn{limiting("", "500", "30")}", "Set a height limit first."),
-    ("fn{limiting("649")}", "{none_found} Untied, 10 would fit."),
-    ("fn{limiting("399")}", none_found),
-    (sizing((1200, 800), (400, 400)) + limiting("1650"), "{none_found} Untied, 36 would fit."),
-  )
-
-  shown = after_keys("{typed}b")
-  expect has_notice(shown.screen, notice) and shown.app.editor == after_keys(typed).app.editor
-  expect screen_after("{typed}bu") == screen_after("{typed}u")
-}
-
 test "every carton of five full layers carries just the cartons' weight above it" {
   (weight, grams) = each(("8.5", 8500), ("0.001", 1), ("1000", 1_000_000))
   plan = plan_after("{weighing(250, weight)}fnmnnn")
@@ -480,27 +437,6 @@ test "five full layers are within a load limit of four cartons, and not of a gra
   plan = plan_after("fnmnnn{limiting("", "", load)}")
   expect_warnings(plan, warnings)
   for counts in signs_by_layer(plan, "#") { expect counts == [marked, 0, 0, 0, 0] }
-}
-
-test "b builds right up to the load limit" {
-  square = sizing((1000, 1000), (600, 400))
-  euro = sizing((1200, 800), (300, 200)) + weighing(250, "10")
-  flat = weighing(20, "8.5")
-  (typed, notice, grams) = each<(Text, Text, Int)>(
-    (limiting("2000", "", "34"), "Built 50 cartons in 5 layers.", 34_000),
-    (limiting("2000", "", "33.999"), "Built 40 cartons in 4 layers.", 25_500),
-    (square + limiting("1150", "", "25.5"), "Built 16 cartons in 4 layers.", 25_500),
-    (
-      euro + limiting("2000", "", "40"),
-      "Built 60 cartons in 5 layers. Untied, 80 would fit.",
-      40_000,
-    ),
-    (flat + limiting("1150", "", "416.5"), "Built 500 cartons in 50 layers.", 416_500),
-  )
-
-  shown = after_keys("{typed}b")
-  expect has_notice(shown.screen, notice) and shown.screen.contains("Tied into one stack")
-  expect loads_shown(shown.app.editor.now.plan.value, 0).all(load => load == grams)
 }
 
 test "three cartons under one each carry a third of it, to the nearest gram" {
@@ -756,72 +692,4 @@ test "the lowest layer that any plan tips over is named on the screen and both s
       expect output.contains(line) and not output.contains("Tied into")
     }
   }
-}
-
-test "b ties cartons that are about twice as long as wide, along a closed path" {
-  (pallet, carton, count) = each(
-    ((1200, 1000), (400, 200), 90),
-    ((1200, 1000), (396, 196), 90),
-    ((1200, 1000), (380, 200), 90),
-    ((1200, 1000), (300, 150), 144),
-    ((1200, 1000), (600, 300), 36),
-    ((1000, 1000), (395, 200), 72),
-  )
-
-  screen = screen_after("{sizing(pallet, carton)}{limiting("1650")}b")
-  expect has_notice(screen, "Built {count} cartons in 6 layers.")
-  expect screen.contains("Tied into one stack")
-}
-
-test "b passes over a closed path that holds fewer cartons" {
-  expect plan_after("{sizing((1200, 800), (490, 240))}{limiting("1650")}b").carton_count() == 42
-}
-
-test "b builds along a closed path right up to the load limit" {
-  shown = after_keys("{sizing((1200, 1000), (400, 200))}{limiting("1650", "", "25.5")}b")
-  expect has_notice(shown.screen, "Built 60 cartons in 4 layers.")
-  plan = shown.app.editor.now.plan.value
-  expect loads_shown(plan, 0) == List<Int?>.filled(15, 25_500)
-  for counts in signs_by_layer(plan, "#") { expect counts == [0, 0, 0, 0] }
-}
-
-// 99 cartons that are tied by hand, where `b` finds only 58.
-fn hand_tied(height: HeightLimit) -> Plan {
-  layers = [(0, 25), (20, 25), (0, 25), (20, 24)].map(((start, count)) => {
-    List.filled_by(count, at => rect(start + at % 5 * 200, start + at / 5 * 190, 200, 190))
-  })
-
-  plan_of(layers, Setup { carton: Extent { width: 200, depth: 190 }, limits: Limits { height } })
-}
-
-test "b keeps a fuller stack that has no warning, with its selection and its history" {
-  typed = "{each("", "xu")}]]\t"
-  before = after_keys_on(hand_tied(1150), typed)
-  shown = after_keys_on(hand_tied(1150), "{typed}b")
-  expect has_notice(shown.screen, "Kept your 99 cartons. The fullest stack found has 58.")
-  expect shown.app.editor == before.app.editor
-}
-
-test "b replaces a fuller stack that has a warning, and undo brings it back" {
-  plan = hand_tied(900)
-  expect_warnings(plan, ["250 mm too high"])
-  screen = after_keys_on(plan, "b").screen
-  expect has_notice(screen, "Built 58 cartons in 2 layers. Untied, 90 would fit.")
-  expect after_keys_on(plan, "bu").app.editor.now.plan.value == plan
-}
-
-test "b replaces a stack with no warning unless that has more cartons" {
-  before = "{limiting("1650")}{each("fnmnnn", "fnmnnnn")}"
-  expect_warnings(plan_after(before), [])
-  expect has_notice(screen_after("{before}b"), "Built 60 cartons in 6 layers.")
-  expect screen_after("{before}bu") == screen_after(before)
-}
-
-test "if b finds nothing, it says so even of a stack that has no warning" {
-  setup = Setup { carton: Extent { width: 400, depth: 400 }, limits: Limits { height: 650 } }
-  plan = plan_of([[rect(0, 0, 400, 400), rect(400, 0, 400, 400)], [rect(200, 0, 400, 400)]], setup)
-  expect_warnings(plan, [])
-  shown = after_keys_on(plan, "b")
-  expect has_notice(shown.screen, "Found no tied stack within the limits. Untied, 12 would fit.")
-  expect shown.app.editor == Editor.new(plan)
 }

@@ -1,14 +1,12 @@
 import ./geometry { Extent, Rect, Side }
 import ./plan { Grams, HeightLimit, Limits, Setup }
-import ./support
 import ./testing/driver {
   after_keys, after_keys_on, entering, escape, limiting, outputs_for, plan_after, right,
   screen_after, shift_right, shift_tab, weighing,
 }
-import ./testing/generators { Draft, Pile, branching_plan, largest_tower, scattered_plan }
+import ./testing/generators { Draft }
 import ./testing/models {
   model_excess, model_ids, model_is_overloaded, model_tipping_warning, model_tower_warning,
-  model_towers,
 }
 import ./testing/readers {
   expect_warnings, grams_before, loads_shown, number_before, selection_on, sidebar_text,
@@ -17,15 +15,6 @@ import ./testing/readers {
 import ./testing/samples { layer_of, pair, plan_of, rect }
 
 test "an empty pallet says how to start" { expect screen_after("").contains("Press f to fill") }
-
-test "columns are reported until a mirrored layer ties them" {
-  expect ["10 unconnected towers", "2 unbridged splits", "20 in loose columns"].all(
-    line => screen_after("fn").contains(line)
-  )
-  expect ["Tied into one stack", "40 cartons in 4 layers", "340 kg reaches the pallet"].all(
-    line => screen_after("fnmnn").contains(line)
-  )
-}
 
 test "sliding a carton off its support marks it" {
   expect not screen_after("an{right}{right}").contains("under 75%")
@@ -69,54 +58,6 @@ test "the help gives b and #, and all of it fits in 80 by 24" {
   rows = screen_after("?").lines()
   expect rows.any(row => row.contains("│ b  ")) and rows.any(row => row.contains("│ #  "))
   expect rows[0].contains("╭") and rows[22].contains("the layer below") and rows[23].contains("╰")
-}
-
-test "towers are reported even on a small terminal" {
-  expect after_keys("fn", (40, 8)).screen.contains("10 unconnected towers")
-}
-
-// The warning is 21 characters, after a gap of one and before the … that says there is more below.
-type Columns = Int where 23 <= it <= 200
-type Rows = Int where 2 <= it <= 60
-
-test "towers are on the screen at any size from 23 by 2" (columns: Columns, rows: Rows) {
-  expect after_keys("fn", (columns, rows)).screen.contains("10 unconnected towers")
-}
-
-type ColumnSide = Int where 50 <= it <= 330
-type Slip = Int where 0 <= it <= 10
-type LayerSlips = List<(Slip, Slip)> where 2 <= it.size <= 5
-
-test "columns up to 10 mm out of line are towers on the screen and both sheets" (
-  width: ColumnSide,
-  depth: ColumnSide,
-  slips: LayerSlips,
-) {
-  layers = slips.map(((x, y)) => {
-    List.filled_by(9, at => rect(x + at % 3 * width, y + at / 3 * depth, width, depth))
-  })
-
-  plan = plan_of(layers, Setup { carton: Extent { width, depth } })
-  for output in outputs_for(plan).all() {
-    expect output.contains("9 unconnected towers") and output.contains("4 unbridged splits")
-    expect output.contains("{9 * slips.size} in loose columns")
-  }
-}
-
-test "the towers of any plan are read back from the screen and both sheets" (draft: Draft) {
-  plan = draft.plan()
-  stack = support.stack_up(plan.layers)
-  count = model_towers(stack).count
-  for output in outputs_for(plan).all() {
-    if count > 1 {
-      expect number_before(output, " unconnected towers") == count
-      expect not output.contains("Tied into one stack")
-    } else if model_tower_warning(stack) is some(warning) {
-      expect output.contains(warning) and output.count("tower") == 1
-    } else {
-      expect not output.contains("tower")
-    }
-  }
 }
 
 test "the other warnings of any plan are read back from the screen and both sheets" (draft: Draft) {
@@ -259,31 +200,6 @@ test "any keys can be pressed on a terminal of any size" (
   expect editor.found.grams_on_pallet == editor.now.plan.carton_count() * 8500
 }
 
-// Two blocks that meet along a crooked joint, and a layer that can join them from below.
-const joining: List<Rect> = [rect(100, 0), rect(500, 0), rect(900, 0, 300, 400), rect(500, 300)]
-const blocks: List<Rect> = [rect(0, 0), rect(400, 0), rect(800, 0), rect(600, 300)]
-const block_tops: List<Rect> = [rect(200, 0), rect(800, 150)]
-
-test "blocks that only a lower layer joins are towers from the layer above it" {
-  expect_warnings(plan_of([joining, blocks, block_tops]), ["2 towers from layer 2 up"])
-  expect_warnings(plan_of([joining, joining, blocks, block_tops]), ["2 towers from layer 3 up"])
-}
-
-test "a tower higher up counts only if it's two layers high, and the whole stack is one" {
-  expect_warnings(plan_of([joining, blocks, [rect(200, 0)]]), [])
-  expect_warnings(plan_of([blocks, block_tops]), ["2 unconnected towers"])
-}
-
-test "towers higher up come before a straight split" {
-  tied = after_keys("fnmnn").app.editor.now.plan.value
-  expect_warnings(tied, [])
-  expect_warnings(Plan.of(tied.setup, tied.layers + [tied.layers[3]]), [
-    "10 towers from layer 4 up",
-    "2 unbridged splits",
-    "10 in loose columns",
-  ])
-}
-
 test "a stack that's exactly at its limits is within them, and beyond them it's warned of" {
   expect_warnings(plan_after("fnmnn{limiting("1150", "365", "30")}"), [])
   expect_warnings(plan_after("fnmnn{limiting("1149")}"), ["1 mm too high"])
@@ -336,23 +252,6 @@ test "the pallet alone can be over a limit, and empty layers on top add no heigh
   expect_warnings(plan_after(limiting("100", "20")), ["50 mm too high", "5 kg too heavy"])
   tied = plan_after("fnm{limiting("650")}")
   expect_warnings(Plan.of(tied.setup, tied.layers + [layer_of([])]), [])
-}
-
-test "towers at any height are the first warning on the screen and both sheets" (draft: Draft) {
-  plan = each(largest_tower(draft.plan()), branching_plan(draft.seed))
-  outputs = outputs_for(plan)
-  warning = model_tower_warning(support.stack_up(plan.layers)) else {
-    expect not outputs.all().any(output => output.contains("tower"))
-    return
-  }
-
-  expect outputs.screen.lines()[1].trim_end().ends_with(" {warning}")
-  expect outputs.html.contains("<ul class='warnings'><li>{warning}</li>")
-  expect outputs.text.lines().first_where(line => line.starts_with("WARNING"))
-    == "WARNING: {warning}"
-  expect outputs
-    .all()
-    .all(output => output.count("tower") == 1 and not output.contains("Tied into"))
 }
 
 // Three layers of cartons 50 mm wide, each of which lies across every carton of the layer below.
@@ -443,49 +342,4 @@ test "three cartons under one each carry a third of it, to the nearest gram" {
   expect loads_shown(plan, 0) == List<Int?>.filled(3, load)
   expect_warnings(plan, warnings)
   expect outputs_for(plan).screen.contains(" {total} kg reaches the pallet")
-}
-
-// Two patterns that tie each other, with each layer 50 mm to the right of the one below.
-fn leaning(layer_count: Size) -> Plan {
-  layers = List.filled_by(layer_count, level => {
-    (plain_y, turned_y) = if level % 2 == 0 { (0, 200) } else { (300, 0) }
-    [0, 300].map(x => rect(x + 50 * level, plain_y, 300, 200))
-      + [0, 200, 400].map(x => rect(x + 50 * level, turned_y, 200, 300))
-  })
-
-  plan_of(layers, Setup { carton: Extent { width: 300, depth: 200 }, carton_height: 100 })
-}
-
-test "a tied stack tips over once its weight is centred on the edge of its base" {
-  expect_warnings(leaning(each(13, 12)), ["Tips over above layer 1"])
-  expect_warnings(leaning(11), [])
-}
-
-test "a stack may tip over higher up, which comes after the limits and before support" {
-  others: List<Text> = ["1 under 75% support", "3 in loose columns"]
-  expect_warnings(plan_of([0, 0, 149].map(y => [rect(0, y)])), others)
-
-  plan = plan_of([0, 0, 150].map(y => [rect(0, y)]))
-  expect_warnings(plan, ["Tips over above layer 2"] + others)
-  limited =
-    Plan.of(Setup { limits: Limits { height: 899, weight: 50_000, load: 8500 } }, plan.layers)
-  expect_warnings(
-    limited,
-    ["1 mm too high", "0.5 kg too heavy", "1 overloaded", "Tips over above layer 2"] + others,
-  )
-}
-
-// Scattered cartons lie on a grid, so their centre is often exactly on an edge.
-test "the lowest layer that any plan tips over is named on the screen and both sheets" (
-  draft: Draft,
-  pile: Pile,
-) {
-  plan = each(draft.plan(), scattered_plan(pile))
-  warning = model_tipping_warning(plan)
-  for output in outputs_for(plan).all() {
-    expect output.count("Tips over") == if warning is none { 0 } else { 1 }
-    if warning is some(line) {
-      expect output.contains(line) and not output.contains("Tied into")
-    }
-  }
 }

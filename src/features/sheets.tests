@@ -2,7 +2,6 @@
 import ../analysis { Role }
 import ../geometry { Rect }
 import ../plan { Plan }
-import ../wording
 import ../testing/driver { Outputs, limiting, outputs_for, plan_after, sizing, weighing }
 import ../testing/generators { Draft }
 import ../testing/readers {
@@ -42,20 +41,12 @@ fn expect_sheets(plan: Plan, drawn: [Int], headings: [Text]) -> Outputs {
 
 const first_two: List<Text> = ["Layer 1: 10 cartons", "Layer 2: 10 cartons"]
 
-// The lines of a text sheet, less its lists of cartons and the words that explain them.
-fn without_lists(printed: Str) -> List<Text> {
-  printed.lines().map(line => "{line}").filter(line => {
-    is_listed = [" tie at ", " held at "].any(words => line.contains(words))
-    not is_listed and not line.starts_with("Places are in mm") and line != wording.place_key
-  })
-}
+// The whole text sheet after `f n m`. It has to change whenever the sheet's wording does.
+const fnm_sheet: Str = embed "fnm_sheet.txt"
 
-// It was printed by the last version that drew every layer.
-const sheet_without_repeats: Str = embed "fnm_sheet.txt"
-
-test "a stack with no repeat has the sheet that it always had, and its lists" {
+test "two layers that differ each get a picture and their cartons, word for word" {
   outputs = expect_sheets(plan_after("fnm"), [1, 2], first_two)
-  expect without_lists(outputs.text).join("\n") + "\n" == sheet_without_repeats
+  expect outputs.text == fnm_sheet
   expect outputs.html.count(" held</text>") == 10 and outputs.html.count(" tie</text>") == 10
 }
 
@@ -75,14 +66,14 @@ test "six layers of two patterns get two pictures, and the totals of all six" {
   expect outputs.text.ends_with("\n\n{rest.join("\n")}\n")
 }
 
-test "fifty layers of two patterns take at most 115 lines, beside the lists of their cartons" {
+test "fifty layers of two patterns take 135 lines of text, since a repeat needs only one" {
   rest = List.filled_by(48, at => "Layer {at + 3}: 10 cartons, same as layer {at % 2 + 1}")
   plan = plan_after("{weighing(20, "8.5")}{limiting("1150")}b")
   outputs = expect_sheets(plan, [1, 2], first_two + rest)
   expect outputs.sheets().all(printed => printed.contains("500 cartons in 50 layers"))
   expect outputs.text.ends_with("\nLayer 50: 10 cartons, same as layer 2\n")
-  expect without_lists(outputs.text).size <= 115
-    and outputs.text.count(" tie at ") + outputs.text.count(" held at ") == 20
+  expect outputs.text.lines().size == 135
+  expect outputs.text.count(" tie at ") + outputs.text.count(" held at ") == 20
 }
 
 test "a layer that's only numbered differently isn't drawn again" {

@@ -259,6 +259,18 @@ test "p leaves another plan or a shopping list alone" with scenarios {
   })
 }
 
+test "p leaves a folder alone" with scenarios {
+  scenarios.run(main, autostart: false, () => {
+    write_file("out/notes.txt", "eggs")
+    press(start("plan.json --sheet out"), "fp", "Not written: out isn't a packing sheet.")
+    main_host().edit_disk(disk => {
+      expect disk.files.count((path, _) => path.contains("out/")) == 1
+    })
+
+    expect read_file("out/notes.txt") == "eggs"
+  })
+}
+
 // The first version of the program wrote this. Don't bring it up to date.
 const earlier_sheet: Str = embed "earlier_sheet.html"
 

@@ -3,11 +3,15 @@
 import ./geometry { Extent, Side }
 import ./plan { Grams, Limits }
 import ./testing/driver {
-  after_keys, after_keys_on, entering, escape, right, screen_after, shift_right, shift_tab,
+  after_keys, after_keys_on, delete, entering, escape, outputs_for, page_down, page_up, plan_after,
+  right, screen_after, shift_right, shift_tab,
 }
 import ./testing/generators { Draft }
 import ./testing/models { model_ids, model_is_overloaded }
-import ./testing/readers { grams_before, number_before, selection_on, sidebar_text }
+import ./testing/readers {
+  expect_warnings, grams_before, has_notice, number_before, selection_on, sidebar_text,
+  text_sections,
+}
 import ./testing/samples { plan_of, rect }
 
 test "an empty pallet says how to start" { expect screen_after("").contains("Press f to fill") }
@@ -15,6 +19,48 @@ test "an empty pallet says how to start" { expect screen_after("").contains("Pre
 test "Shift pushes a carton, and picks the one before" {
   expect screen_after("a{shift_right}").contains("Carton 1 is 800 mm from the left")
   expect screen_after("f{shift_tab}").contains("Carton 10 is")
+}
+
+test "s goes round the steps, and the heading gives the one in use" {
+  screen = screen_after("ass{right}s{right}s{right}")
+  expect screen.contains("Carton 1 is 151 mm from the left")
+  expect screen.lines()[0].ends_with("step 50 mm")
+}
+
+test "Page Down, Page Up and Delete go between layers and remove a carton" {
+  typed = "fnmnn{page_down.repeat(3)}{page_up}\t\t{delete}"
+  (screen, plan) = (screen_after(typed), plan_after(typed))
+  expect screen.starts_with("Layer 2 of 4") and screen.contains("Carton 2 is")
+  expect screen.contains("39 cartons in 4 layers")
+  expect_warnings(plan, ["1 under 75% support"])
+  expect text_sections(outputs_for(plan).text)[2].lines()[1..] == [
+    "  Only these cartons of layer 3 are marked.",
+    "  Numbers are layer 1's. Places are in mm from the left and the back:",
+    "  10 at 900, 600, 300 × 400, ! 25%",
+  ]
+}
+
+test "A copies the layer to every second one, and is refused if they already match" {
+  outputs = outputs_for(plan_after("fnmnnxA"))
+  expect outputs.all().all(output => output.contains("38 cartons in 4 layers"))
+  expect outputs.sheets().all(printed => printed.contains("Layer 4: 9 cartons, same as layer 2"))
+  expect has_notice(screen_after("fnmnnxAA"), "That would change nothing.")
+}
+
+test "X removes the layer, and shows the one below it" {
+  typed = "fnmnn[X"
+  expect screen_after(typed).starts_with("Layer 2 of 3") and plan_after(typed).carton_count() == 30
+  expect_warnings(plan_after(typed), [
+    "10 towers from layer 2 up",
+    "2 unbridged splits",
+    "10 in loose columns",
+  ])
+}
+
+test "turning a square carton changes nothing, and adds no step to undo" {
+  plan = plan_of([[]], Setup { carton: Extent { width: 300, depth: 300 } })
+  expect has_notice(after_keys_on(plan, "at").screen, "That would change nothing.")
+  expect after_keys_on(plan, "atu").screen.contains("The pallet is empty")
 }
 
 test "a refusal is shown until the next key" {

@@ -72,6 +72,15 @@ test "b ties cartons that are about twice as long as wide, along a closed path" 
   expect screen.contains("Tied into one stack")
 }
 
+test "a closed path through an odd number of squares leaves out the front left one" {
+  typed = "{sizing((1000, 1000), (200, 395))}{limiting("1650")}b"
+  expect has_notice(screen_after(typed), "Built 72 cartons in 6 layers.")
+  for layer in plan_after(typed).layers {
+    expect layer.cartons.size == 12
+    expect not layer.cartons.any(carton => carton.overlaps(rect(0, 800, 200, 200)))
+  }
+}
+
 test "b passes over a closed path that holds fewer cartons" {
   expect plan_after("{sizing((1200, 800), (490, 240))}{limiting("1650")}b").carton_count() == 42
 }

@@ -2,7 +2,9 @@
 import ../analysis { Role }
 import ../geometry { Rect }
 import ../plan { Plan }
-import ../testing/driver { Outputs, limiting, outputs_for, plan_after, sizing, weighing }
+import ../testing/driver {
+  Outputs, limiting, outputs_for, plan_after, screen_after, sizing, weighing,
+}
 import ../testing/generators { Draft }
 import ../testing/readers {
   expect_warnings, grams_before, html_sections, number_before, text_sections,
@@ -139,6 +141,19 @@ test "both sheets say which repeats are overloaded, though their original's pict
     expect printed.contains("Every carton of layer 3 is marked #.")
     expect [4, 5].all(number => printed.contains("No carton of layer {number} is marked."))
   }
+}
+
+test "a split that parts only repeats is drawn on the screen, but the sheets just warn of it" {
+  typed = "fnmnnm"
+  rest: List<Text> = [3, 4].map(number => "Layer {number}: 10 cartons, same as layer 1")
+  outputs = expect_sheets(plan_after(typed), [1, 2], first_two + rest)
+  for printed in outputs.sheets() {
+    expect printed.contains("Split 300 mm from the back, from layer 3 up")
+    expect printed.contains("Split 600 mm from the back, from layer 3 up")
+  }
+
+  expect not outputs.html.contains("<line") and not outputs.text.contains("◄")
+  expect screen_after(typed).starts_with("Layer 4 of 4") and screen_after(typed).count("◄") == 2
 }
 
 // The cartons that one layer's part of either sheet gives in words, in the order of their numbers.

@@ -12,6 +12,7 @@ pub const shift_right = "\x1b[1;2C"
 pub const shift_tab = "\x1b[Z"
 pub const page_up = "\x1b[5~"
 pub const page_down = "\x1b[6~"
+pub const delete = "\x1b[3~"
 pub const clear = "\x15"
 pub const escape = "\x1b"
 

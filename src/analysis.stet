@@ -23,19 +23,19 @@ pub table Role | meaning: Str {
 pub data Finding {
   role: Role,
   // It has less than the chosen share of its base supported.
-  is_marked: Bool,
+  lacks_support: Bool,
   is_overloaded: Bool,
   carried_grams: Int,
   tower: Size,
 }
 
-pub fn Finding.has_signs(self) -> Bool { @is_marked or @is_overloaded }
+// A mark is a ! for too little support, or a # for too much load. A carton may have both.
+pub fn Finding.is_marked(self) -> Bool { @lacks_support or @is_overloaded }
 
-// What a carton is marked with.
-pub fn Finding.signs(self) -> Str {
-  claim result.has('!') == @is_marked and result.has('#') == @is_overloaded
+pub fn Finding.marks(self) -> Str {
+  claim result.has('!') == @lacks_support and result.has('#') == @is_overloaded
 
-  match (@is_marked, @is_overloaded) {
+  match (@lacks_support, @is_overloaded) {
     (false, false) => ""
     (true, false) => "!"
     (false, true) => "#"
@@ -74,9 +74,9 @@ pub fn analyse(plan: Plan) -> Analysis {
   claim result.findings.size == result.stack.size
   claim every id, carton in result.stack { is_from(plan.layers, id, carton) }
 
-  // A carton is marked exactly when less than the chosen share of its base is supported.
+  // A carton lacks support exactly when less than the chosen share of its base is supported.
   claim every id, carton in result.stack {
-    result.findings[id].is_marked
+    result.findings[id].lacks_support
       == (area_held(plan.layers, carton.level, carton.rect) * 100
         < plan.setup.min_support * carton.rect.size.width * carton.rect.size.depth)
   }
@@ -207,7 +207,7 @@ pub fn analyse(plan: Plan) -> Analysis {
   roles = roles_of(stack)
   findings = List.filled_by(stack.size, id => Finding {
     role: roles[id],
-    is_marked: stack[id].lacks_support(plan.setup.min_support),
+    lacks_support: stack[id].lacks_support(plan.setup.min_support),
     is_overloaded: not plan.setup.limits.allows_load(weights.carried[id]),
     carried_grams: weights.carried[id],
     tower: found.of[id],

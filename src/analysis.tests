@@ -38,7 +38,8 @@ test "roles agree with following the grips upward from each carton" (pile: Rough
 test "each layer's findings are its own, even around an empty layer" {
   found = analyse(plan_of([pair, [], bridge, []]))
   expect [0, 1, 2, 3].map(level => found.in_layer(level).size) == [2, 0, 1, 0]
-  expect found.in_layer(2)[0].is_marked and not found.in_layer(0).any(each => each.is_marked)
+  expect found.in_layer(2)[0].lacks_support
+    and not found.in_layer(0).any(each => each.lacks_support)
 }
 
 test "a full pallet stands in ten columns, until every second layer is mirrored" {
@@ -51,7 +52,7 @@ test "a full pallet stands in ten columns, until every second layer is mirrored"
   mirror = patterns.mirrored(pattern, :y)
   tied = analyse(Plan.of(setup, [pattern, mirror, pattern, mirror]))
   expect tied.tower_count == 1 and tied.splits.is_empty()
-  expect not tied.findings.any(each => each.is_marked or each.role is :loose)
+  expect not tied.findings.any(each => each.lacks_support or each.role is :loose)
   expect tied.grams_on_pallet == 340_000
   expect tied.in_layer(0).sum(each => each.carried_grams) == 255_000
 }

@@ -60,7 +60,7 @@ pub proof fn builds_nothing_unsafe(setup: Setup, fills: [Fill]) {
       and excess(plan.total_height(), setup.limits.height) == 0
       and excess(plan.total_grams(), setup.limits.weight) == 0
       and every finding in found.findings {
-        not finding.is_marked
+        not finding.lacks_support
           and finding.role is not :loose
           and excess(finding.carried_grams, setup.limits.load) == 0
       }

@@ -142,9 +142,9 @@ pub fn draw(
   // Marked cartons come last, so that no neighbour hides the mark of one that's too small to see.
   first = found.first_id(level)
   var are_all_numbered = true
-  for has_signs in [false, true] {
+  for is_marked in [false, true] {
     for index, outline in outlines {
-      if findings[index].has_signs() != has_signs { continue }
+      if findings[index].is_marked() != is_marked { continue }
       if not label(edit frame, outline, found, first + index) { are_all_numbered = false }
     }
   }
@@ -153,7 +153,7 @@ pub fn draw(
 }
 
 fn style_of(finding: Finding) -> Style {
-  if finding.has_signs() { marked_style } else { role_style(finding.role) }
+  if finding.is_marked() { marked_style } else { role_style(finding.role) }
 }
 
 fn draw_lines(edit frame: Frame, lines: Map<(Int, Int), u8>, glyph: fn(u8) -> Str, style: Style) {
@@ -206,16 +206,16 @@ fn label(edit frame: Frame, outline: Outline, found: Analysis, id: Size) -> Bool
   (width, height) = (outline.right - outline.left - 1, outline.bottom - outline.top - 1)
   (number, role) = (carton.index + 1, finding.role.name)
 
-  signs = finding.signs()
-  if finding.has_signs() and (width < signs.size or height < 1) {
-    column = (outline.left + outline.right + 1 - signs.size) / 2
-    frame.put(column, (outline.top + outline.bottom) / 2, signs, marked_style)
+  marks = finding.marks()
+  if finding.is_marked() and (width < marks.size or height < 1) {
+    column = (outline.left + outline.right + 1 - marks.size) / 2
+    frame.put(column, (outline.top + outline.bottom) / 2, marks, marked_style)
     return false
   }
 
   // Each line has its wordings, the longest first.
   var lines = List<List<Text>>()
-  if finding.has_signs() { lines.push([wording.marks(carton, finding), signs]) }
+  if finding.is_marked() { lines.push([wording.marks_in_full(carton, finding), marks]) }
   lines.push(["{number} {role}", "{number}{role[..1]}", "{number}"])
   is_numbered = "{number}".size <= width and lines.size <= height
   if found.tower_count > 1 {

@@ -42,11 +42,11 @@ test "a carton that's smaller than a cell is still marked" {
   expect drawn(plan, 1, (12, 6), selected: 0).text().contains("!")
 }
 
-test "the picture has one mark for each marked carton" (pile: Pile) {
+test "the picture has one ! for each carton that lacks support" (pile: Pile) {
   plan = scattered_plan(pile)
   level = plan.layers.size - 1
   expect drawn(plan, level, (49, 19)).text().count("!")
-    == analyse(plan).in_layer(level).count(finding => finding.is_marked)
+    == analyse(plan).in_layer(level).count(finding => finding.lacks_support)
 }
 
 test "a carton that's smaller than a cell has both marks, even at the pallet's edge" {
@@ -63,7 +63,7 @@ test "the picture has one # for each overloaded carton" (pile: Pile, cartons: u8
   for level in 0..plan.layers.size {
     (text, findings) = (drawn(plan, level, (49, 19)).text(), copy analyse(plan).in_layer(level))
     expect text.count("#") == findings.count(finding => finding.carried_grams > load)
-    expect text.count("!") == findings.count(finding => finding.is_marked)
+    expect text.count("!") == findings.count(finding => finding.lacks_support)
   }
 }
 

@@ -28,7 +28,7 @@ pub data Setup {
   carton: Extent = Extent { width: 400, depth: 300 },
   carton_height: Height = 250,
   carton_grams: Grams = 8500,
-  // A carton with less than this share of its base supported is marked.
+  // A carton with less than this share of its base supported is marked !.
   min_support: Percent = 75,
   limits: Limits = Limits {},
 }

@@ -14,7 +14,7 @@ pub fn marks(plan: Plan, found: Analysis, level: Size, original: Size) -> Marks 
   places = plan.layers[original].cartons
   layer = "layer {level + 1}"
   if by_place.is_empty() {
-    if not found.in_layer(original).any(finding => finding.has_signs()) { return Marks {} }
+    if not found.in_layer(original).any(finding => finding.is_marked()) { return Marks {} }
     return Marks { sentences: ["No carton of {layer} is marked."] }
   }
 
@@ -45,7 +45,9 @@ fn marks_by_place(found: Analysis, level: Size) -> Map<Rect, Text> {
   var by_place = Map<Rect, Text>()
   for id in found.first_id(level)..found.first_id(level + 1) {
     (carton, finding) = (found.stack[id], found.findings[id])
-    if finding.has_signs() { by_place[carton.rect] = wording.marks(carton, finding) }
+    if finding.is_marked() {
+      by_place[carton.rect] = wording.marks_in_full(carton, finding)
+    }
   }
 
   by_place

@@ -173,7 +173,7 @@ fn outline(rect: Rect) -> Html {
 
 fn carton_shape(rect: Rect, finding: Finding) -> Html {
   fill = match finding.role {
-    _ if finding.has_signs() => "#f4a6a6"
+    _ if finding.is_marked() => "#f4a6a6"
     :tie => "#dff2dc"
     :held => "#e2ecf8"
     :loose => "#fdeec4"
@@ -190,8 +190,8 @@ fn carton_label(carton: Stacked, finding: Finding, least_size: Int) -> Html {
   name = text(x, y - size, size, "{carton.index + 1} {finding.role.name}")
   place = text(x, y + size / 4, size, "{rect.x}, {rect.y}")
   sides = text(x, y + size * 3 / 2, size, wording.size_text(rect))
-  if not finding.has_signs() { return "{name}{place}{sides}" }
-  mark = text(x, y + size * 11 / 4, size * 5 / 4, wording.marks(carton, finding))
+  if not finding.is_marked() { return "{name}{place}{sides}" }
+  mark = text(x, y + size * 11 / 4, size * 5 / 4, wording.marks_in_full(carton, finding))
   "{name}{place}{sides}<g font-weight='bold'>{mark}</g>"
 }
 
@@ -200,7 +200,7 @@ fn short_label(carton: Stacked, finding: Finding, size: Int) -> Html {
   rect = carton.rect
   var lines = List<Text>()
   if shorter_side(rect.size) >= 3 * size { lines.push("{carton.index + 1}") }
-  if finding.has_signs() { lines.push(finding.signs()) }
+  if finding.is_marked() { lines.push(finding.marks()) }
   x = rect.x + rect.size.width / 2
   first_y = rect.y + (rect.size.depth - lines.size * size) / 2 + size * 7 / 8
   texts = List.filled_by(lines.size, at => text(x, first_y + at * size, size, lines[at]))

@@ -64,7 +64,8 @@ test "each layer's picture has exactly its own cartons and marks" (pile: Pile) {
       expect picture.contains(">{carton.x}, {carton.y}<")
     }
 
-    expect picture.count(">! ") == analyse(plan).in_layer(level).count(finding => finding.is_marked)
+    expect picture.count(">! ")
+      == analyse(plan).in_layer(level).count(finding => finding.lacks_support)
   }
 }
 
@@ -234,8 +235,8 @@ fn expect_readable(plan: Plan) {
     } else {
       expect layer.listed.size == plan.layers[carton.level].cartons.size
       expect layer.listed[carton.index] == (["{name} at {corner}", sides] + marks).join(", ")
-      signs: List<Text> = if words.is_empty() { [] } else { [brief(words)] }
-      expect inside.filter(each => each != "{carton.index + 1}") == signs
+      brief_marks: List<Text> = if words.is_empty() { [] } else { [brief(words)] }
+      expect inside.filter(each => each != "{carton.index + 1}") == brief_marks
     }
   }
 }

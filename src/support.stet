@@ -144,7 +144,7 @@ pub fn Stacked.supported_area(self) -> Int {
   if @level == 0 { @rect.size.area() } else { @contacts.sum(contact => contact.area) }
 }
 
-// Rounded down, so that a marked carton never shows the share that it misses.
+// Rounded down, so that a carton that lacks support never shows the share that it misses.
 pub fn Stacked.supported_percent(self) -> Int { @supported_area() * 100 / @rect.size.area() }
 
 pub fn Stacked.lacks_support(self, minimum: Percent) -> Bool {

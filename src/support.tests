@@ -34,7 +34,10 @@ test "a carton two layers down gives no support" {
   expect top.contacts.is_empty() and top.lacks_support(1)
 }
 
-test "marks agree with counting the squares under each carton" (pile: Pile, minimum: Percent) {
+test "lack of support agrees with counting the squares under each carton" (
+  pile: Pile,
+  minimum: Percent,
+) {
   layers = scattered_plan(pile).layers
   for carton in stack_up(layers) {
     if carton.level == 0 { continue }

@@ -118,7 +118,7 @@ fn layer_table(editor: Editor) {
   widths = column_widths(editor.now.plan.setup)
   ui.with_size((_, rows) => {
     names = Role.all.map(role => Run { text: role.name, style: picture.role_style(role) })
-      + ["!", "#"].map(sign => Run { text: sign, style: picture.marked_style })
+      + ["!", "#"].map(mark => Run { text: mark, style: picture.marked_style })
     var titles: List<Run> = [Run { text: "layer".pad_start(widths[0]) }]
     for at, width in widths[1..] {
       titles.extend([
@@ -139,7 +139,7 @@ fn layer_table(editor: Editor) {
 fn layer_row(editor: Editor, level: Size, widths: [Size]) {
   findings = editor.found.in_layer(level)
   counts = Role.all.map(role => findings.count(finding => finding.role == role))
-    + [findings.count(each => each.is_marked), findings.count(each => each.is_overloaded)]
+    + [findings.count(each => each.lacks_support), findings.count(each => each.is_overloaded)]
 
   // A count that's too long for its column takes spare room from the next ones.
   var row = "{level + 1}".pad_start(widths[0] - 1), end = widths[0] - 1

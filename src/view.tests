@@ -134,7 +134,7 @@ fn expect_table(plan: Plan) {
     ids = model_ids(found, level)
     var counts = [Role.tie, :held, :loose].map(
       role => ids.count(id => found.findings[id].role == role)
-    ) + [ids.count(id => found.findings[id].is_marked)]
+    ) + [ids.count(id => found.findings[id].lacks_support)]
     if plan.setup.limits.load is not none {
       counts.push(ids.count(id => model_is_overloaded(plan, found.findings[id])))
     }

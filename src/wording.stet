@@ -76,9 +76,9 @@ pub fn layer_title(plan: Plan, level: Size, original: Size?) -> Text {
   if original is some(lower) { "{title}, same as layer {lower + 1}" } else { title }
 }
 
-// A carton's signs in full, as in "! 62% #".
-pub fn marks(carton: Stacked, finding: Finding) -> Text {
-  if not finding.is_marked { return finding.signs() }
+// A carton's marks, with its share of support after any !, as in "! 62% #".
+pub fn marks_in_full(carton: Stacked, finding: Finding) -> Text {
+  if not finding.lacks_support { return finding.marks() }
   support = "! {carton.supported_percent()}%"
   if finding.is_overloaded { "{support} #" } else { support }
 }
@@ -96,7 +96,7 @@ pub fn carton_lines(found: Analysis, level: Size) -> List<Text> {
   for id in found.first_id(level)..found.first_id(level + 1) {
     (carton, finding) = (found.stack[id], found.findings[id])
     var line = "{carton.index + 1} {finding.role.name} at {place_text(carton.rect)}"
-    if finding.has_signs() { line.add(", {marks(carton, finding)}") }
+    if finding.is_marked() { line.add(", {marks_in_full(carton, finding)}") }
     lines.push(line)
   }
 
@@ -150,11 +150,11 @@ pub fn warnings(plan: Plan, found: Analysis) -> List<Text> {
       and found.tipping_level is none
       and found.splits.is_empty()
       and every finding in found.findings {
-        not finding.is_marked and not finding.is_overloaded and finding.role is not :loose
+        not finding.lacks_support and not finding.is_overloaded and finding.role is not :loose
       })
 
   overloaded = found.findings.count(finding => finding.is_overloaded)
-  marked = found.findings.count(finding => finding.is_marked)
+  unsupported = found.findings.count(finding => finding.lacks_support)
   loose = found.findings.count(finding => finding.role is :loose)
   var lines = List<Text>()
   if found.tower_count > 1 {
@@ -170,8 +170,8 @@ pub fn warnings(plan: Plan, found: Analysis) -> List<Text> {
   if plan.excess_grams() > 0 { lines.push("{kilograms(plan.excess_grams())} kg too heavy") }
   if overloaded > 0 { lines.push("{overloaded.with_commas()} overloaded") }
   if found.tipping_level is some(level) { lines.push("Tips over above layer {level + 1}") }
-  if marked > 0 {
-    lines.push("{marked.with_commas()} under {plan.setup.min_support}% support")
+  if unsupported > 0 {
+    lines.push("{unsupported.with_commas()} under {plan.setup.min_support}% support")
   }
 
   if found.splits.size > 0 {

@@ -106,7 +106,7 @@ test "a carton that grips nothing still weighs on what it rests on" {
   ]
 
   found = analyse(plan)
-  expect found.findings[1].is_marked and carton_text(found, 1).contains("is 1% supported")
+  expect found.findings[1].lacks_support and carton_text(found, 1).contains("is 1% supported")
   expect carton_text(found, 0).ends_with("carries 8.5 kg.") and found.grams_on_pallet == 17_000
 }
 

@@ -5,7 +5,7 @@ import ../plan { HeightLimit, Limits, Plan, Setup }
 import ../testing/driver {
   after_keys, after_keys_on, limiting, plan_after, screen_after, sizing, weighing,
 }
-import ../testing/readers { expect_warnings, has_notice, loads_shown, signs_by_layer }
+import ../testing/readers { expect_warnings, has_notice, loads_shown, marks_by_layer }
 import ../testing/samples { plan_of, rect }
 
 test "b says what it built, and what tying costs if that's anything" {
@@ -90,7 +90,7 @@ test "b builds along a closed path right up to the load limit" {
   expect has_notice(shown.screen, "Built 60 cartons in 4 layers.")
   plan = shown.app.editor.now.plan.value
   expect loads_shown(plan, 0) == List<Int?>.filled(15, 25_500)
-  for counts in signs_by_layer(plan, "#") { expect counts == [0, 0, 0, 0] }
+  for counts in marks_by_layer(plan, "#") { expect counts == [0, 0, 0, 0] }
 }
 
 test "if b builds nothing, it changes nothing and adds no step to undo" {

@@ -8,7 +8,7 @@ import ../testing/driver {
   after_keys, clear, entering, escape, limiting, page_down, page_up, render, right, screen_after,
 }
 
-test "the chosen share decides what's marked" {
+test "the chosen share decides which cartons get a !" {
   overhanging = "an{right}"
   expect not screen_after(overhanging).contains("! 87%")
   screen = screen_after("{overhanging}{entering(:min_support, "90")}\r")

@@ -4,7 +4,7 @@ import ../plan { Grams, Limits, Setup }
 import ../testing/driver {
   after_keys_on, limiting, outputs_for, plan_after, right, screen_after, weighing,
 }
-import ../testing/readers { expect_warnings, loads_shown, selection_on, signs_by_layer }
+import ../testing/readers { expect_warnings, loads_shown, marks_by_layer, selection_on }
 import ../testing/samples { pair, plan_of, rect }
 
 test "two cartons under one each show their own load" {
@@ -44,7 +44,7 @@ test "five full layers are within a load limit of four cartons, and not of a gra
     each<(Text, List<Text>, Int)>(("34", [], 0), ("33.999", ["10 overloaded"], 10))
   plan = plan_after("fnmnnn{limiting("", "", load)}")
   expect_warnings(plan, warnings)
-  for counts in signs_by_layer(plan, "#") { expect counts == [marked, 0, 0, 0, 0] }
+  for counts in marks_by_layer(plan, "#") { expect counts == [marked, 0, 0, 0, 0] }
 }
 
 test "a carton is overloaded by one gram, and stays selected" {
@@ -58,8 +58,8 @@ test "a carton is overloaded by one gram, and stays selected" {
 
 test "only the bottom layer's cartons are marked, when only they are overloaded" {
   plan = plan_after("fnmnn{limiting("1100", "352.5", "20")}")
-  for counts in signs_by_layer(plan, "#") { expect counts == [10, 0, 0, 0] }
-  for counts in signs_by_layer(plan, "!") { expect counts == [0, 0, 0, 0] }
+  for counts in marks_by_layer(plan, "#") { expect counts == [10, 0, 0, 0] }
+  for counts in marks_by_layer(plan, "!") { expect counts == [0, 0, 0, 0] }
 }
 
 test "sliding a carton off its support marks it" {
@@ -77,6 +77,6 @@ test "a carton may have either mark, both or neither" {
     "1 under 75% support",
     "3 in loose columns",
   ])
-  for counts in signs_by_layer(plan, "#") { expect counts == [1, 1, 0] }
-  for counts in signs_by_layer(plan, "!") { expect counts == [0, 1, 0] }
+  for counts in marks_by_layer(plan, "#") { expect counts == [1, 1, 0] }
+  for counts in marks_by_layer(plan, "!") { expect counts == [0, 1, 0] }
 }

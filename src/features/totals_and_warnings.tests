@@ -60,7 +60,7 @@ test "the other warnings of any plan are read back from the screen and both shee
   plan = draft.plan()
   found = analysis.analyse(plan)
   counts: List<(Text, Int)> = [
-    (" under {plan.setup.min_support}% support", found.findings.count(each => each.is_marked)),
+    (" under {plan.setup.min_support}% support", found.findings.count(each => each.lacks_support)),
     (" overloaded", found.findings.count(each => model_is_overloaded(plan, each))),
     (" unbridged split", found.splits.size),
     (" in loose columns", found.findings.count(each => each.role is :loose)),

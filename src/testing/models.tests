@@ -32,7 +32,7 @@ pub fn model_ids(found: Analysis, level: Size) -> List<Int> {
 // The marks that a carton should have, as in ["!", "62%", "#"].
 pub fn model_marks(plan: Plan, found: Analysis, id: Size) -> List<Text> {
   var marks = List<Text>()
-  if found.findings[id].is_marked {
+  if found.findings[id].lacks_support {
     marks.extend(["!", "{found.stack[id].supported_percent()}%"])
   }
 

@@ -63,8 +63,8 @@ pub fn text_sections(sheet: Str) -> List<Text> {
 
 // The same for the HTML sheet, where a layer starts with its picture, or a repeat with its heading.
 pub fn html_sections(sheet: Str) -> List<Text> {
-  marked = sheet.replace("<figure", "\x00<figure").replace("<h2>", "\x00<h2>")
-  marked.split('\x00').list()[1..].map(part => "{part.trim_suffix("</html>\n").trim_end()}")
+  parted = sheet.replace("<figure", "\x00<figure").replace("<h2>", "\x00<h2>")
+  parted.split('\x00').list()[1..].map(part => "{part.trim_suffix("</html>\n").trim_end()}")
 }
 
 // Reads what a sheet says under a repeat's heading as a packer would, with its original's picture
@@ -111,22 +111,22 @@ pub fn expect_warnings(plan: Plan, expected: [Text]) {
   }
 }
 
-// How many of a sign each layer has: on the screen, on the HTML sheet, and in the text sheet's
+// How many of a mark each layer has: on the screen, on the HTML sheet, and in the text sheet's
 // picture and its list.
-pub fn signs_by_layer(plan: Plan, sign: Str) -> List<List<Int>> {
+pub fn marks_by_layer(plan: Plan, mark: Str) -> List<List<Int>> {
   outputs = outputs_for(plan)
   on_screen = List.filled_by(plan.layers.size, level => {
     screen = after_keys_on(plan, "]".repeat(level)).screen
-    screen.count(sign) - sidebar_text(screen).count(sign)
+    screen.count(mark) - sidebar_text(screen).count(mark)
   })
 
   // A picture's colours are written with # too, and come before its labels.
   labels = html_sections(outputs.html).map(part => "{part.cut_text("text-anchor").1 else part}")
   [
     on_screen,
-    labels.map(part => part.count(sign)),
-    text_sections(outputs.text).map(part => part.cut_text("\nPlaces are").0.count(sign)),
+    labels.map(part => part.count(mark)),
+    text_sections(outputs.text).map(part => part.cut_text("\nPlaces are").0.count(mark)),
     text_sections(outputs.text)
-      .map(part => (part.cut_text("\nPlaces are").1 else part).count(sign)),
+      .map(part => (part.cut_text("\nPlaces are").1 else part).count(mark)),
   ]
 }

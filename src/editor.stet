@@ -34,7 +34,7 @@ pub type Change =
   | centre
   | add_layer
   | remove_layer
-  | repeat_layer
+  | copy_to_alternate_layers
 
 pub table Refusal | message: Str {
   no_carton       | "This layer has no cartons."
@@ -206,7 +206,7 @@ fn Version.after(self, change: Change, step: Offset) -> Version {
     :half_turn => layer = patterns.half_turned(layer)
     :quarter_turn => layer = patterns.quarter_turned(layer) else fail Refusal.too_long
     :centre => layer = patterns.centred(layer)
-    :repeat_layer => plan.repeat_layer(@level)
+    :copy_to_alternate_layers => plan.copy_to_alternate_layers(@level)
     :add_layer => {
       plan.add_layer()
       return Version { plan: Frozen.of(plan), level: @plan.layers.size }

@@ -31,7 +31,7 @@ pub table action_for(key: Key, mods: Mods) -> Action? {
   :char('c')               | :plain => :change(:centre)
   :char('n')               | :plain => :change(:add_layer)
   :char('X')               | :plain => :change(:remove_layer)
-  :char('A')               | :plain => :change(:repeat_layer)
+  :char('A')               | :plain => :change(:copy_to_alternate_layers)
   :char('u')               | :plain => :undo
   :char('U')               | :plain => :redo
   _                        | _      => none

@@ -44,19 +44,19 @@ fn expect_nearest_grams(plan: Plan) {
   expect found.on_pallet == plan.carton_count() * plan.setup.carton_grams
 }
 
-fn repeated(plan: Plan, times: Size) -> Plan {
+fn piled_up(plan: Plan, times: Size) -> Plan {
   Plan.of(plan.setup, List.filled(times, plan.layers).flat_map(layers => layers))
 }
 
-type Repeats = Int where 1 <= it <= 40
+type Times = Int where 1 <= it <= 40
 
-test "every load is the true share to the nearest gram" (draft: Draft, pile: Pile, times: Repeats) {
-  expect_nearest_grams(repeated(each(draft.plan(), scattered_plan(pile)), times))
+test "every load is the true share to the nearest gram" (draft: Draft, pile: Pile, times: Times) {
+  expect_nearest_grams(piled_up(each(draft.plan(), scattered_plan(pile)), times))
 }
 
 test "loads don't drift under 20,000 layers" {
   setup = Setup { carton_grams: each(1, 7919, 1_000_000) }
   uneven =
     plan_of([[rect(0, 0), rect(401, 7), rect(13, 311)], [rect(97, 53), rect(503, 101)]], setup)
-  expect_nearest_grams(repeated(uneven, 10_000))
+  expect_nearest_grams(piled_up(uneven, 10_000))
 }

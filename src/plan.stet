@@ -58,7 +58,7 @@ pub fn Plan.set_layer(edit self, index: Size, layer: Layer) {
   @layers[index] = layer
 }
 
-// Adds a layer that carries on the alternation, by repeating the one two below it. The second layer
+// Adds a layer that carries on the alternation, by copying the one two below it. The second layer
 // starts as a copy of the first.
 pub fn Plan.add_layer(edit self) { @layers.push(@layers[max(@layers.size - 2, 0)]) }
 
@@ -74,7 +74,7 @@ pub fn Plan.remove_layer(edit self, index: Size) {
 }
 
 // Copies a layer to every second layer above and below it.
-pub fn Plan.repeat_layer(edit self, index: Size) {
+pub fn Plan.copy_to_alternate_layers(edit self, index: Size) {
   require index < @layers.size
 
   for other in 0..@layers.size {
@@ -163,7 +163,8 @@ pub fn Plan.total_height(self) -> Int {
   @setup.pallet_height + @loaded_layers().size * @setup.carton_height
 }
 
-pub fn Plan.carton_grams(self) -> Int {
+// The weight of all the cartons, without the pallet.
+pub fn Plan.cargo_grams(self) -> Int {
   claim result == @layers.sum(layer => layer.cartons.size * @setup.carton_grams)
 
   @carton_count() * @setup.carton_grams
@@ -173,7 +174,7 @@ pub fn Plan.total_grams(self) -> Int {
   claim result
     == @setup.pallet_grams + @layers.sum(layer => layer.cartons.size * @setup.carton_grams)
 
-  @setup.pallet_grams + @carton_grams()
+  @setup.pallet_grams + @cargo_grams()
 }
 
 // How far the stack is beyond the height limit. It's 0 within the limit, or if there's none.

@@ -12,9 +12,9 @@ test "new layers alternate the two below them" {
   expect plan == plan_of([a, b, a, b, a])
 }
 
-test "a layer is repeated on every second layer, above and below" {
+test "a layer is copied to every second layer, above and below" {
   var plan = plan_of([a, a, b, a, a, a])
-  plan.repeat_layer(2)
+  plan.copy_to_alternate_layers(2)
   expect plan == plan_of([b, a, b, a, b, a])
 }
 
@@ -29,7 +29,7 @@ test "removing layers lowers the rest, and leaves at least an empty one" {
 test "the totals include the pallet, and not the empty layers on top" {
   plan = plan_of([a, [], b, []])
   expect plan.carton_count() == 3 and plan.total_height() == 900
-  expect plan.carton_grams() == 25_500 and plan.total_grams() == 50_500
+  expect plan.cargo_grams() == 25_500 and plan.total_grams() == 50_500
   expect Plan.new(Setup {}).total_height() == 150
 }
 

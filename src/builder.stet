@@ -7,7 +7,7 @@ import ./layer { Layer }
 import ./loads
 import ./patterns { Fill }
 import ./plan { Plan, Setup, excess }
-import ./support { Contact, Stacked }
+import ./support { Contact }
 import ./tipping { tips_above }
 import ./wording
 
@@ -30,6 +30,9 @@ const mirrorings: List<List<Axis>> = [[], [:y], [:x], [:x, :y]]
 // A stack, described from the top down, because more layers underneath change nothing above them.
 // `top` and `under` are indexes of fills, and the top one is mirrored along `axes`.
 data Choice { top: Size, under: Size, axes: List<Axis>, layers: LayerCount }
+
+// The most layers that a pair of fills can have with no warning, and the work it took to find out.
+data Verdict { layers: LayerCount?, work: Int }
 
 // Of the stacks of two fills, the one with the most cartons, and then the fewest layers. A stack
 // along a closed path takes its place only if it has more cartons.
@@ -90,13 +93,12 @@ fn search(setup: Setup, fills: [Fill], work_limit: Int) -> Choice? {
   for (top, under) in pairs(fills.size) {
     if work >= work_limit and fills[0].cartons.size > max_cartons_searched_in_full { break }
     (upper, lower) = (fills[top].cartons, fills[under].cartons)
-    most = layers_allowed(setup, upper.size, lower.size)
+    most = LayerCount.of(layers_allowed(setup, upper.size, lower.size)) else continue
     for axes in mirrorings {
-      if most < 2 or rank(upper.size, lower.size, most) <= best_rank { break }
-      down = ties_on(setup, upper, axes, lower, edit work) else continue
-      layers = sound_layers(setup, down, lower, most)
-      work += (layers + 1) * contact_work * down.sum(contacts => contacts.size)
-      if layers >= 2 and rank(upper.size, lower.size, layers) > best_rank {
+      if rank(upper.size, lower.size, most) <= best_rank { break }
+      verdict = judge(setup, upper, axes, lower, most)
+      work += verdict.work
+      if verdict.layers is some(layers) and rank(upper.size, lower.size, layers) > best_rank {
         best = Choice { top, under, axes, layers }
         best_rank = rank(upper.size, lower.size, layers)
       }
@@ -112,11 +114,8 @@ fn path_stack(setup: Setup) -> Plan? {
 
   fills = patterns.path_fills(setup.pallet, setup.carton)
   [under, top] = fills else return none
-  most = layers_allowed(setup, top.cartons.size, under.cartons.size)
-  if most < 2 { return none }
-  var work = 0
-  down = try ties_on(setup, top.cartons, [], under.cartons, edit work)
-  layers = try LayerCount.of(sound_layers(setup, down, under.cartons, most))
+  most = try LayerCount.of(layers_allowed(setup, top.cartons.size, under.cartons.size))
+  layers = try judge(setup, top.cartons, [], under.cartons, most).layers
   Choice { top: 1, under: 0, axes: [], layers }.plan(setup, fills)
 }
 
@@ -150,6 +149,16 @@ fn layers_allowed(setup: Setup, top_count: Size, under_count: Size) -> Int {
   }
 
   layers
+}
+
+// Judges the stacks of up to `most` layers that alternate two fills, with the top one mirrored
+// along `axes`. This stands in for the analysis, so it has to allow for every kind of warning.
+fn judge(setup: Setup, top: [Rect], axes: [Axis], under: [Rect], most: LayerCount) -> Verdict {
+  var work = 0
+  down = ties_on(setup, top, axes, under, edit work) else return Verdict { layers: none, work }
+  layers = sound_layers(setup, down, under, most)
+  work += (layers + 1) * contact_work * down.sum(contacts => contacts.size)
+  Verdict { layers: LayerCount.of(layers), work }
 }
 
 // What each carton of the top layer rests on. Returns none unless each is well supported, and is a
@@ -193,7 +202,7 @@ fn tie_on(
 }
 
 fn lacks_support(setup: Setup, rect: Rect, contacts: [Contact]) -> Bool {
-  Stacked { level: 1, index: 0, rect, contacts }.lacks_support(setup.min_support)
+  support.is_too_little(support.contact_area(contacts), rect, setup.min_support)
 }
 
 // How many layers, up to `most`, have no warning, if the top one is all ties with these contacts.

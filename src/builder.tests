@@ -220,9 +220,7 @@ test "the search and the analysis agree on any two fills, of any carton" (seed: 
   fills = patterns.fills(setup.pallet, carton)
   (top, under) = (rng.below(fills.size), rng.below(fills.size))
   for axes in mirrorings {
-    var work = 0
-    down = ties_on(setup, fills[top].cartons, axes, fills[under].cartons, edit work)
-    most = down.map(contacts => sound_layers(setup, contacts, fills[under].cartons, 5)) else 0
+    most = judge(setup, fills[top].cartons, axes, fills[under].cartons, 5).layers else 0
     for layers in 2..=5 {
       plan = Choice { top, under, axes, layers }.plan(setup, fills)
       expect wording.warnings(plan, analyse(plan)).is_empty() == (layers <= most)

@@ -140,8 +140,15 @@ pub fn contacts(carton: Rect, below: [Rect], first: Size) -> List<Contact> {
   found
 }
 
+pub fn contact_area(contacts: [Contact]) -> Int { contacts.sum(contact => contact.area) }
+
+// Whether `supported_area` is less than the chosen share of a carton's base.
+pub fn is_too_little(supported_area: Int, carton: Rect, minimum: Percent) -> Bool {
+  supported_area * 100 < minimum * carton.size.area()
+}
+
 pub fn Stacked.supported_area(self) -> Int {
-  if @level == 0 { @rect.size.area() } else { @contacts.sum(contact => contact.area) }
+  if @level == 0 { @rect.size.area() } else { contact_area(@contacts) }
 }
 
 // Rounded down, so that a carton that lacks support never shows the share that it misses.
@@ -150,5 +157,5 @@ pub fn Stacked.supported_percent(self) -> Int { @supported_area() * 100 / @rect.
 pub fn Stacked.lacks_support(self, minimum: Percent) -> Bool {
   claim result == (@supported_area() * 100 < minimum * @rect.size.width * @rect.size.depth)
 
-  @supported_percent() < minimum
+  is_too_little(@supported_area(), @rect, minimum)
 }

@@ -4,6 +4,7 @@ import ./plan { Setup }
 import ./testing/generators { RoughPile, rough_plan }
 import ./testing/models { model_grips }
 import ./testing/samples { bridge, pair, plan_of, rect }
+import ./transforms
 
 fn roles(layers: [List<Rect>]) -> List<Role> {
   analyse(plan_of(layers)).findings.map(finding => finding.role)
@@ -49,7 +50,7 @@ test "a full pallet stands in ten columns, until every second layer is mirrored"
   expect columns.tower_count == 10 and columns.findings.all(each => each.role is :loose)
   expect columns.splits.map(split => (split.axis, split.gap.near)) == [(:y, 300), (:y, 600)]
 
-  mirror = patterns.mirrored(pattern, :y)
+  mirror = transforms.mirrored(pattern, :y)
   tied = analyse(Plan.of(setup, [pattern, mirror, pattern, mirror]))
   expect tied.tower_count == 1 and tied.splits.is_empty()
   expect not tied.findings.any(each => each.lacks_support or each.role is :loose)

@@ -10,6 +10,7 @@ import ./plan { Plan, Setup, excess }
 import ./support { Contact }
 import ./tipping { tips_above }
 import ./wording
+import ./transforms
 
 const max_layers = 50
 
@@ -83,7 +84,7 @@ fn Choice.plan(self, setup: Setup, fills: [Fill]) -> Plan {
   claim result.setup == setup and result.layers.size == @layers
 
   var top = fills[@top].layer()
-  for axis in @axes { top = patterns.mirrored(top, axis) }
+  for axis in @axes { top = transforms.mirrored(top, axis) }
   pair = [top, fills[@under].layer()]
   Plan.of(setup, List<Layer>.filled_by(@layers, level => pair[(@layers - 1 - level) % 2]))
 }
@@ -188,7 +189,7 @@ fn tie_on(
   edit work: Int,
 ) -> List<Contact>? {
   var rect = carton
-  for axis in axes { rect = patterns.reflected(rect, setup.pallet, axis) }
+  for axis in axes { rect = transforms.reflected(rect, setup.pallet, axis) }
 
   // A fill is in reading order, so the rows that could reach this carton are together.
   longer_side = max(rect.size.width, rect.size.depth)

@@ -3,6 +3,7 @@ import ./geometry { Extent }
 import ./plan { Limits }
 import ./testing/models { model_loads }
 import ./tipping
+import ./transforms
 
 fn built(setup: Setup) -> Plan? {
   best_stack(setup, patterns.fills(setup.pallet, setup.carton))
@@ -50,9 +51,9 @@ fn model_layers(setup: Setup) -> List<Layer> {
     layer = fill.layer()
     layers.extend([
       layer,
-      patterns.mirrored(layer, :x),
-      patterns.mirrored(layer, :y),
-      patterns.half_turned(layer),
+      transforms.mirrored(layer, :x),
+      transforms.mirrored(layer, :y),
+      transforms.half_turned(layer),
     ])
   }
 

@@ -8,6 +8,7 @@ import ./moves { Direction }
 import ./patterns
 import ./plan { Plan }
 import ./wording
+import ./transforms
 
 pub type Action =
   | pick_next
@@ -202,10 +203,10 @@ fn Version.after(self, change: Change, step: Offset) -> Version {
       selected = max(selected - 1, 0)
     }
     :fill => (layer, selected) = (next_fill(plan, layer), 0)
-    :mirror(axis) => layer = patterns.mirrored(layer, axis)
-    :half_turn => layer = patterns.half_turned(layer)
-    :quarter_turn => layer = patterns.quarter_turned(layer) else fail Refusal.too_long
-    :centre => layer = patterns.centred(layer)
+    :mirror(axis) => layer = transforms.mirrored(layer, axis)
+    :half_turn => layer = transforms.half_turned(layer)
+    :quarter_turn => layer = transforms.quarter_turned(layer) else fail Refusal.too_long
+    :centre => layer = transforms.centred(layer)
     :copy_to_alternate_layers => plan.copy_to_alternate_layers(@level)
     :add_layer => {
       plan.add_layer()

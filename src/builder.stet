@@ -2,6 +2,7 @@
 // pair of fills without stacking them, and the real analysis then checks the one that it chose.
 import graph { UnionFind }
 import ./analysis { analyse }
+import ./closed_path
 import ./geometry { Axis, Rect }
 import ./layer { Layer }
 import ./loads
@@ -113,7 +114,7 @@ fn search(setup: Setup, fills: [Fill], work_limit: Int) -> Choice? {
 fn path_stack(setup: Setup) -> Plan? {
   claim if result is some(plan) { plan.setup == setup and 2 <= plan.layers.size <= 50 }
 
-  fills = patterns.path_fills(setup.pallet, setup.carton)
+  fills = closed_path.fills(setup.pallet, setup.carton)
   [under, top] = fills else return none
   most = try LayerCount.of(layers_allowed(setup, top.cartons.size, under.cartons.size))
   layers = try judge(setup, top.cartons, [], under.cartons, most).layers

@@ -91,7 +91,7 @@ fn model_best(setup: Setup) -> (Int, Int)? {
 
 // The tallest stack of the closed path's two patterns, with the second on top, that has no warning.
 fn model_path_stack(setup: Setup) -> Plan? {
-  pair = patterns.path_fills(setup.pallet, setup.carton).map(fill => fill.layer())
+  pair = closed_path.fills(setup.pallet, setup.carton).map(fill => fill.layer())
   if pair.is_empty() { return none }
   for count in reverse 2..=(setup.limits.height else 10_000) / setup.carton_height {
     plan = Plan.of(setup, List.filled_by(count, level => pair[(count - level) % 2]))

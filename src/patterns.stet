@@ -1,18 +1,23 @@
-// The patterns that fill a layer.
+// The patterns that `f` fills a layer with: rows and pinwheels.
 import ./geometry { Axis, Extent, Rect, Side }
 import ./layer { Layer, in_reading_order }
 import ./transforms
 
-// A centred pattern, with its cartons in reading order. It isn't a Layer yet, since making one
-// compares every two cartons, and most fills are never used.
+// A pattern for one layer, with its cartons in reading order. It isn't a Layer yet, since making
+// one compares every two cartons, and most fills are never used.
 pub type Fill { pallet: Extent, pub readonly cartons: List<Rect> }
 
-fn Fill.of(pallet: Extent, cartons: [Rect]) -> Fill {
-  Fill { pallet, cartons: in_reading_order(transforms.centred_on(pallet, cartons)) }
+// The cartons have to be on the pallet and apart, which `layer` checks.
+pub fn Fill.of(pallet: Extent, cartons: [Rect]) -> Fill {
+  Fill { pallet, cartons: in_reading_order(cartons) }
+}
+
+fn Fill.centred(pallet: Extent, cartons: [Rect]) -> Fill {
+  Fill.of(pallet, transforms.centred_on(pallet, cartons))
 }
 
 pub fn Fill.layer(self) -> Layer {
-  Layer.of(@pallet, @cartons) else panic("the blocks are apart")
+  Layer.of(@pallet, @cartons) else panic("a fill's cartons are on the pallet and apart")
 }
 
 // Patterns to start from, the fullest first. Among equals, rows come before pinwheels.
@@ -30,7 +35,7 @@ fn row_fills(pallet: Extent, carton: Extent) -> List<Fill> {
       joint = row_count * carton.along(axis)
       cartons = block(pallet, carton, axis, 0, joint)
         + block(pallet, carton.turned(), axis, joint, pallet.along(axis))
-      if not cartons.is_empty() { found.push_unique(Fill.of(pallet, cartons)) }
+      if not cartons.is_empty() { found.push_unique(Fill.centred(pallet, cartons)) }
     }
   }
 
@@ -67,7 +72,7 @@ fn pinwheels(pallet: Extent, carton: Extent) -> List<Fill> {
         + tiles(Rect { x: width, y: 0, size: turned }, carton.turned())
         + tiles(Rect { x: 0, y: depth, size: turned }, carton.turned())
         + tiles(Rect { x: turned_width, y: turned_depth, size: plain }, carton)
-      found.push(Fill.of(pallet, cartons))
+      found.push(Fill.centred(pallet, cartons))
     }
   }
 
@@ -93,75 +98,4 @@ fn tiles(area: Rect, size: Extent) -> List<Rect> {
   }
 
   cartons
-}
-
-// A closed path is laid only with cartons whose length is this close to twice their width.
-const path_tolerance = 20
-
-// Two patterns that tie each other. They divide the pallet into squares, and pair those off along a
-// closed path, the second starting one square later. There are none unless the carton suits that.
-pub fn path_fills(pallet: Extent, carton: Extent) -> List<Fill> {
-  (length, width) = (max(carton.width, carton.depth), min(carton.width, carton.depth))
-  side = max(width, length.ceil_div(2))
-  (columns, rows) = (pallet.width / side, pallet.depth / side)
-  if (length - 2 * width).abs() > path_tolerance or columns < 2 or rows < 2 { return [] }
-
-  (left, back) = (pallet.width % side / 2, pallet.depth % side / 2)
-  squares = closed_path(columns, rows).map(((column, row)) => {
-    Rect {
-      x: left + column * side,
-      y: back + row * side,
-      size: Extent { width: side, depth: side },
-    }
-  })
-
-  List.filled_by(2, start => {
-    cartons = List.filled_by(squares.size / 2, pair => {
-      at = start + 2 * pair
-      carton_on(squares[at], squares[(at + 1) % squares.size], Extent {
-        width: length,
-        depth: width,
-      })
-    })
-
-    // `Fill.of` would centre each outline, which could move the two patterns off the same squares.
-    Fill { pallet, cartons: in_reading_order(cartons) }
-  })
-}
-
-// A carton that's centred on two neighbouring squares. `lengthwise` has its longer side along x.
-fn carton_on(square: Rect, next: Rect, lengthwise: Extent) -> Rect {
-  size = if square.y == next.y { lengthwise } else { lengthwise.turned() }
-  Rect {
-    x: (square.x + next.right() - size.width) / 2,
-    y: (square.y + next.front() - size.depth) / 2,
-    size,
-  }
-}
-
-// The squares of a grid as (column, row), each beside the next, and the last beside the first. It
-// winds from the back to the front, and returns along the left column. If both counts are odd, it
-// leaves out the front left square.
-fn closed_path(columns: Size, rows: Size) -> List<(Int, Int)> {
-  require columns >= 2, rows >= 2
-
-  // It has to end up at the left, so if the rows are odd, it zigzags along the last two at once.
-  single_rows = if rows % 2 == 0 { rows } else { rows - 2 }
-  var path: List<(Int, Int)> = [(0, 0)]
-  for row in 0..single_rows {
-    for step in 1..columns {
-      path.push((if row % 2 == 0 { step } else { columns - step }, row))
-    }
-  }
-
-  if single_rows < rows {
-    for step in 1..columns {
-      (first, second) = if step % 2 == 1 { (rows - 2, rows - 1) } else { (rows - 1, rows - 2) }
-      path.extend([(columns - step, first), (columns - step, second)])
-    }
-  }
-
-  (_, last_row) = path[path.size - 1]
-  for row in reverse 1..=last_row { path.push((0, row)) }
-  path
 }

@@ -33,8 +33,8 @@ fn row_fills(pallet: Extent, carton: Extent) -> List<Fill> {
   for axis in [Axis.y, Axis.x] {
     for row_count in 0..=pallet.along(axis) / carton.along(axis) {
       joint = row_count * carton.along(axis)
-      cartons = block(pallet, carton, axis, 0, joint)
-        + block(pallet, carton.turned(), axis, joint, pallet.along(axis))
+      cartons = rows_between(pallet, carton, axis, 0, joint)
+        + rows_between(pallet, carton.turned(), axis, joint, pallet.along(axis))
       if not cartons.is_empty() { found.push_unique(Fill.centred(pallet, cartons)) }
     }
   }
@@ -42,19 +42,14 @@ fn row_fills(pallet: Extent, carton: Extent) -> List<Fill> {
   found
 }
 
-// Rows of cartons from `from` to `to` along the axis, each centred across the pallet.
-fn block(pallet: Extent, size: Extent, axis: Axis, from: Int, to: Int) -> List<Rect> {
+// As many rows as fit from `from` to `to` along the axis, each centred across the pallet.
+fn rows_between(pallet: Extent, size: Extent, axis: Axis, from: Int, to: Int) -> List<Rect> {
   across = axis.other()
   margin = pallet.along(across) % size.along(across) / 2
-  var cartons = List<Rect>()
-  for row in 0..(to - from) / size.along(axis) {
-    first = Rect { x: 0, y: 0, size }.starting_at(axis, from + row * size.along(axis))
-    for place in 0..pallet.along(across) / size.along(across) {
-      cartons.push(first.starting_at(across, margin + place * size.along(across)))
-    }
+  match axis {
+    :x => block(size, (from, margin), (to, pallet.depth))
+    :y => block(size, (margin, from), (pallet.width, to))
   }
-
-  cartons
 }
 
 // Four blocks, one in each corner, with perhaps a hole between them. Opposite blocks are alike, and
@@ -66,12 +61,11 @@ fn pinwheels(pallet: Extent, carton: Extent) -> List<Fill> {
     for (depth, turned_depth) in edge_parts(pallet.depth, carton.depth, carton.width) {
       // If one block is both wider and deeper than its neighbour, it runs into the opposite one.
       if (width - turned_width) * (depth - turned_depth) > 0 { continue }
-      (plain, turned) =
-        (Extent { width, depth }, Extent { width: turned_width, depth: turned_depth })
-      cartons = tiles(Rect { x: 0, y: 0, size: plain }, carton)
-        + tiles(Rect { x: width, y: 0, size: turned }, carton.turned())
-        + tiles(Rect { x: 0, y: depth, size: turned }, carton.turned())
-        + tiles(Rect { x: turned_width, y: turned_depth, size: plain }, carton)
+      (right, front) = (width + turned_width, depth + turned_depth)
+      cartons = block(carton, (0, 0), (width, depth))
+        + block(carton.turned(), (width, 0), (right, turned_depth))
+        + block(carton.turned(), (0, depth), (turned_width, front))
+        + block(carton, (turned_width, turned_depth), (right, front))
       found.push(Fill.centred(pallet, cartons))
     }
   }
@@ -91,10 +85,13 @@ fn edge_parts(edge: Side, side: Side, other_side: Side) -> List<(Side, Side)> {
   parts
 }
 
-fn tiles(area: Rect, size: Extent) -> List<Rect> {
+// As many cartons as fit between two corners, in a grid that starts at the back left one.
+fn block(size: Extent, back_left: (Int, Int), front_right: (Int, Int)) -> List<Rect> {
+  (left, back) = back_left
+  (right, front) = front_right
   var cartons = List<Rect>()
-  for y in area.y..area.front() by size.depth {
-    for x in area.x..area.right() by size.width { cartons.push(Rect { x, y, size }) }
+  for y in back..=front - size.depth by size.depth {
+    for x in left..=right - size.width by size.width { cartons.push(Rect { x, y, size }) }
   }
 
   cartons

@@ -8,8 +8,8 @@ import terminal
 import extra/term_ui as ui
 import ./analysis { analyse }
 import ./editor { Editor }
+import ./html_sheet
 import ./plan_file { PlanFile }
-import ./sheet
 import ./text_sheet
 import ./view { App }
 
@@ -48,14 +48,14 @@ fn save_sheet(path: Path, page: Str) {
   // An update reads the whole file, so first rule out a pipe, a device or something like a film.
   if io.stat(path) is some(stat) {
     if stat.kind is not :file { fail NotASheet {} }
-    if io.open(path).read_exact(0, sheet.opening.size) is some(start)
-        and start != sheet.opening.bytes {
+    if io.open(path).read_exact(0, html_sheet.opening.size) is some(start)
+        and start != html_sheet.opening.bytes {
       fail NotASheet {}
     }
   }
 
   io.update(path, contents => {
-    if contents is some(earlier) and not earlier.is_empty() and not sheet.is_page(earlier) {
+    if contents is some(earlier) and not earlier.is_empty() and not html_sheet.is_page(earlier) {
       fail NotASheet {}
     }
 
@@ -72,7 +72,7 @@ fn write_sheet(edit state: State, path: Path, sheet_path: Path) -> Text {
   editor = state.app.editor
   {
     if io.is_same_file(path, sheet_path) { return "Not written: the sheet would replace the plan." }
-    save_sheet(sheet_path, sheet.page(editor.now.plan.value, editor.found.value).text())
+    save_sheet(sheet_path, html_sheet.page(editor.now.plan.value, editor.found.value).text())
   } catch e {
     return match e {
       NotASheet(_) => "Not written: {sheet_path.display()} isn't a packing sheet."

@@ -1,4 +1,4 @@
-// The results in words, for both the screen and the packers' sheet.
+// The results in words, for the screen and both sheets.
 import ./analysis { Analysis, Finding, analyse }
 import ./geometry { Rect }
 import ./plan { Plan, Setup, excess, loaded_count }

@@ -1,9 +1,9 @@
 // Presses keys and collects what the program then shows. A Session runs the view with no terminal.
 import extra/term_ui as ui
 import ../editor { Editor }
+import ../html_sheet
 import ../plan { Plan, Setup }
 import ../setup_form { Field }
-import ../sheet
 import ../text_sheet
 import ../view { App }
 
@@ -68,7 +68,7 @@ pub fn outputs_for(plan: Plan) -> Outputs {
   found = shown.app.editor.found.value
   Outputs {
     screen: shown.screen,
-    html: sheet.page(plan, found).text(),
+    html: html_sheet.page(plan, found).text(),
     text: text_sheet.text(plan, found),
   }
 }

@@ -1,4 +1,4 @@
-// The packers' sheet: the totals, the warnings and a picture of each pattern, as a page to print.
+// The packers' sheet as a page to print: the totals, the warnings and a picture of each pattern.
 import markup
 import ./analysis { Analysis, Finding }
 import ./geometry { Extent, Rect }

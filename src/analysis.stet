@@ -272,6 +272,13 @@ pub fn Analysis.first_id(self, level: Size) -> Size {
 }
 
 // The findings about one layer, in the order of its cartons.
-pub fn Analysis.in_layer(self, level: Size) -> [Finding] {
+pub fn Analysis.findings_in(self, level: Size) -> [Finding] {
   @findings[@first_id(level)..@first_id(level + 1)]
+}
+
+// Each carton of one layer, in order, with what was found about it.
+pub fn Analysis.cartons_in(self, level: Size) -> List<(read Stacked, read Finding)> {
+  var cartons = List<(read Stacked, read Finding)>()
+  for id in @first_id(level)..@first_id(level + 1) { cartons.push((@stack[id], @findings[id])) }
+  cartons
 }

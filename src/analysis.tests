@@ -36,11 +36,13 @@ test "roles agree with following the grips upward from each carton" (pile: Rough
     == found.stack.map(carton => model_role(found.stack, carton))
 }
 
-test "each layer's findings are its own, even around an empty layer" {
+test "each layer's cartons and findings are its own, even around an empty layer" {
   found = analyse(plan_of([pair, [], bridge, []]))
-  expect [0, 1, 2, 3].map(level => found.in_layer(level).size) == [2, 0, 1, 0]
-  expect found.in_layer(2)[0].lacks_support
-    and not found.in_layer(0).any(each => each.lacks_support)
+  expect [0, 1, 2, 3].map(level => found.findings_in(level).size) == [2, 0, 1, 0]
+  expect [0, 1, 2, 3].map(level => found.cartons_in(level).map(((carton, _)) => carton.rect))
+    == [pair, [], bridge, []]
+  expect found.findings_in(2)[0].lacks_support
+    and not found.findings_in(0).any(each => each.lacks_support)
 }
 
 test "a full pallet stands in ten columns, until every second layer is mirrored" {
@@ -55,5 +57,5 @@ test "a full pallet stands in ten columns, until every second layer is mirrored"
   expect tied.tower_count == 1 and tied.splits.is_empty()
   expect not tied.findings.any(each => each.lacks_support or each.role is :loose)
   expect tied.grams_on_pallet == 340_000
-  expect tied.in_layer(0).sum(each => each.carried_grams) == 255_000
+  expect tied.findings_in(0).sum(each => each.carried_grams) == 255_000
 }

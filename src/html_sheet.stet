@@ -136,8 +136,7 @@ fn figure(plan: Plan, found: Analysis, level: Size, layout: Layout) -> Html {
   (pen, margin) = (pen_width(pallet), margin_around(pallet))
   (width, depth) = view_size(pallet)
   var shapes = List<Html>(), labels = List<Html>()
-  for id in found.first_id(level)..found.first_id(level + 1) {
-    (carton, finding) = (found.stack[id], found.findings[id])
+  for (carton, finding) in found.cartons_in(level) {
     shapes.push(carton_shape(carton.rect, finding))
     labels.push(
       if layout.is_listed {

@@ -65,7 +65,7 @@ test "each layer's picture has exactly its own cartons and marks" (pile: Pile) {
     }
 
     expect picture.count(">! ")
-      == analyse(plan).in_layer(level).count(finding => finding.lacks_support)
+      == analyse(plan).findings_in(level).count(finding => finding.lacks_support)
   }
 }
 

@@ -4,6 +4,7 @@ import ./analysis { Analysis, Finding, Role }
 import ./geometry { Extent, Rect }
 import ./plan { Plan }
 import ./splits { Split }
+import ./support { Stacked }
 import ./wording
 
 // A cell's glyph is chosen by the sum of the directions in which lines leave it.
@@ -119,7 +120,7 @@ pub fn draw(
   outlines = plan.layers[level].cartons.map(carton => scale.outline(carton))
   below: [Rect] = if level == 0 { [] } else { plan.layers[level - 1].cartons }
   faint = lines_of(below.map(carton => scale.outline(carton)))
-  findings = found.in_layer(level)
+  cartons = found.cartons_in(level)
 
   // Bare places are shaded, or a hole among cartons would look like one more of them.
   deck = Outline { left: 0, top: 0, right: scale.columns, bottom: scale.rows }
@@ -128,7 +129,10 @@ pub fn draw(
   }
 
   draw_lines(edit frame, faint, faint_glyph, Style { color: faint_color })
-  for index, outline in outlines { fill(edit frame, outline, style_of(findings[index]), faint) }
+  for (carton, finding) in cartons {
+    fill(edit frame, outlines[carton.index], style_of(finding), faint)
+  }
+
   solid = lines_of(outlines + [deck])
   draw_lines(edit frame, solid, solid_glyph, Style {})
   for split in found.splits {
@@ -140,12 +144,14 @@ pub fn draw(
   }
 
   // Marked cartons come last, so that no neighbour hides the mark of one that's too small to see.
-  first = found.first_id(level)
+  names_tower = found.tower_count > 1
   var are_all_numbered = true
   for is_marked in [false, true] {
-    for index, outline in outlines {
-      if findings[index].is_marked() != is_marked { continue }
-      if not label(edit frame, outline, found, first + index) { are_all_numbered = false }
+    for (carton, finding) in cartons {
+      if finding.is_marked() != is_marked { continue }
+      if not label(edit frame, outlines[carton.index], carton, finding, names_tower) {
+        are_all_numbered = false
+      }
     }
   }
 
@@ -201,8 +207,13 @@ fn draw_split(edit frame: Frame, scale: Scale, split: Split, solid: Map<(Int, In
 
 // Writes as much about a carton as fits inside it. Its marks are drawn even if nothing fits.
 // Returns true if its number and its marks are inside it.
-fn label(edit frame: Frame, outline: Outline, found: Analysis, id: Size) -> Bool {
-  (carton, finding) = (found.stack[id], found.findings[id])
+fn label(
+  edit frame: Frame,
+  outline: Outline,
+  carton: Stacked,
+  finding: Finding,
+  names_tower: Bool,
+) -> Bool {
   (width, height) = (outline.right - outline.left - 1, outline.bottom - outline.top - 1)
   (number, role) = (carton.index + 1, finding.role.name)
 
@@ -218,7 +229,7 @@ fn label(edit frame: Frame, outline: Outline, found: Analysis, id: Size) -> Bool
   if finding.is_marked() { lines.push([wording.marks_in_full(carton, finding), marks]) }
   lines.push(["{number} {role}", "{number}{role[..1]}", "{number}"])
   is_numbered = "{number}".size <= width and lines.size <= height
-  if found.tower_count > 1 {
+  if names_tower {
     lines.push(["tower {finding.tower + 1}", "T{finding.tower + 1}"])
   }
 

@@ -46,7 +46,7 @@ test "the picture has one ! for each carton that lacks support" (pile: Pile) {
   plan = scattered_plan(pile)
   level = plan.layers.size - 1
   expect drawn(plan, level, (49, 19)).text().count("!")
-    == analyse(plan).in_layer(level).count(finding => finding.lacks_support)
+    == analyse(plan).findings_in(level).count(finding => finding.lacks_support)
 }
 
 test "a carton that's smaller than a cell has both marks, even at the pallet's edge" {
@@ -61,7 +61,7 @@ test "the picture has one # for each overloaded carton" (pile: Pile, cartons: u8
   load: GramsLimit = max(Int(cartons % 4) * unlimited.setup.carton_grams, 1)
   plan = Plan.of(Setup { ..unlimited.setup, limits: Limits { load } }, unlimited.layers)
   for level in 0..plan.layers.size {
-    (text, findings) = (drawn(plan, level, (49, 19)).text(), copy analyse(plan).in_layer(level))
+    (text, findings) = (drawn(plan, level, (49, 19)).text(), copy analyse(plan).findings_in(level))
     expect text.count("#") == findings.count(finding => finding.carried_grams > load)
     expect text.count("!") == findings.count(finding => finding.lacks_support)
   }

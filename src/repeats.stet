@@ -14,7 +14,7 @@ pub fn marks(plan: Plan, found: Analysis, level: Size, original: Size) -> Marks 
   places = plan.layers[original].cartons
   layer = "layer {level + 1}"
   if by_place.is_empty() {
-    if not found.in_layer(original).any(finding => finding.is_marked()) { return Marks {} }
+    if not found.findings_in(original).any(finding => finding.is_marked()) { return Marks {} }
     return Marks { sentences: ["No carton of {layer} is marked."] }
   }
 
@@ -43,8 +43,7 @@ pub fn marks(plan: Plan, found: Analysis, level: Size, original: Size) -> Marks 
 // Leaves out the cartons that have none.
 fn marks_by_place(found: Analysis, level: Size) -> Map<Rect, Text> {
   var by_place = Map<Rect, Text>()
-  for id in found.first_id(level)..found.first_id(level + 1) {
-    (carton, finding) = (found.stack[id], found.findings[id])
+  for (carton, finding) in found.cartons_in(level) {
     if finding.is_marked() {
       by_place[carton.rect] = wording.marks_in_full(carton, finding)
     }

@@ -137,7 +137,7 @@ fn layer_table(editor: Editor) {
 }
 
 fn layer_row(editor: Editor, level: Size, widths: [Size]) {
-  findings = editor.found.in_layer(level)
+  findings = editor.found.findings_in(level)
   counts = Role.all.map(role => findings.count(finding => finding.role == role))
     + [findings.count(each => each.lacks_support), findings.count(each => each.is_overloaded)]
 

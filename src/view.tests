@@ -210,7 +210,7 @@ test "support and load show at 80 columns, however many cartons are underneath" 
   grams: Grams,
 ) {
   shown = after_keys_on(lattice(beams * 50, grams), "]{shift_tab}")
-  load = wording.kilograms(shown.app.editor.found.in_layer(1)[beams - 1].carried_grams)
+  load = wording.kilograms(shown.app.editor.found.findings_in(1)[beams - 1].carried_grams)
   list = List.filled_by(beams, at => "{at + 1}").join(", ")
   bases: List<Text> = if beams <= 10 { [list] } else { [list, "{beams} cartons"] }
   expect bases.any(base => {

@@ -93,8 +93,7 @@ pub fn size_text(rect: Rect) -> Text { "{rect.size.width} × {rect.size.depth}" 
 // A line for each carton of a layer, for a sheet whose picture doesn't give their places and sizes.
 pub fn carton_lines(found: Analysis, level: Size) -> List<Text> {
   var lines = List<Text>()
-  for id in found.first_id(level)..found.first_id(level + 1) {
-    (carton, finding) = (found.stack[id], found.findings[id])
+  for (carton, finding) in found.cartons_in(level) {
     var line = "{carton.index + 1} {finding.role.name} at {place_text(carton.rect)}"
     if finding.is_marked() { line.add(", {marks_in_full(carton, finding)}") }
     lines.push(line)

@@ -282,3 +282,8 @@ pub fn Analysis.cartons_in(self, level: Size) -> List<(read Stacked, read Findin
   for id in @first_id(level)..@first_id(level + 1) { cartons.push((@stack[id], @findings[id])) }
   cartons
 }
+
+// The splits that part a layer, and so are drawn in its picture.
+pub fn Analysis.splits_in(self, level: Size) -> List<Split> {
+  @splits.filter(split => split.level <= level)
+}

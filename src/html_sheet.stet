@@ -147,9 +147,8 @@ fn figure(plan: Plan, found: Analysis, level: Size, layout: Layout) -> Html {
     )
   }
 
-  below: [Rect] = if level == 0 { [] } else { plan.layers[level - 1].cartons }
-  faint = below.map(rect => outline(rect))
-  lines = found.splits.filter(split => split.level <= level).map(split => split_line(plan, split))
+  faint = plan.cartons_below(level).map(rect => outline(rect))
+  lines = found.splits_in(level).map(split => split_line(plan, split))
   """
     <figure class='{layout.room.name}'>
     <figcaption>{wording.layer_title(plan, level, none)}</figcaption>
@@ -211,7 +210,7 @@ fn text(x: Int, y: Int, size: Int, words: Str) -> Html {
 }
 
 fn split_line(plan: Plan, split: Split) -> Html {
-  at = (split.gap.near + split.gap.far) / 2
+  at = split.gap.middle()
   match split.axis {
     :x => "<line x1='{at}' y1='0' x2='{at}' y2='{plan.setup.pallet.depth}'/>"
     :y => "<line x1='0' y1='{at}' x2='{plan.setup.pallet.width}' y2='{at}'/>"

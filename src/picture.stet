@@ -118,8 +118,7 @@ pub fn draw(
   if frame.columns == 0 or frame.rows == 0 { return plan.layers[level].cartons.is_empty() }
   scale = Scale.fitting(plan.setup.pallet, frame)
   outlines = plan.layers[level].cartons.map(carton => scale.outline(carton))
-  below: [Rect] = if level == 0 { [] } else { plan.layers[level - 1].cartons }
-  faint = lines_of(below.map(carton => scale.outline(carton)))
+  faint = lines_of(plan.cartons_below(level).map(carton => scale.outline(carton)))
   cartons = found.cartons_in(level)
 
   // Bare places are shaded, or a hole among cartons would look like one more of them.
@@ -135,9 +134,7 @@ pub fn draw(
 
   solid = lines_of(outlines + [deck])
   draw_lines(edit frame, solid, solid_glyph, Style {})
-  for split in found.splits {
-    if split.level <= level { draw_split(edit frame, scale, split, solid) }
-  }
+  for split in found.splits_in(level) { draw_split(edit frame, scale, split, solid) }
 
   if selected is some(index) {
     draw_lines(edit frame, lines_of([outlines[index]]), selected_glyph, selected_style)
@@ -183,7 +180,7 @@ fn fill(edit frame: Frame, outline: Outline, style: Style, faint: Map<(Int, Int)
 
 // A red line across the pallet, with an arrow at each end.
 fn draw_split(edit frame: Frame, scale: Scale, split: Split, solid: Map<(Int, Int), u8>) {
-  middle = (split.gap.near + split.gap.far) / 2
+  middle = split.gap.middle()
   (length, first, dash, last) = match split.axis {
     :x => (scale.rows, "▼", "╎", "▲")
     :y => (scale.columns, "►", "╌", "◄")

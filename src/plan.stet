@@ -120,6 +120,13 @@ pub spec fn loaded_count(layers: [Layer]) -> Int {
   if top.cartons.is_empty() { loaded_count(layers[..layers.size - 1]) } else { layers.size }
 }
 
+// The cartons of the layer directly below this one. The bottom layer has none.
+pub fn Plan.cartons_below(self, level: Size) -> [Rect] {
+  require level < @layers.size
+
+  if level == 0 { [] } else { @layers[level - 1].cartons }
+}
+
 // The lowest layer with cartons in the same places as this one. Returns none unless it's a repeat.
 pub fn Plan.original_of(self, level: Size) -> Size? {
   require level < @layers.size

@@ -36,7 +36,7 @@ pub fn marks(plan: Plan, found: Analysis, level: Size, original: Size) -> Marks 
     some(mark) => "Every carton of {layer} is marked {mark}, except as listed."
   }
 
-  key = "Numbers are layer {original + 1}'s. Places are in mm from the left and the back:"
+  key = "Numbers are layer {original + 1}'s. {wording.list_key}"
   Marks { sentences: [summary, key], cartons }
 }
 

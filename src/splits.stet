@@ -12,6 +12,8 @@ data Span { start: Int, end: Int }
 // `near` is the larger where the two sides reach past each other.
 pub data Gap { near: Int, far: Int }
 
+pub fn Gap.middle(self) -> Int { (@near + @far) / 2 }
+
 // The split is open from the top of the stack down to the bottom of the layer at `level`. So one at
 // level 0 goes all the way through.
 pub data Split { axis: Axis, gap: Gap, level: Size }

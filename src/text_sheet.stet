@@ -38,7 +38,7 @@ fn drawn_lines(plan: Plan, found: Analysis, level: Size) -> List<Text> {
   are_all_numbered = picture.draw(edit frame, plan, found, level)
   var lines: List<Text> = [frame.text().trim_end()]
   if not plan.layers[level].cartons.is_empty() {
-    key = "Places are in mm from the left and the back:"
+    key = wording.list_key
     lines.push(if are_all_numbered { key } else { "Some are too small to number. {key}" })
     lines.append(wording.carton_lines(found, level))
   }

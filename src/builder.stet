@@ -10,8 +10,8 @@ import ./patterns { Fill }
 import ./plan { Plan, Setup, excess }
 import ./support { Contact }
 import ./tipping { tips_above }
-import ./wording
 import ./transforms
+import ./wording
 
 const max_layers = 50
 

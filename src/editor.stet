@@ -7,8 +7,8 @@ import ./layer { Layer, in_reading_order }
 import ./moves { Direction }
 import ./patterns
 import ./plan { Plan }
-import ./wording
 import ./transforms
+import ./wording
 
 pub type Action =
   | pick_next

@@ -83,10 +83,11 @@ pub fn marks_in_full(carton: Stacked, finding: Finding) -> Text {
   if finding.is_overloaded { "{support} #" } else { support }
 }
 
-// `place_key` is said once on each sheet, and `list_key` just above a list of cartons.
+// Each sheet says this once.
 pub const place_key =
   "A place is the back left corner of a carton, and a size is left to right first."
 
+// This goes just above a list of cartons.
 pub const list_key = "Places are in mm from the left and the back:"
 
 pub fn place_text(rect: Rect) -> Text { "{rect.x}, {rect.y}, {size_text(rect)}" }

@@ -36,11 +36,16 @@
 - Only the layer directly below gives support, and percentages are shown rounded down. A carton with
   nothing under it is always marked !, and gives its weight straight to the pallet. Crushing isn't
   modelled.
-- The pallet doesn't join towers, so a single layer is as many towers as it has cartons.
-- A split is a straight plane right across the stack. It's reported if it runs from top to bottom, or
-  if it runs from the top and has cartons on both sides even without its lowest layer. Under cartons
-  in mid-air, that lowest layer may be empty, or have cartons on one side only. A split is drawn only
-  in the pictures of layers that it parts, so if those are all repeats, a sheet only warns of it.
+- A load is rounded to the nearest gram just once, however many layers there are. Within a tenth of a
+  gram of halfway, it may go either way. That one number is shown, and decides the # and what `b` may
+  build, so the loads that are shown needn't add up to the gram.
+- The pallet doesn't join towers, so a single layer is as many towers as it has cartons. Towers
+  higher up are given for the lowest such layer only.
+- A split is reported if it runs from top to bottom, or if it runs from the top and has cartons on
+  both sides even without its lowest layer. Under cartons in mid-air, that lowest layer may be empty,
+  or have cartons on one side only. It's measured between each side's furthest edge over all the
+  layers that it parts, and its place is those two edges, the smaller first, or one number if they're
+  equal. It's drawn only in those layers, so if they're all repeats, a sheet only warns of it.
 - The warnings come in this order: towers, too high, too heavy, overloaded, tipping, support, splits,
   loose.
 - Empty layers on top aren't counted or printed, and one lower down is.
@@ -49,7 +54,8 @@
 - A sliding carton stops at the first thing it meets. A turning one shifts to the nearest free place
   that overlaps where it stood, or stays put.
 - A new layer is a copy of the one two below it, and the second layer is a copy of the first.
-- `f` offers the fullest pattern first, and among equals, rows before pinwheels. It offers each
+- `f` offers rows that lie one way and then the other, and pinwheels, which have a block of cartons in
+  each corner. The fullest comes first, and among equals, rows before pinwheels. It offers each
   pinwheel whose outline is short of the pallet, both ways, by less than the carton's shorter side,
   however large its hole is. Square cartons have none.
 - Going to another layer picks its first carton. `]` on the top layer and `[` on the bottom one keep
@@ -66,26 +72,34 @@
   Then, as when it keeps a fuller stack, it changes nothing and adds no step to undo. Otherwise it
   shows carton 1 of layer 1, and is a step to undo even if it built the stack that was already there,
   which no other key is when it changes nothing.
+- `b` tries the fullest patterns first, and stops after a fixed amount of work, so the same settings
+  always give the same stack. A closed path is tried however many cartons it has.
 - "Untied, 48 would fit." counts 1 to 50 whole layers, and is said only if that's more than `b` built.
-- For a closed path, a carton's length is its longer side, whichever way round it's entered. The path
-  winds from the back to the front and returns along the left, and the square that's left out is the
-  front left one. Where centring leaves an odd millimetre, the spare one is at the right or the front.
-  A carton that doesn't fill its two squares has a little less support where the path turns, and the
-  loads are slightly uneven, so under a tight limit, another path might allow more layers.
+- A closed path runs through squares, with one carton to each pair, and starts one square later on
+  every second layer. A square's side is the carton's shorter side or half its longer one rounded up,
+  whichever is more. There are as many as fit, at least two each way, centred with any odd millimetre
+  at the right or the front. The path winds from the back to the front and returns along the left. If
+  both counts are odd, it leaves out the front left square.
+- A carton that doesn't fill its two squares has a little less support where the path turns, and the
+  loads are slightly uneven. So under a tight limit, another path might allow more layers.
 
 ### The screen and the sheets
 - A carton with either mark is red. The screen's table has its # column, and the HTML sheet explains
   the #, only while there's a load limit. Both sheets give the limits that are set.
+- Very small cartons may run together on the screen and share or hide a mark, as those of 50 × 50 mm
+  do at 80 × 24. The counts beside the picture stay exact.
 - At 80 columns the selected carton's support and load always show. If the list of cartons under it
   doesn't fit, it gives way to a count, as in "It rests on 24 cartons".
-- The text sheet says "Some are too small to number" only if a picture has no room for a carton's
-  number and marks.
+- The text sheet lists the cartons under each picture. It says "Some are too small to number" only if
+  the picture has no room for a carton's number and marks.
 - The HTML sheet has two layers side by side if labels of 7 pt fit their cartons. Otherwise each
   picture takes the page's width, up to 25 cm high. If they still don't fit, the cartons are listed,
   and the picture has just each ! and #, and the numbers if there's room.
-- An empty layer can be a repeat. If every carton of a repeat is marked, the commonest mark is said
-  once, and only the cartons with another are listed. On the text sheet, no blank line parts repeats
-  that follow one another, even if they have marks.
+- A repeat is the "same as" the lowest layer with cartons in the same places, however they're numbered,
+  and even if it's empty. It has no list of all its cartons. If it or that layer has a mark, its own
+  marks are given under its heading, with the numbers from that layer's picture. If every carton is
+  marked, the commonest mark is said once, and only the cartons with another are listed. On the text
+  sheet, no blank line parts repeats that follow one another.
 
 ### Files
 - The plan is saved about half a second after a change, and on the way out. No file is made until

@@ -44,6 +44,25 @@ fn printed_count(app: HostProcess) -> Int {
   plan_file.decode(line[line.find('{') else 0..]).carton_count()
 }
 
+test "README.md's example goes from a carton to both sheets" with scenarios {
+  scenarios.run(main, autostart: false, () => {
+    app = start("beans.json")
+    carton = ["380", "280", "220", "10"].map(number => "\x15{number}\t").join("")
+    press(app, "e\t\t\t\t{carton}\t1500\rb", "Built 60 cartons in 6 layers.")
+    expect screen(app).contains("Tied into one stack")
+    press(app, "p", "Wrote packing-sheet.html")
+    expect quit(app) == 0
+
+    printed = run_command("beans.json --print").stdout
+    expect printed.starts_with(
+      "Packing sheet\n60 cartons in 6 layers, 1,470 mm high with pallet, 625 kg with pallet\n"
+    )
+    expect printed.contains("\nLayer 1: 10 cartons\n")
+    expect printed.contains("\n7 held at 40, 590, 280 × 380\n")
+    expect printed.ends_with("\nLayer 6: 10 cartons, same as layer 2\n")
+  })
+}
+
 test "a plan opens as it was left" with scenarios {
   scenarios.run(main, autostart: false, () => {
     first = start()
